@@ -1,0 +1,3 @@
+import ./calendar { Day }
+
+pub fn day(text: Str) -> Day { calendar.parse_day(text) else panic("not a date: {text}") }
