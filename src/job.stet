@@ -1,0 +1,163 @@
+// Reads and writes the text after a checkbox: a name, then clauses, then an optional remark, as in
+// `Water, every 2 days, due 2027-01-09 -- leaves drooping`.
+import unicode
+import ./calendar { Day, Gap, Weekday, Weekdays }
+import ./schedule { Interval, Rule }
+import ./words { Unreadable, Words, starts_with_digit, weekday_named }
+
+// The part of an open job's line that the program keeps up to date.
+pub type Status = undated | due(Day)
+
+pub data Job {
+  name: Text,
+  rule: Rule = :once,
+  clauses: List<Text> = [],  // the schedule, as she typed it
+  status: Status = :undated,
+  done: Day? = none,
+  remark: Text = "",
+}
+
+pub fn Job.is_recurring(self) -> Bool { @rule is not :once }
+
+pub fn Job.text(self) -> Text {
+  var parts = [@name] + @clauses
+  if @status is :due(day) { parts.push("due {calendar.show(day)}") }
+  with_remark(parts.join(", "), @remark)
+}
+
+pub fn with_remark(text: Str, remark: Str) -> Text {
+  if remark.is_empty() { text } else { "{text} -- {remark}" }
+}
+
+// A remark follows the first `--` or long dash, which phones put in its place.
+pub fn split_remark(text: Str) -> (Str, Str) {
+  (hyphens, dash) = (text.cut_text("--"), text.cut_text("—"))
+  (before, remark) = if hyphens.0.size <= dash.0.size { hyphens } else { dash }
+  (unicode.trim(before), unicode.trim(remark else ""))
+}
+
+const name_endings = ascii_set(" \t,;:(-")
+
+pub fn parse(text: Str, today: Day) -> Job {
+  (phrase, remark) = split_remark(text)
+  var input = Words(phrase.trim_end_chars("."))
+  input.skip()
+  while not input.is_at_end() and clause_at(input) is none { input.skip() }
+  name = if input.is_at_end() { phrase } else { input.typed_since(0).trim_end_chars(name_endings) }
+  if words.key(name).is_empty() { fail Unreadable { reason: "the job has no name" } }
+
+  var job = Job { name, remark }
+  while not input.is_at_end() {
+    if input.peek() is "," | ";" | "(" | ")" {
+      input.skip()
+    } else {
+      job.read_clause(edit input, today)
+    }
+  }
+
+  // Otherwise a job with a mistyped schedule would be ticked once, and never come back.
+  if not job.is_recurring() and sounds_recurring(job.name) {
+    fail Unreadable { reason: "expected a name and a schedule, such as 'Water, every 3 days'" }
+  }
+
+  job
+}
+
+fn sounds_recurring(name: Str) -> Bool {
+  words.key(name).any(word => {
+    word is "every" | "everyday" | "daily" | "weekly" | "fortnightly" | "monthly" | "yearly"
+  })
+}
+
+type Clause = repeat | due | done
+
+// A keyword can also be part of a name, as in `Check every leaf`, so the next word decides.
+fn clause_at(input: Words) -> Clause? {
+  next = input.peek(1)
+  is_date_like = starts_with_digit(next) or weekday_named(next) is not none
+  match input.peek() {
+    "daily" | "weekly" => :repeat
+    "every" if is_date_like or next == "other" or unit_days(next) is not none => :repeat
+    "due" if is_date_like => :due
+    "done" if is_date_like or next is "today" | "yesterday" => :done
+    else => none
+  }
+}
+
+fn Job.read_clause(edit self, edit input: Words, today: Day) {
+  start = input.at
+  match clause_at(input) else fail input.expected("a schedule, a date, or -- before a remark") {
+    :repeat => {
+      if @is_recurring() { fail input.expected("only one schedule") }
+      @rule = read_repeat(edit input)
+      @clauses.push(input.typed_since(start))
+    }
+    :due => {
+      if @status is not :undated { fail input.expected("only one due date") }
+      input.skip()
+      @status = :due(input.read_day())
+    }
+    :done => {
+      if @done is not none { fail input.expected("only one done date") }
+      input.skip()
+      @done = read_done(edit input, today)
+    }
+  }
+}
+
+fn read_done(edit input: Words, today: Day) -> Day {
+  if input.accept("today") { return today }
+  if input.accept("yesterday") { return Day.of(today - 1) else fail input.expected("a date") }
+  day = input.read_day()
+  if day > today {
+    fail Unreadable { reason: "it's marked as done on a day that hasn't come yet" }
+  }
+
+  day
+}
+
+fn read_repeat(edit input: Words) -> Rule {
+  if input.accept("daily") { return :interval(1) }
+  if input.accept("weekly") { return :interval(7) }
+  input.skip()
+  if weekday_named(input.peek()) is not none { return :weekly(read_weekdays(edit input)) }
+  gap = read_gap(edit input)
+  :interval(Interval.of(gap) else fail Unreadable { reason: "a job can't repeat every 0 days" })
+}
+
+table unit_days(word: Str) -> Int? {
+  "day" or "days"   => 1
+  "week" or "weeks" => 7
+  else              => none
+}
+
+// Reads `3 days`, `other week` or just `day`.
+fn read_gap(edit input: Words) -> Gap {
+  var count = 1
+  if input.accept("other") {
+    count = 2
+  } else if starts_with_digit(input.peek()) {
+    count = input.peek().to_int() else fail input.expected("a whole number")
+    input.skip()
+  }
+
+  unit = unit_days(input.peek()) else fail input.expected("days or weeks")
+  input.skip()
+  too_long = Unreadable { reason: "that's longer than the calendar" }
+  Gap.of(count.checked_mul(unit) else fail too_long) else fail too_long
+}
+
+// Reads `Mon, Wed and Fri`.
+fn read_weekdays(edit input: Words) -> Weekdays {
+  var found = Set<Weekday>()
+  while weekday_named(input.peek()) is some(weekday) {
+    found.add(weekday)
+    input.skip()
+
+    var joiners = 0
+    while input.peek(joiners) is "," | "and" | "&" | "/" { joiners += 1 }
+    if weekday_named(input.peek(joiners)) is not none { input.skip(joiners) }
+  }
+
+  found.keys().sorted()
+}

@@ -1,0 +1,46 @@
+import ./helpers { day }
+
+fn read(text: Str) -> Job { parse(text, day("2027-01-07")) }
+
+fn complaint(text: Str) -> Text {
+  _ = read(text) catch e { return e.reason }
+  "no complaint"
+}
+
+expect read("Water every 3 days").rule == :interval(3)
+expect read("Water: Daily.").rule == :interval(1)
+expect read("Water, every other day").rule == :interval(2)
+expect read("Feed (every 2 weeks)").rule == :interval(14)
+expect read("Feed every week").rule == :interval(7)
+expect read("Weed every Fri, Monday and wed, due 2027-01-08").rule == :weekly([0, 2, 4])
+expect read("Sow done yesterday").done == day("2027-01-06")
+expect read("Sow (done 2027-01-02) — old seed -- maybe").remark == "old seed -- maybe"
+
+test "keywords may be part of a name" {
+  expect read("Check every leaf, every Sun").name == "Check every leaf"
+  expect read("Repot due to root rot.") == Job { name: "Repot due to root rot." }
+}
+
+test "a job is written in her words, and reads back the same" {
+  job = read("Water (2 litres): Every  Mon/Thu (due 2027-01-11) --in the evening")
+  expect job.text() == "Water (2 litres), Every  Mon/Thu, due 2027-01-11 -- in the evening"
+  expect read(job.text()) == job
+}
+
+test "a mistyped job is refused, and never taken for a one-off" {
+  expect complaint("Water every 2 dyas") == "expected days or weeks at 'dyas'"
+  expect complaint("Water every 2-3 days") == "expected a whole number at '2-3 days'"
+  expect complaint("Water every 0 days") == "a job can't repeat every 0 days"
+  expect complaint("Feed every 9000000000000000000 weeks") == "that's longer than the calendar"
+  expect complaint("Feed every month")
+    == "expected a name and a schedule, such as 'Water, every 3 days'"
+  expect complaint("Water daily, every Mon") == "expected only one schedule at 'every Mon'"
+  expect complaint("Sow due 2027-02-30")
+    == "expected a real date such as 2027-01-31 at '2027-02-30'"
+  expect complaint("Sow done 2027-01-08") == "it's marked as done on a day that hasn't come yet"
+  expect complaint("Water daily if dry")
+    == "expected a schedule, a date, or -- before a remark at 'if dry'"
+  expect complaint("-- hello") == "the job has no name"
+}
+
+test "any text is read or refused" (text: Text) { _ = complaint(text) }

@@ -1,0 +1,86 @@
+// Splits a phrase into lower-case words and punctuation marks, for the parsers to step through.
+import unicode
+import ./calendar { Day, Weekday }
+
+// What's wrong with a line, in words for the gardener.
+pub data Unreadable { reason: Text }
+
+data Token { word: Text, start: Size, end: Size }
+
+pub type Words { text: Text, tokens: List<Token>, pub readonly at: Size = 0 }
+
+fn is_mark(c: Char) -> Bool {
+  c is ',' | ';' | ':' | '(' | ')' | '/' | '&' | '+' | '-' | '–'
+}
+
+pub fn Words.new(text: Str) -> Words {
+  var tokens = List<Token>(), start = 0
+  for (at, c) in unicode.char_indices(text) {
+    is_inside_date = c == '-' and start < at and text[start].is_digit()
+    if is_inside_date or not (c.is_space() or is_mark(c)) { continue }
+    if start < at { tokens.push(token(text, start, at)) }
+    start = at + c.utf8_size()
+    if is_mark(c) { tokens.push(token(text, at, start)) }
+  }
+
+  if start < text.size { tokens.push(token(text, start, text.size)) }
+  Words { text, tokens }
+}
+
+fn token(text: Str, start: Size, end: Size) -> Token {
+  Token { word: unicode.name_key(text[start..end]), start, end }
+}
+
+// The words of a name, in the form by which names are compared.
+pub fn key(name: Str) -> List<Text> {
+  Words(name).tokens.filter(it => not it.word.char_list().all(is_mark)).map(it => it.word)
+}
+
+pub fn Words.is_at_end(self) -> Bool { @at >= @tokens.size }
+
+// Past the end, the word is empty.
+pub fn Words.peek(self, ahead: Size = 0) -> Str {
+  if @at + ahead < @tokens.size { @tokens[@at + ahead].word } else { "" }
+}
+
+pub fn Words.skip(edit self, count: Size = 1) { @at = min(@at + count, @tokens.size) }
+
+pub fn Words.accept(edit self, word: Str) -> Bool {
+  is_there = @peek() == word
+  if is_there { @skip() }
+  is_there
+}
+
+// The text as she typed it, from the token at `from` to the last one that was read.
+pub fn Words.typed_since(self, from: Size) -> Str {
+  if from < @at { @text[@tokens[from].start..@tokens[@at - 1].end] } else { "" }
+}
+
+pub fn Words.expected(self, what: Str) -> Unreadable {
+  place = if @is_at_end() { "the end" } else { "'{@text[@tokens[@at].start..]}'" }
+  Unreadable { reason: "expected {what} at {place}" }
+}
+
+pub fn Words.read_day(edit self) -> Day {
+  day = calendar.parse_day(@peek()) else fail @expected("a real date such as 2027-01-31")
+  @skip()
+  day
+}
+
+pub fn starts_with_digit(word: Str) -> Bool { word.get(0) is some(first) and first.is_digit() }
+
+// Finds a name from its first three letters or more.
+fn find_name(names: [Str], word: Str) -> Int? {
+  if word.size < 3 { none } else { names.find_where(name => name.starts_with(word)) }
+}
+
+const weekday_names: [Str; 7] = [
+  "mondays", "tuesdays", "wednesdays", "thursdays", "fridays", "saturdays", "sundays",
+]
+
+pub fn weekday_named(word: Str) -> Weekday? { try find_name(weekday_names, word) }
+
+expect key("Feed: NPK 19-19-19  (half)") == ["feed", "npk", "19-19-19", "half"]
+expect key("ತುಳಸಿ–ನೀರು") == ["ತುಳಸಿ", "ನೀರು"]
+expect ["tue", "tues", "tuesday", "tuesdays"].all(word => weekday_named(word) == 1)
+expect weekday_named("month") is none
