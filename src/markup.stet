@@ -1,0 +1,72 @@
+// The few pieces of Markdown that give the notes their shape, a line at a time.
+import unicode
+
+pub data Heading { level: Size, title: Str }
+
+// `lead` is the indent and the bullet, and `text` follows the box.
+pub data Checkbox { lead: Str, mark: Mark, text: Str }
+pub type Mark = open | ticked | stopped
+
+pub fn heading(line: Str) -> Heading? {
+  rest = line.trim_start_chars("#")
+  if rest.size == line.size or not (rest.starts_with(" ") or rest.starts_with("\t")) { return none }
+  Heading { level: line.size - rest.size, title: unicode.trim(rest) }
+}
+
+pub fn checkbox(line: Str) -> Checkbox? {
+  boxed = without_bullet(line)
+  (inside, some(text)) = (try boxed.strip_prefix("[")).cut(']') else return none
+  if text.starts_with("(") { return none }  // It's a link.
+  mark: Mark = match inside.trim() {
+    "" => :open
+    "x" | "X" | "✓" | "✔" => :ticked
+    "-" => :stopped
+    else => return none
+  }
+
+  Checkbox { lead: line[..line.size - boxed.size], mark, text: unicode.trim(text) }
+}
+
+const digits = ascii_set("0123456789")
+const bullets: [Str; 4] = ["-", "*", "+", "•"]
+
+// What's left of a line after its indent, and any bullet or number such as `1.`.
+pub fn without_bullet(line: Str) -> Str {
+  text = line.trim_start()
+  for bullet in bullets {
+    if text.strip_prefix(bullet) is some(rest) { return rest.trim_start() }
+  }
+
+  after_number = text.trim_start_chars(digits)
+  is_numbered = after_number.size < text.size and after_number.starts_with(". ")
+  if is_numbered { after_number[1..].trim_start() } else { text }
+}
+
+pub fn indent(line: Str) -> Str { line[..line.size - line.trim_start().size] }
+
+pub fn indent_width(line: Str) -> Int {
+  indent(line).bytes.sum(byte => if byte == '\t' { 4 } else { 1 })
+}
+
+// Says for each line whether it's part of a block between two ``` lines. A fence that's never
+// closed is ordinary text, so that it can't hide every job below it.
+pub fn fenced(lines: [Text]) -> List<Bool> {
+  var is_fenced = List.filled(lines.size, false), opened: Int? = none
+  for at, line in lines {
+    if not line.starts_with("```") { continue }
+    if opened.take() is some(start) {
+      for inside in start..=at { is_fenced[inside] = true }
+    } else {
+      opened = at
+    }
+  }
+
+  is_fenced
+}
+
+expect heading("## Tulsi \r\n") == Heading { level: 2, title: "Tulsi" }
+expect heading("#monsoon") is none
+expect checkbox("  * [X] Sow\n") == Checkbox { lead: "  * ", mark: :ticked, text: "Sow" }
+expect checkbox("12. [] Sow") == Checkbox { lead: "12. ", mark: :open, text: "Sow" }
+expect checkbox("- [x](seeds.html)") is none
+expect fenced(["```", "a", "```", "b", "```", "c"]) == [true, true, true, false, false, false]

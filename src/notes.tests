@@ -1,0 +1,55 @@
+import ./helpers { day }
+
+fn read_today(text: Str) -> Notes { read(text, day("2027-01-07")) }
+
+test "jobs and history belong to the pot whose heading they're under" {
+  notes = read_today("""
+    # Terrace
+    ## Tulsi
+    - [x] Water daily
+    ### History
+    - 2027-01-02 Sow -- old seed
+      2027-01-03 is part of that remark
+    - [ ] Feed weekly
+
+    ## Methi
+    - [-] Water daily
+    """)
+  expect notes.problems.is_empty()
+  expect notes.pots.map(pot => (pot.name, pot.items.size, pot.last_line))
+    == [("Terrace", 0, 0), ("Tulsi", 2, 6), ("Methi", 0, 9)]
+  expect notes.pots[1].history == [Entry { day: day("2027-01-02"), name: "Sow" }]
+}
+
+test "an indented line is a remark on the nearest checkbox that's indented less" {
+  notes = read_today("""
+    # Tulsi
+    - [x] Repot
+      roots were tight
+      - [ ] Buy compost
+        five kilos
+
+      used the blue pot
+    A note on the pot
+      and more of it
+    """)
+  expect notes.pots[0].items.map(item => item.remark_lines) == [[2, 6], [4]]
+}
+
+test "a fenced block has no pots or jobs" {
+  notes = read_today("# Tulsi\n```\n# Example\n- [x] Water\n```\n")
+  expect notes.pots == [Pot { name: "Tulsi", level: 1, last_line: 4 }]
+}
+
+test "lines that can't be used are reported" {
+  notes = read_today("""
+    - [x] Water daily
+    # Tulsi
+    - [x] Water every 2 dyas
+    - [ ] Sow, done 2027-01-01
+    ## History
+    - 2072-01-01 Water
+    """)
+  expect notes.problems.map(problem => problem.line) == [0, 2, 3, 5]
+  expect notes.pots[0].items.is_empty() and notes.pots[0].history.is_empty()
+}
