@@ -8,8 +8,13 @@ import ./words { Unreadable, Words, starts_with_digit, weekday_named }
 // The part of an open job's line that the program keeps up to date.
 pub type Status = undated | due(Day)
 
+pub fn Status.due_day(self) -> Day? {
+  if self is :due(day) { day } else { none }
+}
+
 pub data Job {
   name: Text,
+  key: List<Text>,  // the name's words, by which it's compared
   rule: Rule = :once,
   clauses: List<Text> = [],  // the schedule, as she typed it
   status: Status = :undated,
@@ -44,9 +49,9 @@ pub fn parse(text: Str, today: Day) -> Job {
   input.skip()
   while not input.is_at_end() and clause_at(input) is none { input.skip() }
   name = if input.is_at_end() { phrase } else { input.typed_since(0).trim_end_chars(name_endings) }
-  if words.key(name).is_empty() { fail Unreadable { reason: "the job has no name" } }
+  var job = Job { name, key: words.key(name), remark }
+  if job.key.is_empty() { fail Unreadable { reason: "the job has no name" } }
 
-  var job = Job { name, remark }
   while not input.is_at_end() {
     if input.peek() is "," | ";" | "(" | ")" {
       input.skip()
@@ -56,15 +61,15 @@ pub fn parse(text: Str, today: Day) -> Job {
   }
 
   // Otherwise a job with a mistyped schedule would be ticked once, and never come back.
-  if not job.is_recurring() and sounds_recurring(job.name) {
+  if not job.is_recurring() and sounds_recurring(job.key) {
     fail Unreadable { reason: "expected a name and a schedule, such as 'Water, every 3 days'" }
   }
 
   job
 }
 
-fn sounds_recurring(name: Str) -> Bool {
-  words.key(name).any(word => {
+fn sounds_recurring(key: [Text]) -> Bool {
+  key.any(word => {
     word is "every" | "everyday" | "daily" | "weekly" | "fortnightly" | "monthly" | "yearly"
   })
 }

@@ -21,7 +21,13 @@ pub data Pot {
 // A job, and where it stands in the notes.
 pub data Item { line: Size, lead: Text, is_ticked: Bool, job: Job, remark_lines: List<Size> = [] }
 
-pub data Entry { day: Day, name: Text }
+// A tick with no date counts for the day of the run.
+pub fn Item.done_on(self, today: Day) -> Day? {
+  if @is_ticked { @job.done else today } else { none }
+}
+
+// A finished job, with the words of its name.
+pub data Entry { day: Day, key: List<Text> }
 
 // What the last heading began. A number is an index into `Notes.pots`.
 type Section = outside | pot(Size) | history(Size)
@@ -134,5 +140,5 @@ fn Reader.read_entry(edit self, at: Size, line: Str, pot: Size) {
   }
 
   (name, _) = job.split_remark(text[date.size..])
-  @notes.pots[pot].history.push(Entry { day, name })
+  @notes.pots[pot].history.push(Entry { day, key: words.key(name) })
 }

@@ -18,7 +18,7 @@ test "jobs and history belong to the pot whose heading they're under" {
   expect notes.problems.is_empty()
   expect notes.pots.map(pot => (pot.name, pot.items.size, pot.last_line))
     == [("Terrace", 0, 0), ("Tulsi", 2, 6), ("Methi", 0, 9)]
-  expect notes.pots[1].history == [Entry { day: day("2027-01-02"), name: "Sow" }]
+  expect notes.pots[1].history == [Entry { day: day("2027-01-02"), key: ["sow"] }]
 }
 
 test "an indented line is a remark on the nearest checkbox that's indented less" {

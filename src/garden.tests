@@ -1,0 +1,86 @@
+import ./helpers { day }
+
+// Rolls the notes, and checks that a second run changes nothing. 2027-01-07 is a Thursday.
+fn rolled(text: Str, today: Str = "2027-01-07") -> Text {
+  once = roll_forward(text, day(today)).text
+  expect roll_forward(once, day(today)).text == once
+  once
+}
+
+test "ticked jobs move to the history with their remarks, and recurring ones come back" {
+  expect rolled("""
+    ## Tulsi
+    From Lalbagh.
+    - [x] Water every 2 days -- drooping
+    - [x] Weed, every Mon and Thu, due 2027-01-07
+    - [x] Repot, done 2027-01-05
+      roots were tight
+    - [ ] Buy   neem oil
+
+    ## Methi
+    - [ ] Feed weekly -- half strength
+    """)
+    == """
+      ## Tulsi
+      From Lalbagh.
+      - [ ] Water, every 2 days, due 2027-01-09
+      - [ ] Weed, every Mon and Thu, due 2027-01-11
+      - [ ] Buy   neem oil
+
+      ### History
+      - 2027-01-05 Repot
+        roots were tight
+      - 2027-01-07 Water -- drooping
+      - 2027-01-07 Weed
+
+      ## Methi
+      - [ ] Feed, weekly, due 2027-01-07 -- half strength
+      """
+}
+
+test "a late entry for an earlier day doesn't undo a later completion" {
+  expect rolled("# A\n- [x] Feed weekly done 2027-01-02\n## History\n- 2027-01-05 feed\n")
+    == "# A\n- [ ] Feed, weekly, due 2027-01-12\n## History\n- 2027-01-05 feed\n- 2027-01-02 Feed\n"
+}
+
+test "after years away, each job is still there once" {
+  text = "# A\n- [ ] Water daily (due 2027-01-08)\n- [ ] Weed every Mon, due 2027-01-11\n"
+  expect rolled(text, "2031-05-01") == text
+}
+
+test "copies of a job become one open checkbox, and no tick or remark is lost" {
+  expect rolled("""
+    # A
+    - [x] Water every 2 days, done 2027-01-04 -- dry
+    - [ ] water, every other day, due 2027-01-06 -- use the rose
+      the small can
+    - [x] Water every 2 days, done 2027-01-06
+    - [ ] Weed every Mon, due 2027-01-18 -- edges
+    - [ ] Weed every Mon, due 2027-01-11 -- middle
+    - [ ] Weed every Fri
+    """)
+    == """
+      # A
+      - [ ] Water, every 2 days, due 2027-01-08 -- use the rose
+        the small can
+      - [ ] Weed, every Mon, due 2027-01-11 -- edges; middle
+      - [ ] Weed, every Fri, due 2027-01-08
+
+      ## History
+      - 2027-01-04 Water -- dry
+      - 2027-01-06 Water
+      """
+}
+
+test "stopped and unreadable jobs stay as they are" {
+  text = "# A\n- [-] Water daily\n- [x] Feed every 2 wekes\n  my remark\n"
+  expect rolled(text) == text
+}
+
+test "Windows line endings and a byte-order mark are kept" {
+  expect rolled("\u{feff}# A\r\n- [x] Sow\r\n  thinly")
+    == "\u{feff}# A\r\n\r\n## History\r\n- 2027-01-07 Sow\r\n  thinly"
+}
+
+expect rolled("") == ""
+expect roll_forward("# A\n- [x] Water daily", day("9999-12-31")) fails calendar.PastCalendar {}

@@ -1,0 +1,96 @@
+// Decides what becomes of each of a pot's checkboxes.
+import ./calendar { Day }
+import ./job { Job, Status }
+import ./notes { Item, Pot }
+import ./schedule { Rule }
+
+pub type Outcome =
+  | open(Status)  // it's the job's open checkbox
+  | finished      // it was ticked, and its line goes
+  | merged(Size)  // it's a second open checkbox for the job at this index, and its line goes
+
+// Lines with the same name and schedule are occurrences of one job.
+data Identity { key: List<Text>, rule: Rule }
+
+fn identity(item: Item) -> Identity { Identity { key: item.job.key, rule: item.job.rule } }
+
+// Where a job stands: what its line says, and the day that it was ticked for, if it was.
+data Standing { status: Status, ticked: Day? }
+
+// The days on which each job was done, by the words of its name.
+type Completions = Map<List<Text>, List<Day>>
+
+// Returns an outcome for each of the pot's items.
+pub fn roll(pot: Pot, today: Day) -> List<Outcome> {
+  firsts = first_occurrences(pot.items)
+  standings = standings_of(pot.items, firsts, today)
+  completions = completions_in(pot, today)
+
+  var outcomes = List<Outcome>()
+  for at, item in pot.items {
+    is_kept = if item.job.is_recurring() { firsts[at] == at } else { not item.is_ticked }
+    if is_kept {
+      planned = plan(item.job, standings[at], completions, today)
+      outcomes.push(:open(planned))
+    } else {
+      outcomes.push(if item.is_ticked { :finished } else { :merged(firsts[at]) })
+    }
+  }
+
+  outcomes
+}
+
+// Returns, for each item, the index of the first with the same identity.
+fn first_occurrences(items: [Item]) -> List<Size> {
+  var seen = Map<Identity, Size>(), firsts = List<Size>()
+  for at, item in items { firsts.push(seen.get_or_insert(identity(item), at)) }
+  firsts
+}
+
+// Returns each item's standing. A recurring job's first item speaks for all its occurrences.
+fn standings_of(items: [Item], firsts: [Size], today: Day) -> List<Standing> {
+  var standings =
+    items.map(item => Standing { status: item.job.status, ticked: item.done_on(today) })
+  for at, item in items {
+    if item.job.is_recurring() and standings[at].outranks(standings[firsts[at]]) {
+      standings[firsts[at]] = standings[at]
+    }
+  }
+
+  standings
+}
+
+// The latest tick counts, or if there's none, the earliest date.
+fn Standing.outranks(self, other: Standing) -> Bool {
+  if other.ticked is some(theirs) { return @ticked is some(ours) and ours > theirs }
+  if @ticked is not none { return true }
+  ours = @status.due_day() else return false
+  other.status.due_day() is not some(theirs) or ours < theirs
+}
+
+fn completions_in(pot: Pot, today: Day) -> Completions {
+  var completions = Completions()
+  for entry in pot.history { completions.get_or_insert(entry.key, []).push(entry.day) }
+  for item in pot.items {
+    if item.done_on(today) is some(day) { completions.get_or_insert(item.job.key, []).push(day) }
+  }
+
+  completions
+}
+
+// A date that's already on an open line stands, since she may have chosen it herself.
+fn plan(job: Job, standing: Standing, completions: Completions, today: Day) -> Status {
+  written = standing.status.due_day()
+  if standing.ticked is none and written is some(day) { return :due(day) }
+
+  last_done = if completions.get(job.key) is some(days) { days.max() } else { none }
+  match job.rule {
+    :once => standing.status
+    :interval(interval) => :due(schedule.first_by_interval(interval, last_done, today))
+    :weekly(weekdays) => if standing.ticked is not none and last_done is some(done) {
+      :due(schedule.next_by_weekday(weekdays, done, written))
+    } else {
+      :due(schedule.first_by_weekday(weekdays, last_done, today))
+    }
+  }
+}
