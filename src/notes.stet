@@ -1,17 +1,23 @@
-// Finds the pots, jobs and histories in the notes, and remembers which lines they came from.
+// Finds the pots, jobs, histories and rain in the notes, and which lines they came from.
 import ./calendar { Day }
 import ./job { Job }
 import ./markup { Checkbox, Heading }
-import ./words
+import ./words { Words }
 
 // Every `line` here is an index into `Notes.lines`, whose lines keep their endings.
-pub data Notes { lines: List<Text>, pots: List<Pot> = [], problems: List<Problem> = [] }
+pub data Notes {
+  lines: List<Text>,
+  pots: List<Pot> = [],
+  rain: List<Day> = [],  // oldest first
+  problems: List<Problem> = [],
+}
 
 pub data Problem { line: Size, reason: Text }
 
 pub data Pot {
   name: Text,
   level: Size,
+  is_covered: Bool = false,
   items: List<Item> = [],
   history: List<Entry> = [],
   has_history_heading: Bool = false,
@@ -30,7 +36,7 @@ pub fn Item.done_on(self, today: Day) -> Day? {
 pub data Entry { day: Day, key: List<Text> }
 
 // What the last heading began. A number is an index into `Notes.pots`.
-type Section = outside | pot(Size) | history(Size)
+type Section = outside | rain_log | pot(Size) | history(Size)
 
 // A checkbox that owns the deeper lines below it. It has no item if it's stopped or unreadable.
 data Owner { indent_width: Int, item: Size? }
@@ -53,6 +59,7 @@ pub fn read(text: Str, today: Day) -> Notes {
     reader.extend_section(at)
   }
 
+  reader.notes.rain.sort()
   take reader.notes
 }
 
@@ -63,7 +70,7 @@ fn Reader.complain(edit self, line: Size, reason: Str) {
 fn Reader.current_pot(self) -> Size? {
   match @section {
     :pot(pot) | :history(pot) => pot
-    :outside => none
+    :outside | :rain_log => none
   }
 }
 
@@ -86,6 +93,8 @@ fn Reader.read_line(edit self, at: Size, line: Str) {
     }
   } else if @section is :history(pot) and indent_width == 0 {
     @read_entry(at, line, pot)
+  } else if @section is :rain_log {
+    @read_rain(at, line)
   }
 }
 
@@ -94,15 +103,32 @@ fn Reader.read_heading(edit self, at: Size, heading: Heading) {
     _ = @enclosing_pots.pop()
   }
 
-  if words.key(heading.title) is ["history"] and @enclosing_pots.last() is some(pot) {
+  key = words.key(heading.title)
+  if key is ["rain" | "rainfall"] | ["rain" | "rainfall", "log"] {
+    @section = :rain_log
+    return
+  }
+
+  if key is ["history"] and @enclosing_pots.last() is some(pot) {
     @notes.pots[pot].has_history_heading = true
     @section = :history(pot)
     return
   }
 
+  var pot = Pot { name: heading.title, level: heading.level, last_line: at }
+  if @enclosing_pots.last() is some(outer) { pot.is_covered = @notes.pots[outer].is_covered }
+  if says_covered(key) is some(is_covered) { pot.is_covered = is_covered }
+
   @section = :pot(@notes.pots.size)
   @enclosing_pots.push(@notes.pots.size)
-  @notes.pots.push(Pot { name: heading.title, level: heading.level, last_line: at })
+  @notes.pots.push(pot)
+}
+
+// Returns none if the heading's words don't say.
+fn says_covered(key: [Text]) -> Bool? {
+  at = try key.find_last_where(word => word is "covered" | "uncovered")
+  is_negated = key[..at].last() is some("not" | "un" | "non")
+  key[at] == "covered" and not is_negated
 }
 
 // Returns the index of the item that it added to the current pot.
@@ -130,15 +156,42 @@ fn Reader.read_checkbox(edit self, at: Size, checkbox: Checkbox) -> Size? {
   items.size - 1
 }
 
-// A line of history that doesn't begin with a date is just a note.
-fn Reader.read_entry(edit self, at: Size, line: Str, pot: Size) {
+// Splits `- 2027-01-07 some words` into the day and the words.
+fn dated(line: Str) -> (Day, Str)? {
   text = markup.without_bullet(line)
   date = text.first_bytes(10)
-  day = calendar.parse_day(date) else return
-  if day > @today {
-    return @complain(at, "this day hasn't come yet, so it isn't counted")
+  (try calendar.parse_day(date), text[date.size..])
+}
+
+const in_the_future = "this day hasn't come yet, so it isn't counted"
+
+// A line of history that doesn't begin with a date is just a note.
+fn Reader.read_entry(edit self, at: Size, line: Str, pot: Size) {
+  (day, text) = dated(line) else return
+  if day > @today { return @complain(at, in_the_future) }
+  @notes.pots[pot].history.push(Entry { day, key: words.key(job.split_remark(text).0) })
+}
+
+fn Reader.read_rain(edit self, at: Size, line: Str) {
+  (day, text) = dated(line) else {
+    is_listed = markup.indent(line).is_empty() and markup.without_bullet(line) != line
+    if is_listed or words.starts_with_digit(line) {
+      @complain(at, "expected the day that it rained, such as 2027-01-31")
+    }
+
+    return
   }
 
-  (name, _) = job.split_remark(text[date.size..])
-  @notes.pots[pot].history.push(Entry { day, key: words.key(name) })
+  if day > @today { return @complain(at, in_the_future) }
+  if not says_dry(text) { @notes.rain.push(day) }
+}
+
+// Someone who reads a gauge each day logs the dry ones too.
+fn says_dry(text: Str) -> Bool {
+  var input = Words(text)
+  while input.peek() is ":" | "," | "-" | "–" | "—" | "(" { input.skip() }
+  (first, second) = (input.peek(), input.peek(1))
+  if first is "dry" | "none" | "nil" or (first, second) is ("no", "rain") { return true }
+  is_amount = first.ends_with("mm") or second is "mm" | ""
+  is_amount and first.trim_suffix("mm").to_float() == 0.0
 }

@@ -53,3 +53,32 @@ test "lines that can't be used are reported" {
   expect notes.problems.map(problem => problem.line) == [0, 2, 3, 5]
   expect notes.pots[0].items.is_empty() and notes.pots[0].history.is_empty()
 }
+
+test "a pot is covered if its heading says so, or else the heading around it" {
+  notes = read_today("""
+    # Balcony (Covered)
+    ## Fern
+    ## Chilli, uncovered
+    ## Mint (not covered)
+    # Recovered rose
+    """)
+  expect notes.pots.map(pot => pot.is_covered) == [true, true, false, false, false]
+}
+
+test "rain is read in any order, and dry days, forecasts and rain lilies aren't rain" {
+  notes = read_today("""
+    # Rain
+    From the gauge by the tank.
+    - 2027-01-05 0.5 mm
+    2027-01-02: 00:30, heavy
+    - 2027-01-06: 0 mm
+    - 2027-01-04 0.0mm
+    - 2027-01-07 no rain
+    - 2027-01-08 forecast
+    - 3/1/27
+    # Rain lily
+    - 2027-01-03 flowered
+    """)
+  expect notes.rain == [day("2027-01-02"), day("2027-01-05")]
+  expect notes.problems.map(problem => problem.line) == [7, 8]
+}
