@@ -17,7 +17,7 @@ pub fn roll_forward(text: Str, today: Day) -> Rolled {
 
   var draft = Draft(found.lines, newline), summary = Report(today)
   for pot in found.pots {
-    outcomes = roll.roll(pot, today)
+    outcomes = roll.roll(pot, found.rain, today)
     draft.apply(pot, outcomes, today)
     summary.add(pot, outcomes)
   }

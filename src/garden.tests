@@ -84,3 +84,41 @@ test "Windows line endings and a byte-order mark are kept" {
 
 expect rolled("") == ""
 expect roll_forward("# A\n- [x] Water daily", day("9999-12-31")) fails calendar.PastCalendar {}
+
+const rain_log = "# Rain\n- 2027-01-06 12 mm\n- 2027-01-02\n"
+
+test "rain postpones watering in the open, and nothing else" {
+  expect rolled(
+    rain_log + """
+      # Tulsi
+      - [ ] Water, every 3 days, due 2027-01-07
+      - [ ] Water deeply, every Mon and Thu, due 2027-01-07
+      - [ ] Water the cuttings, due 2027-01-07
+      - [ ] Water the moss, every 2 days, due 2027-01-20
+      - [ ] Feed, every 3 days, due 2027-01-07
+      # Fern (covered)
+      - [ ] Water, every 3 days, due 2027-01-07
+      """
+  ) == rain_log + """
+    # Tulsi
+    - [ ] Water, every 3 days, due 2027-01-09 (2027-01-07 + 2 days for rain)
+    - [ ] Water deeply, every Mon and Thu, due 2027-01-11 (2027-01-07 + 4 days for rain)
+    - [ ] Water the cuttings, due 2027-01-08 (2027-01-07 + 1 day for rain)
+    - [ ] Water the moss, every 2 days, due 2027-01-20
+    - [ ] Feed, every 3 days, due 2027-01-07
+    # Fern (covered)
+    - [ ] Water, every 3 days, due 2027-01-07
+    """
+}
+
+test "covering the pot or deleting the rain undoes a postponement" {
+  above = each(rain_log + "# Tulsi (covered)\n", "# Tulsi\n")
+  expect rolled(above + "- [ ] Water, every 3 days, due 2027-01-09 (2027-01-07 + 2 days for rain)")
+    == above + "- [ ] Water, every 3 days, due 2027-01-07"
+}
+
+test "a postponed date that she has changed is hers" {
+  above = rain_log + "# Tulsi\n"
+  expect rolled(above + "- [ ] Water, every 3 days, due 2027-01-15 (2027-01-07 + 2 days for rain)")
+    == above + "- [ ] Water, every 3 days, due 2027-01-15 (2027-01-07 + 2 days for rain)"
+}

@@ -3,14 +3,8 @@
 import unicode
 import ./calendar { Day, Gap, Weekday, Weekdays }
 import ./schedule { Interval, Rule }
+import ./status { Status }
 import ./words { Unreadable, Words, starts_with_digit, weekday_named }
-
-// The part of an open job's line that the program keeps up to date.
-pub type Status = undated | due(Day)
-
-pub fn Status.due_day(self) -> Day? {
-  if self is :due(day) { day } else { none }
-}
 
 pub data Job {
   name: Text,
@@ -24,9 +18,17 @@ pub data Job {
 
 pub fn Job.is_recurring(self) -> Bool { @rule is not :once }
 
+// `Water the seedlings` and `Evening watering` are, but not `Check water level` or
+// `Water-soluble feed`.
+pub fn Job.is_watering(self) -> Bool {
+  first_word = @name.words().first() else ""
+  starts_with_water = @key is ["water", ..] and not first_word.has('-')
+  starts_with_water or @key.last() is some("watering")
+}
+
 pub fn Job.text(self) -> Text {
   var parts = [@name] + @clauses
-  if @status is :due(day) { parts.push("due {calendar.show(day)}") }
+  if @status.text() is some(text) { parts.push(text) }
   with_remark(parts.join(", "), @remark)
 }
 
@@ -99,8 +101,7 @@ fn Job.read_clause(edit self, edit input: Words, today: Day) {
     }
     :due => {
       if @status is not :undated { fail input.expected("only one due date") }
-      input.skip()
-      @status = :due(input.read_day())
+      @status = status.read(edit input)
     }
     :done => {
       if @done is not none { fail input.expected("only one done date") }

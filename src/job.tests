@@ -45,3 +45,9 @@ test "a mistyped job is refused, and never taken for a one-off" {
 }
 
 test "any text is read or refused" (text: Text) { _ = complaint(text) }
+
+test "watering is known by its name" {
+  expect read(each("Water", "WATER the seedlings daily", "Evening watering")).is_watering()
+  expect not read(each("Check water level", "Watermelon", "Clean watering can")).is_watering()
+  expect not read(each("Water-soluble feed", "Watering can, clean")).is_watering()
+}

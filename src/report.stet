@@ -3,9 +3,9 @@ import printf
 import time
 import zone
 import ./calendar { Day }
-import ./job { Status }
 import ./notes { Item, Pot }
 import ./roll { Outcome }
+import ./status { Status }
 
 pub type Report { today: Day, changes: List<Text> = [], to_do: List<Text> = [] }
 
@@ -38,6 +38,7 @@ fn describe(status: Status) -> Text {
   match status {
     :undated => "no date"
     :due(day) => "due {long_date(day)}"
+    :postponed(_, until, cause) => "postponed to {long_date(until)} for {cause.name}"
   }
 }
 

@@ -1,9 +1,10 @@
 // Writes the outcomes into the notes. A line that nothing happens to stays exactly as it was.
 import ./calendar { Day }
-import ./job { Job, Status }
+import ./job { Job }
 import ./markup
 import ./notes { Item, Pot }
 import ./roll { Outcome }
+import ./status { Status }
 
 // The text that goes where each line of the notes was. It may be empty, or several lines.
 pub type Draft { lines: List<Text>, slots: List<Text>, newline: Text }

@@ -1,8 +1,9 @@
 // Decides what becomes of each of a pot's checkboxes.
 import ./calendar { Day }
-import ./job { Job, Status }
+import ./job { Job }
 import ./notes { Item, Pot }
 import ./schedule { Rule }
+import ./status { Status }
 
 pub type Outcome =
   | open(Status)  // it's the job's open checkbox
@@ -20,8 +21,8 @@ data Standing { status: Status, ticked: Day? }
 // The days on which each job was done, by the words of its name.
 type Completions = Map<List<Text>, List<Day>>
 
-// Returns an outcome for each of the pot's items.
-pub fn roll(pot: Pot, today: Day) -> List<Outcome> {
+// Returns an outcome for each of the pot's items. The days of rain are oldest first.
+pub fn roll(pot: Pot, rain: [Day], today: Day) -> List<Outcome> {
   firsts = first_occurrences(pot.items)
   standings = standings_of(pot.items, firsts, today)
   completions = completions_in(pot, today)
@@ -31,7 +32,7 @@ pub fn roll(pot: Pot, today: Day) -> List<Outcome> {
     is_kept = if item.job.is_recurring() { firsts[at] == at } else { not item.is_ticked }
     if is_kept {
       planned = plan(item.job, standings[at], completions, today)
-      outcomes.push(:open(planned))
+      outcomes.push(:open(postpone(item.job, pot, planned, rain.last())))
     } else {
       outcomes.push(if item.is_ticked { :finished } else { :merged(firsts[at]) })
     }
@@ -64,8 +65,8 @@ fn standings_of(items: [Item], firsts: [Size], today: Day) -> List<Standing> {
 fn Standing.outranks(self, other: Standing) -> Bool {
   if other.ticked is some(theirs) { return @ticked is some(ours) and ours > theirs }
   if @ticked is not none { return true }
-  ours = @status.due_day() else return false
-  other.status.due_day() is not some(theirs) or ours < theirs
+  ours = @status.planned_day() else return false
+  other.status.planned_day() is not some(theirs) or ours < theirs
 }
 
 fn completions_in(pot: Pot, today: Day) -> Completions {
@@ -80,7 +81,7 @@ fn completions_in(pot: Pot, today: Day) -> Completions {
 
 // A date that's already on an open line stands, since she may have chosen it herself.
 fn plan(job: Job, standing: Standing, completions: Completions, today: Day) -> Status {
-  written = standing.status.due_day()
+  written = standing.status.planned_day()
   if standing.ticked is none and written is some(day) { return :due(day) }
 
   last_done = if completions.get(job.key) is some(days) { days.max() } else { none }
@@ -93,4 +94,15 @@ fn plan(job: Job, standing: Standing, completions: Completions, today: Day) -> S
       :due(schedule.first_by_weekday(weekdays, last_done, today))
     }
   }
+}
+
+// This starts again from the planned day in each run, so correcting the notes undoes it.
+fn postpone(job: Job, pot: Pot, planned: Status, last_rain: Day?) -> Status {
+  :due(day) = planned else return planned
+  var until = day
+  if job.is_watering() and not pot.is_covered and last_rain is some(rain) {
+    until = schedule.after_rain(job.rule, day, rain)
+  }
+
+  if until == day { planned } else { :postponed(day, until, :rain) }
 }

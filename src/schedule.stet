@@ -38,3 +38,26 @@ pub fn next_by_weekday(weekdays: Weekdays, done: Day, planned: Day?) -> Day {
   next = first_on(weekdays, plus(done, 1))
   if planned == next { first_on(weekdays, plus(next, 1)) } else { next }
 }
+
+// Watering that has no interval of its own isn't needed on a day of rain, or on the next.
+const wet_days = 2
+
+// The date of a watering once it has rained. The rain counts as a watering.
+pub fn after_rain(rule: Rule, planned: Day, rain: Day) -> Day {
+  claim if succeeds { result >= planned and result > rain }
+  claim if succeeds and rule is :interval(interval) { result == max(planned, rain + interval) }
+  claim if succeeds and rule is :once { result == max(planned, rain + 2) }
+  claim if succeeds and rule is :weekly(weekdays) {
+    if planned >= rain + 2 {
+      result == planned
+    } else {
+      result >= rain + 2
+        and falls_on(result, weekdays)
+        and every day in rain + 2..result { not falls_on(day, weekdays) }
+    }
+  }
+
+  dry_again = plus(rain, if rule is :interval(interval) { interval } else { wet_days })
+  if planned >= dry_again { return planned }
+  if rule is :weekly(weekdays) { first_on(weekdays, dry_again) } else { dry_again }
+}
