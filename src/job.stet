@@ -3,6 +3,7 @@
 import unicode
 import ./calendar { Day, Gap, Weekday, Weekdays }
 import ./schedule { Interval, Rule }
+import ./season { Season }
 import ./status { Status }
 import ./words { Unreadable, Words, starts_with_digit, weekday_named }
 
@@ -10,6 +11,7 @@ pub data Job {
   name: Text,
   key: List<Text>,  // the name's words, by which it's compared
   rule: Rule = :once,
+  pauses: List<Season> = [],
   clauses: List<Text> = [],  // the schedule, as she typed it
   status: Status = :undated,
   done: Day? = none,
@@ -76,15 +78,19 @@ fn sounds_recurring(key: [Text]) -> Bool {
   })
 }
 
-type Clause = repeat | due | done
+type Clause = repeat | pause | due | done
 
 // A keyword can also be part of a name, as in `Check every leaf`, so the next word decides.
 fn clause_at(input: Words) -> Clause? {
   next = input.peek(1)
-  is_date_like = starts_with_digit(next) or weekday_named(next) is not none
+  is_date_like = starts_with_digit(next)
+    or weekday_named(next) is not none
+    or words.month_named(next) is not none
   match input.peek() {
     "daily" | "weekly" => :repeat
     "every" if is_date_like or next == "other" or unit_days(next) is not none => :repeat
+    "pause" | "paused" => :pause
+    "except" if is_date_like or next is "in" | "from" => :pause
     "due" if is_date_like => :due
     "done" if is_date_like or next is "today" | "yesterday" => :done
     else => none
@@ -97,6 +103,10 @@ fn Job.read_clause(edit self, edit input: Words, today: Day) {
     :repeat => {
       if @is_recurring() { fail input.expected("only one schedule") }
       @rule = read_repeat(edit input)
+      @clauses.push(input.typed_since(start))
+    }
+    :pause => {
+      @pauses += season.read_pause(edit input)
       @clauses.push(input.typed_since(start))
     }
     :due => {

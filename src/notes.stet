@@ -2,6 +2,7 @@
 import ./calendar { Day }
 import ./job { Job }
 import ./markup { Checkbox, Heading }
+import ./season { Season }
 import ./words { Words }
 
 // Every `line` here is an index into `Notes.lines`, whose lines keep their endings.
@@ -18,10 +19,16 @@ pub data Pot {
   name: Text,
   level: Size,
   is_covered: Bool = false,
+  pauses: List<Season> = [],
   items: List<Item> = [],
   history: List<Entry> = [],
   has_history_heading: Bool = false,
   last_line: Size,  // where its history ends, or else its own text
+}
+
+// A pot's pauses apply to its recurring jobs. A one-off job was dated on purpose.
+pub fn Pot.pauses_for(self, job: Job) -> List<Season> {
+  if job.is_recurring() { job.pauses + @pauses } else { job.pauses }
 }
 
 // A job, and where it stands in the notes.
@@ -116,7 +123,16 @@ fn Reader.read_heading(edit self, at: Size, heading: Heading) {
   }
 
   var pot = Pot { name: heading.title, level: heading.level, last_line: at }
-  if @enclosing_pots.last() is some(outer) { pot.is_covered = @notes.pots[outer].is_covered }
+  if @enclosing_pots.last() is some(outer) {
+    pot.is_covered = @notes.pots[outer].is_covered
+    pot.pauses = @notes.pots[outer].pauses
+  }
+
+  pot.pauses += season.pauses_in(heading.title) catch e {
+    @complain(at, e.reason)
+    []
+  }
+
   if says_covered(key) is some(is_covered) { pot.is_covered = is_covered }
 
   @section = :pot(@notes.pots.size)
@@ -148,6 +164,11 @@ fn Reader.read_checkbox(edit self, at: Size, checkbox: Checkbox) -> Size? {
   is_ticked = checkbox.mark is :ticked
   if found.done is not none and not is_ticked {
     @complain(at, "it has a done date, but isn't ticked")
+    return none
+  }
+
+  if season.pauses_all_year(@notes.pots[pot].pauses_for(found)) {
+    @complain(at, "it's paused all year. To stop a job, mark it [-]")
     return none
   }
 

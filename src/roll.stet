@@ -3,6 +3,7 @@ import ./calendar { Day }
 import ./job { Job }
 import ./notes { Item, Pot }
 import ./schedule { Rule }
+import ./season { Season }
 import ./status { Status }
 
 pub type Outcome =
@@ -10,10 +11,12 @@ pub type Outcome =
   | finished      // it was ticked, and its line goes
   | merged(Size)  // it's a second open checkbox for the job at this index, and its line goes
 
-// Lines with the same name and schedule are occurrences of one job.
-data Identity { key: List<Text>, rule: Rule }
+// Lines with the same name, schedule and pauses are occurrences of one job.
+data Identity { key: List<Text>, rule: Rule, pauses: List<Season> }
 
-fn identity(item: Item) -> Identity { Identity { key: item.job.key, rule: item.job.rule } }
+fn identity(item: Item) -> Identity {
+  Identity { key: item.job.key, rule: item.job.rule, pauses: item.job.pauses }
+}
 
 // Where a job stands: what its line says, and the day that it was ticked for, if it was.
 data Standing { status: Status, ticked: Day? }
@@ -32,7 +35,7 @@ pub fn roll(pot: Pot, rain: [Day], today: Day) -> List<Outcome> {
     is_kept = if item.job.is_recurring() { firsts[at] == at } else { not item.is_ticked }
     if is_kept {
       planned = plan(item.job, standings[at], completions, today)
-      outcomes.push(:open(postpone(item.job, pot, planned, rain.last())))
+      outcomes.push(:open(postpone(item.job, pot, planned, rain.last(), today)))
     } else {
       outcomes.push(if item.is_ticked { :finished } else { :merged(firsts[at]) })
     }
@@ -97,12 +100,14 @@ fn plan(job: Job, standing: Standing, completions: Completions, today: Day) -> S
 }
 
 // This starts again from the planned day in each run, so correcting the notes undoes it.
-fn postpone(job: Job, pot: Pot, planned: Status, last_rain: Day?) -> Status {
+fn postpone(job: Job, pot: Pot, planned: Status, last_rain: Day?, today: Day) -> Status {
   :due(day) = planned else return planned
   var until = day
   if job.is_watering() and not pot.is_covered and last_rain is some(rain) {
     until = schedule.after_rain(job.rule, day, rain)
   }
 
+  resumed = schedule.after_pauses(job.rule, pot.pauses_for(job), until, today)
+  if resumed != until { return :postponed(day, resumed, :pause) }
   if until == day { planned } else { :postponed(day, until, :rain) }
 }

@@ -1,5 +1,6 @@
 // When a job comes round again.
 import ./calendar { Day, Gap, Weekdays, falls_on, first_on, last_day, plus }
+import ./season { Season, is_paused }
 
 pub type Interval = Gap where it >= 1
 
@@ -60,4 +61,38 @@ pub fn after_rain(rule: Rule, planned: Day, rain: Day) -> Day {
   dry_again = plus(rain, if rule is :interval(interval) { interval } else { wet_days })
   if planned >= dry_again { return planned }
   if rule is :weekly(weekdays) { first_on(weekdays, dry_again) } else { dry_again }
+}
+
+// Moves a date out of the pauses. A job that was still waiting when a pause began starts afresh
+// after that pause, so its date doesn't depend on whether the program ran meanwhile.
+pub fn after_pauses(rule: Rule, pauses: [Season], due: Day, today: Day) -> Day {
+  claim if succeeds { result >= due and not is_paused(pauses, result) }
+  claim if succeeds and is_paused(pauses, today) { result > today }
+  claim if every day in due..=max(due, today) { not is_paused(pauses, day) } {
+    succeeds and result == due
+  }
+
+  if pauses.is_empty() { return due }
+  var day = max(due, today)
+  while not is_paused(pauses, day) {
+    if day == due { return due }
+    day -= 1
+  }
+
+  first_free_day(rule, pauses, day)
+}
+
+fn is_free(rule: Rule, pauses: [Season], day: Day) -> Bool {
+  not is_paused(pauses, day) and (rule is not :weekly(weekdays) or falls_on(day, weekdays))
+}
+
+fn first_free_day(rule: Rule, pauses: [Season], from: Day) -> Day {
+  claim if succeeds { result >= from and is_free(rule, pauses, result) }
+  claim if succeeds {
+    every day in from..result { not is_free(rule, pauses, day) }
+  }
+
+  var day = from
+  while not is_free(rule, pauses, day) { day = plus(day, 1) }
+  day
 }

@@ -2,7 +2,7 @@
 import ./calendar { Day, show }
 import ./words { Words }
 
-pub type Cause = rain
+pub type Cause = rain | pause
 
 pub type Status = undated | due(Day) | postponed(planned: Day, until: Day, Cause)
 

@@ -1,4 +1,5 @@
 // Splits a phrase into lower-case words and punctuation marks, for the parsers to step through.
+import time
 import unicode
 import ./calendar { Day, Weekday }
 
@@ -79,6 +80,13 @@ const weekday_names: [Str; 7] = [
 ]
 
 pub fn weekday_named(word: Str) -> Weekday? { try find_name(weekday_names, word) }
+
+const month_names: [Str; 12] = [
+  "january", "february", "march", "april", "may", "june",
+  "july", "august", "september", "october", "november", "december",
+]
+
+pub fn month_named(word: Str) -> time.Month? { (try find_name(month_names, word)) + 1 }
 
 expect key("Feed: NPK 19-19-19  (half)") == ["feed", "npk", "19-19-19", "half"]
 expect key("ತುಳಸಿ–ನೀರು") == ["ತುಳಸಿ", "ನೀರು"]

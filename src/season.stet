@@ -1,0 +1,76 @@
+// The stretches of each year in which a job is paused.
+import time
+import ./calendar { Day }
+import ./words { Unreadable, Words, starts_with_digit }
+
+// 15 June is 615, so that days compare in the order of the year.
+pub type MonthDay = Int where 101 <= it <= 1231
+
+// Both ends are included. A season whose first day is after its last runs over New Year.
+pub data Season { first: MonthDay, last: MonthDay }
+
+fn Season.has(self, day: MonthDay) -> Bool {
+  if @first <= @last { @first <= day <= @last } else { day >= @first or day <= @last }
+}
+
+pub fn is_paused(pauses: [Season], day: Day) -> Bool {
+  date = time.Date.from_day_number(day)
+  pauses.any(season => season.has(date.month * 100 + date.day))
+}
+
+const start_of_2001 = 11_323
+
+// 29 February alone doesn't count as a break in the pause.
+pub fn pauses_all_year(pauses: [Season]) -> Bool {
+  every day in start_of_2001..start_of_2001 + 365 { is_paused(pauses, day) }
+}
+
+// Reads `pause Jun-Sep`, `paused from 15 Nov to 10 Feb` or `except in Apr and Oct`.
+pub fn read_pause(edit input: Words) -> List<Season> {
+  input.skip()
+  _ = input.accept(":") or input.accept("from") or input.accept("in")
+  var seasons: List<Season> = [read_season(edit input)]
+  while input.peek() is "and" | "&" | "," and is_month_day(input.peek(1), input.peek(2)) {
+    input.skip()
+    seasons.push(read_season(edit input))
+  }
+
+  seasons
+}
+
+fn is_month_day(word: Str, next: Str) -> Bool {
+  words.month_named(if starts_with_digit(word) { next } else { word }) is not none
+}
+
+fn read_season(edit input: Words) -> Season {
+  from = read_month_or_day(edit input)
+  if input.peek() is not "-" | "–" | "to" { return from }
+  input.skip()
+  Season { first: from.first, last: read_month_or_day(edit input).last }
+}
+
+// Reads `Jun` or `15 Jun`.
+fn read_month_or_day(edit input: Words) -> Season {
+  day = if starts_with_digit(input.peek()) { input.peek().to_int() } else { none }
+  if day is not none { input.skip() }
+  month = words.month_named(input.peek()) else fail input.expected("a month such as Jun or 15 Jun")
+  input.skip()
+
+  length = time.days_in_month(2000, month)  // It's a leap year.
+  (first, last) = (day else 1, day else length)
+  if not (1 <= first and last <= length) {
+    fail Unreadable { reason: "that month has no day {first}" }
+  }
+
+  Season { first: month * 100 + first, last: month * 100 + last }
+}
+
+// Reads every pause that a heading names, as in `Amaryllis (covered, pause Nov-Jan)`.
+pub fn pauses_in(title: Str) -> List<Season> {
+  var input = Words(title), pauses = List<Season>()
+  while not input.is_at_end() {
+    if input.peek() is "pause" | "paused" { pauses += read_pause(edit input) } else { input.skip() }
+  }
+
+  pauses
+}
