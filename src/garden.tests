@@ -166,3 +166,48 @@ test "a pause that never ends, or can't be read, is reported" {
   expect rolled(text) == text
   expect roll_forward(text, day("2027-01-07")).problems.size == 1
 }
+
+// Ticks the first open job that begins with these words.
+fn tick(text: Str, name: Str) -> Text { text.replace_first("[ ] {name}", "[x] {name}") }
+
+fn line_of(text: Str, name: Str) -> Text {
+  text.lines().first_where(line => line.contains("[ ] {name}")) else "no open {name}"
+}
+
+test "a job waits for a sowing, falls due after it, and then waits for the next" {
+  var text = rolled("# Methi\n- [ ] Thin 10 days after sowing\n- [ ] Sow methi\n")
+  expect line_of(text, "Thin") == "- [ ] Thin, 10 days after sowing, waiting"
+  text = rolled(tick(text, "Sow"), "2027-01-08")
+  expect line_of(text, "Thin") == "- [ ] Thin, 10 days after sowing, due 2027-01-18"
+  text = rolled(tick(text, "Thin"), each("2027-01-08", "2027-01-18", "2028-01-01"))
+  expect line_of(text, "Thin")
+    == "- [ ] Thin, 10 days after sowing, waiting (last counted 2027-01-08)"
+  text = rolled(text + "- [x] Sow palak\n", "2028-01-01")
+  expect line_of(text, "Thin") == "- [ ] Thin, 10 days after sowing, due 2028-01-11"
+}
+
+test "each of several sowings gets its harvest, but an absence leaves no backlog" {
+  var text = rolled("# A\n- [x] Sow every 2 weeks\n- [ ] Harvest 30 days after sowing\n")
+  for sown in ["2027-01-21", "2027-02-04"] { text = rolled(tick(text, "Sow"), sown) }
+  expect line_of(text, "Harvest").ends_with("due 2027-02-06")
+  expect line_of(rolled(tick(text, "Harvest"), "2027-02-06"), "Harvest").ends_with("due 2027-02-20")
+  expect line_of(rolled(tick(text, "Harvest"), "2027-06-01"), "Harvest")
+    .ends_with("waiting (last counted 2027-02-04)")
+}
+
+test "a job that follows rain isn't put off by more of it, unless it's watering" {
+  var text = rolled("# A\n- [ ] Spray 3 days after rain\n- [ ] Water 3 days after rain\n# Rain\n")
+  text = rolled(text + "- 2027-01-08\n- 2027-01-09\n", "2027-01-09")
+  text = rolled(text + "- 2027-01-10\n", "2027-01-10")
+  expect line_of(text, "Spray").ends_with("due 2027-01-11")
+  expect line_of(text, "Water").ends_with("due 2027-01-13 (2027-01-11 + 2 days for rain)")
+  expect line_of(rolled(tick(text, "Spray"), "2027-01-11"), "Spray")
+    .ends_with("waiting (last counted 2027-01-10)")
+}
+
+test "another pot's sowing doesn't count, and she's told that there's none" {
+  result = roll_forward("# A\n- [x] Sow\n# B\n- [ ] Thin 9 days after sowing\n", day("2027-01-07"))
+  expect line_of(result.text, "Thin").ends_with("waiting")
+  expect result.problems.map(problem => problem.reason)
+    == ["no other job in this pot, or in its history, begins with 'sowing'"]
+}

@@ -28,6 +28,11 @@ pub fn Job.is_watering(self) -> Bool {
   starts_with_water or @key.last() is some("watering")
 }
 
+// Whether this job counts from the one with the given key.
+pub fn Job.follows(self, key: [Text]) -> Bool {
+  @rule is :after_job(_, event) and key != @key and words.begins_name(event, key)
+}
+
 pub fn Job.text(self) -> Text {
   var parts = [@name] + @clauses
   if @status.text() is some(text) { parts.push(text) }
@@ -73,12 +78,13 @@ pub fn parse(text: Str, today: Day) -> Job {
 }
 
 fn sounds_recurring(key: [Text]) -> Bool {
-  key.any(word => {
+  counts_days = any at in 1..key.size { is_unit_after(key[at - 1], key[at]) }
+  counts_days or key.any(word => {
     word is "every" | "everyday" | "daily" | "weekly" | "fortnightly" | "monthly" | "yearly"
   })
 }
 
-type Clause = repeat | pause | due | done
+type Clause = repeat | after | pause | status | done
 
 // A keyword can also be part of a name, as in `Check every leaf`, so the next word decides.
 fn clause_at(input: Words) -> Clause? {
@@ -91,25 +97,32 @@ fn clause_at(input: Words) -> Clause? {
     "every" if is_date_like or next == "other" or unit_days(next) is not none => :repeat
     "pause" | "paused" => :pause
     "except" if is_date_like or next is "in" | "from" => :pause
-    "due" if is_date_like => :due
+    "due" if is_date_like => :status
+    "waiting" if next is "" | "," | "(" | "done" => :status
     "done" if is_date_like or next is "today" | "yesterday" => :done
+    word if word.to_u64() is not none and is_unit_after(next, input.peek(2)) => :after
     else => none
   }
 }
 
+fn is_unit_after(word: Str, next: Str) -> Bool {
+  next == "after" and (unit_days(word) is not none or word is "month" | "months")
+}
+
 fn Job.read_clause(edit self, edit input: Words, today: Day) {
   start = input.at
-  match clause_at(input) else fail input.expected("a schedule, a date, or -- before a remark") {
-    :repeat => {
+  clause = clause_at(input) else fail input.expected("a schedule, a date, or -- before a remark")
+  match clause {
+    :repeat | :after => {
       if @is_recurring() { fail input.expected("only one schedule") }
-      @rule = read_repeat(edit input)
+      @rule = if clause is :repeat { read_repeat(edit input) } else { read_after(edit input, @key) }
       @clauses.push(input.typed_since(start))
     }
     :pause => {
       @pauses += season.read_pause(edit input)
       @clauses.push(input.typed_since(start))
     }
-    :due => {
+    :status => {
       if @status is not :undated { fail input.expected("only one due date") }
       @status = status.read(edit input)
     }
@@ -137,8 +150,32 @@ fn read_repeat(edit input: Words) -> Rule {
   if input.accept("weekly") { return :interval(7) }
   input.skip()
   if weekday_named(input.peek()) is not none { return :weekly(read_weekdays(edit input)) }
-  gap = read_gap(edit input)
+  repeating(read_gap(edit input))
+}
+
+fn repeating(gap: Gap) -> Rule {
   :interval(Interval.of(gap) else fail Unreadable { reason: "a job can't repeat every 0 days" })
+}
+
+// Reads `10 days after sowing`, for the job with this key.
+fn read_after(edit input: Words, key: [Text]) -> Rule {
+  gap = read_gap(edit input)
+  input.skip()
+  _ = input.accept("the")
+  start = input.at
+  input.skip()
+  while input.peek() is not "" | "," | ";" | "(" | ")" and clause_at(input) is none { input.skip() }
+  event = words.key(input.typed_since(start))
+  match event {
+    [] => fail input.expected("a job's name, or rain")
+    ["rain" | "rainfall"] => :after_rain(gap)
+    ["done" | "completion"] => repeating(gap)
+    else => if event.size == key.size and words.begins_name(event, key) {
+      repeating(gap)
+    } else {
+      :after_job(gap, event)
+    }
+  }
 }
 
 table unit_days(word: Str) -> Int? {

@@ -51,3 +51,20 @@ test "watering is known by its name" {
   expect not read(each("Check water level", "Watermelon", "Clean watering can")).is_watering()
   expect not read(each("Water-soluble feed", "Watering can, clean")).is_watering()
 }
+
+expect read("Thin 10 days after the sowing due 2027-01-09").rule == :after_job(10, ["sowing"])
+expect read("Empty saucers, 0 days after rain, waiting").rule == :after_rain(0)
+expect read(each("Feed 2 weeks after feeding", "Feed 14 days after done")).rule == :interval(14)
+expect complaint("Thin 1 month after sowing") == "expected days or weeks at 'month after sowing'"
+
+expect read(each("Thin ten days after sowing", "Thin 7-10 days after sowing")) fails Unreadable {
+  ..,
+}
+
+test "a job follows the others whose names begin with its event" {
+  expect read("Thin 9 days after sowing").follows(["sow", "methi"])
+  expect read("Feed 9 days after pruning").follows(["prune"])
+  expect read("Feed 9 days after repot").follows(["repotting"])
+  expect not read("Thin 9 days after sowing methi").follows(["sow", "palak"])
+  expect not read("Harvest seed 9 days after harvest").follows(["harvest", "seed"])
+}

@@ -67,7 +67,24 @@ pub fn read(text: Str, today: Day) -> Notes {
   }
 
   reader.notes.rain.sort()
+  reader.notes.problems += reader.notes.pots.flat_map(unknown_events)
+  reader.notes.problems.sort_by(problem => problem.line)
   take reader.notes
+}
+
+// A job that follows a mistyped name would otherwise wait for ever, unnoticed.
+fn unknown_events(pot: Pot) -> List<Problem> {
+  var problems = List<Problem>()
+  for item in pot.items {
+    :after_job(_, event) = item.job.rule else continue
+    is_known = pot.items.any(other => item.job.follows(other.job.key))
+      or pot.history.any(entry => item.job.follows(entry.key))
+    if is_known { continue }
+    reason = "no other job in this pot, or in its history, begins with '{event.join(" ")}'"
+    problems.push(Problem { line: item.line, reason })
+  }
+
+  problems
 }
 
 fn Reader.complain(edit self, line: Size, reason: Str) {

@@ -37,6 +37,7 @@ fn Report.add_open(edit self, label: Str, item: Item, status: Status) {
 fn describe(status: Status) -> Text {
   match status {
     :undated => "no date"
+    :waiting(_) => "waiting"
     :due(day) => "due {long_date(day)}"
     :postponed(_, until, cause) => "postponed to {long_date(until)} for {cause.name}"
   }

@@ -1,5 +1,6 @@
 // Decides what becomes of each of a pot's checkboxes.
-import ./calendar { Day }
+import ./calendar { Day, Gap }
+import ./follow
 import ./job { Job }
 import ./notes { Item, Pot }
 import ./schedule { Rule }
@@ -34,7 +35,7 @@ pub fn roll(pot: Pot, rain: [Day], today: Day) -> List<Outcome> {
   for at, item in pot.items {
     is_kept = if item.job.is_recurring() { firsts[at] == at } else { not item.is_ticked }
     if is_kept {
-      planned = plan(item.job, standings[at], completions, today)
+      planned = plan(item.job, standings[at], completions, rain, today)
       outcomes.push(:open(postpone(item.job, pot, planned, rain.last(), today)))
     } else {
       outcomes.push(if item.is_ticked { :finished } else { :merged(firsts[at]) })
@@ -83,7 +84,7 @@ fn completions_in(pot: Pot, today: Day) -> Completions {
 }
 
 // A date that's already on an open line stands, since she may have chosen it herself.
-fn plan(job: Job, standing: Standing, completions: Completions, today: Day) -> Status {
+fn plan(job: Job, standing: Standing, completions: Completions, rain: [Day], today: Day) -> Status {
   written = standing.status.planned_day()
   if standing.ticked is none and written is some(day) { return :due(day) }
 
@@ -96,7 +97,40 @@ fn plan(job: Job, standing: Standing, completions: Completions, today: Day) -> S
     } else {
       :due(schedule.first_by_weekday(weekdays, last_done, today))
     }
+    :after_job(gap, _) => {
+      var events = List<Day>()
+      for key, days in completions {
+        if job.follows(key) { events.extend(days) }
+      }
+
+      plan_after(events, gap, gap, standing, last_done)
+    }
+    // Doing it once takes care of all the rain before that day.
+    :after_rain(gap) => plan_after(rain, gap, min(gap, 1), standing, last_done)
   }
+}
+
+fn plan_after(
+  events: [Day],
+  gap: Gap,
+  ripe_after: Gap,
+  standing: Standing,
+  last_done: Day?,
+) -> Status {
+  before_tick = match standing.status {
+    :undated => follow.first_status(events, gap, last_done)
+    :waiting(counted) => follow.after_next_event(events, gap, counted)
+    :due(_) | :postponed(_, _, _) => standing.status
+  }
+
+  if standing.ticked is none { return before_tick }
+  planned = before_tick.planned_day() else return before_tick
+  done = last_done else panic("a ticked job has a completion")
+  follow.after_next_event(
+    events,
+    gap,
+    follow.counted_by_tick(events, gap, ripe_after, planned, done),
+  )
 }
 
 // This starts again from the planned day in each run, so correcting the notes undoes it.
@@ -104,7 +138,7 @@ fn postpone(job: Job, pot: Pot, planned: Status, last_rain: Day?, today: Day) ->
   :due(day) = planned else return planned
   var until = day
   if job.is_watering() and not pot.is_covered and last_rain is some(rain) {
-    until = schedule.after_rain(job.rule, day, rain)
+    until = schedule.after_rainfall(job.rule, day, rain)
   }
 
   resumed = schedule.after_pauses(job.rule, pot.pauses_for(job), until, today)

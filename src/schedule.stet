@@ -8,6 +8,8 @@ pub type Rule =
   | once
   | interval(Interval)  // this many days after it was last done
   | weekly(Weekdays)
+  | after_job(Gap, List<Text>)  // The words begin the name of another job in the same pot.
+  | after_rain(Gap)
 
 // The first date of a job that comes back some days after it's done.
 pub fn first_by_interval(interval: Interval, last_done: Day?, today: Day) -> Day {
@@ -44,10 +46,11 @@ pub fn next_by_weekday(weekdays: Weekdays, done: Day, planned: Day?) -> Day {
 const wet_days = 2
 
 // The date of a watering once it has rained. The rain counts as a watering.
-pub fn after_rain(rule: Rule, planned: Day, rain: Day) -> Day {
+pub fn after_rainfall(rule: Rule, planned: Day, rain: Day) -> Day {
   claim if succeeds { result >= planned and result > rain }
   claim if succeeds and rule is :interval(interval) { result == max(planned, rain + interval) }
-  claim if succeeds and rule is :once { result == max(planned, rain + 2) }
+  claim if succeeds and rule is :once | :after_job(_, _) { result == max(planned, rain + 2) }
+  claim if succeeds and rule is :after_rain(gap) { result == max(planned, rain + max(gap, 1)) }
   claim if succeeds and rule is :weekly(weekdays) {
     if planned >= rain + 2 {
       result == planned
@@ -58,7 +61,12 @@ pub fn after_rain(rule: Rule, planned: Day, rain: Day) -> Day {
     }
   }
 
-  dry_again = plus(rain, if rule is :interval(interval) { interval } else { wet_days })
+  dry_again = plus(rain, match rule {
+    :interval(interval) => interval
+    :after_rain(gap) => max(gap, 1)
+    :once | :weekly(_) | :after_job(_, _) => wet_days
+  })
+
   if planned >= dry_again { return planned }
   if rule is :weekly(weekdays) { first_on(weekdays, dry_again) } else { dry_again }
 }

@@ -4,13 +4,17 @@ import ./words { Words }
 
 pub type Cause = rain | pause
 
-pub type Status = undated | due(Day) | postponed(planned: Day, until: Day, Cause)
+pub type Status =
+  | undated
+  | due(Day)
+  | postponed(planned: Day, until: Day, Cause)
+  | waiting(counted: Day?)  // for an event that's later than the last one that it was done for
 
 // The day that she's asked to do it.
 pub fn Status.due_day(self) -> Day? {
   match self {
     :due(day) | :postponed(_, day, _) => day
-    :undated => none
+    :undated | :waiting(_) => none
   }
 }
 
@@ -18,13 +22,15 @@ pub fn Status.due_day(self) -> Day? {
 pub fn Status.planned_day(self) -> Day? {
   match self {
     :due(day) | :postponed(day, _, _) => day
-    :undated => none
+    :undated | :waiting(_) => none
   }
 }
 
 pub fn Status.text(self) -> Text? {
   match self {
     :undated => none
+    :waiting(none) => "waiting"
+    :waiting(some(counted)) => "waiting (last counted {show(counted)})"
     :due(day) => "due {show(day)}"
     :postponed(planned, until, cause) => {
       delay = if until - planned == 1 { "1 day" } else { "{until - planned} days" }
@@ -33,9 +39,25 @@ pub fn Status.text(self) -> Text? {
   }
 }
 
-// Reads `due 2027-01-09`, which `(2027-01-07 + 2 days for rain)` may follow.
 pub fn read(edit input: Words) -> Status {
+  is_waiting = input.peek() == "waiting"
   input.skip()
+  if is_waiting { read_waiting(edit input) } else { read_due(edit input) }
+}
+
+fn read_waiting(edit input: Words) -> Status {
+  if (input.peek(), input.peek(1), input.peek(2)) is not ("(", "last", "counted") {
+    return :waiting(none)
+  }
+
+  input.skip(3)
+  counted = input.read_day()
+  _ = input.accept(")")
+  :waiting(counted)
+}
+
+// Reads `2027-01-09`, which `(2027-01-07 + 2 days for rain)` may follow.
+fn read_due(edit input: Words) -> Status {
   until = input.read_day()
   if input.peek() != "(" or input.peek(2) != "+" { return :due(until) }
 

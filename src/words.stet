@@ -37,6 +37,20 @@ pub fn key(name: Str) -> List<Text> {
   Words(name).tokens.filter(it => not it.word.char_list().all(is_mark)).map(it => it.word)
 }
 
+// Whether a name begins with these words. `sowing` and `sow` both begin `Sow methi`.
+pub fn begins_name(start: [Text], name: [Text]) -> Bool {
+  if start.is_empty() or start.size > name.size { return false }
+  (first, other) = (start[0], name[0])
+  (first == other or is_ing_form(first, other) or is_ing_form(other, first))
+    and start[1..] == name[1..start.size]
+}
+
+// As in sowing, pruning and repotting.
+fn is_ing_form(word: Str, verb: Str) -> Bool {
+  stem = word.strip_suffix("ing") else return false
+  stem == verb or stem == verb.trim_suffix("e") or stem == verb + verb.last_bytes(1)
+}
+
 pub fn Words.is_at_end(self) -> Bool { @at >= @tokens.size }
 
 // Past the end, the word is empty.

@@ -1,0 +1,54 @@
+// Jobs that follow an event, such as a sowing or a day of rain. Events are days, in any order.
+import ./calendar { Day, Gap, plus }
+import ./status { Status }
+
+// Dates the job from the oldest event that it hasn't been done for. So a second sowing, or more
+// rain, waits its turn and never pushes the first one back.
+pub fn after_next_event(events: [Day], gap: Gap, counted: Day?) -> Status {
+  claim if succeeds {
+    match result {
+      :due(day) => any event in events { is_new(event, counted) and day == event + gap }
+      :waiting(still) => still == counted and not events.any(event => is_new(event, counted))
+      else => false
+    }
+  }
+
+  claim if succeeds and result is :due(day) {
+    every event in events {
+      if is_new(event, counted) { day <= event + gap }
+    }
+  }
+
+  oldest = events.filter(event => counted is not some(last) or event > last).min()
+  if oldest is some(event) { :due(plus(event, gap)) } else { :waiting(counted) }
+}
+
+spec fn is_new(event: Day, counted: Day?) -> Bool { counted is not some(last) or last < event }
+
+// A job that she has just written counts from the latest event, and not from last year's.
+pub fn first_status(events: [Day], gap: Gap, last_done: Day?) -> Status {
+  latest = events.max() else return :waiting(none)
+  due = plus(latest, gap)
+  if last_done is some(done) and done >= due { :waiting(latest) } else { :due(due) }
+}
+
+// Returns the last event that a tick takes care of. That's the one that its planned day came from,
+// or any later one that's at least `ripe_after` days old, so a long absence leaves no backlog.
+pub fn counted_by_tick(events: [Day], gap: Gap, ripe_after: Gap, planned: Day, done: Day) -> Day? {
+  // A tick never uses up an event that came after it.
+  claim if result is some(counted) { counted <= done and events.has(counted) }
+
+  past = events.filter(event => event <= done)
+
+  // She may have moved the date by hand, so it needn't match an event exactly.
+  own = try past.min_by(event => ((event + gap - planned).abs(), event))
+  past.filter(event => event <= own or event + ripe_after <= done).max()
+}
+
+expect after_next_event([20, 10, 5], 3, 5) == :due(13)
+expect after_next_event([5], 3, 5) == :waiting(5)
+expect first_status([20, 10], 3, 12) == :due(23)
+expect first_status([20, 10], 3, 23) == :waiting(20)
+expect counted_by_tick([0, 14, 28], 30, 30, planned: 30, done: each(25, 30, 43)) == 0
+expect counted_by_tick([0, 14, 28], 30, 30, planned: 30, done: 44) == 14
+expect counted_by_tick([10], 3, 3, planned: 13, done: 9) is none
