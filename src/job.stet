@@ -54,9 +54,9 @@ const name_endings = ascii_set(" \t,;:(-")
 
 pub fn parse(text: Str, today: Day) -> Job {
   (phrase, remark) = split_remark(text)
-  var input = Words(phrase.trim_end_chars("."))
+  var input = Words(phrase)
   input.skip()
-  while not input.is_at_end() and clause_at(input) is none { input.skip() }
+  while not input.is_at_end() and not ends_name(input) { input.skip() }
   name = if input.is_at_end() { phrase } else { input.typed_since(0).trim_end_chars(name_endings) }
   var job = Job { name, key: words.key(name), remark }
   if job.key.is_empty() { fail Unreadable { reason: "the job has no name" } }
@@ -98,12 +98,15 @@ fn clause_at(input: Words) -> Clause? {
     "pause" | "paused" => :pause
     "except" if is_date_like or next is "in" | "from" => :pause
     "due" if is_date_like => :status
-    "waiting" if next is "" | "," | "(" | "done" => :status
+    "waiting" => :status
     "done" if is_date_like or next is "today" | "yesterday" => :done
     word if word.to_u64() is not none and is_unit_after(next, input.peek(2)) => :after
     else => none
   }
 }
+
+// `waiting` is only ever written after a schedule, so before one it's part of the name.
+fn ends_name(input: Words) -> Bool { input.peek() != "waiting" and clause_at(input) is not none }
 
 fn is_unit_after(word: Str, next: Str) -> Bool {
   next == "after" and (unit_days(word) is not none or word is "month" | "months")

@@ -18,8 +18,9 @@ expect read("Sow (done 2027-01-02) — old seed -- maybe").remark == "old seed -
 
 test "keywords may be part of a name" {
   expect read("Check every leaf, every Sun").name == "Check every leaf"
+  expect read("Keep waiting, daily").name == "Keep waiting"
   expect read("Repot due to rot.")
-    == Job { name: "Repot due to rot.", key: ["repot", "due", "to", "rot."] }
+    == Job { name: "Repot due to rot.", key: ["repot", "due", "to", "rot"] }
 }
 
 test "a job is written in her words, and reads back the same" {

@@ -19,17 +19,19 @@ pub fn Words.new(text: Str) -> Words {
   for (at, c) in unicode.char_indices(text) {
     is_inside_date = c == '-' and start < at and text[start].is_digit()
     if is_inside_date or not (c.is_space() or is_mark(c)) { continue }
-    if start < at { tokens.push(token(text, start, at)) }
+    if start < at { push_token(edit tokens, text, start, at) }
     start = at + c.utf8_size()
-    if is_mark(c) { tokens.push(token(text, at, start)) }
+    if is_mark(c) { push_token(edit tokens, text, at, start) }
   }
 
-  if start < text.size { tokens.push(token(text, start, text.size)) }
+  if start < text.size { push_token(edit tokens, text, start, text.size) }
   Words { text, tokens }
 }
 
-fn token(text: Str, start: Size, end: Size) -> Token {
-  Token { word: unicode.name_key(text[start..end]), start, end }
+// A full stop isn't part of a word. No token is empty, since `peek` keeps that for the end.
+fn push_token(edit tokens: List<Token>, text: Str, start: Size, end: Size) {
+  word = unicode.name_key(text[start..end].trim_end_chars("."))
+  if not word.is_empty() { tokens.push(Token { word, start, end }) }
 }
 
 // The words of a name, in the form by which names are compared.

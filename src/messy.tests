@@ -1,0 +1,172 @@
+// The rules in NOTES.md, tried on whole files that are put together from untidy lines.
+import ./garden
+import ./helpers { day }
+import ./markup
+
+table Heading | text: Str {
+  terrace     | "# Terrace"
+  open        | "## Tulsi"
+  covered     | "## Fern (covered)"
+  paused      | "## Rose (pause 5 Jan-20 Jan)"
+  history     | "### History"
+}
+
+table Name | text: Str {
+  water    | "Water"
+  feed     | "Feed"
+  sow      | "Sow"
+  awkward  | "Keep waiting"
+}
+
+table Schedule | text: Str {
+  once         | ""
+  interval     | " every 3 days"
+  weekly       | " every Mon and Thu"
+  seasonal     | " every 5 days, pause Dec-9 Jan"
+  after_sowing | " 4 days after sowing"
+  after_rain   | " 2 days after rain"
+}
+
+table Indent | text: Str {
+  flush      | ""
+  spaces     | "  "
+  tab        | "\t"
+}
+
+type January = Int where 1 <= it <= 15
+
+fn date(in_january: January) -> Text { "2027-01-{in_january.zero_pad(2)}" }
+
+data JobLine { name: Name, schedule: Schedule, is_ticked: Bool, due: January?, has_remark: Bool }
+
+type Line =
+  | heading(Heading)
+  | job(Indent, JobLine)
+  | note(Indent)
+  | entry(Name, January)
+  | mistyped
+  | fence
+  | blank
+
+// Every remark and note has its own number, so that a test can look for it afterwards.
+fn text_of(lines: [Line]) -> Text {
+  var text = "# Garden\n"
+  for at, line in lines {
+    text += match line {
+      :heading(heading) => heading.text
+      :job(indent, job) => {
+        box = if job.is_ticked { "[x]" } else { "[ ]" }
+        due = if job.due is some(when) { ", due {date(when)}" } else { "" }
+        remark = if job.has_remark { " -- <{at}>" } else { "" }
+        "{indent.text}- {box} {job.name.text}{job.schedule.text}{due}{remark}"
+      }
+      :note(indent) => "{indent.text}<{at}>"
+      :entry(name, when) => "- {date(when)} {name.text} -- <{at}>"
+      :mistyped => "- [x] Prune every 2 wekes -- <{at}>"
+      :fence => "```"
+      :blank => ""
+    }
+
+    text += "\n"
+  }
+
+  text
+}
+
+fn rolled(lines: [Line], rain: [January], today: Str) -> Text {
+  log = rain.map(when => "- {date(when)}\n").join("")
+  garden.roll_forward("# Rain\n{log}{text_of(lines)}", day(today)).text
+}
+
+table Today   | text: Str {
+  early       | "2027-01-07"
+  late        | "2027-01-15"
+  years_later | "2031-01-06"
+}
+
+test "a second run changes nothing" (lines: List<Line>, rain: List<January>, today: Today) {
+  once = rolled(lines, rain, today.text)
+  expect garden.roll_forward(once, day(today.text)).text == once
+}
+
+test "every remark and note is still there, once" (lines: List<Line>, today: Today) {
+  (before, after) = (text_of(lines), rolled(lines, [], today.text))
+  for at in 0..lines.size { expect after.count("<{at}>") == before.count("<{at}>") }
+}
+
+// The lines under each pot's heading, with its history.
+fn by_pot(text: Str) -> List<Text> {
+  var pots: List<Text> = [""]
+  is_fenced = markup.fenced(text.lines().map(line => Text(line)))
+  for at, line in text.lines() {
+    if line.starts_with("#") and not line.ends_with("History") and not is_fenced[at] {
+      pots.push("")
+    }
+
+    pots[pots.size - 1] += "{line}\n"
+  }
+
+  pots
+}
+
+test "in each pot, a recurring job has one open box, and each tick is in the history" (
+  drawn: List<Line>,
+  rain: List<January>,
+) {
+  // The counts below can't tell what a fence hides, or which pot a stray history heading is in.
+  lines = drawn.filter(line => line is not :fence | :heading(:history))
+  before = by_pot("# Rain\n{text_of(lines)}")
+  after = by_pot(rolled(lines, rain, "2031-01-06"))
+  expect after.size == before.size
+  for at, pot in before {
+    for name in Name.all {
+      expect after[at].count("- 2031-01-06 {name.text}") == pot.count("[x] {name.text}")
+      expect not after[at].contains("[x] {name.text}")
+      for schedule in Schedule.all.filter(it => it is not :once) {
+        job = name.text + schedule.text
+        open = after[at].count("[ ] {job}") + after[at].count("[ ] {name.text},{schedule.text}")
+        expect open == min(pot.count(job), 1)
+      }
+    }
+  }
+}
+
+test "rain changes only watering in the open, and the jobs that follow it" (
+  lines: List<Line>,
+  rain: List<January>,
+  today: Today,
+) {
+  (dry, wet) = (by_pot(rolled(lines, [], today.text)), by_pot(rolled(lines, rain, today.text)))
+  for at in 2..dry.size {
+    wet_lines = wet[at].lines()
+    for number, line in dry[at].lines() {
+      is_watered_by_rain = line.contains("Water") and not dry[at].starts_with("## Fern")
+      awaits_rain = line.contains("after rain, waiting")
+      expect wet_lines[number] == line or is_watered_by_rain or awaits_rain
+    }
+  }
+}
+
+const vocabulary: List<Text> = [
+  "Water", "sow.", "every", "3", "days", "Mon", "after", "rain", "pause", "except", "Jan", "and",
+  "waiting", "due", "done", "2027-01-05", "daily", ",", "(", ")", "-", "--", "—", ":", "[x]",
+  "ನೀರು", "every 3 days", "2 days after", "pause Jan", "due 2027-01-05", "done yesterday", "\n",
+  "\r\n",
+]
+
+test "a jumble of keywords settles after one run" (picks: List<u8>, is_ticked: Bool) {
+  phrase = picks.map(pick => vocabulary[Int(pick) % vocabulary.size]).join(" ")
+  text = "# Rain\n2027-01-06\n# A\n- [{if is_ticked { "x" } else { " " }}] Water {phrase}"
+  once = garden.roll_forward(text, day("2027-01-07"))
+  twice = garden.roll_forward(once.text, day("2027-01-07"))
+  expect twice.text == once.text
+
+  // The program can read whatever it has written.
+  expect twice.problems.size <= once.problems.size or phrase.contains("\n")
+}
+
+test "any text settles after one run" (pieces: List<Text>) {
+  text = "# A\n- [x] " + pieces.join("\n")
+  once = garden.roll_forward(text, day("2027-01-07")).text
+  expect garden.roll_forward(once, day("2027-01-07")).text == once
+}
