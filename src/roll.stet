@@ -4,7 +4,7 @@ import ./follow
 import ./job { Job }
 import ./notes { Item, Pot }
 import ./schedule { Rule }
-import ./season { Season }
+import ./season { Season, is_paused }
 import ./status { Status }
 
 pub type Outcome =
@@ -27,16 +27,76 @@ type Completions = Map<List<Text>, List<Day>>
 
 // Returns an outcome for each of the pot's items. The days of rain are oldest first.
 pub fn roll(pot: Pot, rain: [Day], today: Day) -> List<Outcome> {
+  claim if succeeds { result.size == pot.items.size }
+
+  // Each recurring job has an open checkbox, which has a date or waits for its event...
+  claim if succeeds {
+    every item in pot.items {
+      if item.job.is_recurring() {
+        any at, kept in pot.items {
+          is_same_job(item.job, kept.job) and result[at] is :open(status) and status is not :undated
+        }
+      }
+    }
+  }
+
+  // ...and never two.
+  claim if succeeds {
+    every at, item in pot.items {
+      every other in 0..at {
+        if item.job.is_recurring() and is_same_job(item.job, pot.items[other].job) {
+          result[at] is not :open(_) or result[other] is not :open(_)
+        }
+      }
+    }
+  }
+
+  // A one-off job stays until it's ticked, and never comes back.
+  claim if succeeds {
+    every at, item in pot.items {
+      if not item.job.is_recurring() {
+        if item.is_ticked { result[at] is :finished } else { result[at] is :open(_) }
+      }
+    }
+  }
+
+  // Only watering in the open is ever marked as postponed for rain.
+  claim if succeeds {
+    every at, item in pot.items {
+      if result[at] is :open(:postponed(_, _, :rain)) {
+        item.job.is_watering() and not pot.is_covered
+      }
+    }
+  }
+
   firsts = first_occurrences(pot.items)
   standings = standings_of(pot.items, firsts, today)
   completions = completions_in(pot, today)
 
   var outcomes = List<Outcome>()
   for at, item in pot.items {
+    invariant outcomes.size == at
+    invariant every done in 0..at {
+      if outcomes[done] is :open(:postponed(_, _, :rain)) {
+        pot.items[done].job.is_watering() and not pot.is_covered
+      }
+    }
+
+    invariant every done in 0..at {
+      job = pot.items[done].job
+      if job.is_recurring() {
+        (outcomes[done] is :open(_)) == (firsts[done] == done)
+          and outcomes[done] is not :open(:undated)
+      } else if pot.items[done].is_ticked {
+        outcomes[done] is :finished
+      } else {
+        outcomes[done] is :open(_)
+      }
+    }
+
     is_kept = if item.job.is_recurring() { firsts[at] == at } else { not item.is_ticked }
     if is_kept {
-      planned = plan(item.job, standings[at], completions, rain, today)
-      outcomes.push(:open(postpone(item.job, pot, planned, rain.last(), today)))
+      outcomes.push(:open(open_status(item.job, pot, standings[at], completions, rain, today)))
     } else {
       outcomes.push(if item.is_ticked { :finished } else { :merged(firsts[at]) })
     }
@@ -45,10 +105,37 @@ pub fn roll(pot: Pot, rain: [Day], today: Day) -> List<Outcome> {
   outcomes
 }
 
+spec fn is_same_job(a: Job, b: Job) -> Bool {
+  a.key == b.key and a.rule == b.rule and a.pauses == b.pauses
+}
+
 // Returns, for each item, the index of the first with the same identity.
 fn first_occurrences(items: [Item]) -> List<Size> {
+  claim result.size == items.size
+  claim every at, first in result {
+    first <= at and result[first] == first and is_same_job(items[at].job, items[first].job)
+  }
+
+  claim every at in 0..items.size {
+    every other in 0..at {
+      if is_same_job(items[at].job, items[other].job) { result[at] != at }
+    }
+  }
+
   var seen = Map<Identity, Size>(), firsts = List<Size>()
-  for at, item in items { firsts.push(seen.get_or_insert(identity(item), at)) }
+  for at, item in items {
+    invariant firsts.size == at
+    invariant every key, first in seen {
+      first < at and identity(items[first]) == key and firsts[first] == first
+    }
+
+    invariant every done in 0..at {
+      firsts[done] <= done and seen.get(identity(items[done])) == firsts[done]
+    }
+
+    firsts.push(seen.get_or_insert(identity(item), at))
+  }
+
   firsts
 }
 
@@ -83,6 +170,73 @@ fn completions_in(pot: Pot, today: Day) -> Completions {
   completions
 }
 
+// What a job's open checkbox says after this run. Every date that's written comes from here.
+fn open_status(
+  job: Job,
+  pot: Pot,
+  standing: Standing,
+  completions: Completions,
+  rain: [Day],
+  today: Day,
+) -> Status {
+  claim if succeeds and job.is_recurring() { result is not :undated }
+  claim if succeeds and result is :postponed(_, _, :rain) {
+    job.is_watering() and not pot.is_covered
+  }
+
+  // She isn't given a date in a pause, or asked to catch up during one.
+  claim if succeeds and result.due_day() is some(due) {
+    not is_paused(pot.pauses_for(job), due)
+      and (due > today or not is_paused(pot.pauses_for(job), today))
+  }
+
+  // An open job keeps its planned day, and is never brought forward from it.
+  claim if succeeds and standing.ticked is none and standing.status.planned_day() is some(planned) {
+    result.planned_day() == planned and result.due_day() is some(due) and due >= planned
+  }
+
+  // A pot in the open isn't watered on a day of rain.
+  claim if succeeds and job.is_watering() and not pot.is_covered and rain.last() is some(last) {
+    result.due_day() is not some(due) or due > last
+  }
+
+  postpone(job, pot, plan(job, standing, completions, rain, today), rain.last(), today)
+}
+
+// Rain makes no difference to a covered pot, or to any job except watering. A job that she has
+// asked to follow rain gets its date from rain, and after that it makes no difference either.
+pub proof fn rain_is_ignored(
+  job: Job,
+  pot: Pot,
+  standing: Standing,
+  completions: Completions,
+  rain: [Day],
+  today: Day,
+) {
+  require pot.is_covered or not job.is_watering()
+  require job.rule is not :after_rain(_)
+    or (standing.ticked is none and standing.status.planned_day() is not none)
+
+  claim if open_status(job, pot, standing, completions, [], today) returns without_rain {
+    open_status(job, pot, standing, completions, rain, today) == without_rain
+  }
+}
+
+// Given the status that it has just worked out, a second run works out the same one.
+pub proof fn status_is_settled(
+  job: Job,
+  pot: Pot,
+  standing: Standing,
+  completions: Completions,
+  rain: [Day],
+  today: Day,
+) {
+  claim if open_status(job, pot, standing, completions, rain, today) returns first {
+    open_status(job, pot, Standing { status: first, ticked: none }, completions, rain, today)
+      == first
+  }
+}
+
 // A date that's already on an open line stands, since she may have chosen it herself.
 fn plan(job: Job, standing: Standing, completions: Completions, rain: [Day], today: Day) -> Status {
   written = standing.status.planned_day()
@@ -90,7 +244,7 @@ fn plan(job: Job, standing: Standing, completions: Completions, rain: [Day], tod
 
   last_done = if completions.get(job.key) is some(days) { days.max() } else { none }
   match job.rule {
-    :once => standing.status
+    :once => :undated
     :interval(interval) => :due(schedule.first_by_interval(interval, last_done, today))
     :weekly(weekdays) => if standing.ticked is not none and last_done is some(done) {
       :due(schedule.next_by_weekday(weekdays, done, written))
