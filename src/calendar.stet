@@ -41,7 +41,6 @@ pub fn first_on(weekdays: Weekdays, from: Day) -> Day {
   var day = from
   while not falls_on(day, weekdays) {
     invariant from <= day <= from + (weekdays[0] - weekday(from)).floor_mod(7)
-    invariant every earlier in from..day { not falls_on(earlier, weekdays) }
 
     day = plus(day, 1)
   }

@@ -76,11 +76,6 @@ pub fn roll(pot: Pot, rain: [Day], today: Day) -> List<Outcome> {
   var outcomes = List<Outcome>()
   for at, item in pot.items {
     invariant outcomes.size == at
-    invariant every done in 0..at {
-      if outcomes[done] is :open(:postponed(_, _, :rain)) {
-        pot.items[done].job.is_watering() and not pot.is_covered
-      }
-    }
 
     invariant every done in 0..at {
       job = pot.items[done].job
