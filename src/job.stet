@@ -24,8 +24,8 @@ pub fn Job.is_recurring(self) -> Bool { @rule is not :once }
 // `Water-soluble feed`.
 pub fn Job.is_watering(self) -> Bool {
   first_word = @name.words().first() else ""
-  starts_with_water = @key is ["water", ..] and not first_word.has('-')
-  starts_with_water or @key.last() is some("watering")
+  is_compound = first_word.has('-') or @key is [_, "soluble" | "tank", ..]
+  (@key is ["water", ..] and not is_compound) or @key.last() is some("watering")
 }
 
 // Whether this job counts from the one with the given key.
@@ -77,11 +77,23 @@ pub fn parse(text: Str, today: Day) -> Job {
   job
 }
 
+const recurring_words: [Str; 9] = [
+  "every", "everyday", "daily", "weekly", "fortnightly", "monthly", "yearly", "twice", "alternate",
+]
+
 fn sounds_recurring(key: [Text]) -> Bool {
-  counts_days = any at in 1..key.size { is_unit_after(key[at - 1], key[at]) }
-  counts_days or key.any(word => {
-    word is "every" | "everyday" | "daily" | "weekly" | "fortnightly" | "monthly" | "yearly"
-  })
+  has_period = any at in 1..key.size {
+    is_unit_after(key[at - 1], key[at])
+      or (key[at - 1] is "a" | "per" | "each" and key[at] is "day" | "week" | "fortnight" | "month")
+  }
+
+  has_period
+    or key.any(word => recurring_words.has(word) or is_plural_weekday(word))
+    or key.count(word => weekday_named(word) is not none) > 1
+}
+
+fn is_plural_weekday(word: Str) -> Bool {
+  word.ends_with("days") and weekday_named(word) is not none
 }
 
 type Clause = repeat | after | pause | status | done
@@ -94,7 +106,8 @@ fn clause_at(input: Words) -> Clause? {
     or words.month_named(next) is not none
   match input.peek() {
     "daily" | "weekly" => :repeat
-    "every" if is_date_like or next == "other" or unit_days(next) is not none => :repeat
+    "on" if is_plural_weekday(next) => :repeat
+    "every" | "each" if is_date_like or next == "other" or unit_days(next) is not none => :repeat
     "pause" | "paused" => :pause
     "except" if is_date_like or next is "in" | "from" => :pause
     "due" if is_date_like => :status
@@ -203,12 +216,16 @@ fn read_gap(edit input: Words) -> Gap {
   Gap.of(count.checked_mul(unit) else fail too_long) else fail too_long
 }
 
-// Reads `Mon, Wed and Fri`.
+// Reads `Mon, Wed and Fri` or `Mon-Fri`.
 fn read_weekdays(edit input: Words) -> Weekdays {
   var found = Set<Weekday>()
   while weekday_named(input.peek()) is some(weekday) {
     found.add(weekday)
     input.skip()
+    if input.peek() is "-" | "–" | "to" and weekday_named(input.peek(1)) is some(last) {
+      for ahead in 0..=(last - weekday).floor_mod(7) { found.add((weekday + ahead) % 7) }
+      input.skip(2)
+    }
 
     var joiners = 0
     while input.peek(joiners) is "," | "and" | "&" | "/" { joiners += 1 }

@@ -69,3 +69,13 @@ test "a job follows the others whose names begin with its event" {
   expect not read("Thin 9 days after sowing methi").follows(["sow", "palak"])
   expect not read("Harvest seed 9 days after harvest").follows(["harvest", "seed"])
 }
+
+expect read(each("Weed on Mondays", "Weed each Monday")).rule == :weekly([0])
+expect read("Weed every Sat-Mon and Wed").rule == :weekly([0, 2, 5, 6])
+expect read("Buy seeds on Monday").rule == :once
+
+expect read(each("Water twice a week", "Feed once a month", "Water: Mon, Thu")) fails Unreadable {
+  ..,
+}
+
+expect not read("Water soluble NPK, weekly").is_watering()
