@@ -117,6 +117,8 @@ fn Reader.read_line(edit self, at: Size, line: Str) {
     }
   } else if @section is :history(pot) and indent_width == 0 {
     @read_entry(at, line, pot)
+  } else if @section is :pot(pot) and indent_width == 0 {
+    @read_pot_note(at, line, pot)
   } else if @section is :rain_log {
     @read_rain(at, line)
   }
@@ -162,6 +164,18 @@ fn says_covered(key: [Text]) -> Bool? {
   at = try key.find_last_where(word => word is "covered" | "uncovered")
   is_negated = key[..at].last() is some("not" | "un" | "non")
   key[at] == "covered" and not is_negated
+}
+
+// Most notes mean nothing to the program. But it mustn't pass over one that's plainly meant for it.
+fn Reader.read_pot_note(edit self, at: Size, line: Str, pot: Size) {
+  match words.key(markup.without_bullet(line)) {
+    ["covered"] | ["covered", "yes"] => @notes.pots[pot].is_covered = true
+    ["uncovered"] | ["not", "covered"] | ["covered", "no"] => @notes.pots[pot].is_covered = false
+    ["pause" | "paused", ..] if season.names_pause(line) => {
+      @complain(at, "a pause only counts on a job's line, or in the pot's heading")
+    }
+    else => {}
+  }
 }
 
 // Returns the index of the item that it added to the current pot.

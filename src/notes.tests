@@ -82,3 +82,16 @@ test "rain is read in any order, and dry days, forecasts and rain lilies aren't 
   expect notes.rain == [day("2027-01-02"), day("2027-01-05")]
   expect notes.problems.map(problem => problem.line) == [7, 8]
 }
+
+test "a line can say that its pot is covered, and a pause on a line of its own is reported" {
+  notes = read_today("""
+    # Fern
+    - Covered: yes
+    Pause: Jun-Sep
+    # Methi
+    Covered the seeds with cocopeat.
+    Paused feeding for a while.
+    """)
+  expect notes.pots.map(pot => pot.is_covered) == [true, false]
+  expect notes.problems.map(problem => problem.line) == [2]
+}

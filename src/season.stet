@@ -74,3 +74,7 @@ pub fn pauses_in(title: Str) -> List<Season> {
 
   pauses
 }
+
+pub fn names_pause(text: Str) -> Bool {
+  not (pauses_in(text) catch _ { [] }).is_empty()
+}
