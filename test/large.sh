@@ -1,0 +1,32 @@
+#!/bin/sh
+# Rolls notes far larger than any terrace's: 500 pots, each with ten years of history.
+set -eu
+
+awk 'BEGIN {
+  print "# Rain"
+  for (year = 2017; year < 2027; year++)
+    for (month = 1; month <= 12; month++)
+      for (day = 1; day <= 28; day += 3) printf "- %d-%02d-%02d 5 mm\n", year, month, day
+  for (pot = 1; pot <= 500; pot++) {
+    print "# Pot " pot
+    print "- [x] Water every 2 days -- dry"
+    print "- [ ] Feed every Mon, pause Jun-Sep, due 2017-01-02"
+    print "- [x] Sow every 3 weeks"
+    print "- [ ] Thin 10 days after sowing"
+    print "- [x] Drain 1 day after rain"
+    print "## History"
+    for (year = 2017; year < 2027; year++)
+      for (month = 1; month <= 12; month++)
+        for (day = 1; day <= 28; day += 3) printf "- %d-%02d-%02d Water\n", year, month, day
+  }
+}' > notes.md
+
+lines=$(wc -l < notes.md)
+"$PROGRAM" notes.md --today 2027-01-07 > out
+test "$(grep -c '^- \[ \]' notes.md)" -eq 2500
+test "$(grep -c '^- 2027-01-07' notes.md)" -eq 1500
+test "$(wc -l < notes.md)" -eq $((lines + 1500))
+
+cp notes.md once.md
+"$PROGRAM" notes.md --today 2027-01-07 > out
+cmp notes.md once.md
