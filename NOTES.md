@@ -19,3 +19,33 @@
 5. A job comes back when its schedule says: on its weekday, or so many days after I did it, after
    the job that it follows, or after rain.
 6. I'm never asked to do a job during its seasonal pause.
+
+## Other rules
+- An overdue job keeps its date and is listed as late. Missed occurrences don't pile up.
+- A new job with an interval counts from its last history entry, or else is due today. A new job on
+  weekdays is due on the first of them from today.
+- A weekday job that's ticked ahead of its next day isn't asked for again on that day.
+- Changing a job's schedule leaves the date on its line alone, until it's ticked or she deletes it.
+- A postponement is worked out afresh in each run, so correcting the rain, the cover or the pause
+  undoes it. If she changes the postponed date, that date becomes the planned one.
+- Watering that's a one-off, or follows another job, skips the day of rain and the next. Watering
+  `3 days after rain` counts from the latest rain, in a pot that isn't covered.
+- `Water-soluble feed`, `Water soluble feed` and `Water tank` aren't watering, but `Water lily` is.
+- Rain logged as `0 mm`, `dry`, `none`, `nil` or `no rain` doesn't count. Rain or history with a future
+  date is reported, and not counted until that day. Any heading ends the rain log or a history.
+- A line under a pot's heading that says only `Covered`, `Uncovered` or `Covered: yes` or `no` counts
+  as the heading would. A pause on a line of its own is reported, and doesn't count.
+- A job that was overdue when a pause began is due on the first free day after that pause.
+- A heading's pause leaves one-off jobs alone. A job that's paused all year is reported, and left.
+- A job that follows an event says `waiting` when there's nothing to count from. A new one counts from
+  the latest event. After that each sowing gets its turn, and a tick also clears any others that
+  have fallen due. A tick of a job that follows rain clears all the rain before that day.
+- A job that follows a name which the pot and its history don't have is reported.
+- Lines in one pot with the same name, schedule and pauses are one job, whatever their case. They're
+  merged into the first, with all their remarks. The latest tick decides its date, or else the
+  earliest date. With another schedule or pause, it's another job, but they share their history.
+- A name that sounds like a schedule, such as `Feed monthly` or `Water twice a week`, is reported and
+  isn't taken for a one-off. Gaps are in days or weeks.
+- A history is a `History` heading at a deeper level than its pot's. New entries go at its end.
+- A job's line gets commas between its parts when it's rewritten. Lines in a ``` block are ignored.
+- If a date would fall after the year 9999, nothing is saved.
