@@ -9,6 +9,9 @@
   for the first sowing keeps its date. Dropping a job silently seemed worse than showing one too soon.
 - **May a job other than watering count from rain?** Yes, as in `1 day after rain`. Rain gives such
   a job its date, and more rain never moves that date.
+- **Which names mean watering?** One that begins with `Water` or ends with `watering`, unless it names
+  other work too, or only mentions watering. That goes by the lists of words in src/watering.stet,
+  so other work that isn't listed, as in `Water lily: divide`, still passes for watering.
 
 ## Rules that must always hold
 1. Each of my active recurring jobs has exactly one open checkbox, however long I've been away.
@@ -30,7 +33,8 @@
   undoes it. If she changes the postponed date, that date becomes the planned one.
 - Watering that's a one-off, or follows another job, skips the day of rain and the next. Watering
   `3 days after rain` counts from the latest rain, in a pot that isn't covered.
-- `Water-soluble feed`, `Water soluble feed` and `Water tank` aren't watering, but `Water lily` is.
+- `Fertilise after watering`, `Water and feed`, `Water-soluble feed` and `Water tank` aren't watering,
+  but `Water lily` and `Water after repotting` are.
 - Rain logged as `0 mm`, `dry`, `none`, `nil` or `no rain` doesn't count. Rain or history with a future
   date is reported, and not counted until that day. Any heading ends the rain log or a history.
 - A line under a pot's heading that says only `Covered`, `Uncovered` or `Covered: yes` or `no` counts

@@ -70,7 +70,8 @@ and then any of these. With no schedule it's a one-off.
 
 - **Rain** is a list of dates under a `Rain` heading. It counts as a watering, so `every 3 days`
   starts again from it. Watering on fixed weekdays skips the day of rain and the next.
-- **Watering** is a job whose name begins with `Water` or ends with `watering`.
+- **Watering** is a job whose name begins with `Water` or ends with `watering`, and names no
+  other work. So rain doesn't postpone `Water and feed` or `Fertilise after watering`.
 - **A pot's heading** can say `covered`, `uncovered` or a pause, as in `## Lily (covered, pause
   Nov-Jan)`. That goes for the headings inside it too.
 - **To stop a job,** delete its line or mark it `[-]`.

@@ -111,6 +111,15 @@ test "rain postpones watering in the open, and nothing else" {
     """
 }
 
+test "weekly rain doesn't hold up a job that only mentions watering" {
+  var text = "# A\n- [ ] Fertilise after watering, every 2 weeks, due 2027-01-08\n# Rain\n"
+  for week in 0..9 {
+    today = calendar.show(day("2027-01-07") + 7 * week)
+    text += "- {today}\n"
+    expect rolled(text, today) == text
+  }
+}
+
 test "covering the pot or deleting the rain undoes a postponement" {
   above = each(rain_log + "# Tulsi (covered)\n", "# Tulsi\n")
   expect rolled(above + "- [ ] Water, every 3 days, due 2027-01-09 (2027-01-07 + 2 days for rain)")

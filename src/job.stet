@@ -5,6 +5,7 @@ import ./calendar { Day, Gap, Weekday, Weekdays }
 import ./schedule { Interval, Rule }
 import ./season { Season }
 import ./status { Status }
+import ./watering
 import ./words { Unreadable, Words, starts_with_digit, weekday_named }
 
 pub data Job {
@@ -22,11 +23,7 @@ pub fn Job.is_recurring(self) -> Bool { @rule is not :once }
 
 // `Water the seedlings` and `Evening watering` are, but not `Check water level` or
 // `Water-soluble feed`.
-pub fn Job.is_watering(self) -> Bool {
-  first_word = @name.words().first() else ""
-  is_compound = first_word.has('-') or @key is [_, "soluble" | "tank", ..]
-  (@key is ["water", ..] and not is_compound) or @key.last() is some("watering")
-}
+pub fn Job.is_watering(self) -> Bool { watering.is_named(@name, @key) }
 
 // Whether this job counts from the one with the given key.
 pub fn Job.follows(self, key: [Text]) -> Bool {

@@ -48,7 +48,7 @@ pub fn begins_name(start: [Text], name: [Text]) -> Bool {
 }
 
 // As in sowing, pruning and repotting.
-fn is_ing_form(word: Str, verb: Str) -> Bool {
+pub fn is_ing_form(word: Str, verb: Str) -> Bool {
   stem = word.strip_suffix("ing") else return false
   stem == verb or stem == verb.trim_suffix("e") or stem == verb + verb.last_bytes(1)
 }
