@@ -42,6 +42,18 @@ pub fn without_bullet(line: Str) -> Str {
   if is_numbered { after_number[1..].trim_start() } else { text }
 }
 
+// Puts spaces in place of the emphasis, brackets and long dashes that can cling to a word.
+pub fn without_decoration(text: Str) -> Text {
+  var plain = ""
+  for c in text.chars {
+    plain.push_char(
+      if c is '*' | '_' | '`' | '"' | '[' | ']' | '#' | '|' | '!' | '—' { ' ' } else { c }
+    )
+  }
+
+  plain
+}
+
 pub fn indent(line: Str) -> Str { line[..line.size - line.trim_start().size] }
 
 pub fn indent_width(line: Str) -> Int {

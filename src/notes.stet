@@ -117,7 +117,7 @@ fn Reader.read_line(edit self, at: Size, line: Str) {
     }
   } else if @section is :history(pot) and indent_width == 0 {
     @read_entry(at, line, pot)
-  } else if @section is :pot(pot) and indent_width == 0 {
+  } else if @section is :pot(pot) {
     @read_pot_note(at, line, pot)
   } else if @section is :rain_log {
     @read_rain(at, line)
@@ -129,7 +129,8 @@ fn Reader.read_heading(edit self, at: Size, heading: Heading) {
     _ = @enclosing_pots.pop()
   }
 
-  key = words.key(heading.title)
+  title = markup.without_decoration(heading.title)
+  key = words.key(title)
   if key is ["rain" | "rainfall"] | ["rain" | "rainfall", "log"] {
     @section = :rain_log
     return
@@ -147,7 +148,7 @@ fn Reader.read_heading(edit self, at: Size, heading: Heading) {
     pot.pauses = @notes.pots[outer].pauses
   }
 
-  pot.pauses += season.pauses_in(heading.title) catch e {
+  pot.pauses += season.pauses_in(title) catch e {
     @complain(at, e.reason)
     []
   }
@@ -162,16 +163,22 @@ fn Reader.read_heading(edit self, at: Size, heading: Heading) {
 // Returns none if the heading's words don't say.
 fn says_covered(key: [Text]) -> Bool? {
   at = try key.find_last_where(word => word is "covered" | "uncovered")
-  is_negated = key[..at].last() is some("not" | "un" | "non")
-  key[at] == "covered" and not is_negated
+  is_negated = match key[..at] {
+    [.., "me", "not"] => false  // It's a plant, such as touch-me-not.
+    [.., "not" | "un" | "non"] | [.., "not", "yet"] | [.., "no", "longer"] => true
+    else => false
+  }
+
+  key[at] == "covered" and not is_negated and key[at + 1..] is not ["no"]
 }
 
 // Most notes mean nothing to the program. But it mustn't pass over one that's plainly meant for it.
 fn Reader.read_pot_note(edit self, at: Size, line: Str, pot: Size) {
-  match words.key(markup.without_bullet(line)) {
+  note = markup.without_decoration(markup.without_bullet(line))
+  match words.key(note) {
     ["covered"] | ["covered", "yes"] => @notes.pots[pot].is_covered = true
     ["uncovered"] | ["not", "covered"] | ["covered", "no"] => @notes.pots[pot].is_covered = false
-    ["pause" | "paused", ..] if season.names_pause(line) => {
+    ["pause" | "paused", ..] if season.names_pause(note) => {
       @complain(at, "a pause only counts on a job's line, or in the pot's heading")
     }
     else => {}

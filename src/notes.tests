@@ -65,6 +65,37 @@ test "a pot is covered if its heading says so, or else the heading around it" {
   expect notes.pots.map(pot => pot.is_covered) == [true, true, false, false, false]
 }
 
+test "cover is read whatever is around the word" {
+  covered = each(
+    "# Touch-me-not (covered)",
+    "# Fern [covered]",
+    "# Fern **covered**",
+    "# Fern—covered!",
+    "# Fern (covered, no sun)",
+    "# Fern\n  Covered",
+    "# Fern\n**Covered:** yes",
+  )
+  expect read_today(covered).pots[0].is_covered
+}
+
+test "a pot under a covered heading can say that it's in the open" {
+  open = each(
+    "## Touch-me-not (not covered)",
+    "## Mint (no longer covered)",
+    "## Mint (not yet covered)",
+    "## Mint (covered: no)",
+    "## Mint [un-covered]",
+    "## Mint\nCovered: no",
+    "## Mint\n- Uncovered",
+  )
+  expect not read_today("# Balcony (covered)\n{open}").pots[1].is_covered
+}
+
+test "a heading's pause is read whatever is around it" {
+  notes = read_today(each("# Lily [pause Jan]", "# Lily—pause Jan", "# Lily *pause Jan*"))
+  expect notes.pots[0].pauses == [Season { first: 101, last: 131 }]
+}
+
 test "rain is read in any order, and dry days, forecasts and rain lilies aren't rain" {
   notes = read_today("""
     # Rain
