@@ -16,6 +16,7 @@ table Name | text: Str {
   feed     | "Feed"
   sow      | "Sow"
   awkward  | "Keep waiting"
+  mention  | "Mulch after Watering"
 }
 
 table Schedule | text: Str {
@@ -131,6 +132,12 @@ test "in each pot, a recurring job has one open box, and each tick is in the his
   }
 }
 
+// A job's line apart from its date, and from the commas that a rewrite adds.
+fn without_status(line: Str) -> Text {
+  (job, remark) = line.cut_text(" -- ")
+  job.cut_text(", due").0.cut_text(", waiting").0.replace(",", "") + (remark else "")
+}
+
 test "rain changes only watering in the open, and the jobs that follow it" (
   lines: List<Line>,
   rain: List<January>,
@@ -139,10 +146,15 @@ test "rain changes only watering in the open, and the jobs that follow it" (
   (dry, wet) = (by_pot(rolled(lines, [], today.text)), by_pot(rolled(lines, rain, today.text)))
   for at in 2..dry.size {
     wet_lines = wet[at].lines()
+    expect wet_lines.size == dry[at].lines().size
     for number, line in dry[at].lines() {
-      is_watered_by_rain = line.contains("Water") and not dry[at].starts_with("## Fern")
+      is_watered_by_rain = line.contains("[ ] Water") and not dry[at].starts_with("## Fern")
       awaits_rain = line.contains("after rain, waiting")
-      expect wet_lines[number] == line or is_watered_by_rain or awaits_rain
+      if is_watered_by_rain or awaits_rain {
+        expect without_status(wet_lines[number]) == without_status(line)
+      } else {
+        expect wet_lines[number] == line
+      }
     }
   }
 }

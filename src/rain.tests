@@ -1,0 +1,79 @@
+// Tries the rain rule on whole files. The tables say which names are watering and which pots are
+// covered, so nothing here takes the program's word for either.
+import ./garden
+import ./helpers { day }
+
+table Name         | text: Str                     | is_watering: Bool {
+  plain            | "Water"                       | true
+  shouted          | "WATER the seedlings"         | true
+  evening          | "Evening watering"            | true
+  timed            | "Water after repotting"       | true
+  feed             | "Feed"                        | false
+  mention          | "Fertilise after watering"    | false
+  unlisted_mention | "Loosen soil before watering" | false
+  equipment        | "Check drip watering"         | false
+  can              | "Clean watering can"          | false
+  level            | "Top up water"                | false
+  melon            | "Watermelon support"          | false
+  compound         | "Water-soluble tonic"         | false
+  tank             | "Water tank"                  | false
+  both             | "Water and feed"              | false
+  lily             | "Water lily: prune"           | false
+}
+
+// `postponed` is what rain on Wednesday the 6th makes of a watering that's due on the 7th.
+table Schedule | text: Str               | postponed: Str {
+  once         | ""                      | "2027-01-08 (2027-01-07 + 1 day for rain)"
+  interval     | ", every 3 days"        | "2027-01-09 (2027-01-07 + 2 days for rain)"
+  weekly       | ", every Mon and Thu"   | "2027-01-11 (2027-01-07 + 4 days for rain)"
+  after_sowing | ", 4 days after sowing" | "2027-01-08 (2027-01-07 + 1 day for rain)"
+  after_rain   | ", 4 days after rain"   | "2027-01-10 (2027-01-07 + 3 days for rain)"
+}
+
+// A pot that doesn't say is like the one around it.
+table Cover  | text: Str                                 | is_covered: Bool? {
+  unsaid     | "Tulsi"                                   | none
+  in_a_word  | "Recovered rose"                          | none
+  in_a_note  | "Methi\nCovered the seeds with cocopeat." | none
+  heading    | "Fern (covered)"                          | true
+  bracketed  | "Fern [COVERED]"                          | true
+  after_not  | "Touch-me-not (covered)"                  | true
+  with_pause | "Lily (pause Jun, covered)"               | true
+  line       | "Fern\n- Covered: yes"                    | true
+  moved_in   | "Fern (uncovered)\nCovered"               | true
+  uncovered  | "Chilli, uncovered"                       | false
+  negated    | "Mint (not covered)"                      | false
+  moved_out  | "Mint (covered)\nCovered: no"             | false
+}
+
+// Rolls the jobs below the given headings, and expects the exact notes that come out.
+fn check_rain(headings: Str, is_covered: Bool, names: [Name], schedules: [Schedule]) {
+  var before = "# Rain\n- 2027-01-06\n- 2027-01-03\n{headings}\n"
+  var after = copy before
+  for name in names {
+    for schedule in schedules {
+      line = "- [ ] {name.text}{schedule.text}, due"
+      due = if name.is_watering and not is_covered { schedule.postponed } else { "2027-01-07" }
+      before += "{line} 2027-01-07\n"
+      after += "{line} {due}\n"
+    }
+  }
+
+  expect garden.roll_forward(before, day("2027-01-07")).text == after
+}
+
+test "for every name, schedule and cover, rain postpones just the watering in the open" {
+  cover = each(Cover.all)
+  check_rain("# {cover.text}", cover.is_covered else false, Name.all, Schedule.all)
+}
+
+test "cover comes from the nearest heading that says, and never from a neighbour" (
+  outer: Cover,
+  middle: Cover,
+  neighbour: Cover,
+  own: Cover,
+) {
+  headings = "# {outer.text}\n## {middle.text}\n### {neighbour.text}\n#### History\n### {own.text}"
+  is_covered = own.is_covered else middle.is_covered else outer.is_covered else false
+  check_rain(headings, is_covered, [:plain, :feed], [:interval])
+}
