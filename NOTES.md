@@ -27,7 +27,8 @@
 - An overdue job keeps its date and is listed as late. Missed occurrences don't pile up.
 - A new job with an interval counts from its last history entry, or else is due today. A new job on
   weekdays is due on the first of them from today.
-- A weekday job that's ticked ahead of its next day isn't asked for again on that day.
+- A weekday job that's ticked ahead of its next day isn't asked for again on that day. Once its
+  planned day has come, its next day is the one that it was postponed to.
 - Changing a job's schedule leaves the date on its line alone, until it's ticked or she deletes it.
 - A postponement is worked out afresh in each run, so correcting the rain, the cover or the pause
   undoes it. If she changes the postponed date, that date becomes the planned one.

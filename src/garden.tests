@@ -132,6 +132,12 @@ test "a postponed date that she has changed is hers" {
     == above + "- [ ] Water, every 3 days, due 2027-01-15 (2027-01-07 + 2 days for rain)"
 }
 
+test "a weekday job that's ticked ahead of its postponed day isn't asked for on that day" {
+  line = "- [x] Water, every Mon and Thu, due 2027-01-11 (2027-01-07 + 4 days for rain)"
+  expect line_of(rolled("{rain_log}# Tulsi\n{line}", "2027-01-10"), "Water")
+    == "- [ ] Water, every Mon and Thu, due 2027-01-14"
+}
+
 test "a date in a pause moves to the first free day after it" {
   expect rolled("""
     # Rose (pause Jan)

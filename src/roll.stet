@@ -234,15 +234,14 @@ pub proof fn status_is_settled(
 
 // A date that's already on an open line stands, since she may have chosen it herself.
 fn plan(job: Job, standing: Standing, completions: Completions, rain: [Day], today: Day) -> Status {
-  written = standing.status.planned_day()
-  if standing.ticked is none and written is some(day) { return :due(day) }
+  if standing.ticked is none and standing.status.planned_day() is some(day) { return :due(day) }
 
   last_done = if completions.get(job.key) is some(days) { days.max() } else { none }
   match job.rule {
     :once => :undated
     :interval(interval) => :due(schedule.first_by_interval(interval, last_done, today))
     :weekly(weekdays) => if standing.ticked is not none and last_done is some(done) {
-      :due(schedule.next_by_weekday(weekdays, done, written))
+      :due(schedule.next_by_weekday(weekdays, done, standing.status.day_served_by(done)))
     } else {
       :due(schedule.first_by_weekday(weekdays, last_done, today))
     }

@@ -26,6 +26,12 @@ pub fn Status.planned_day(self) -> Day? {
   }
 }
 
+// The day that a tick on `done` stands in for. Once the planned day has come, that's the day that
+// the job was postponed to.
+pub fn Status.day_served_by(self, done: Day) -> Day? {
+  if @planned_day() is some(planned) and done < planned { planned } else { @due_day() }
+}
+
 pub fn Status.text(self) -> Text? {
   match self {
     :undated => none
