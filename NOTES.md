@@ -46,6 +46,9 @@
 - A job that follows an event says `waiting` when there's nothing to count from. A new one counts from
   the latest event. After that each sowing gets its turn, and a tick also clears any others that
   have fallen due. A tick of a job that follows rain clears all the rain before that day.
+- If she moves such a job's date, its tick clears the sowings that are due by that date. It clears
+  the next one only if the date is nearest to that one's, and the history shows that the earlier
+  ones have had their turns.
 - A job that follows a name which the pot and its history don't have is reported.
 - Lines in one pot with the same name, schedule and pauses are one job, whatever their case. They're
   merged into the first, with all their remarks. The latest tick decides its date, or else the

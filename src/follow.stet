@@ -34,21 +34,51 @@ pub fn first_status(events: [Day], gap: Gap, last_done: Day?) -> Status {
 
 // Returns the last event that a tick takes care of. That's the one that its planned day came from,
 // or any later one that's at least `ripe_after` days old, so a long absence leaves no backlog.
-pub fn counted_by_tick(events: [Day], gap: Gap, ripe_after: Gap, planned: Day, done: Day) -> Day? {
+// `ticks` are all the days on which the job was done.
+pub fn counted_by_tick(
+  events: [Day],
+  gap: Gap,
+  ripe_after: Gap,
+  planned: Day,
+  done: Day,
+  ticks: [Day],
+) -> Day? {
   // A tick never uses up an event that came after it.
   claim if result is some(counted) { counted <= done and events.has(counted) }
 
   past = events.filter(event => event <= done)
 
-  // She may have moved the date by hand, so it needn't match an event exactly.
-  own = try past.min_by(event => ((event + gap - planned).abs(), event))
-  past.filter(event => event <= own or event + ripe_after <= done).max()
+  // She may have moved the date by hand, so it needn't match an event exactly. If an earlier event
+  // hasn't had its turn, she has put that one off, and hasn't brought the nearest one forward.
+  nearest = try past.min_by(event => ((event + gap - planned).abs(), event))
+  is_put_off = nearest + gap > planned
+    and next_in_turn(past, ripe_after, ticks.filter(tick => tick < done)) is some(next)
+    and next < nearest
+  through = if is_put_off { nearest - 1 } else { nearest }
+  past.filter(event => event <= through or event + ripe_after <= done).max()
+}
+
+// Returns the oldest event that the ticks haven't taken care of. Each tick takes the oldest that's
+// left, and any others that are ripe.
+fn next_in_turn(events: [Day], ripe_after: Gap, ticks: [Day]) -> Day? {
+  var left = events.sorted().reversed()
+  for tick in ticks.sorted() {
+    own = try left.last()
+    if own > tick { continue }
+    while left.last() is some(event) and (event == own or event + ripe_after <= tick) {
+      _ = left.pop()
+    }
+  }
+
+  left.last()
 }
 
 expect after_next_event([20, 10, 5], 3, 5) == :due(13)
 expect after_next_event([5], 3, 5) == :waiting(5)
 expect first_status([20, 10], 3, 12) == :due(23)
 expect first_status([20, 10], 3, 23) == :waiting(20)
-expect counted_by_tick([0, 14, 28], 30, 30, planned: 30, done: each(25, 30, 43)) == 0
-expect counted_by_tick([0, 14, 28], 30, 30, planned: 30, done: 44) == 14
-expect counted_by_tick([10], 3, 3, planned: 13, done: 9) is none
+expect counted_by_tick([0, 14, 28], 30, 30, planned: 30, done: each(25, 30, 43), ticks: []) == 0
+expect counted_by_tick([0, 14, 28], 30, 30, planned: 30, done: 44, ticks: []) == 14
+expect counted_by_tick([10], 3, 3, planned: 13, done: 9, ticks: []) is none
+expect next_in_turn([28, 0, 14, 0], 30, ticks: [25, -5]) == 14
+expect next_in_turn([28, 0, 14, 0], 30, ticks: [44]) == 28

@@ -210,6 +210,28 @@ test "each of several sowings gets its harvest, but an absence leaves no backlog
     .ends_with("waiting (last counted 2027-02-04)")
 }
 
+// The harvests are due on 31 January and 14 February.
+const two_sowings = """
+  # A
+  - [ ] Harvest, 30 days after sowing, due 2027-01-31
+  ## History
+  - 2027-01-01 Sow
+  - 2027-01-15 Sow
+  """
+
+test "putting one harvest off doesn't drop the next" {
+  moved = calendar.show(day("2027-01-31") + each(1..14))
+  text = rolled(tick(two_sowings.replace("2027-01-31", moved), "Harvest"), moved)
+  expect line_of(text, "Harvest").ends_with("due 2027-02-14")
+}
+
+test "a second harvest that she brings forward isn't asked for again" {
+  first = rolled(tick(two_sowings, "Harvest"), each("2027-01-28", "2027-01-31", "2027-02-03"))
+  moved = calendar.show(day("2027-02-14") - each(1..7))
+  second = rolled(tick(first.replace("2027-02-14", moved), "Harvest"), moved)
+  expect line_of(second, "Harvest").ends_with("waiting (last counted 2027-01-15)")
+}
+
 test "a job that follows rain isn't put off by more of it, unless it's watering" {
   var text = rolled("# A\n- [ ] Spray 3 days after rain\n- [ ] Water 3 days after rain\n# Rain\n")
   text = rolled(text + "- 2027-01-08\n- 2027-01-09\n", "2027-01-09")

@@ -236,7 +236,8 @@ pub proof fn status_is_settled(
 fn plan(job: Job, standing: Standing, completions: Completions, rain: [Day], today: Day) -> Status {
   if standing.ticked is none and standing.status.planned_day() is some(day) { return :due(day) }
 
-  last_done = if completions.get(job.key) is some(days) { days.max() } else { none }
+  ticks: [Day] = completions.get(job.key) else []
+  last_done = ticks.max()
   match job.rule {
     :once => :undated
     :interval(interval) => :due(schedule.first_by_interval(interval, last_done, today))
@@ -251,10 +252,10 @@ fn plan(job: Job, standing: Standing, completions: Completions, rain: [Day], tod
         if job.follows(key) { events.extend(days) }
       }
 
-      plan_after(events, gap, gap, standing, last_done)
+      plan_after(events, gap, gap, standing, ticks)
     }
     // Doing it once takes care of all the rain before that day.
-    :after_rain(gap) => plan_after(rain, gap, min(gap, 1), standing, last_done)
+    :after_rain(gap) => plan_after(rain, gap, min(gap, 1), standing, ticks)
   }
 }
 
@@ -263,8 +264,9 @@ fn plan_after(
   gap: Gap,
   ripe_after: Gap,
   standing: Standing,
-  last_done: Day?,
+  ticks: [Day],
 ) -> Status {
+  last_done = ticks.max()
   before_tick = match standing.status {
     :undated => follow.first_status(events, gap, last_done)
     :waiting(counted) => follow.after_next_event(events, gap, counted)
@@ -277,7 +279,7 @@ fn plan_after(
   follow.after_next_event(
     events,
     gap,
-    follow.counted_by_tick(events, gap, ripe_after, planned, done),
+    follow.counted_by_tick(events, gap, ripe_after, planned, done, ticks),
   )
 }
 
