@@ -1,99 +1,306 @@
 // Plays months of gardening through the program, beside a model that lives through each day in
-// turn, and compares what the two say there is to do.
-import time
+// turn, and compares the dates and the to-do lists of the two. The model uses none of its code.
+import time { Date, DayNumber }
 import ./garden
 
+// The checkboxes are in the order of `Chore`.
 const first_notes = """
+  # Rain
   # Methi
   - [ ] Water every 3 days
+  - [ ] Water deeply every Tue and Sat
   - [ ] Weed every Mon and Thu
   - [ ] Feed every 2 weeks, pause Jun-Sep
+  - [ ] Mulch after watering, every 2 weeks
   - [ ] Sow every 20 days
   - [ ] Thin 10 days after sowing
+  - [ ] Water seedlings 5 days after sowing
   - [ ] Drain 1 day after rain
+  # Bulbs (pause 20 Dec-10 Jan)
+  ## Lily
+  - [ ] Water every Mon and Thu
+  - [ ] Feed every 5 days, pause 15 Feb-Mar
+  - [ ] Spray 3 days after rain
+  - [ ] Water deeply 4 days after rain
   # Fern (covered)
-  - [ ] Water fern every 3 days
-  # Rain
+  - [ ] Water every 3 days
+  - [ ] Water deeply every Tue and Sat, pause Nov-Feb
 
   """
 
-table Chore  | label: Str                   | checkbox: Str {
-  water      | "Methi: Water"               | "Water,"
-  weed       | "Methi: Weed"                | "Weed,"
-  feed       | "Methi: Feed"                | "Feed,"
-  sow        | "Methi: Sow"                 | "Sow,"
-  thin       | "Methi: Thin"                | "Thin,"
-  drain      | "Methi: Drain"               | "Drain,"
-  water_fern | "Fern (covered): Water fern" | "Water fern,"
+type Timing = days(Int) | weekdays(Int, Int) | after_sowing(Int) | after_rain(Int)
+type Rest = no_rest | monsoon | new_year | new_year_and_spring | winter
+
+// `wet_days` is for how many days rain does the job for her, counting the day that it falls.
+table Chore  | label: Str                     | timing: Timing    | wet_days: Int | rest: Rest {
+  water      | "Methi: Water"                 | :days(3)          | 3             | :no_rest
+  soak       | "Methi: Water deeply"          | :weekdays(2, 6)   | 2             | :no_rest
+  weed       | "Methi: Weed"                  | :weekdays(1, 4)   | 0             | :no_rest
+  feed       | "Methi: Feed"                  | :days(14)         | 0             | :monsoon
+  mulch      | "Methi: Mulch after watering"  | :days(14)         | 0             | :no_rest
+  sow        | "Methi: Sow"                   | :days(20)         | 0             | :no_rest
+  thin       | "Methi: Thin"                  | :after_sowing(10) | 0             | :no_rest
+  sprinkle   | "Methi: Water seedlings"       | :after_sowing(5)  | 2             | :no_rest
+  drain      | "Methi: Drain"                 | :after_rain(1)    | 0             | :no_rest
+  water_lily | "Lily: Water"                  | :weekdays(1, 4)   | 2             | :new_year
+  feed_lily  | "Lily: Feed"                   | :days(5)          | 0             | :new_year_and_spring
+  spray_lily | "Lily: Spray"                  | :after_rain(3)    | 0             | :new_year
+  soak_lily  | "Lily: Water deeply"           | :after_rain(4)    | 4             | :new_year
+  water_fern | "Fern (covered): Water"        | :days(3)          | 0             | :no_rest
+  soak_fern  | "Fern (covered): Water deeply" | :weekdays(2, 6)   | 0             | :winter
 }
 
-// Each job's countdowns, in days. It's due when one of them has run out.
-type Model { date: time.Date, countdowns: Map<Chore, List<Int>> }
+fn date_of(day: DayNumber) -> Date { Date.from_day_number(day) }
 
-fn Model.is_due(self, chore: Chore) -> Bool { @countdowns[chore].any(left => left <= 0) }
+fn Rest.covers(self, date: Date) -> Bool {
+  (month, day) = (date.month, date.day)
+  match self {
+    :no_rest => false
+    :monsoon => month is 6..=9
+    :winter => month is 11 | 12 | 1 | 2
+    :new_year => (month, day) is (12, 20..=31) | (1, 1..=10)
+    :new_year_and_spring => Rest.new_year.covers(date) or (month, day) is (2, 15..=29) | (3, _)
+  }
+}
 
-fn Model.next_day(edit self, is_raining: Bool) {
-  @date = @date.plus_days(1) else panic("the diary is short")
-  for chore in Chore.all {
-    @countdowns[chore] = @countdowns[chore].map(left => left - 1)
+fn Timing.allows(self, day: DayNumber) -> Bool {
+  self is not :weekdays(a, b) or [a, b].has(date_of(day).weekday())
+}
+
+// How one chore is getting on.
+data Progress {
+  planned: DayNumber? = none,
+  due_since: DayNumber? = none,
+  was_held: Bool = false,                     // by rain or a pause
+  written: DayNumber? = none,                 // the date that she can see on its line
+  turns: List<DayNumber> = [],                // when each sowing or rain calls for it
+  last_tick: (DayNumber, DayNumber)? = none,  // since the last run: when done, and when planned
+}
+
+fn Progress.live_through(edit self, chore: Chore, day: DayNumber, last_rain: DayNumber?) {
+  if @planned is not some(planned) or day < planned { return }
+  is_wet = last_rain is some(rain) and day - rain < chore.wet_days
+  if is_wet or chore.rest.covers(date_of(day)) {
+    @due_since = none
+    @was_held = true
+  } else if @due_since is none and (chore.timing.allows(day) or not @was_held) {
+    @due_since = day
+  }
+}
+
+fn Progress.plan(edit self, planned: DayNumber?) {
+  self = Progress { ..self, planned, due_since: none, was_held: false }
+}
+
+fn Progress.add_turn(edit self, day: DayNumber) {
+  @turns.push(day)
+  if @planned is none { @plan(day) }
+}
+
+fn Progress.finish(edit self, timing: Timing, today: DayNumber) {
+  planned = @planned else panic("she only does a chore that has a date")
+  @last_tick = (today, planned)
+  match timing {
+    :days(gap) => @plan(today + gap)
+    :weekdays(_, _) => {
+      coming = List.filled_by(14, ahead => today + 1 + ahead).filter(day => timing.allows(day))
+      is_early = coming[0] == planned or (planned <= today and @written == coming[0])
+      @plan(coming[if is_early { 1 } else { 0 }])
+    }
+    :after_sowing(_) => {
+      @turns.retain(turn => turn > planned and turn > today)
+      @plan(@turns.first())
+    }
+    :after_rain(gap) => {
+      @turns.retain(turn => turn > planned and turn - gap == today)
+      @plan(@turns.first())
+    }
+  }
+}
+
+type Model {
+  today: DayNumber,
+  chores: Map<Chore, Progress>,
+  last_rain: DayNumber? = none,
+  last_sowing: DayNumber? = none,
+}
+
+fn Model.new(today: DayNumber) -> Model {
+  var model = Model { today, chores: Map.of(Chore.all, chore => (chore, Progress {})) }
+  for chore in Chore.all.filter(it => it.timing is :days(_) | :weekdays(_, _)) {
+    var first = today
+    while not chore.timing.allows(first) { first += 1 }
+    model.move_date(chore, first)
   }
 
-  if @date.weekday() is 1 | 4 { @countdowns[:weed] = [0] }
-  if 6 <= @date.month <= 9 and @is_due(:feed) { @countdowns[:feed] = [1] }
-  if is_raining {
-    @countdowns[:water] = [3]
-    @countdowns[:drain].push(1)
+  model
+}
+
+fn Model.next_day(edit self, is_raining: Bool) {
+  @today += 1
+  if is_raining { @last_rain = @today }
+  for chore in Chore.all {
+    edit progress = @chores[chore]
+    if is_raining and chore.timing is :after_rain(gap) { progress.add_turn(@today + gap) }
+    progress.live_through(chore, @today, @last_rain)
   }
 }
 
 fn Model.finish(edit self, chore: Chore) {
-  @countdowns[chore].retain(left => left > 0)
-  match chore {
-    :water | :water_fern => @countdowns[chore] = [3]
-    :feed => @countdowns[chore] = [14]
-    :sow => {
-      @countdowns[chore] = [20]
-      @countdowns[:thin].push(10)
+  @chores[chore].finish(chore.timing, @today)
+  if chore is not :sow or @last_sowing == @today { return }
+  @last_sowing = @today
+  for other in Chore.all {
+    :after_sowing(gap) = other.timing else continue
+
+    // One run's ticks have no order within a day, and the sowing counts as the first of them.
+    is_cleared = @chores[other].last_tick is some((done, planned))
+      and done == @today
+      and @today + gap <= planned
+    if not is_cleared { @chores[other].add_turn(@today + gap) }
+  }
+}
+
+fn Model.move_date(edit self, chore: Chore, day: DayNumber) {
+  edit progress = @chores[chore]
+  progress.plan(day)
+  progress.written = day
+  progress.live_through(chore, @today, @last_rain)
+}
+
+// When the chore fell due, or when it will if there's no more rain.
+fn Model.forecast(self, chore: Chore) -> DayNumber? {
+  var progress = copy @chores[chore], day = @today
+  while progress.planned is not none and progress.due_since is none {
+    day += 1
+    progress.live_through(chore, day, @last_rain)
+  }
+
+  progress.due_since
+}
+
+fn Model.to_do(self) -> List<Text> {
+  Chore.all.filter_map(chore => {
+    late = @today - try @chores[chore].due_since
+    match late {
+      0 => "  {chore.label}"
+      1 => "  {chore.label} (1 day late)"
+      else => "  {chore.label} ({late.with_commas()} days late)"
     }
-    :weed | :thin | :drain => {}
+  })
+}
+
+// Her notes beside the model, and what she has done since the last run.
+type Diary { model: Model, lines: List<Text>, done: Map<Chore, DayNumber> = Map() }
+
+fn lines_of(text: Str) -> List<Text> { text.lines().map(line => Text(line)) }
+
+// The index of each chore's line.
+fn Diary.checkboxes(self) -> List<Int> {
+  List.filled_by(@lines.size, at => at).filter(at => @lines[at].starts_with("- ["))
+}
+
+fn Diary.pass(edit self, days: Int, starts_with_rain: Bool) {
+  for passed in 0..days {
+    is_raining = starts_with_rain and passed == 0
+    @model.next_day(is_raining)
+    if is_raining { @lines.insert(1, "- {date_of(@model.today)}") }  // Her log is newest first.
   }
 }
 
-type Absence = Int where 0 <= it <= 150
-
-// Some days pass, with or without rain on the first of them. Then she does those of her chosen
-// jobs that are due, and runs the program.
-data Visit { absence: Absence, has_rained: Bool, chosen: List<Chore> }
-
-fn without_lateness(line: Str) -> Str {
-  if line.ends_with("late)") { line.cut_last_text(" (").0 } else { line }
+// She may do a chore early, on time or late.
+fn Diary.finish(edit self, chore: Chore) {
+  if @done.has(chore) or @model.chores[chore].planned is none { return }
+  @done[chore] = @model.today
+  @model.finish(chore)
 }
 
-test "the to-do list matches a day-by-day model" (visits: List<Visit>) {
-  var model = Model {
-    date: time.Date { year: 2027, month: 5, day: 3 },  // It's a Monday.
-    countdowns: Map.of(Chore.all, chore => (chore, if chore is :thin | :drain { [] } else { [0] })),
+fn Diary.move_date(edit self, chore: Chore, day: DayNumber) {
+  progress = @model.chores[chore]
+  if @done.has(chore) or progress.written is none { return }
+
+  // A turn that's brought forward can look just like the one before it, so garden.tests has those.
+  if progress.turns.first() is some(turn) and day < turn { return }
+
+  @model.move_date(chore, day)
+  at = @checkboxes()[Int(chore)]
+  @lines[at] = "{@lines[at].cut_text(", due").0}, due {date_of(day)}"
+}
+
+fn Diary.run_and_compare(edit self) {
+  today = @model.today
+  for chore, day in @done {
+    at = @checkboxes()[Int(chore)]
+    @lines[at] = @lines[at].replace_first("[ ]", "[x]") + match today - day {
+      0 => ""
+      1 => ", done yesterday"
+      else => ", done {date_of(day)}"
+    }
   }
 
-  var text = garden.roll_forward(first_notes, model.date.day_number()).text
+  @done.clear()
+  rolled = garden.roll_forward(@lines.join("\n"), today)
+  @lines = lines_of(rolled.text)
+  expect rolled.problems.is_empty()
+  expect rolled.text.count("[ ]") == Chore.all.size
+  expect rolled.report.filter(line => line.starts_with("  ")) == @model.to_do()
+
+  for index, at in @checkboxes() {
+    chore = Chore.all[index]
+    due = @model.forecast(chore)
+    written = @lines[at].cut_text(", due ").1.map(rest => Text(rest.first_bytes(10)))
+    expect (chore, written) == (chore, due.map(day => "{date_of(day)}"))
+    @model.chores[chore].written = due
+    @model.chores[chore].last_tick = none
+  }
+}
+
+type FewDays = Int where 0 <= it <= 4
+type Fortnight = Int where 0 <= it <= 14
+type Months = Int where 0 <= it <= 150
+type Absence = overnight | short(FewDays) | long(Months)
+
+// Some days pass, with or without rain on the first of them. Then she does some chores and moves
+// some dates. If she doesn't run the program, her ticks get their `done` dates at a later visit.
+data Visit {
+  absence: Absence,
+  has_rained: Bool,
+  does_all_due: Bool,
+  chosen: List<Chore>,
+  moved: List<(Chore, Fortnight)>,
+  is_run: Bool,
+}
+
+// Each is shortly before a pause begins or ends.
+table Start       | date: Str {
+  before_monsoon  | "2027-05-03"
+  in_monsoon      | "2027-09-25"
+  before_new_year | "2027-12-15"
+  in_new_year     | "2028-01-04"
+  before_leap_day | "2028-02-13"
+}
+
+test "the dates and the to-do list match a day-by-day model" (start: Start, visits: List<Visit>) {
+  first_day = Date.parse(start.date) else panic("a start is a real date")
+  var diary = Diary { model: Model(first_day.day_number()), lines: lines_of(first_notes) }
+  diary.run_and_compare()
   for visit in visits {
-    for passed in 0..visit.absence {
-      is_raining = visit.has_rained and passed == 0
-      model.next_day(is_raining)
-      if is_raining { text += "- {model.date}\n" }
+    days = match visit.absence {
+      :overnight => 1
+      :short(few) => few
+      :long(many) => many
     }
 
-    for chore in visit.chosen {
-      if not model.is_due(chore) { continue }
-      model.finish(chore)
-      text = text.replace_first("[ ] {chore.checkbox}", "[x] {chore.checkbox}")
+    diary.pass(days, visit.has_rained)
+    due = Chore.all.filter(chore => diary.model.chores[chore].due_since is not none)
+    if visit.does_all_due {
+      for chore in due { diary.finish(chore) }
     }
 
-    rolled = garden.roll_forward(text, model.date.day_number())
-    text = rolled.text
-    to_do = rolled.report.filter_map(line => without_lateness(try line.strip_prefix("  ")))
-    expect to_do == Chore.all.filter(chore => model.is_due(chore)).map(chore => chore.label)
-    expect rolled.problems.is_empty()
-    expect text.count("[ ]") == Chore.all.size
+    for chore in visit.chosen { diary.finish(chore) }
+    for (chore, ahead) in visit.moved { diary.move_date(chore, diary.model.today + ahead) }
+    if visit.is_run { diary.run_and_compare() }
   }
+
+  diary.run_and_compare()
 }
