@@ -51,10 +51,11 @@
   ones have had their turns. A sowing that's ticked with it, for the same day, counts as before it.
 - A job that follows a name which the pot and its history don't have is reported.
 - Lines in one pot with the same name, schedule and pauses are one job, whatever their case. They're
-  merged into the first, with all their remarks. The latest tick decides its date, or else the
+  merged into the first, with their remarks in order. The latest tick decides its date, or else the
   earliest date. With another schedule or pause, it's another job, but they share their history.
 - A name that sounds like a schedule, such as `Feed monthly` or `Water twice a week`, is reported and
   isn't taken for a one-off. Gaps are in days or weeks.
 - A history is a `History` heading at a deeper level than its pot's. New entries go at its end.
-- A job's line gets commas between its parts when it's rewritten. Lines in a ``` block are ignored.
+- A job's line gets commas between its parts when it's rewritten. Lines in a ``` block are ignored,
+  if its fences aren't indented.
 - If a date would fall after the year 9999, nothing is saved.

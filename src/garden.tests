@@ -72,6 +72,11 @@ test "copies of a job become one open checkbox, and no tick or remark is lost" {
       """
 }
 
+test "merged copies keep their remark lines in her order" {
+  job = "- [ ] Feed, weekly, due 2027-01-09\n"
+  expect rolled("# A\n{job}  first\n{job}  second\n") == "# A\n{job}  first\n  second\n"
+}
+
 test "stopped and unreadable jobs stay as they are" {
   text = "# A\n- [-] Water daily\n- [x] Feed every 2 wekes\n  my remark\n"
   expect rolled(text) == text

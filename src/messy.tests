@@ -2,75 +2,11 @@
 import ./garden
 import ./helpers { day }
 import ./markup
+import ./untidy { January, Line, Name, Schedule, date, without_status }
 
-table Heading | text: Str {
-  terrace     | "# Terrace"
-  open        | "## Tulsi"
-  covered     | "## Fern (covered)"
-  paused      | "## Rose (pause 5 Jan-20 Jan)"
-  history     | "### History"
-}
-
-table Name | text: Str {
-  water    | "Water"
-  feed     | "Feed"
-  sow      | "Sow"
-  awkward  | "Keep waiting"
-  mention  | "Mulch after Watering"
-}
-
-table Schedule | text: Str {
-  once         | ""
-  interval     | " every 3 days"
-  weekly       | " every Mon and Thu"
-  seasonal     | " every 5 days, pause Dec-9 Jan"
-  after_sowing | " 4 days after sowing"
-  after_rain   | " 2 days after rain"
-}
-
-table Indent | text: Str {
-  flush      | ""
-  spaces     | "  "
-  tab        | "\t"
-}
-
-type January = Int where 1 <= it <= 15
-
-fn date(in_january: January) -> Text { "2027-01-{in_january.zero_pad(2)}" }
-
-data JobLine { name: Name, schedule: Schedule, is_ticked: Bool, due: January?, has_remark: Bool }
-
-type Line =
-  | heading(Heading)
-  | job(Indent, JobLine)
-  | note(Indent)
-  | entry(Name, January)
-  | mistyped
-  | fence
-  | blank
-
-// Every remark and note has its own number, so that a test can look for it afterwards.
 fn text_of(lines: [Line]) -> Text {
   var text = "# Garden\n"
-  for at, line in lines {
-    text += match line {
-      :heading(heading) => heading.text
-      :job(indent, job) => {
-        box = if job.is_ticked { "[x]" } else { "[ ]" }
-        due = if job.due is some(when) { ", due {date(when)}" } else { "" }
-        remark = if job.has_remark { " -- <{at}>" } else { "" }
-        "{indent.text}- {box} {job.name.text}{job.schedule.text}{due}{remark}"
-      }
-      :note(indent) => "{indent.text}<{at}>"
-      :entry(name, when) => "- {date(when)} {name.text} -- <{at}>"
-      :mistyped => "- [x] Prune every 2 wekes -- <{at}>"
-      :fence => "```"
-      :blank => ""
-    }
-
-    text += "\n"
-  }
-
+  for at, line in lines { text += "{line.text(at)}\n" }
   text
 }
 
@@ -121,7 +57,10 @@ test "in each pot, a recurring job has one open box, and each tick is in the his
   expect after.size == before.size
   for at, pot in before {
     for name in Name.all {
-      expect after[at].count("- 2031-01-06 {name.text}") == pot.count("[x] {name.text}")
+      ticked = pot.lines().filter(line => line.contains("[x] {name.text}"))
+      earlier = ticked.count(line => line.contains("done yesterday"))
+      expect after[at].count("- 2031-01-05 {name.text}") == earlier
+      expect after[at].count("- 2031-01-06 {name.text}") == ticked.size - earlier
       expect not after[at].contains("[x] {name.text}")
       for schedule in Schedule.all.filter(it => it is not :once) {
         job = name.text + schedule.text
@@ -130,12 +69,6 @@ test "in each pot, a recurring job has one open box, and each tick is in the his
       }
     }
   }
-}
-
-// A job's line apart from its date, and from the commas that a rewrite adds.
-fn without_status(line: Str) -> Text {
-  (job, remark) = line.cut_text(" -- ")
-  job.cut_text(", due").0.cut_text(", waiting").0.replace(",", "") + (remark else "")
 }
 
 test "rain changes only watering in the open, and the jobs that follow it" (

@@ -29,13 +29,18 @@ pub fn Draft.apply(edit self, pot: Pot, outcomes: [Outcome], today: Day) {
   for at, item in pot.items {
     if outcomes[at] is :open(status) {
       @write_open(item, status, extra_remarks.get(at) else [])
-      if extra_lines.get(at) is some(lines) { @slots[item.line].add(lines) }
+      if extra_lines.get(at) is some(lines) { @slots[last_kept_line(item)].add(lines) }
     } else {
       @slots[item.line].clear()
     }
   }
 
   if not entries.is_empty() { @add_history(pot, entries) }
+}
+
+// A ticked job's remark lines go to the history, and an open one's stay.
+fn last_kept_line(item: Item) -> Size {
+  if item.is_ticked { item.line } else { item.remark_lines.last() else item.line }
 }
 
 fn Draft.write_open(edit self, item: Item, status: Status, extra_remarks: [Text]) {
