@@ -1,4 +1,6 @@
 // Decides what becomes of each of a pot's checkboxes.
+part proofs/roll
+
 import ./calendar { Day, Gap }
 import ./follow
 import ./job { Job }
@@ -69,6 +71,35 @@ pub fn roll(pot: Pot, rain: [Day], today: Day) -> List<Outcome> {
     }
   }
 
+  claim if succeeds {
+    every at, item in pot.items {
+      if result[at] is :open(status) { respects_pauses(status, item.job, pot, today) }
+    }
+  }
+
+  // Each open checkbox has its own job's status, so what's proved of that holds of the outcomes.
+  claim if succeeds {
+    firsts = first_occurrences(pot.items)
+    standings = standings_of(pot.items, firsts, today)
+    completions = completions_in(pot, today)
+    every at, item in pot.items {
+      if is_kept(item, firsts[at] == at) {
+        open_status(item.job, pot, standings[at], completions, rain, today) returns _
+          and result[at]
+            == :open(open_status(item.job, pot, standings[at], completions, rain, today))
+      } else {
+        result[at] == if item.is_ticked { :finished } else { :merged(firsts[at]) }
+      }
+    }
+  }
+
+  // This lets the lemmas about outcomes use these helpers' claims.
+  claim if succeeds {
+    first_occurrences(pot.items) returns _
+      and standings_of(pot.items, first_occurrences(pot.items), today) returns _
+      and completions_in(pot, today) returns _
+  }
+
   firsts = first_occurrences(pot.items)
   standings = standings_of(pot.items, firsts, today)
   completions = completions_in(pot, today)
@@ -89,8 +120,13 @@ pub fn roll(pot: Pot, rain: [Day], today: Day) -> List<Outcome> {
       }
     }
 
-    is_kept = if item.job.is_recurring() { firsts[at] == at } else { not item.is_ticked }
-    if is_kept {
+    invariant every done in 0..at {
+      if outcomes[done] is :open(status) {
+        respects_pauses(status, pot.items[done].job, pot, today)
+      }
+    }
+
+    if is_kept(item, firsts[at] == at) {
       outcomes.push(:open(open_status(item.job, pot, standings[at], completions, rain, today)))
     } else {
       outcomes.push(if item.is_ticked { :finished } else { :merged(firsts[at]) })
@@ -98,6 +134,20 @@ pub fn roll(pot: Pot, rain: [Day], today: Day) -> List<Outcome> {
   }
 
   outcomes
+}
+
+fn is_kept(item: Item, is_first: Bool) -> Bool {
+  if item.job.is_recurring() { is_first } else { not item.is_ticked }
+}
+
+// She isn't given a date in a pause, or asked to catch up during one.
+spec fn respects_pauses(status: Status, job: Job, pot: Pot, today: Day) -> Bool {
+  due = status.due_day() else return true
+  not rests(pot, job, due) and (due > today or not rests(pot, job, today))
+}
+
+spec fn rests(pot: Pot, job: Job, day: Day) -> Bool {
+  is_paused(job.pauses, day) or (job.is_recurring() and is_paused(pot.pauses, day))
 }
 
 spec fn is_same_job(a: Job, b: Job) -> Bool {
@@ -136,15 +186,52 @@ fn first_occurrences(items: [Item]) -> List<Size> {
 
 // Returns each item's standing. A recurring job's first item speaks for all its occurrences.
 fn standings_of(items: [Item], firsts: [Size], today: Day) -> List<Standing> {
-  var standings =
-    items.map(item => Standing { status: item.job.status, ticked: item.done_on(today) })
+  proved require firsts.size == items.size
+  proved require every at, first in firsts {
+    first <= at and is_same_job(items[at].job, items[first].job)
+  }
+
+  claim result.size == items.size
+
+  // It comes from one of the job's own lines, and no other line of that job outranks it.
+  claim every at, item in items {
+    result[at] == standing_of(item, today)
+      or (item.job.is_recurring() and any other in items {
+        is_same_job(item.job, other.job) and result[at] == standing_of(other, today)
+      })
+  }
+
+  claim every at, item in items {
+    if item.job.is_recurring() { not standing_of(item, today).outranks(result[firsts[at]]) }
+  }
+
+  var standings = items.map(item => standing_of(item, today))
   for at, item in items {
-    if item.job.is_recurring() and standings[at].outranks(standings[firsts[at]]) {
-      standings[firsts[at]] = standings[at]
+    invariant standings.size == items.size
+    invariant every index, one in items {
+      standings[index] == standing_of(one, today)
+        or (one.job.is_recurring() and any other in items {
+          is_same_job(one.job, other.job) and standings[index] == standing_of(other, today)
+        })
+    }
+
+    invariant every done in 0..at {
+      if items[done].job.is_recurring() {
+        not standing_of(items[done], today).outranks(standings[firsts[done]])
+      }
+    }
+
+    own = standing_of(item, today)
+    if item.job.is_recurring() and own.outranks(standings[firsts[at]]) {
+      standings[firsts[at]] = own
     }
   }
 
   standings
+}
+
+fn standing_of(item: Item, today: Day) -> Standing {
+  Standing { status: item.job.status, ticked: item.done_on(today) }
 }
 
 // The latest tick counts, or if there's none, the earliest date.
@@ -179,11 +266,7 @@ fn open_status(
     job.is_watering() and not pot.is_covered
   }
 
-  // She isn't given a date in a pause, or asked to catch up during one.
-  claim if succeeds and result.due_day() is some(due) {
-    not is_paused(pot.pauses_for(job), due)
-      and (due > today or not is_paused(pot.pauses_for(job), today))
-  }
+  claim if succeeds { respects_pauses(result, job, pot, today) }
 
   // An open job keeps its planned day, and is never brought forward from it.
   claim if succeeds and standing.ticked is none and standing.status.planned_day() is some(planned) {
@@ -196,40 +279,6 @@ fn open_status(
   }
 
   postpone(job, pot, plan(job, standing, completions, rain, today), rain.last(), today)
-}
-
-// Rain makes no difference to a covered pot, or to any job except watering. A job that she has
-// asked to follow rain gets its date from rain, and after that it makes no difference either.
-pub proof fn rain_is_ignored(
-  job: Job,
-  pot: Pot,
-  standing: Standing,
-  completions: Completions,
-  rain: [Day],
-  today: Day,
-) {
-  require pot.is_covered or not job.is_watering()
-  require job.rule is not :after_rain(_)
-    or (standing.ticked is none and standing.status.planned_day() is not none)
-
-  claim if open_status(job, pot, standing, completions, [], today) returns without_rain {
-    open_status(job, pot, standing, completions, rain, today) == without_rain
-  }
-}
-
-// Given the status that it has just worked out, a second run works out the same one.
-pub proof fn status_is_settled(
-  job: Job,
-  pot: Pot,
-  standing: Standing,
-  completions: Completions,
-  rain: [Day],
-  today: Day,
-) {
-  claim if open_status(job, pot, standing, completions, rain, today) returns first {
-    open_status(job, pot, Standing { status: first, ticked: none }, completions, rain, today)
-      == first
-  }
 }
 
 // A date that's already on an open line stands, since she may have chosen it herself.

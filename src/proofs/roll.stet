@@ -1,0 +1,59 @@
+// The rules that compare two runs.
+part of roll
+
+// Rain makes no difference to a covered pot, or to any job except watering. A job that she has
+// asked to follow rain gets its date from rain, and after that it makes no difference either.
+pub proof fn rain_is_ignored(
+  job: Job,
+  pot: Pot,
+  standing: Standing,
+  completions: Completions,
+  rain: [Day],
+  other_rain: [Day],
+  today: Day,
+) {
+  require pot.is_covered or not job.is_watering()
+  require job.rule is not :after_rain(_)
+    or (standing.ticked is none and standing.status.planned_day() is not none)
+
+  claim if open_status(job, pot, standing, completions, other_rain, today) returns theirs {
+    open_status(job, pot, standing, completions, rain, today) == theirs
+  }
+}
+
+// The same holds of the outcomes that get written, whichever two logs of rain are compared.
+pub proof fn outcome_ignores_rain(pot: Pot, at: Size, rain: [Day], other_rain: [Day], today: Day) {
+  require at < pot.items.size
+  require pot.is_covered or not pot.items[at].job.is_watering()
+  require pot.items[at].job.rule is not :after_rain(_) or has_its_date(pot, pot.items[at].job)
+
+  claim if roll(pot, rain, today) returns ours and roll(pot, other_rain, today) returns theirs {
+    ours[at] == theirs[at]
+  }
+
+  if roll(pot, rain, today) returns outcomes and outcomes[at] is :open(_) {
+    standing = standings_of(pot.items, first_occurrences(pot.items), today)[at]
+    completions = completions_in(pot, today)
+    rain_is_ignored(pot.items[at].job, pot, standing, completions, rain, other_rain, today)
+  }
+}
+
+spec fn has_its_date(pot: Pot, job: Job) -> Bool {
+  job.status.planned_day() is not none
+    and every item in pot.items { not (item.is_ticked and is_same_job(item.job, job)) }
+}
+
+// Given the status that it has just worked out, a second run works out the same one.
+pub proof fn status_is_settled(
+  job: Job,
+  pot: Pot,
+  standing: Standing,
+  completions: Completions,
+  rain: [Day],
+  today: Day,
+) {
+  claim if open_status(job, pot, standing, completions, rain, today) returns first {
+    open_status(job, pot, Standing { status: first, ticked: none }, completions, rain, today)
+      == first
+  }
+}
