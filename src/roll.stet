@@ -4,7 +4,7 @@ part proofs/roll
 import ./calendar { Day, Gap }
 import ./follow
 import ./job { Job }
-import ./notes { Item, Pot }
+import ./notes { Entry, Item, Pot }
 import ./schedule { Rule }
 import ./season { Season, is_paused }
 import ./status { Status }
@@ -242,14 +242,58 @@ fn Standing.outranks(self, other: Standing) -> Bool {
   other.status.planned_day() is not some(theirs) or ours < theirs
 }
 
+// Whether the history or a tick says that the job with this name was done on that day.
+spec fn was_done(pot: Pot, key: [Text], day: Day, today: Day) -> Bool {
+  is_in_history(pot.history, key, day) or is_ticked_for(pot.items, key, day, today)
+}
+
+spec fn is_in_history(history: [Entry], key: [Text], day: Day) -> Bool {
+  any entry in history { entry.key == key and entry.day == day }
+}
+
+spec fn is_ticked_for(items: [Item], key: [Text], day: Day, today: Day) -> Bool {
+  any item in items {
+    item.is_ticked and item.job.key == key and (item.job.done else today) == day
+  }
+}
+
+spec fn lists(completions: Completions, key: List<Text>, day: Day) -> Bool {
+  completions.get(key) is some(days) and days.has(day)
+}
+
 fn completions_in(pot: Pot, today: Day) -> Completions {
+  claim every key: List<Text>, day: Day {
+    lists(result, key, day) == was_done(pot, key, day, today)
+  }
+
   var completions = Completions()
-  for entry in pot.history { completions.get_or_insert(entry.key, []).push(entry.day) }
-  for item in pot.items {
-    if item.done_on(today) is some(day) { completions.get_or_insert(item.job.key, []).push(day) }
+  for at, entry in pot.history {
+    invariant every key: List<Text>, day: Day {
+      lists(completions, key, day) == is_in_history(pot.history[..at], key, day)
+    }
+
+    add_completion(edit completions, entry.key, entry.day)
+  }
+
+  for at, item in pot.items {
+    invariant every key: List<Text>, day: Day {
+      lists(completions, key, day)
+        == (is_in_history(pot.history, key, day) or is_ticked_for(pot.items[..at], key, day, today))
+    }
+
+    if item.done_on(today) is some(day) { add_completion(edit completions, item.job.key, day) }
   }
 
   completions
+}
+
+fn add_completion(edit completions: Completions, name: List<Text>, done: Day) {
+  claim every key: List<Text>, day: Day {
+    lists(completions, key, day)
+      == (lists(old completions, key, day) or (key == name and day == done))
+  }
+
+  completions.get_or_insert(name, []).push(done)
 }
 
 // What a job's open checkbox says after this run. Every date that's written comes from here.
@@ -271,6 +315,16 @@ fn open_status(
   // An open job keeps its planned day, and is never brought forward from it.
   claim if succeeds and standing.ticked is none and standing.status.planned_day() is some(planned) {
     result.planned_day() == planned and result.due_day() is some(due) and due >= planned
+  }
+
+  // A new date for a job that follows another counts from a day on which that one was done.
+  claim if succeeds
+      and job.rule is :after_job(gap, _)
+      and standing.ticked is not none
+      and result.planned_day() is some(next) {
+    any key: List<Text>, day: Day {
+      job.follows(key) and lists(completions, key, day) and next == day + gap
+    }
   }
 
   // A pot in the open isn't watered on a day of rain.
@@ -295,17 +349,30 @@ fn plan(job: Job, standing: Standing, completions: Completions, rain: [Day], tod
     } else {
       :due(schedule.first_by_weekday(weekdays, last_done, today))
     }
-    :after_job(gap, _) => {
-      var events = List<Day>()
-      for key, days in completions {
-        if job.follows(key) { events.extend(days) }
-      }
-
-      plan_after(events, gap, gap, standing, ticks)
-    }
+    :after_job(gap, _) => plan_after(followed_days(job, completions), gap, gap, standing, ticks)
     // Doing it once takes care of all the rain before that day.
     :after_rain(gap) => plan_after(rain, gap, min(gap, 1), standing, ticks)
   }
+}
+
+// The days on which the jobs that this one follows were done.
+fn followed_days(job: Job, completions: Completions) -> List<Day> {
+  claim every day: Day {
+    result.has(day) == any key: List<Text> { job.follows(key) and lists(completions, key, day) }
+  }
+
+  var events = List<Day>()
+  for key, days in completions {
+    invariant every day: Day {
+      events.has(day) == any seen: List<Text> {
+        not _rest.has(seen) and job.follows(seen) and lists(completions, seen, day)
+      }
+    }
+
+    if job.follows(key) { events.extend(days) }
+  }
+
+  events
 }
 
 fn plan_after(

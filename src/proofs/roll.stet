@@ -1,5 +1,46 @@
-// The rules that compare two runs.
+// What follows from the claims of `roll`: when a job comes back, and how two runs compare.
 part of roll
+
+// A ticked job counts from the last day that it was done, by any tick or line of history.
+pub proof fn ticked_job_comes_back(pot: Pot, at: Size, done: Day, rain: [Day], today: Day) {
+  require at < pot.items.size
+  require has_tick(pot, pot.items[at].job)
+  require was_done(pot, pot.items[at].job.key, done, today)
+  require every day: Day {
+    if was_done(pot, pot.items[at].job.key, day, today) { day <= done }
+  }
+
+  claim if roll(pot, rain, today) returns outcomes and outcomes[at] is :open(status) {
+    match pot.items[at].job.rule {
+      :interval(interval) => status.planned_day() is some(next) and next == done + interval
+      :weekly(weekdays) => status.planned_day() is some(next)
+        and calendar.falls_on(next, weekdays)
+        and done < next <= done + 14
+      :after_job(gap, _) => status is :waiting(_)
+        or (status.planned_day() is some(next) and any key: List<Text>, day: Day {
+          pot.items[at].job.follows(key) and was_done(pot, key, day, today) and next == day + gap
+        })
+      :after_rain(gap) => status is :waiting(_)
+        or (status.planned_day() is some(next) and any day in rain { next == day + gap })
+      :once => true
+    }
+  }
+}
+
+spec fn has_tick(pot: Pot, job: Job) -> Bool {
+  any item in pot.items { item.is_ticked and is_same_job(item.job, job) }
+}
+
+// With no pause, and no rain that counts for it, a job is due on the day that it's planned for.
+pub proof fn nothing_else_postpones(pot: Pot, at: Size, rain: [Day], today: Day) {
+  require at < pot.items.size
+  require pot.pauses.is_empty() and pot.items[at].job.pauses.is_empty()
+  require rain.is_empty() or pot.is_covered or not pot.items[at].job.is_watering()
+
+  claim if roll(pot, rain, today) returns outcomes and outcomes[at] is :open(status) {
+    status is not :postponed(_, _, _)
+  }
+}
 
 // Rain makes no difference to a covered pot, or to any job except watering. A job that she has
 // asked to follow rain gets its date from rain, and after that it makes no difference either.
@@ -39,8 +80,7 @@ pub proof fn outcome_ignores_rain(pot: Pot, at: Size, rain: [Day], other_rain: [
 }
 
 spec fn has_its_date(pot: Pot, job: Job) -> Bool {
-  job.status.planned_day() is not none
-    and every item in pot.items { not (item.is_ticked and is_same_job(item.job, job)) }
+  job.status.planned_day() is not none and not has_tick(pot, job)
 }
 
 // Given the status that it has just worked out, a second run works out the same one.
