@@ -23,7 +23,7 @@ pub fn after_next_event(events: [Day], gap: Gap, counted: Day?) -> Status {
   if oldest is some(event) { :due(plus(event, gap)) } else { :waiting(counted) }
 }
 
-spec fn is_new(event: Day, counted: Day?) -> Bool { counted is not some(last) or last < event }
+pub spec fn is_new(event: Day, counted: Day?) -> Bool { counted is not some(last) or last < event }
 
 // A job that she has just written counts from the latest event, and not from last year's.
 pub fn first_status(events: [Day], gap: Gap, last_done: Day?) -> Status {

@@ -1,7 +1,11 @@
 // The rules in NOTES.md, tried on whole files that are put together from untidy lines.
+import ./calendar { Day }
 import ./garden
 import ./helpers { day }
+import ./job { Job }
 import ./markup
+import ./notes { Pot }
+import ./roll
 import ./untidy { January, Line, Name, Schedule, date, without_status }
 
 fn text_of(lines: [Line]) -> Text {
@@ -10,9 +14,13 @@ fn text_of(lines: [Line]) -> Text {
   text
 }
 
-fn rolled(lines: [Line], rain: [January], today: Str) -> Text {
+fn notes_of(lines: [Line], rain: [January]) -> Text {
   log = rain.map(when => "- {date(when)}\n").join("")
-  garden.roll_forward("# Rain\n{log}{text_of(lines)}", day(today)).text
+  "# Rain\n{log}{text_of(lines)}"
+}
+
+fn rolled(lines: [Line], rain: [January], today: Str) -> Text {
+  garden.roll_forward(notes_of(lines, rain), day(today)).text
 }
 
 table Today   | text: Str {
@@ -24,6 +32,37 @@ table Today   | text: Str {
 test "a second run changes nothing" (lines: List<Line>, rain: List<January>, today: Today) {
   once = rolled(lines, rain, today.text)
   expect garden.roll_forward(once, day(today.text)).text == once
+}
+
+fn completions_of(pot: Pot, today: Day) -> List<(Day, List<Text>)> {
+  ticks = pot.items.filter_map(item => (try item.done_on(today), item.job.key))
+  (pot.history.map(entry => (entry.day, entry.key)) + ticks).sorted()
+}
+
+// The proofs end at the outcomes, and `outcome_is_settled` assumes this much of the second run.
+test "the new notes read back as the outcomes" (
+  lines: List<Line>,
+  rain: List<January>,
+  run: Today,
+) {
+  today = day(run.text)
+  found = notes.read(notes_of(lines, rain), today)
+  reread = notes.read(rolled(lines, rain, run.text), today)
+  expect reread.rain == found.rain and reread.pots.size == found.pots.size
+  for number, pot in found.pots {
+    var open = List<Job>()
+    for at, outcome in roll.roll(pot, found.rain, today) {
+      if outcome is :open(status) {
+        open.push(Job { ..pot.items[at].job, status, done: none, remark: "" })
+      }
+    }
+
+    next = reread.pots[number]
+    expect next.items.map(item => Job { ..item.job, remark: "" }) == open
+    expect not next.items.any(item => item.is_ticked)
+    expect next.is_covered == pot.is_covered and next.pauses == pot.pauses
+    expect completions_of(next, today) == completions_of(pot, today)
+  }
 }
 
 test "every remark and note is still there, once" (lines: List<Line>, today: Today) {

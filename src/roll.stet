@@ -337,6 +337,13 @@ fn open_status(
 
 // A date that's already on an open line stands, since she may have chosen it herself.
 fn plan(job: Job, standing: Standing, completions: Completions, rain: [Day], today: Day) -> Status {
+  // A job only waits if the one that it follows hasn't been done since it last counted.
+  claim if succeeds and result is :waiting(counted) {
+    every key: List<Text>, day: Day {
+      if job.follows(key) and lists(completions, key, day) { not follow.is_new(day, counted) }
+    }
+  }
+
   if standing.ticked is none and standing.status.planned_day() is some(day) { return :due(day) }
 
   ticks: [Day] = completions.get(job.key) else []
@@ -382,6 +389,12 @@ fn plan_after(
   standing: Standing,
   ticks: [Day],
 ) -> Status {
+  claim if succeeds and result is :waiting(counted) {
+    every day: Day {
+      if events.has(day) { not follow.is_new(day, counted) }
+    }
+  }
+
   last_done = ticks.max()
   before_tick = match standing.status {
     :undated => follow.first_status(events, gap, last_done)

@@ -83,6 +83,99 @@ spec fn has_its_date(pot: Pot, job: Job) -> Bool {
   job.status.planned_day() is not none and not has_tick(pot, job)
 }
 
+// A second run leaves each open checkbox as the first one wrote it. `reread` is the pot as that run
+// finds it, with the ticks moved to its history, and the job from `at` alone on the line `kept`.
+pub proof fn outcome_is_settled(
+  pot: Pot,
+  at: Size,
+  reread: Pot,
+  kept: Size,
+  rain: [Day],
+  today: Day,
+) {
+  require at < pot.items.size and kept < reread.items.size
+  require is_same_setting(pot.items[at].job, pot, reread.items[kept].job, reread)
+  require every key: List<Text>, day: Day {
+    was_done(reread, key, day, today) == was_done(pot, key, day, today)
+  }
+
+  require not reread.items[kept].is_ticked
+  require every other, item in reread.items {
+    if item.job.is_recurring() and is_same_job(item.job, reread.items[kept].job) { other == kept }
+  }
+
+  claim if roll(pot, rain, today) returns first and roll(reread, rain, today) returns second {
+    if first[at] == :open(reread.items[kept].job.status) { second[kept] == first[at] }
+  }
+
+  if roll(pot, rain, today) returns _ and roll(reread, rain, today) returns _ {
+    prove is_kept(reread.items[kept], first_occurrences(reread.items)[kept] == kept)
+    prove standings_of(reread.items, first_occurrences(reread.items), today)[kept]
+      == Standing { status: reread.items[kept].job.status, ticked: none }
+    reread_status_is_settled(
+      pot.items[at].job,
+      pot,
+      standings_of(pot.items, first_occurrences(pot.items), today)[at],
+      completions_in(pot, today),
+      reread.items[kept].job,
+      reread,
+      completions_in(reread, today),
+      rain,
+      today,
+    )
+  }
+}
+
+spec fn is_same_setting(job: Job, pot: Pot, other_job: Job, other_pot: Pot) -> Bool {
+  is_same_job(job, other_job)
+    and job.name == other_job.name
+    and pot.is_covered == other_pot.is_covered
+    and pot.pauses == other_pot.pauses
+}
+
+// It doesn't matter in what order the second run finds the completions.
+proof fn reread_status_is_settled(
+  job: Job,
+  pot: Pot,
+  standing: Standing,
+  completions: Completions,
+  next_job: Job,
+  next_pot: Pot,
+  next_completions: Completions,
+  rain: [Day],
+  today: Day,
+) {
+  require is_same_setting(job, pot, next_job, next_pot)
+  require every key: List<Text>, day: Day {
+    lists(next_completions, key, day) == lists(completions, key, day)
+  }
+
+  spec next_standing = Standing { status: next_job.status, ticked: none }
+  claim if open_status(job, pot, standing, completions, rain, today) returns first
+      and open_status(
+        next_job, next_pot, next_standing, next_completions, rain, today,
+      ) returns second
+      and first == next_job.status {
+    second == first
+  }
+
+  if plan(job, standing, completions, rain, today) returns planned
+      and plan(next_job, next_standing, next_completions, rain, today) returns next_planned
+      and postpone(job, pot, planned, rain.last(), today) returns first
+      and first == next_job.status {
+    prove every key: List<Text> { next_job.follows(key) == job.follows(key) }
+    if planned is :waiting(counted) and followed_days(next_job, next_completions) returns events {
+      prove every day: Day {
+        if events.has(day) { not follow.is_new(day, counted) }
+      }
+
+      prove every day in events { not follow.is_new(day, counted) }
+    }
+
+    prove next_planned == planned
+  }
+}
+
 // Given the status that it has just worked out, a second run works out the same one.
 pub proof fn status_is_settled(
   job: Job,
