@@ -120,6 +120,7 @@ pub fn roll(pot: Pot, rain: [Day], today: Day) -> List<Outcome> {
       }
     }
 
+    // Without this, the proof about pauses has been lost to unrelated edits.
     invariant every done in 0..at {
       if outcomes[done] is :open(status) {
         respects_pauses(status, pot.items[done].job, pot, today)
@@ -207,20 +208,6 @@ fn standings_of(items: [Item], firsts: [Size], today: Day) -> List<Standing> {
 
   var standings = items.map(item => standing_of(item, today))
   for at, item in items {
-    invariant standings.size == items.size
-    invariant every index, one in items {
-      standings[index] == standing_of(one, today)
-        or (one.job.is_recurring() and any other in items {
-          is_same_job(one.job, other.job) and standings[index] == standing_of(other, today)
-        })
-    }
-
-    invariant every done in 0..at {
-      if items[done].job.is_recurring() {
-        not standing_of(items[done], today).outranks(standings[firsts[done]])
-      }
-    }
-
     own = standing_of(item, today)
     if item.job.is_recurring() and own.outranks(standings[firsts[at]]) {
       standings[firsts[at]] = own

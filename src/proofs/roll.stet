@@ -109,9 +109,6 @@ pub proof fn outcome_is_settled(
   }
 
   if roll(pot, rain, today) returns _ and roll(reread, rain, today) returns _ {
-    prove is_kept(reread.items[kept], first_occurrences(reread.items)[kept] == kept)
-    prove standings_of(reread.items, first_occurrences(reread.items), today)[kept]
-      == Standing { status: reread.items[kept].job.status, ticked: none }
     reread_status_is_settled(
       pot.items[at].job,
       pot,
@@ -163,7 +160,6 @@ proof fn reread_status_is_settled(
       and plan(next_job, next_standing, next_completions, rain, today) returns next_planned
       and postpone(job, pot, planned, rain.last(), today) returns first
       and first == next_job.status {
-    prove every key: List<Text> { next_job.follows(key) == job.follows(key) }
     if planned is :waiting(counted) and followed_days(next_job, next_completions) returns events {
       prove every day: Day {
         if events.has(day) { not follow.is_new(day, counted) }
