@@ -72,6 +72,13 @@ test "copies of a job become one open checkbox, and no tick or remark is lost" {
       """
 }
 
+test "of two ticked copies, the later tick says which day was done early" {
+  (older, newer) = ("due 2027-01-04, done 2027-01-04", "due 2027-01-11")
+  (first, second) = each((older, newer), (newer, older))
+  text = rolled("# A\n- [x] Weed every Mon, {first}\n- [x] Weed every Mon, {second}\n")
+  expect line_of(text, "Weed") == "- [ ] Weed, every Mon, due 2027-01-18"
+}
+
 test "merged copies keep their remark lines in her order" {
   job = "- [ ] Feed, weekly, due 2027-01-09\n"
   expect rolled("# A\n{job}  first\n{job}  second\n") == "# A\n{job}  first\n  second\n"

@@ -13,6 +13,7 @@ expect read("Water, every other day").rule == :interval(2)
 expect read("Feed (every 2 weeks)").rule == :interval(14)
 expect read("Feed every week").rule == :interval(7)
 expect read("Weed every Fri, Monday and wed, due 2027-01-08").rule == :weekly([0, 2, 4])
+expect read("Sow done today").done == day("2027-01-07")
 expect read("Sow done yesterday").done == day("2027-01-06")
 expect read("Sow (done 2027-01-02) — old seed -- maybe").remark == "old seed -- maybe"
 
@@ -43,6 +44,18 @@ test "a mistyped job is refused, and never taken for a one-off" {
   expect complaint("Water daily if dry")
     == "expected a schedule, a date, or -- before a remark at 'if dry'"
   expect complaint("-- hello") == "the job has no name"
+}
+
+test "a postponed date that she has moved either way is the planned one" {
+  moved = each("2027-01-08", "2027-01-10")
+  expect read("Water due {moved} (2027-01-07 + 2 days for rain)").status == :due(day(moved))
+}
+
+test "a damaged postponement is refused" {
+  start = "Water due 2027-01-09 (2027-01-07 +"
+  expect complaint("{start} days for rain)") == "expected a number of days at 'days for rain)'"
+  expect complaint("{start} 2 days for hail)") == "expected what postponed it at 'hail)'"
+  expect complaint("{start} 2 days for rain") == "expected the end of the postponement at the end"
 }
 
 test "any text is read or refused" (text: Text) { _ = complaint(text) }

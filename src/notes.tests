@@ -114,6 +114,8 @@ test "rain is read in any order, and dry days, forecasts and rain lilies aren't 
   expect notes.problems.map(problem => problem.line) == [7, 8]
 }
 
+expect read_today("# Rain\n- 2027-01-06 {each("dry", "None", "nil", "0")}").rain.is_empty()
+
 test "a line can say that its pot is covered, and a pause on a line of its own is reported" {
   notes = read_today("""
     # Fern
