@@ -80,19 +80,35 @@ NOTES.md has the finer rules.
 
 ## What's proved, and what's tested
 
-The proofs are about the jobs once they've been read, in a run that finishes.
+The proofs begin with a pot as it has been read, and end with what's to be written for each of its
+checkboxes. They hold in a run that finishes.
 
 - Each recurring job in a pot is given exactly one open checkbox. A one-off stays until it's ticked.
-- Rain makes no difference to the date of a covered pot's job, or of any job except watering. A job
-  that's written as `after rain` takes its date from rain, and after that the same holds for it.
-- No job is given a date in one of its pauses, or is due while one lasts.
-- Working out a job's date a second time, from the same history, rain and day, gives the same date.
-- The arithmetic is right for intervals, for the weekday after a tick, for watering after rain, and
-  for dating a job from the oldest event that it hasn't been done for.
-- A dry run writes no file.
+- Rain makes no difference to a covered pot's job, or to any job except watering. A job that's
+  written as `after rain` takes its date from rain, and then the same holds for it until it's ticked.
+  Telling which jobs are watering and which pots are covered is only tested.
+- No job is given a date in one of its pauses, or is due while one lasts. For a recurring job, that
+  includes its pot's pauses. Which days a pause covers is only tested.
+- With no pause, and no rain that counts for it, a job isn't postponed.
+- A ticked job with an interval is planned for that many days after it was last done, by a tick or
+  by the history. One on fixed weekdays is planned for one of them, within a fortnight after that.
+  Which day an early tick stands in for is only tested.
+- A ticked job that follows another job, or rain, either waits or is planned for the right number of
+  days after one of those. Which sowings or days of rain a tick clears is only tested.
+- A second run on the same day gives each open checkbox the same date, provided that the new notes
+  read back as they were meant. That they do is only tested.
 
-The rest is only tested. That includes reading and rewriting the text, telling which jobs are
-watering, which pots are covered and which days a pause covers, and choosing the completion, sowing
-or rain to count from. Generated notes check that a second run leaves the whole file as it is and that
-no remark or tick is lost, and the to-do list is compared with a day-by-day model. Simulated crashes,
-power cuts and simultaneous runs check that the file is always wholly old or wholly new.
+It's also proved that a dry run writes no file.
+
+Reading and rewriting the text is only tested, and so is the to-do list:
+
+| Tests | What they check |
+|-|-|
+| src/diary.tests | Every date and the to-do list match a day-by-day model, through early, late and backdated ticks, dates changed by hand, rain and pauses. Bringing forward a job that follows a sowing has only examples. |
+| src/rain.tests | Rain postpones just the watering in the open, for tables of names, schedules and covers. |
+| src/layout.tests | In generated notes, each remark goes with its own job and pot, and the other lines keep their text and order. |
+| src/messy.tests | Generated notes read back as they were meant, and a second run leaves the whole file as it is. |
+| src/main.tests | Through simulated crashes, power cuts and simultaneous runs, the file is wholly old or wholly new. |
+
+Indexes and arithmetic that the compiler can't prove safe are checked at run time. The notes are only
+saved once all of their new text has been worked out.
