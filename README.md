@@ -81,7 +81,7 @@ NOTES.md has the finer rules.
 ## What's proved, and what's tested
 
 The proofs begin with a pot as it has been read, and end with what's to be written for each of its
-checkboxes. They hold in a run that finishes.
+checkboxes. They hold in a run that finishes, and that a run finishes is only tested.
 
 - Each recurring job in a pot is given exactly one open checkbox. A one-off stays until it's ticked.
 - Rain makes no difference to a covered pot's job, or to any job except watering. A job that's
