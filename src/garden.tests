@@ -260,3 +260,9 @@ test "another pot's sowing doesn't count, and she's told that there's none" {
   expect result.problems.map(problem => problem.reason)
     == ["no other job in this pot, or in its history, begins with 'sowing'"]
 }
+
+test "a heading that's typed loosely still begins a pot" {
+  heading = each("##Fern (covered)", "  ## Fern (covered)", " # Fern (covered)")
+  job = "- [ ] Water, daily, due 2027-01-07\n"
+  expect rolled("# Tulsi\n{job}\n{heading}\n{job}") == "# Tulsi\n{job}\n{heading}\n{job}"
+}
