@@ -1,0 +1,33 @@
+// The many ways in which she may type one thing. Each is understood, or else it's reported and left
+// alone. The tables say what she meant, so nothing here takes the program's word for that.
+import ./garden { Rolled }
+import ./helpers { day }
+
+// It's a Thursday.
+fn run(text: Str) -> Rolled {
+  once = garden.roll_forward(text, day("2027-01-07"))
+  expect garden.roll_forward(once.text, day("2027-01-07")).text == once.text
+  once
+}
+
+table Title  | text: Str      | is_heading: Bool {
+  tidy       | "## Fern"      | true
+  unspaced   | "##Fern"       | true
+  indented   | "  ## Fern"    | true
+  nudged     | " # Fern"      | true
+  tag        | "#Fern"        | false
+  underlined | "Fern\n----"   | false
+  bold       | "**Fern**"     | false
+  label      | "Pot 2, fern:" | false
+  bare       | "ತುಳಸಿ"         | false
+}
+
+test "however she titles the next pot, neither pot loses a job" {
+  title = each(Title.all)
+  (first, second) = (each("[ ]", "[x]"), each("[ ]", "[x]"))
+  between = each("", "\n", "  a remark\n", "### History\n- 2027-01-01 Sow\n")
+  rolled = run("## Tulsi\n- {first} Water daily\n{between}{title.text}\n- {second} Water daily\n")
+  (above, below) = rolled.text.cut_text(title.text)
+  expect above.count("] Water") == 1 and (below else "").count("] Water") == 1
+  expect rolled.problems.is_empty() == title.is_heading
+}
