@@ -53,6 +53,10 @@
 - Lines in one pot with the same name, schedule and pauses are one job, whatever their case. They're
   merged into the first, with their remarks in order. The latest tick decides its date, or else the
   earliest date. With another schedule or pause, it's another job, but they share their history.
+- A copy is reported and left, not merged, if a line that could be a pot's title comes between the
+  two: one with words, and no indent, bullet, leading date or final full stop.
+- A line that begins with `##` is a heading however it's spaced. A single `#` needs a space after it,
+  and at most one before it.
 - A name that sounds like a schedule, such as `Feed monthly` or `Water twice a week`, is reported and
   isn't taken for a one-off. Gaps are in days or weeks.
 - A history is a `History` heading at a deeper level than its pot's. New entries go at its end.

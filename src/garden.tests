@@ -266,3 +266,8 @@ test "a heading that's typed loosely still begins a pot" {
   job = "- [ ] Water, daily, due 2027-01-07\n"
   expect rolled("# Tulsi\n{job}\n{heading}\n{job}") == "# Tulsi\n{job}\n{heading}\n{job}"
 }
+
+test "a remark doesn't become a heading on its way to the history" {
+  expect rolled("# A\n  - [x] Sow\n   # of seeds: 20\n")
+    == "# A\n\n## History\n- 2027-01-07 Sow\n   # of seeds: 20\n"
+}

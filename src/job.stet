@@ -19,6 +19,11 @@ pub data Job {
   remark: Text = "",
 }
 
+// A pot's lines with the same name, schedule and pauses are occurrences of one job.
+pub data Identity { key: List<Text>, rule: Rule, pauses: List<Season> }
+
+pub fn Job.identity(self) -> Identity { Identity { key: @key, rule: @rule, pauses: @pauses } }
+
 pub fn Job.is_recurring(self) -> Bool { @rule is not :once }
 
 // `Water the seedlings` and `Evening watering` are, but not `Check water level` or

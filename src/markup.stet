@@ -7,10 +7,22 @@ pub data Heading { level: Size, title: Str }
 pub data Checkbox { lead: Str, mark: Mark, text: Str }
 pub type Mark = open | ticked | stopped
 
+// A single `#` may also begin a tag, or a remark such as `# of seeds: 20`.
 pub fn heading(line: Str) -> Heading? {
-  rest = line.trim_start_chars("#")
-  if rest.size == line.size or not (rest.starts_with(" ") or rest.starts_with("\t")) { return none }
-  Heading { level: line.size - rest.size, title: unicode.trim(rest) }
+  text = line.trim_start()
+  rest = text.trim_start_chars("#")
+  level = text.size - rest.size
+  is_spaced = rest.starts_with(" ") or rest.starts_with("\t")
+  if level == 0 or (level == 1 and not (is_spaced and indent_width(line) <= 1)) { return none }
+  Heading { level, title: unicode.trim(rest) }
+}
+
+// Whether she may have meant a line as a heading, as with `**Fern**`. A sentence isn't one.
+pub fn looks_like_title(line: Str) -> Bool {
+  indent(line).is_empty()
+    and not bullets.has(line.cut(' ').0)
+    and line.chars.any(c => unicode.is_letter(c))
+    and not unicode.trim(line).ends_with(".")
 }
 
 pub fn checkbox(line: Str) -> Checkbox? {
@@ -77,7 +89,8 @@ pub fn fenced(lines: [Text]) -> List<Bool> {
 }
 
 expect heading("## Tulsi \r\n") == Heading { level: 2, title: "Tulsi" }
-expect heading("#monsoon") is none
+expect heading(each("#monsoon", "  # of seeds: 20")) is none
+expect not looks_like_title(each("From Lalbagh.\r\n", "- Fern", "  Fern", "----"))
 expect checkbox("  * [X] Sow\n") == Checkbox { lead: "  * ", mark: :ticked, text: "Sow" }
 expect checkbox("12. [] Sow") == Checkbox { lead: "12. ", mark: :open, text: "Sow" }
 expect checkbox("- [x](seeds.html)") is none

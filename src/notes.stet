@@ -1,6 +1,6 @@
 // Finds the pots, jobs, histories and rain in the notes, and which lines they came from.
 import ./calendar { Day }
-import ./job { Job }
+import ./job { Identity, Job }
 import ./markup { Checkbox, Heading }
 import ./season { Season }
 import ./words { Words }
@@ -54,6 +54,8 @@ type Reader {
   section: Section = :outside,
   enclosing_pots: List<Size> = [],
   owners: List<Owner> = [],
+  last_title: Size? = none,  // the last line that she may have meant as a heading
+  first_lines: Map<(Size, Identity), Size> = Map(),  // where each pot first has each job
 }
 
 pub fn read(text: Str, today: Day) -> Notes {
@@ -115,12 +117,18 @@ fn Reader.read_line(edit self, at: Size, line: Str) {
     if owner.item is some(item) and @current_pot() is some(pot) {
       @notes.pots[pot].items[item].remark_lines.push(at)
     }
-  } else if @section is :history(pot) and indent_width == 0 {
-    @read_entry(at, line, pot)
-  } else if @section is :pot(pot) {
-    @read_pot_note(at, line, pot)
-  } else if @section is :rain_log {
-    @read_rain(at, line)
+  } else {
+    @read_note(at, line)
+  }
+}
+
+fn Reader.read_note(edit self, at: Size, line: Str) {
+  if markup.looks_like_title(line) and dated(line) is none { @last_title = at }
+  match @section {
+    :pot(pot) => @read_pot_note(at, line, pot)
+    :history(pot) => if markup.indent(line).is_empty() { @read_entry(at, line, pot) }
+    :rain_log => @read_rain(at, line)
+    :outside => {}
   }
 }
 
@@ -207,6 +215,13 @@ fn Reader.read_checkbox(edit self, at: Size, checkbox: Checkbox) -> Size? {
 
   if season.pauses_all_year(@notes.pots[pot].pauses_for(found)) {
     @complain(at, "it's paused all year. To stop a job, mark it [-]")
+    return none
+  }
+
+  // Merging deletes a line, so it mustn't happen if the two may belong to different pots.
+  first: Size = @first_lines.get_or_insert((pot, found.identity()), at)
+  if found.is_recurring() and @last_title is some(title) and first < title {
+    @complain(at, "this pot has that job already. Another pot needs a heading such as '## Tulsi'")
     return none
   }
 

@@ -60,7 +60,10 @@ fn Draft.write_open(edit self, item: Item, status: Status, extra_remarks: [Text]
 fn Draft.cut_remark_lines(edit self, item: Item, indent: Str) -> Text {
   var moved = ""
   for line in item.remark_lines {
-    moved.add(indent + @lines[line].trim_prefix(markup.indent(item.lead)))
+    shifted = indent + @lines[line].trim_prefix(markup.indent(item.lead))
+
+    // With less of an indent, a remark that begins with `#` could become a heading.
+    moved.add(if markup.heading(shifted) is none { shifted } else { @lines[line] })
     @slots[line].clear()
   }
 

@@ -3,7 +3,7 @@ part proofs/roll
 
 import ./calendar { Day, Gap }
 import ./follow
-import ./job { Job }
+import ./job { Identity, Job }
 import ./notes { Entry, Item, Pot }
 import ./schedule { Rule }
 import ./season { Season, is_paused }
@@ -13,13 +13,6 @@ pub type Outcome =
   | open(Status)  // it's the job's open checkbox
   | finished      // it was ticked, and its line goes
   | merged(Size)  // it's a second open checkbox for the job at this index, and its line goes
-
-// Lines with the same name, schedule and pauses are occurrences of one job.
-data Identity { key: List<Text>, rule: Rule, pauses: List<Season> }
-
-fn identity(item: Item) -> Identity {
-  Identity { key: item.job.key, rule: item.job.rule, pauses: item.job.pauses }
-}
 
 // Where a job stands: what its line says, and the day that it was ticked for, if it was.
 data Standing { status: Status, ticked: Day? }
@@ -172,14 +165,14 @@ fn first_occurrences(items: [Item]) -> List<Size> {
   for at, item in items {
     invariant firsts.size == at
     invariant every key, first in seen {
-      first < at and identity(items[first]) == key and firsts[first] == first
+      first < at and items[first].job.identity() == key and firsts[first] == first
     }
 
     invariant every done in 0..at {
-      firsts[done] <= done and seen.get(identity(items[done])) == firsts[done]
+      firsts[done] <= done and seen.get(items[done].job.identity()) == firsts[done]
     }
 
-    firsts.push(seen.get_or_insert(identity(item), at))
+    firsts.push(seen.get_or_insert(item.job.identity(), at))
   }
 
   firsts
