@@ -81,3 +81,11 @@ test "two runs at once act as if one ran after the other" with scenarios {
 test "whatever fails, the notes are the old ones or the new ones" with scenarios {
   with_notes(() => check_all_or_nothing(roll))
 }
+
+test "a problem's line number is the one that she'll find when she opens the notes" with scenarios {
+  with_notes(() => {
+    write_file("notes", "# A\n- [x] Sow\n# B\n- [ ] Feed every 2 wekes\n")
+    expect run_command("{roll} -n").stderr == "garden: line 4: expected days or weeks at 'wekes'\n"
+    expect run_command(roll).stderr == "garden: line 6: expected days or weeks at 'wekes'\n"
+  })
+}
