@@ -154,3 +154,8 @@ test "any text settles after one run" (pieces: List<Text>) {
   once = garden.roll_forward(text, day("2027-01-07")).text
   expect garden.roll_forward(once, day("2027-01-07")).text == once
 }
+
+test "the problems name the lines of the new notes" (lines: List<Line>, today: Today) {
+  once = garden.roll_forward(text_of(lines), day(today.text))
+  expect garden.roll_forward(once.text, day(today.text)).problems == once.problems
+}
