@@ -5,7 +5,12 @@ import ./report { Report }
 import ./rewrite { Draft }
 import ./roll
 
-pub data Rolled { text: Text, report: List<Text>, problems: List<Problem> }
+pub data Rolled {
+  text: Text,
+  report: List<Text>,
+  problems: List<Problem>,      // by their lines in the new text
+  old_problems: List<Problem>,  // by their lines in the old text, for when the new isn't saved
+}
 
 const byte_order_mark = "\u{feff}"
 
@@ -22,9 +27,11 @@ pub fn roll_forward(text: Str, today: Day) -> Rolled {
     summary.add(pot, outcomes)
   }
 
+  new_text = draft.text()
   Rolled {
-    text: mark + draft.text().trim_suffix(missing_newline),
+    text: mark + new_text.trim_suffix(missing_newline),
     report: summary.lines(),
-    problems: found.problems,
+    problems: if found.problems.is_empty() { [] } else { notes.read(new_text, today).problems },
+    old_problems: found.problems,
   }
 }

@@ -66,9 +66,10 @@ fn main() -> u8 {
 
   for line in rolled.report { Console.print(line) }
   if options.dry_run { Console.print("This was a dry run, so nothing was saved.") }
-  for problem in rolled.problems {
+  problems = if options.dry_run { rolled.old_problems } else { rolled.problems }
+  for problem in problems {
     io.print_error("garden: line {problem.line + 1}: {problem.reason}")
   }
 
-  if rolled.problems.is_empty() { 0 } else { 1 }
+  if problems.is_empty() { 0 } else { 1 }
 }
