@@ -271,3 +271,7 @@ test "a remark doesn't become a heading on its way to the history" {
   expect rolled("# A\n  - [x] Sow\n   # of seeds: 20\n")
     == "# A\n\n## History\n- 2027-01-07 Sow\n   # of seeds: 20\n"
 }
+
+test "a tick from a phone's keyboard counts" {
+  expect line_of(rolled("# A\n- [✔\u{fe0f}] Water daily\n"), "Water").ends_with("due 2027-01-08")
+}
