@@ -10,6 +10,11 @@ fn run(text: Str) -> Rolled {
   once
 }
 
+fn expect_refused(text: Str) {
+  rolled = run(text)
+  expect rolled.text == text and rolled.problems.size == 1
+}
+
 table Title  | text: Str      | is_heading: Bool {
   tidy       | "## Fern"      | true
   unspaced   | "##Fern"       | true
@@ -30,4 +35,26 @@ test "however she titles the next pot, neither pot loses a job" {
   (above, below) = rolled.text.cut_text(title.text)
   expect above.count("] Water") == 1 and (below else "").count("] Water") == 1
   expect rolled.problems.is_empty() == title.is_heading
+}
+
+test "every checkbox is rolled or reported" {
+  lead = each("", "- ", "* ", "+ ", "• ", "– ", "— ", "1. ", "12) ", "-\u{a0}", "\t- ")
+  (mark, is_tick) = each(
+    ("x", true),
+    (" X", true),
+    ("✓", true),
+    ("✔\u{fe0f}", true),
+    ("✅", true),
+    ("☑\u{fe0f}", true),
+    ("v", false),
+    ("/", false),
+    ("*", false),
+    ("👍🏽", false),
+  )
+  text = "# A\n{lead}[{mark}] Water daily\n"
+  if is_tick {
+    expect run(text).text.starts_with("# A\n{lead}[ ] Water, daily, due 2027-01-08\n")
+  } else {
+    expect_refused(text)
+  }
 }
