@@ -57,6 +57,7 @@
   two: one with words, and no indent, bullet, leading date or final full stop.
 - A line that begins with `##` is a heading however it's spaced. A single `#` needs a space after it,
   and at most one before it.
+- A tick is `x`, `X`, `✓`, `✔`, `✅` or `☑`. A box with another letter or sign is reported.
 - A name that sounds like a schedule, such as `Feed monthly` or `Water twice a week`, is reported and
   isn't taken for a one-off. Gaps are in days or weeks.
 - A history is a `History` heading at a deeper level than its pot's. New entries go at its end.

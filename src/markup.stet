@@ -5,7 +5,7 @@ pub data Heading { level: Size, title: Str }
 
 // `lead` is the indent and the bullet, and `text` follows the box.
 pub data Checkbox { lead: Str, mark: Mark, text: Str }
-pub type Mark = open | ticked | stopped
+pub type Mark = open | ticked | stopped | unknown
 
 // A single `#` may also begin a tag, or a remark such as `# of seeds: 20`.
 pub fn heading(line: Str) -> Heading? {
@@ -29,30 +29,34 @@ pub fn checkbox(line: Str) -> Checkbox? {
   boxed = without_bullet(line)
   (inside, some(text)) = (try boxed.strip_prefix("[")).cut(']') else return none
   if text.starts_with("(") { return none }  // It's a link.
-  mark: Mark = match inside.trim() {
+  mark: Mark = match unicode.trim(inside).trim_suffix(emoji_selector) {
     "" => :open
-    "x" | "X" | "✓" | "✔" => :ticked
+    "x" | "X" | "✓" | "✔" | "✅" | "☑" => :ticked
     "-" => :stopped
-    else => return none
+    other if unicode.grapheme_count(other) == 1 and other.to_int() is none => :unknown
+    else => return none  // It's a footnote, or words in brackets.
   }
 
   Checkbox { lead: line[..line.size - boxed.size], mark, text: unicode.trim(text) }
 }
 
 const digits = ascii_set("0123456789")
-const bullets: [Str; 4] = ["-", "*", "+", "•"]
+const bullets: [Str; 6] = ["-", "*", "+", "•", "–", "—"]
+const emoji_selector = "\u{fe0f}"
 
 // What's left of a line after its indent, and any bullet or number such as `1.`.
 pub fn without_bullet(line: Str) -> Str {
   text = line.trim_start()
   for bullet in bullets {
-    if text.strip_prefix(bullet) is some(rest) { return rest.trim_start() }
+    if text.strip_prefix(bullet) is some(rest) { return skip_spaces(rest) }
   }
 
   after_number = text.trim_start_chars(digits)
-  is_numbered = after_number.size < text.size and after_number.starts_with(". ")
-  if is_numbered { after_number[1..].trim_start() } else { text }
+  is_numbered = after_number.size < text.size and after_number.first_bytes(2) is ". " | ") "
+  if is_numbered { skip_spaces(after_number[1..]) } else { text }
 }
+
+fn skip_spaces(text: Str) -> Str { unicode.split_prefix_where(text, c => c.is_space()).1 }
 
 // Puts spaces in place of the emphasis, brackets and long dashes that can cling to a word.
 pub fn without_decoration(text: Str) -> Text {
@@ -93,5 +97,5 @@ expect heading(each("#monsoon", "  # of seeds: 20")) is none
 expect not looks_like_title(each("From Lalbagh.\r\n", "- Fern", "  Fern", "----"))
 expect checkbox("  * [X] Sow\n") == Checkbox { lead: "  * ", mark: :ticked, text: "Sow" }
 expect checkbox("12. [] Sow") == Checkbox { lead: "12. ", mark: :open, text: "Sow" }
-expect checkbox("- [x](seeds.html)") is none
+expect checkbox(each("- [x](seeds.html)", "[1] The seed packet", "- [photo] Buds")) is none
 expect fenced(["```", "a", "```", "b", "```", "c"]) == [true, true, true, false, false, false]

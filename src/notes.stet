@@ -202,6 +202,11 @@ fn Reader.read_checkbox(edit self, at: Size, checkbox: Checkbox) -> Size? {
     return none
   }
 
+  if checkbox.mark is :unknown {
+    @complain(at, "expected [ ], [x] for a finished job, or [-] for a stopped one")
+    return none
+  }
+
   found = job.parse(checkbox.text, @today) catch e {
     @complain(at, e.reason)
     return none
