@@ -275,3 +275,10 @@ test "a remark doesn't become a heading on its way to the history" {
 test "a tick from a phone's keyboard counts" {
   expect line_of(rolled("# A\n- [✔\u{fe0f}] Water daily\n"), "Water").ends_with("due 2027-01-08")
 }
+
+test "an indented block goes to the history whole, and inline code hides no job" {
+  block = "  ```\n  - [x] 5 ml neem\n  ```\n"
+  expect rolled("# A\n- [x] Spray\n{block}") == "# A\n\n## History\n- 2027-01-07 Spray\n{block}"
+  text = rolled("# A\n```NPK``` is good\n- [x] Water daily\n```Neem``` too\n")
+  expect line_of(text, "Water").ends_with("due 2027-01-08")
+}
