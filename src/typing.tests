@@ -58,3 +58,16 @@ test "every checkbox is rolled or reported" {
     expect_refused(text)
   }
 }
+
+test "a block is kept whole, and hides nothing outside it" {
+  (opening, closing) = each(("```", "```"), ("```text", "```"), ("~~~", "~~~"), ("````", "````"))
+  inside = each("- [x] Example", "## Example", "```inline```")
+  indent = each("", "  ", "\t")
+  stray = each("", "```NPK``` is good.\n", "  ```\n")
+  block = "{indent}{opening}\n{indent}{inside}\n{indent}{closing}\n"
+  rolled = run("# A\n{stray}- [x] Feed weekly\n{block}- [x] Weed daily\n")
+  (kept, moved) = if indent.is_empty() { (block[..], "") } else { ("", block[..]) }
+  expect rolled.text
+    == "# A\n{stray}- [ ] Feed, weekly, due 2027-01-14\n{kept}"
+      + "- [ ] Weed, daily, due 2027-01-08\n\n## History\n- 2027-01-07 Feed\n{moved}- 2027-01-07 Weed\n"
+}
