@@ -61,6 +61,6 @@
 - A name that sounds like a schedule, such as `Feed monthly` or `Water twice a week`, is reported and
   isn't taken for a one-off. Gaps are in days or weeks.
 - A history is a `History` heading at a deeper level than its pot's. New entries go at its end.
-- A job's line gets commas between its parts when it's rewritten. Lines in a ``` block are ignored,
-  if its fences aren't indented.
+- A job's line gets commas between its parts when it's rewritten.
+- A block between ``` or ~~~ fences has no pots or jobs. Indented under a job, it's a remark.
 - If a date would fall after the year 9999, nothing is saved.

@@ -76,20 +76,33 @@ pub fn indent_width(line: Str) -> Int {
   indent(line).bytes.sum(byte => if byte == '\t' { 4 } else { 1 })
 }
 
-// Says for each line whether it's part of a block between two ``` lines. A fence that's never
-// closed is ordinary text, so that it can't hide every job below it.
+// Says for each line whether it's part of a block between two fences. A fence is ordinary text if
+// it isn't closed before the notes end or the indent drops, so that it can't hide the jobs below
+// it.
 pub fn fenced(lines: [Text]) -> List<Bool> {
   var is_fenced = List.filled(lines.size, false), opened: Int? = none
   for at, line in lines {
-    if not line.starts_with("```") { continue }
-    if opened.take() is some(start) {
+    if line.is_blank() { continue }
+    if opened is some(start) and indent_width(line) >= indent_width(lines[start]) {
+      if fence(line) != fence(lines[start]) { continue }
       for inside in start..=at { is_fenced[inside] = true }
+      opened = none
     } else {
-      opened = at
+      opened = if fence(line) is none { none } else { at }
     }
   }
 
   is_fenced
+}
+
+type Fence = backticks | tildes
+
+// More of its marks later in the line make it inline text.
+fn fence(line: Str) -> Fence? {
+  text = line.trim_start()
+  if text.starts_with("```") and not text.trim_start_chars("`").has('`') { return :backticks }
+  if text.starts_with("~~~") and not text.trim_start_chars("~").has('~') { return :tildes }
+  none
 }
 
 expect heading("## Tulsi \r\n") == Heading { level: 2, title: "Tulsi" }

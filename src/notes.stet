@@ -64,7 +64,7 @@ pub fn read(text: Str, today: Day) -> Notes {
   var reader = Reader { notes: Notes { lines }, today }
   for at, line in lines {
     if line.is_blank() { continue }
-    if is_fenced[at] { reader.owners.clear() } else { reader.read_line(at, line) }
+    reader.read_line(at, line, is_fenced[at])
     reader.extend_section(at)
   }
 
@@ -104,20 +104,20 @@ fn Reader.extend_section(edit self, at: Size) {
   if @current_pot() is some(pot) { @notes.pots[pot].last_line = at }
 }
 
-fn Reader.read_line(edit self, at: Size, line: Str) {
+fn Reader.read_line(edit self, at: Size, line: Str, is_fenced: Bool) {
   indent_width = markup.indent_width(line)
   while @owners.last() is some(owner) and owner.indent_width >= indent_width { _ = @owners.pop() }
 
-  if markup.heading(line) is some(heading) {
+  if not is_fenced and markup.heading(line) is some(heading) {
     @read_heading(at, heading)
-  } else if markup.checkbox(line) is some(checkbox) {
+  } else if not is_fenced and markup.checkbox(line) is some(checkbox) {
     item = @read_checkbox(at, checkbox)
     @owners.push(Owner { indent_width, item })
   } else if @owners.last() is some(owner) {
     if owner.item is some(item) and @current_pot() is some(pot) {
       @notes.pots[pot].items[item].remark_lines.push(at)
     }
-  } else {
+  } else if not is_fenced {
     @read_note(at, line)
   }
 }
