@@ -282,3 +282,8 @@ test "an indented block goes to the history whole, and inline code hides no job"
   text = rolled("# A\n```NPK``` is good\n- [x] Water daily\n```Neem``` too\n")
   expect line_of(text, "Water").ends_with("due 2027-01-08")
 }
+
+test "a schedule in bold is still a schedule" {
+  expect line_of(rolled("# A\n- [x] Water **every 3 days**\n"), "Water")
+    == "- [ ] Water, **every 3 days**, due 2027-01-10"
+}
