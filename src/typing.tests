@@ -71,3 +71,35 @@ test "a block is kept whole, and hides nothing outside it" {
     == "# A\n{stray}- [ ] Feed, weekly, due 2027-01-14\n{kept}"
       + "- [ ] Weed, daily, due 2027-01-08\n\n## History\n- 2027-01-07 Feed\n{moved}- 2027-01-07 Weed\n"
 }
+
+// Each part between `<` and `>` may be decorated.
+const decorated_notes = """
+  # <Rain>
+  - 2027-01-05 <12 mm>
+  - 2027-01-06 <0 mm>
+  # Methi
+  - [ ] <Water> <every 3 days>
+  - [x] <Sow> methi, <done yesterday>
+  - [ ] Thin 10 days after <sowing>
+  - [x] Weed every <Mon>, <pause Jan>
+  # Fern <covered>
+  - [ ] Water <weekly>
+  """
+
+test "emphasis, quotes and brackets change no date" (is_decorated: [Bool; 12]) {
+  (open, close) = each(("**", "**"), ("_", "_"), ("[", "]"), ("“", "”"), ("'", "'"), ("@", "!"))
+  var text = ""
+  for at, piece in decorated_notes.split('>').list() {
+    (before, part) = piece.cut('<')
+    text += before
+    if part is some(words) {
+      text += if is_decorated[at] { "{open}{words}{close}" } else { words }
+    }
+  }
+
+  rolled = run(text)
+  expect rolled.problems.is_empty()
+  expect rolled.text.lines().filter_map(line => line.cut_text(", due ").1).join(" ")
+    == "2027-01-08 (2027-01-07 + 1 day for rain) 2027-01-16 "
+      + "2027-02-01 (2027-01-11 + 21 days for pause) 2027-01-07"
+}
