@@ -1,5 +1,6 @@
 // The few pieces of Markdown that give the notes their shape, a line at a time.
 import unicode
+import ./words
 
 pub data Heading { level: Size, title: Str }
 
@@ -62,9 +63,7 @@ fn skip_spaces(text: Str) -> Str { unicode.split_prefix_where(text, c => c.is_sp
 pub fn without_decoration(text: Str) -> Text {
   var plain = ""
   for c in text.chars {
-    plain.push_char(
-      if c is '*' | '_' | '`' | '"' | '[' | ']' | '#' | '|' | '!' | '—' { ' ' } else { c }
-    )
+    plain.push_char(if words.is_decoration(c) or c is '|' | '—' { ' ' } else { c })
   }
 
   plain

@@ -28,15 +28,26 @@ pub fn Words.new(text: Str) -> Words {
   Words { text, tokens }
 }
 
-// A full stop isn't part of a word. No token is empty, since `peek` keeps that for the end.
+// Emphasis, quotes and the like, which cling to a word without changing it.
+pub fn is_decoration(c: Char) -> Bool {
+  c is '*' | '_' | '`' | '#' | '@' | '!' | '?' | '[' | ']' | '{' | '}'
+    or c is '"' | '\'' | '“' | '”' | '‘' | '’'
+}
+
+// Decoration and a full stop aren't part of a word. Decoration by itself is kept as a token, so
+// that a rewrite doesn't drop it. No token is empty, since `peek` keeps that for the end.
 fn push_token(edit tokens: List<Token>, text: Str, start: Size, end: Size) {
-  word = unicode.name_key(text[start..end].trim_end_chars("."))
+  typed = text[start..end].trim_end_chars(".")
+  bare = unicode.trim_where(typed, is_decoration).trim_end_chars(".")
+  word = unicode.name_key(if bare.is_empty() { typed } else { bare })
   if not word.is_empty() { tokens.push(Token { word, start, end }) }
 }
 
 // The words of a name, in the form by which names are compared.
 pub fn key(name: Str) -> List<Text> {
-  Words(name).tokens.filter(it => not it.word.char_list().all(is_mark)).map(it => it.word)
+  Words(name).tokens
+    .filter(it => not it.word.chars.all(c => is_mark(c) or is_decoration(c)))
+    .map(it => it.word)
 }
 
 // Whether a name begins with these words. `sowing` and `sow` both begin `Sow methi`.
