@@ -92,3 +92,9 @@ expect read(each("Water twice a week", "Feed once a month", "Water: Mon, Thu")) 
 }
 
 expect not read("Water soluble NPK, weekly").is_watering()
+
+test "a schedule that can't be read whole is refused" {
+  expect read(
+    each("Water each morning", "Water — every 3 days", "Feed bi-weekly")
+  ) fails Unreadable { .. }
+}
