@@ -103,3 +103,56 @@ test "emphasis, quotes and brackets change no date" (is_decorated: [Bool; 12]) {
     == "2027-01-08 (2027-01-07 + 1 day for rain) 2027-01-16 "
       + "2027-02-01 (2027-01-11 + 21 days for pause) 2027-01-07"
 }
+
+const unsupported_schedules: List<Text> = [
+  "each morning",
+  "in the evenings",
+  "nightly",
+  "on weekends",
+  "on weekdays",
+  "biweekly",
+  "bi-weekly",
+  "twice weekly",
+  "3 times every week",
+  "2x weekly",
+  "2x/week",
+  "once in 15 days",
+  "once a year",
+  "quarterly",
+  "annually",
+  "evry 3 days",
+  "45 days from sowing",
+  "10d after sowing",
+  "every Mon—Fri",
+  "daily, pause Dec--Feb",
+  "daily, pause 15 Nov—10 Feb",
+]
+
+test "a job that she means to repeat comes back on the right day, or is reported" {
+  joiner = each(" ", ", ", ": ", " - ", " – ")
+  for schedule in unsupported_schedules { expect_refused("# A\n- [x] Feed{joiner}{schedule}\n") }
+
+  (schedule, due) = each(
+    ("every 3 days", "2027-01-10"),
+    ("weekly, pause Jun", "2027-01-14"),
+    ("on Mondays", "2027-01-11"),
+    ("9 days after sowing", "2027-01-15"),
+  )
+  history = "## History\n- 2026-12-29 Sow\n- 2027-01-06 Sow\n"
+  rolled = run("# A\n- [x] Feed{joiner}{schedule}, due 2027-01-07\n{history}")
+  expect rolled.text.contains("{schedule}, due {due}")
+  for dash in ["--", "—"] {
+    expect_refused("# A\n- [x] Feed {dash} {schedule}\n{history}")
+  }
+}
+
+test "a one-off job may mention a length of time" {
+  name = each(
+    "Soak seeds for 2 days",
+    "Repot in 2 weeks",
+    "Transplant the 3 weeks old seedlings",
+    "Buy neem -- weekly market",
+    "Sow -- 2 weeks after the last batch",
+  )
+  expect run("# A\n- [x] {name}\n").text == "# A\n\n## History\n- 2027-01-07 {name}\n"
+}
