@@ -60,7 +60,8 @@
   and at most one before it.
 - A tick is `x`, `X`, `✓`, `✔`, `✅` or `☑`. A box with another letter or sign is reported.
 - A name that sounds like a schedule, such as `Feed monthly` or `Water twice a week`, is reported and
-  isn't taken for a one-off. Gaps are in days or weeks.
+  isn't taken for a one-off. So are `twice weekly`, a one-off whose remark is a schedule, and a range
+  with a long dash, as in `Mon—Fri`. Gaps are in days or weeks.
 - A history is a `History` heading at a deeper level than its pot's. New entries go at its end.
 - A job's line gets commas between its parts when it's rewritten.
 - A block between ``` or ~~~ fences has no pots or jobs. Indented under a job, it's a remark.

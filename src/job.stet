@@ -6,7 +6,8 @@ import ./schedule { Interval, Rule }
 import ./season { Season }
 import ./status { Status }
 import ./watering
-import ./words { Unreadable, Words, starts_with_digit, weekday_named }
+import ./wording
+import ./words { Unreadable, Words, is_plural_weekday, starts_with_digit, weekday_named }
 
 pub data Job {
   name: Text,
@@ -71,31 +72,37 @@ pub fn parse(text: Str, today: Day) -> Job {
     }
   }
 
-  // Otherwise a job with a mistyped schedule would be ticked once, and never come back.
-  if not job.is_recurring() and sounds_recurring(job.key) {
-    fail Unreadable { reason: "expected a name and a schedule, such as 'Water, every 3 days'" }
+  job.check_schedule(today)
+  if not job.clauses.is_empty() and wording.splits_range(text, phrase, remark) {
+    fail Unreadable { reason: "a long dash begins a remark, so write a range with one hyphen" }
   }
 
   job
 }
 
-const recurring_words: [Str; 9] = [
-  "every", "everyday", "daily", "weekly", "fortnightly", "monthly", "yearly", "twice", "alternate",
-]
-
-fn sounds_recurring(key: [Text]) -> Bool {
-  has_period = any at in 1..key.size {
-    is_unit_after(key[at - 1], key[at])
-      or (key[at - 1] is "a" | "per" | "each" and key[at] is "day" | "week" | "fortnight" | "month")
+// A schedule that's mistyped or cut short mustn't pass for a one-off, or for another schedule.
+fn Job.check_schedule(self, today: Day) {
+  is_unclear = match @rule {
+    :once => wording.sounds_recurring(@key)
+    :interval(days) => days > 1 and @key.last() is some(word) and wording.is_multiplier(word)
+    :weekly(_) | :after_job(_, _) | :after_rain(_) => false
   }
 
-  has_period
-    or key.any(word => recurring_words.has(word) or is_plural_weekday(word))
-    or key.count(word => weekday_named(word) is not none) > 1
+  if is_unclear {
+    fail Unreadable { reason: "expected a name and a schedule, such as 'Water, every 3 days'" }
+  }
+
+  if not @is_recurring() and is_schedule(@remark, today) {
+    fail Unreadable { reason: "a dash begins a remark, so put a comma before the schedule" }
+  }
 }
 
-fn is_plural_weekday(word: Str) -> Bool {
-  word.ends_with("days") and weekday_named(word) is not none
+// `every 3 days` is one, but `weekly market` and `2 days after the big storm` are remarks.
+fn is_schedule(remark: Str, today: Day) -> Bool {
+  var input = Words(remark), trial = Job { name: "", key: [] }
+  trial.read_clause(edit input, today) catch _ { return false }
+  if trial.rule is :after_job(_, event) and event.size > 1 { return false }
+  trial.is_recurring() and (input.is_at_break() or clause_at(input) is not none)
 }
 
 type Clause = repeat | after | pause | status | done
@@ -182,7 +189,7 @@ fn read_after(edit input: Words, key: [Text]) -> Rule {
   _ = input.accept("the")
   start = input.at
   input.skip()
-  while input.peek() is not "" | "," | ";" | "(" | ")" and clause_at(input) is none { input.skip() }
+  while not input.is_at_break() and clause_at(input) is none { input.skip() }
   event = words.key(input.typed_since(start))
   match event {
     [] => fail input.expected("a job's name, or rain")

@@ -30,16 +30,12 @@ pub fn read_pause(edit input: Words) -> List<Season> {
   input.skip()
   _ = input.accept(":") or input.accept("from") or input.accept("in")
   var seasons: List<Season> = [read_season(edit input)]
-  while input.peek() is "and" | "&" | "," and is_month_day(input.peek(1), input.peek(2)) {
+  while input.peek() is "and" | "&" | "," and input.is_at_month(1) {
     input.skip()
     seasons.push(read_season(edit input))
   }
 
   seasons
-}
-
-fn is_month_day(word: Str, next: Str) -> Bool {
-  words.month_named(if starts_with_digit(word) { next } else { word }) is not none
 }
 
 fn read_season(edit input: Words) -> Season {

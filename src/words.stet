@@ -71,6 +71,13 @@ pub fn Words.peek(self, ahead: Size = 0) -> Str {
   if @at + ahead < @tokens.size { @tokens[@at + ahead].word } else { "" }
 }
 
+pub fn Words.is_at_break(self) -> Bool { @peek() is "" | "," | ";" | "(" | ")" }
+
+// Whether `Jun` or `15 Jun` comes next.
+pub fn Words.is_at_month(self, ahead: Size = 0) -> Bool {
+  month_named(@peek(if starts_with_digit(@peek(ahead)) { ahead + 1 } else { ahead })) is not none
+}
+
 pub fn Words.skip(edit self, count: Size = 1) { @at = min(@at + count, @tokens.size) }
 
 pub fn Words.accept(edit self, word: Str) -> Bool {
@@ -107,6 +114,10 @@ const weekday_names: [Str; 7] = [
 ]
 
 pub fn weekday_named(word: Str) -> Weekday? { try find_name(weekday_names, word) }
+
+pub fn is_plural_weekday(word: Str) -> Bool {
+  word.ends_with("days") and weekday_named(word) is not none
+}
 
 const month_names: [Str; 12] = [
   "january", "february", "march", "april", "may", "june",
