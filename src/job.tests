@@ -98,3 +98,8 @@ test "a schedule that can't be read whole is refused" {
     each("Water each morning", "Water — every 3 days", "Feed bi-weekly")
   ) fails Unreadable { .. }
 }
+
+test "a date may follow `done on` or `due:`" {
+  expect read("Sow, done on 2027-01-02").done == day("2027-01-02")
+  expect read("Repot, due: 2027-01-02").status == :due(day("2027-01-02"))
+}
