@@ -156,3 +156,24 @@ test "a one-off job may mention a length of time" {
   )
   expect run("# A\n- [x] {name}\n").text == "# A\n\n## History\n- 2027-01-07 {name}\n"
 }
+
+test "a tick is logged for the day that she gives, or is reported" {
+  job = each("Sow", "Sow weekly")
+  date = each("2027-01-06", "yesterday")
+  for lead in [" done", ", done on", ", Done:", " (done on"] {
+    expect run("# A\n- [x] {job}{lead} {date}\n").text.ends_with("History\n- 2027-01-06 Sow\n")
+  }
+
+  for lead in [" -- done", " — done on", " -- old seed, done", " -- old seed (done"] {
+    expect_refused("# A\n- [x] {job}{lead} {date}\n")
+  }
+
+  for lead in ["", " on", " ✅"] { expect_refused("# A\n- [x] {job}{lead} 2027-01-06\n") }
+  expect run("# A\n- [x] {job} -- last done {date}\n").problems.is_empty()
+}
+
+test "a one-off job falls due on the day that she gives, or is reported" {
+  lead = each(" due", ", due on", ", due by", ", Due:")
+  expect run("# A\n- [ ] Repot{lead} 2027-01-07\n").report.has("  A: Repot")
+  expect_refused("# A\n- [ ] Repot{lead} {each("today", "tomorrow", "Friday", "8 Jan")}\n")
+}
