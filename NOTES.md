@@ -62,6 +62,8 @@
 - A name that sounds like a schedule, such as `Feed monthly` or `Water twice a week`, is reported and
   isn't taken for a one-off. So are `twice weekly`, a one-off whose remark is a schedule, and a range
   with a long dash, as in `Mon—Fri`. Gaps are in days or weeks.
+- `done` and `due` may have `on`, `by` or a colon after them. A tick is reported and left if its only
+  date is in a one-off's name, or in its remark, as in `-- old seed, done yesterday`.
 - A history is a `History` heading at a deeper level than its pot's. New entries go at its end.
 - A job's line gets commas between its parts when it's rewritten.
 - A block between ``` or ~~~ fences has no pots or jobs. Indented under a job, it's a remark.

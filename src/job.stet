@@ -7,7 +7,9 @@ import ./season { Season }
 import ./status { Status }
 import ./watering
 import ./wording
-import ./words { Unreadable, Words, is_plural_weekday, starts_with_digit, weekday_named }
+import ./words {
+  Unreadable, Words, is_plural_weekday, leads_to_date, starts_with_digit, weekday_named,
+}
 
 pub data Job {
   name: Text,
@@ -35,6 +37,15 @@ pub fn Job.is_watering(self) -> Bool { watering.is_named(@name, @key) }
 pub fn Job.follows(self, key: [Text]) -> Bool {
   @rule is :after_job(_, event) and key != @key and words.begins_name(event, key)
 }
+
+// Whether she seems to say when she did it, but in a place where that isn't read.
+pub fn Job.has_stray_done_date(self) -> Bool {
+  if @done is not none { return false }
+  is_in_name = not @is_recurring() and @key.any(word => calendar.parse_day(word) is not none)
+  is_in_name or @remark.split_in(phrase_starts).any(phrase => clause_at(Words(phrase)) == :done)
+}
+
+const phrase_starts = ascii_set(",;(")
 
 pub fn Job.text(self) -> Text {
   var parts = [@name] + @clauses
@@ -110,21 +121,24 @@ type Clause = repeat | after | pause | status | done
 // A keyword can also be part of a name, as in `Check every leaf`, so the next word decides.
 fn clause_at(input: Words) -> Clause? {
   next = input.peek(1)
-  is_date_like = starts_with_digit(next)
-    or weekday_named(next) is not none
-    or words.month_named(next) is not none
+  date = if leads_to_date(next) { input.peek(2) } else { next }
   match input.peek() {
     "daily" | "weekly" => :repeat
     "on" if is_plural_weekday(next) => :repeat
-    "every" | "each" if is_date_like or next == "other" or unit_days(next) is not none => :repeat
+    "every" | "each" if is_date_like(next) or next == "other" or unit_days(next) is not none =>
+      :repeat
     "pause" | "paused" => :pause
-    "except" if is_date_like or next is "in" | "from" => :pause
-    "due" if is_date_like => :status
+    "except" if is_date_like(next) or next is "in" | "from" => :pause
+    "due" if is_date_like(date) or date is "today" | "tomorrow" => :status
     "waiting" => :status
-    "done" if is_date_like or next is "today" | "yesterday" => :done
+    "done" if is_date_like(date) or date is "today" | "yesterday" => :done
     word if word.to_u64() is not none and is_unit_after(next, input.peek(2)) => :after
     else => none
   }
+}
+
+fn is_date_like(word: Str) -> Bool {
+  starts_with_digit(word) or weekday_named(word) is not none or words.month_named(word) is not none
 }
 
 // `waiting` is only ever written after a schedule, so before one it's part of the name.
@@ -160,6 +174,7 @@ fn Job.read_clause(edit self, edit input: Words, today: Day) {
 }
 
 fn read_done(edit input: Words, today: Day) -> Day {
+  if leads_to_date(input.peek()) { input.skip() }
   if input.accept("today") { return today }
   if input.accept("yesterday") { return Day.of(today - 1) else fail input.expected("a date") }
   day = input.read_day()

@@ -218,6 +218,11 @@ fn Reader.read_checkbox(edit self, at: Size, checkbox: Checkbox) -> Size? {
     return none
   }
 
+  if is_ticked and found.has_stray_done_date() {
+    @complain(at, "say when you did it before any remark, as in 'done 2027-01-31' or 'done today'")
+    return none
+  }
+
   if season.pauses_all_year(@notes.pots[pot].pauses_for(found)) {
     @complain(at, "it's paused all year. To stop a job, mark it [-]")
     return none

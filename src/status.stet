@@ -64,6 +64,7 @@ fn read_waiting(edit input: Words) -> Status {
 
 // Reads `2027-01-09`, which `(2027-01-07 + 2 days for rain)` may follow.
 fn read_due(edit input: Words) -> Status {
+  if words.leads_to_date(input.peek()) { input.skip() }
   until = input.read_day()
   if input.peek() != "(" or input.peek(2) != "+" { return :due(until) }
 

@@ -102,6 +102,9 @@ pub fn Words.read_day(edit self) -> Day {
   day
 }
 
+// As in `done on 2027-01-05` and `due: 2027-01-09`.
+pub fn leads_to_date(word: Str) -> Bool { word is "on" | "by" | ":" }
+
 pub fn starts_with_digit(word: Str) -> Bool { word.get(0) is some(first) and first.is_digit() }
 
 // Finds a name from its first three letters or more.
