@@ -21,3 +21,7 @@ test "a pause includes both of its ends, and may run over New Year" {
   expect is_paused(monsoon, day(each("2027-06-01", "2027-09-30")))
   expect not is_paused(monsoon, day(each("2027-05-31", "2027-10-01")))
 }
+
+test "a heading's pause runs to the end of its range" {
+  expect pauses_in("Lily (pause Dec through Feb)") == [Season { first: 1201, last: 229 }]
+}
