@@ -177,3 +177,29 @@ test "a one-off job falls due on the day that she gives, or is reported" {
   expect run("# A\n- [ ] Repot{lead} 2027-01-07\n").report.has("  A: Repot")
   expect_refused("# A\n- [ ] Repot{lead} {each("today", "tomorrow", "Friday", "8 Jan")}\n")
 }
+
+test "a pause is respected to its end, or is reported" {
+  keyword = each("pause", "paused from", "pause:", "except")
+  (months, is_known) = each(
+    ("Dec-Feb", true),
+    ("Dec through Feb", true),
+    ("Dec till Feb", true),
+    ("Dec until Feb", true),
+    ("Dec/Jan/Feb", true),
+    ("Dec, Jan, and Feb", true),
+    ("Dec; Jan; Feb", true),
+    ("Dec—Feb", false),
+    ("Dec → Feb", false),
+    ("Dec Jan Feb", false),
+    ("Dec 5 - Feb 10", false),
+    ("Dec 5-20", false),
+    ("Dec to mid Feb", false),
+    ("Dec and all of Jan", false),
+  )
+  text = each("# A ({keyword} {months})\n", "# A\n- [ ] Feed daily, {keyword} {months}\n")
+  if is_known {
+    expect run(text + "- [ ] Weed daily\n").text.contains("due 2027-03-01")
+  } else {
+    expect_refused(text)
+  }
+}
