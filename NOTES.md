@@ -44,6 +44,8 @@
 - Emphasis, quotes or brackets around words, as in `Fern [covered]` or `**Water**`, make no difference.
 - A job that was overdue when a pause began is due on the first free day after that pause.
 - A heading's pause leaves one-off jobs alone. A job that's paused all year is reported, and left.
+- A pause's range may have `to`, `through`, `till` or `until`, and always includes its end. If a
+  heading's pause can't be read to its end, it's reported, and none of that heading's pauses count.
 - A job that follows an event says `waiting` when there's nothing to count from. A new one counts from
   the latest event. After that each sowing gets its turn, and a tick also clears any others that
   have fallen due. A tick of a job that follows rain clears all the rain before that day.

@@ -8,7 +8,8 @@ import ./status { Status }
 import ./watering
 import ./wording
 import ./words {
-  Unreadable, Words, is_plural_weekday, leads_to_date, starts_with_digit, weekday_named,
+  Unreadable, Words, is_date_like, is_plural_weekday, leads_to_date, starts_with_digit,
+  weekday_named,
 }
 
 pub data Job {
@@ -127,18 +128,13 @@ fn clause_at(input: Words) -> Clause? {
     "on" if is_plural_weekday(next) => :repeat
     "every" | "each" if is_date_like(next) or next == "other" or unit_days(next) is not none =>
       :repeat
-    "pause" | "paused" => :pause
-    "except" if is_date_like(next) or next is "in" | "from" => :pause
+    _ if season.is_at_pause(input) => :pause
     "due" if is_date_like(date) or date is "today" | "tomorrow" => :status
     "waiting" => :status
     "done" if is_date_like(date) or date is "today" | "yesterday" => :done
     word if word.to_u64() is not none and is_unit_after(next, input.peek(2)) => :after
     else => none
   }
-}
-
-fn is_date_like(word: Str) -> Bool {
-  starts_with_digit(word) or weekday_named(word) is not none or words.month_named(word) is not none
 }
 
 // `waiting` is only ever written after a schedule, so before one it's part of the name.

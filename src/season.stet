@@ -25,22 +25,30 @@ pub fn pauses_all_year(pauses: [Season]) -> Bool {
   every day in start_of_2001..start_of_2001 + 365 { is_paused(pauses, day) }
 }
 
+// `except` can also be part of a name, as in `All except mint`, so the next word decides.
+pub fn is_at_pause(input: Words) -> Bool {
+  next = input.peek(1)
+  input.peek() is "pause" | "paused"
+    or (input.peek() == "except" and (words.is_date_like(next) or next is "in" | "from"))
+}
+
 // Reads `pause Jun-Sep`, `paused from 15 Nov to 10 Feb` or `except in Apr and Oct`.
 pub fn read_pause(edit input: Words) -> List<Season> {
   input.skip()
   _ = input.accept(":") or input.accept("from") or input.accept("in")
   var seasons: List<Season> = [read_season(edit input)]
-  while input.peek() is "and" | "&" | "," and input.is_at_month(1) {
-    input.skip()
+  loop {
+    var joiners = 0
+    while input.peek(joiners) is "and" | "&" | "," | ";" | "/" { joiners += 1 }
+    if joiners == 0 or not input.is_at_month(joiners) { return seasons }
+    input.skip(joiners)
     seasons.push(read_season(edit input))
   }
-
-  seasons
 }
 
 fn read_season(edit input: Words) -> Season {
   from = read_month_or_day(edit input)
-  if input.peek() is not "-" | "–" | "to" { return from }
+  if input.peek() is not "-" | "–" | "to" | "through" | "till" | "until" { return from }
   input.skip()
   Season { first: from.first, last: read_month_or_day(edit input).last }
 }
@@ -65,10 +73,26 @@ fn read_month_or_day(edit input: Words) -> Season {
 pub fn pauses_in(title: Str) -> List<Season> {
   var input = Words(title), pauses = List<Season>()
   while not input.is_at_end() {
-    if input.peek() is "pause" | "paused" { pauses += read_pause(edit input) } else { input.skip() }
+    if is_at_pause(input) {
+      pauses += read_pause(edit input)
+      skip_reason(edit input)
+    } else {
+      input.skip()
+    }
   }
 
   pauses
+}
+
+// Words such as `for the monsoon` may follow a pause, but a month or a day means it was cut short.
+fn skip_reason(edit input: Words) {
+  while not input.is_at_break() and not is_at_pause(input) {
+    if input.is_at_month() or starts_with_digit(input.peek()) {
+      fail input.expected("a pause such as '15 Nov to 10 Feb', and then a comma or a bracket,")
+    }
+
+    input.skip()
+  }
 }
 
 pub fn names_pause(text: Str) -> Bool {

@@ -102,6 +102,10 @@ pub fn Words.read_day(edit self) -> Day {
   day
 }
 
+pub fn is_date_like(word: Str) -> Bool {
+  starts_with_digit(word) or weekday_named(word) is not none or month_named(word) is not none
+}
+
 // As in `done on 2027-01-05` and `due: 2027-01-09`.
 pub fn leads_to_date(word: Str) -> Bool { word is "on" | "by" | ":" }
 
