@@ -128,3 +128,7 @@ test "a line can say that its pot is covered, and a pause on a line of its own i
   expect notes.pots.map(pot => pot.is_covered) == [true, false]
   expect notes.problems.map(problem => problem.line) == [2]
 }
+
+test "a cover that doesn't count is reported" {
+  expect read_today("# Fern\nCovered: yes (shade net)\n").problems.map(it => it.line) == [1]
+}
