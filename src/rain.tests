@@ -43,6 +43,9 @@ table Cover  | text: Str                                 | is_covered: Bool? {
   moved_in   | "Fern (uncovered)\nCovered"               | true
   uncovered  | "Chilli, uncovered"                       | false
   negated    | "Mint (not covered)"                      | false
+  not_ever   | "Mint (never covered)"                    | false
+  contracted | "Mint (isn't covered)"                    | false
+  as_false   | "Mint (covered: false)"                   | false
   moved_out  | "Mint (covered)\nCovered: no"             | false
 }
 
