@@ -40,7 +40,7 @@
   date is reported, and not counted until that day. Any heading ends the rain log or a history.
 - A line under a pot's heading that says only `Covered`, `Uncovered` or `Covered: yes` or `no` counts
   as the heading would, unless it's a job's remark or in the history. A pause on a line of its own is
-  reported, and doesn't count.
+  reported, and doesn't count. So is a cover among other things, as in `Clay pot, covered`.
 - Emphasis, quotes or brackets around words, as in `Fern [covered]` or `**Water**`, make no difference.
 - A job that was overdue when a pause began is due on the first free day after that pause.
 - A heading's pause leaves one-off jobs alone. A job that's paused all year is reported, and left.

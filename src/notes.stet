@@ -173,11 +173,12 @@ fn says_covered(key: [Text]) -> Bool? {
   at = try key.find_last_where(word => word is "covered" | "uncovered")
   is_negated = match key[..at] {
     [.., "me", "not"] => false  // It's a plant, such as touch-me-not.
-    [.., "not" | "un" | "non"] | [.., "not", "yet"] | [.., "no", "longer"] => true
+    [.., "not" | "never" | "un" | "non"] => true
+    [.., "not", "yet"] | [.., "no", "longer"] | [.., "isn", "t"] => true
     else => false
   }
 
-  key[at] == "covered" and not is_negated and key[at + 1..] is not ["no"]
+  key[at] == "covered" and not is_negated and key[at + 1..] is not ["no" | "false"]
 }
 
 // Most notes mean nothing to the program. But it mustn't pass over one that's plainly meant for it.
@@ -189,8 +190,16 @@ fn Reader.read_pot_note(edit self, at: Size, line: Str, pot: Size) {
     ["pause" | "paused", ..] if season.names_pause(note) => {
       @complain(at, "a pause only counts on a job's line, or in the pot's heading")
     }
+    _ if not @notes.pots[pot].is_covered and has_cover_phrase(note) => {
+      @complain(at, "a cover only counts in the pot's heading, or as 'Covered' on a line by itself")
+    }
     else => {}
   }
+}
+
+// `Clay pot, covered` has one, but not `Covered the seeds`.
+fn has_cover_phrase(note: Str) -> Bool {
+  words.phrases(note).any(phrase => words.key(phrase) is ["covered"])
 }
 
 // Returns the index of the item that it added to the current pot.

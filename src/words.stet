@@ -50,6 +50,9 @@ pub fn key(name: Str) -> List<Text> {
     .map(it => it.word)
 }
 
+// The parts of a text between its punctuation marks.
+pub fn phrases(text: Str) -> List<Str> { unicode.split_where(text, is_mark) }
+
 // Whether a name begins with these words. `sowing` and `sow` both begin `Sow methi`.
 pub fn begins_name(start: [Text], name: [Text]) -> Bool {
   if start.is_empty() or start.size > name.size { return false }
