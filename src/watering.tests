@@ -19,6 +19,7 @@ test is_watering {
   "Water/feed"                  => false
   "Water with fertiliser"       => false
   "Water lily: prune"           => false
+  "Water lily: divide"          => false
   "Water pump service"          => false
   "Water tank"                  => false
   ""                            => false
