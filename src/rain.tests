@@ -80,3 +80,24 @@ test "cover comes from the nearest heading that says, and never from a neighbour
   is_covered = own.is_covered else middle.is_covered else outer.is_covered else false
   check_rain(headings, is_covered, [:plain, :feed], [:interval])
 }
+
+// A made-up word stands for any work or supply that no list could foresee.
+test "rain doesn't postpone other work, whatever it's called" (letters: [Letter; 8]) {
+  work = "z" + letters.map(letter => "{Char(letter)}").join("")
+  name = each(
+    "Water lily: {work}",
+    "Water lily - {work}",
+    "Water and {work}",
+    "Water & {work}",
+    "Water + {work}",
+    "Water/{work}",
+    "Water the bed, then {work}",
+    "Water with {work}",
+    "{work} & watering",
+    "{work} after watering",
+  )
+  text = "# Rain\n- 2027-01-06\n# A\n- [ ] {name}, every 3 days, due 2027-01-07\n"
+  expect garden.roll_forward(text, day("2027-01-07")).text == text
+}
+
+type Letter = u8 where 'a' <= it <= 'z'
