@@ -32,7 +32,7 @@ pub fn Job.is_recurring(self) -> Bool { @rule is not :once }
 
 // `Water the seedlings` and `Evening watering` are, but not `Check water level` or
 // `Water-soluble feed`.
-pub fn Job.is_watering(self) -> Bool { watering.is_named(@name, @key) }
+pub fn Job.is_watering(self) -> Bool { watering.is_named(@name) }
 
 // Whether this job counts from the one with the given key.
 pub fn Job.follows(self, key: [Text]) -> Bool {

@@ -1,6 +1,7 @@
-fn is_watering(name: Str) -> Bool { is_named(name, words.key(name)) }
-
-test is_watering {
+test is_named {
+  "Water: gently"               => true
+  "Water mint: 200 ml/pot"      => true
+  "Water at 6:30"               => true
   "Water the transplants"       => true
   "Water mint and tulsi"        => true
   "Water after repotting"       => true
