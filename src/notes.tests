@@ -132,3 +132,8 @@ test "a line can say that its pot is covered, and a pause on a line of its own i
 test "a cover that doesn't count is reported" {
   expect read_today("# Fern\nCovered: yes (shade net)\n").problems.map(it => it.line) == [1]
 }
+
+test "rain may be logged by month, and a dry day may have a word about the weather" {
+  notes = read_today("# Rain 2027\n## January\n- 2027-01-05 4 mm\n- 2027-01-06 sunny, 0 mm\n")
+  expect notes.rain == [day("2027-01-05")]
+}
