@@ -213,3 +213,48 @@ test "rain never postpones a pot that she calls covered, unless she's told" {
   expect rolled.text.contains("for rain") == not counts
   expect rolled.problems.is_empty() == counts
 }
+
+test "logged rain postpones watering, and a logged dry day doesn't" {
+  heading = each(
+    "Rain",
+    "Rain log 2026-27",
+    "Rainfall (mm)",
+    "🌧 Rain",
+    "Rain\n## 2027\n### Jan",
+    "Rain\n## December 2026\n## January 2027",
+  )
+  (words, is_rain) = each(
+    ("", true),
+    ("12", true),
+    ("0.5mm", true),
+    ("heavy, 2 cm", true),
+    ("00:30 storm", true),
+    ("8 mm, 0 mm by evening", true),
+    ("storm, no rain after six", true),
+    ("0 cm", false),
+    ("0, sunny", false),
+    ("sunny, 0 mm", false),
+    ("rain: 0mm", false),
+    ("cloudy but no rain", false),
+    ("hot, dry", false),
+    ("dry all day, 20 mm forecast", false),
+  )
+  rolled = run("# {heading}\n- 2027-01-07 {words}\n## Marigold\n- [ ] Water daily\n")
+  expect rolled.problems.is_empty()
+  expect rolled.report.has("  Marigold: Water") == not is_rain
+}
+
+test "a day of rain that can't be read is reported" {
+  line = each(
+    "| 2027-01-06 | 12 mm |",
+    "Jan 6: 12 mm",
+    "Wed 2027-01-06",
+    "  - 6 Jan",
+    "**2027-01-06**",
+    "- 2027-01-04 to 2027-01-06",
+    "- 2027-01-04, 2027-01-06",
+  )
+  expect_refused(
+    "# Rain\nThe gauge is read at 7.\n- 2027-01-01\n  12 mm, the most since 3 Oct\n{line}"
+  )
+}
