@@ -36,8 +36,11 @@
   `3 days after rain` counts from the latest rain, in a pot that isn't covered.
 - `Fertilise after watering`, `Water and feed`, `Water-soluble feed` and `Water tank` aren't watering,
   but `Water lily` and `Water after repotting` are.
-- Rain logged as `0 mm`, `dry`, `none`, `nil` or `no rain` doesn't count. Rain or history with a future
-  date is reported, and not counted until that day. Any heading ends the rain log or a history.
+- Rain logged as `0 mm`, `dry`, `none`, `nil` or `no rain` doesn't count. If a line says several
+  things, the first decides, so `dry morning, 20 mm at night` is dry. Each day needs its own line.
+- Rain or history with a future date is reported, and not counted until that day.
+- The rain log's heading may have a month or a year, and so may deeper headings that divide it. Any
+  other heading ends it, and any heading at all ends a history.
 - A line under a pot's heading that says only `Covered`, `Uncovered` or `Covered: yes` or `no` counts
   as the heading would, unless it's a job's remark or in the history. A pause on a line of its own is
   reported, and doesn't count. So is a cover among other things, as in `Clay pot, covered`.

@@ -2,6 +2,7 @@
 import ./calendar { Day }
 import ./job { Identity, Job }
 import ./markup { Checkbox, Heading }
+import ./rainfall
 import ./season { Season }
 import ./words { Words }
 
@@ -42,8 +43,8 @@ pub fn Item.done_on(self, today: Day) -> Day? {
 // A finished job, with the words of its name.
 pub data Entry { day: Day, key: List<Text> }
 
-// What the last heading began. A number is an index into `Notes.pots`.
-type Section = outside | rain_log | pot(Size) | history(Size)
+// What the last heading began. A pot or a history has its index into `Notes.pots`.
+type Section = outside | rain_log(level: Size) | pot(Size) | history(Size)
 
 // A checkbox that owns the deeper lines below it. It has no item if it's stopped or unreadable.
 data Owner { indent_width: Int, item: Size? }
@@ -96,7 +97,7 @@ fn Reader.complain(edit self, line: Size, reason: Str) {
 fn Reader.current_pot(self) -> Size? {
   match @section {
     :pot(pot) | :history(pot) => pot
-    :outside | :rain_log => none
+    :outside | :rain_log(_) => none
   }
 }
 
@@ -127,7 +128,7 @@ fn Reader.read_note(edit self, at: Size, line: Str) {
   match @section {
     :pot(pot) => @read_pot_note(at, line, pot)
     :history(pot) => if markup.indent(line).is_empty() { @read_entry(at, line, pot) }
-    :rain_log => @read_rain(at, line)
+    :rain_log(_) => @read_rain(at, line)
     :outside => {}
   }
 }
@@ -139,8 +140,12 @@ fn Reader.read_heading(edit self, at: Size, heading: Heading) {
 
   title = markup.without_decoration(heading.title)
   key = words.key(title)
-  if key is ["rain" | "rainfall"] | ["rain" | "rainfall", "log"] {
-    @section = :rain_log
+  if @section is :rain_log(level) and heading.level > level and rainfall.is_period_heading(key) {
+    return
+  }
+
+  if rainfall.is_log_heading(key) {
+    @section = :rain_log(heading.level)
     return
   }
 
@@ -267,8 +272,7 @@ fn Reader.read_entry(edit self, at: Size, line: Str, pot: Size) {
 
 fn Reader.read_rain(edit self, at: Size, line: Str) {
   (day, text) = dated(line) else {
-    is_listed = markup.indent(line).is_empty() and markup.without_bullet(line) != line
-    if is_listed or words.starts_with_digit(line) {
+    if rainfall.looks_like_entry(line) {
       @complain(at, "expected the day that it rained, such as 2027-01-31")
     }
 
@@ -276,15 +280,9 @@ fn Reader.read_rain(edit self, at: Size, line: Str) {
   }
 
   if day > @today { return @complain(at, in_the_future) }
-  if not says_dry(text) { @notes.rain.push(day) }
-}
+  if rainfall.adds_date(text) {
+    @complain(at, "only the first date counts, so give each a line")
+  }
 
-// Someone who reads a gauge each day logs the dry ones too.
-fn says_dry(text: Str) -> Bool {
-  var input = Words(text)
-  while input.peek() is ":" | "," | "-" | "–" | "—" | "(" { input.skip() }
-  (first, second) = (input.peek(), input.peek(1))
-  if first is "dry" | "none" | "nil" or (first, second) is ("no", "rain") { return true }
-  is_amount = first.ends_with("mm") or second is "mm" | ""
-  is_amount and first.trim_suffix("mm").to_float() == 0.0
+  if not rainfall.says_dry(text) { @notes.rain.push(day) }
 }
