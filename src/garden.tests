@@ -287,3 +287,20 @@ test "a schedule in bold is still a schedule" {
   expect line_of(rolled("# A\n- [x] Water **every 3 days**\n"), "Water")
     == "- [ ] Water, **every 3 days**, due 2027-01-10"
 }
+
+test "another job's ticks under the same name don't use up a sowing's turn" {
+  text = rolled(
+    """
+      # A
+      - [x] Feed, 30 days after sowing, due 2027-02-08
+      - [ ] Feed, 10 days after sowing, waiting (last counted 2027-01-15)
+      ## History
+      - 2027-01-01 Sow
+      - 2027-01-11 Feed
+      - 2027-01-15 Sow
+      - 2027-01-25 Feed
+      """,
+    "2027-02-08",
+  )
+  expect line_of(text, "Feed, 30").ends_with("due 2027-02-14")
+}
