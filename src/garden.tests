@@ -304,3 +304,22 @@ test "another job's ticks under the same name don't use up a sowing's turn" {
   )
   expect line_of(text, "Feed, 30").ends_with("due 2027-02-14")
 }
+
+type WithinFortnight = Int where 0 <= it <= 13
+type WithinMonth = Int where 0 <= it <= 30
+
+test "whenever another job was done, the second sowing keeps its harvest" (
+  delay: WithinFortnight,
+  others_days: List<WithinMonth>,
+) {
+  name = each("Harvest", "Feed")
+  schedule = each("weekly", "every Mon", "10 days after sowing", "1 day after rain")
+  moved = calendar.show(day("2027-01-31") + delay)
+  var text = tick(two_sowings.replace("2027-01-31", moved), "Harvest")
+  for ahead in others_days {
+    text += "\n- {calendar.show(day("2027-01-01") + ahead)} {name}"
+  }
+
+  expect line_of(rolled("{text}\n- [ ] {name} {schedule}", moved), "Harvest, 30")
+    .ends_with("due 2027-02-14")
+}
