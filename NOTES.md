@@ -54,7 +54,8 @@
   have fallen due. A tick of a job that follows rain clears all the rain before that day.
 - If she moves such a job's date, its tick clears the sowings that are due by that date. It clears
   the next one only if the date is nearest to that one's, and the history shows that the earlier
-  ones have had their turns. A sowing that's ticked with it, for the same day, counts as before it.
+  ones have had their turns, which it can't if another job in the pot has the same name.
+  A sowing that's ticked with it, for the same day, counts as before it.
 - A job that follows a name which the pot and its history don't have is reported.
 - Lines in one pot with the same name, schedule and pauses are one job, whatever their case. They're
   merged into the first, with their remarks in order. The latest tick decides its date, or else the

@@ -34,7 +34,7 @@ pub fn first_status(events: [Day], gap: Gap, last_done: Day?) -> Status {
 
 // Returns the last event that a tick takes care of. That's the one that its planned day came from,
 // or any later one that's at least `ripe_after` days old, so a long absence leaves no backlog.
-// `ticks` are all the days on which the job was done.
+// `ticks` are the days on which this job is known to have been done.
 pub fn counted_by_tick(
   events: [Day],
   gap: Gap,

@@ -312,11 +312,18 @@ fn open_status(
     result.due_day() is not some(due) or due > last
   }
 
-  postpone(job, pot, plan(job, standing, completions, rain, today), rain.last(), today)
+  postpone(job, pot, plan(job, pot, standing, completions, rain, today), rain.last(), today)
 }
 
 // A date that's already on an open line stands, since she may have chosen it herself.
-fn plan(job: Job, standing: Standing, completions: Completions, rain: [Day], today: Day) -> Status {
+fn plan(
+  job: Job,
+  pot: Pot,
+  standing: Standing,
+  completions: Completions,
+  rain: [Day],
+  today: Day,
+) -> Status {
   // A job only waits if the one that it follows hasn't been done since it last counted.
   claim if succeeds and result is :waiting(counted) {
     every key: List<Text>, day: Day {
@@ -336,10 +343,26 @@ fn plan(job: Job, standing: Standing, completions: Completions, rain: [Day], tod
     } else {
       :due(schedule.first_by_weekday(weekdays, last_done, today))
     }
-    :after_job(gap, _) => plan_after(followed_days(job, completions), gap, gap, standing, ticks)
+    :after_job(gap, _) => {
+      plan_after(
+        followed_days(job, completions),
+        gap,
+        gap,
+        standing,
+        last_done,
+        own_ticks(job, pot, ticks),
+      )
+    }
     // Doing it once takes care of all the rain before that day.
-    :after_rain(gap) => plan_after(rain, gap, min(gap, 1), standing, ticks)
+    :after_rain(gap) =>
+      plan_after(rain, gap, min(gap, 1), standing, last_done, own_ticks(job, pot, ticks))
   }
+}
+
+// The history only has names, so if another job has this one's, no tick is known to be its own.
+fn own_ticks(job: Job, pot: Pot, ticks: [Day]) -> List<Day> {
+  has_namesake = pot.items.any(it => it.job.key == job.key and it.job.identity() != job.identity())
+  if has_namesake { [] } else { ticks }
 }
 
 // The days on which the jobs that this one follows were done.
@@ -367,6 +390,7 @@ fn plan_after(
   gap: Gap,
   ripe_after: Gap,
   standing: Standing,
+  last_done: Day?,
   ticks: [Day],
 ) -> Status {
   claim if succeeds and result is :waiting(counted) {
@@ -375,7 +399,6 @@ fn plan_after(
     }
   }
 
-  last_done = ticks.max()
   before_tick = match standing.status {
     :undated => follow.first_status(events, gap, last_done)
     :waiting(counted) => follow.after_next_event(events, gap, counted)

@@ -156,8 +156,10 @@ proof fn reread_status_is_settled(
     second == first
   }
 
-  if plan(job, standing, completions, rain, today) returns planned
-      and plan(next_job, next_standing, next_completions, rain, today) returns next_planned
+  if plan(job, pot, standing, completions, rain, today) returns planned
+      and plan(
+        next_job, next_pot, next_standing, next_completions, rain, today,
+      ) returns next_planned
       and postpone(job, pot, planned, rain.last(), today) returns first
       and first == next_job.status {
     if planned is :waiting(counted) and followed_days(next_job, next_completions) returns events {
