@@ -89,7 +89,9 @@ checkboxes. They hold in a run that finishes, and that a run finishes is only te
   Telling which jobs are watering and which pots are covered is only tested.
 - No job is given a date in one of its pauses, or is due while one lasts. For a recurring job, that
   includes its pot's pauses. Which days a pause covers is only tested.
-- With no pause, and no rain that counts for it, a job isn't postponed.
+- With no pause, and no rain that counts for it, a job isn't postponed. A postponement ends by the
+  first day, from today on, that suits the job's weekdays and is clear of its pauses and of rain.
+  For days that are past, that's only tested.
 - A ticked job with an interval is planned for that many days after it was last done, by a tick or
   by the history. One on fixed weekdays is planned for one of them, within a fortnight after that.
   Which day an early tick stands in for is only tested.

@@ -46,6 +46,13 @@ pub fn counted_by_tick(
   // A tick never uses up an event that came after it.
   claim if result is some(counted) { counted <= done and events.has(counted) }
 
+  // It uses up at most one event whose turn hasn't come.
+  claim if result is some(counted) {
+    every event in events {
+      if event < counted { event + gap <= planned or event + ripe_after <= done }
+    }
+  }
+
   past = events.filter(event => event <= done)
 
   // She may have moved the date by hand, so it needn't match an event exactly. If an earlier event

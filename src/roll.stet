@@ -140,6 +140,25 @@ spec fn respects_pauses(status: Status, job: Job, pot: Pot, today: Day) -> Bool 
   not rests(pot, job, due) and (due > today or not rests(pot, job, today))
 }
 
+// A postponement passes over no day to come on which she could do the job, and needs to.
+spec fn resumes_promptly(status: Status, job: Job, pot: Pot, last_rain: Day?, today: Day) -> Bool {
+  :postponed(planned, until, _) = status else return true
+  every day in max(planned, today)..until {
+    rests(pot, job, day)
+      or (job.rule is :weekly(weekdays) and not calendar.falls_on(day, weekdays))
+      or (job.is_watering() and not pot.is_covered and is_wet(job.rule, last_rain, day))
+  }
+}
+
+spec fn is_wet(rule: Rule, last_rain: Day?, day: Day) -> Bool {
+  rain = last_rain else return false
+  match rule {
+    :interval(interval) => day < rain + interval
+    :after_rain(gap) => day <= rain or day < rain + gap
+    :once | :weekly(_) | :after_job(_, _) => day <= rain + 1
+  }
+}
+
 spec fn rests(pot: Pot, job: Job, day: Day) -> Bool {
   is_paused(job.pauses, day) or (job.is_recurring() and is_paused(pot.pauses, day))
 }
@@ -312,6 +331,8 @@ fn open_status(
     result.due_day() is not some(due) or due > last
   }
 
+  claim if succeeds { resumes_promptly(result, job, pot, rain.last(), today) }
+
   postpone(job, pot, plan(job, pot, standing, completions, rain, today), rain.last(), today)
 }
 
@@ -417,6 +438,14 @@ fn plan_after(
 
 // This starts again from the planned day in each run, so correcting the notes undoes it.
 fn postpone(job: Job, pot: Pot, planned: Status, last_rain: Day?, today: Day) -> Status {
+  claim if succeeds and planned is not :postponed(_, _, _) {
+    resumes_promptly(result, job, pot, last_rain, today)
+  }
+
+  claim if succeeds and planned is :due(_) and job.is_watering() and not pot.is_covered {
+    last_rain is not some(last) or (result.due_day() is some(due) and due > last)
+  }
+
   :due(day) = planned else return planned
   var until = day
   if job.is_watering() and not pot.is_covered and last_rain is some(rain) {

@@ -76,6 +76,10 @@ pub fn after_rainfall(rule: Rule, planned: Day, rain: Day) -> Day {
 pub fn after_pauses(rule: Rule, pauses: [Season], due: Day, today: Day) -> Day {
   claim if succeeds { result >= due and not is_paused(pauses, result) }
   claim if succeeds and is_paused(pauses, today) { result > today }
+  claim if succeeds {
+    every day in max(due, today)..result { not is_free(rule, pauses, day) }
+  }
+
   claim if every day in due..=max(due, today) { not is_paused(pauses, day) } {
     succeeds and result == due
   }

@@ -42,6 +42,15 @@ pub proof fn nothing_else_postpones(pot: Pot, at: Size, rain: [Day], today: Day)
   }
 }
 
+// Rain and pauses hold a job back no longer than they have to.
+pub proof fn outcome_resumes_promptly(pot: Pot, at: Size, rain: [Day], today: Day) {
+  require at < pot.items.size
+
+  claim if roll(pot, rain, today) returns outcomes and outcomes[at] is :open(status) {
+    resumes_promptly(status, pot.items[at].job, pot, rain.last(), today)
+  }
+}
+
 // Rain makes no difference to a covered pot, or to any job except watering. A job that she has
 // asked to follow rain gets its date from rain, and after that it makes no difference either.
 pub proof fn rain_is_ignored(
