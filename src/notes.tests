@@ -137,3 +137,7 @@ test "rain may be logged by month, and a dry day may have a word about the weath
   notes = read_today("# Rain 2027\n## January\n- 2027-01-05 4 mm\n- 2027-01-06 sunny, 0 mm\n")
   expect notes.rain == [day("2027-01-05")]
 }
+
+test "an indented heading ends the remarks of the job above it" {
+  expect read_today("# A\n- [x] Sow\n # B\n A note.\n").pots[0].items[0].remark_lines.is_empty()
+}
