@@ -135,7 +135,7 @@ const vocabulary: List<Text> = [
   "Water", "sow.", "every", "3", "days", "Mon", "after", "rain", "pause", "except", "Jan", "and",
   "waiting", "due", "done", "2027-01-05", "daily", ",", "(", ")", "-", "--", "—", ":", "[x]",
   "ನೀರು", "every 3 days", "2 days after", "pause Jan", "due 2027-01-05", "done yesterday", "\n",
-  "\r\n",
+  "\r\n", "on", "by", "/", ";", "till", "twice", "weekly", "**", "**daily**", "[Jan]", "tomorrow",
 ]
 
 test "a jumble of keywords settles after one run" (picks: List<u8>, is_ticked: Bool) {
@@ -158,4 +158,40 @@ test "any text settles after one run" (pieces: List<Text>) {
 test "the problems name the lines of the new notes" (lines: List<Line>, today: Today) {
   once = garden.roll_forward(text_of(lines), day(today.text))
   expect garden.roll_forward(once.text, day(today.text)).problems == once.problems
+}
+
+const odd_lines: List<Text> = [
+  "# A",
+  "##B (covered)",
+  "#tag",
+  "## History",
+  "# Rain 2027",
+  "## Jan",
+  "**Fern**",
+  "Covered",
+  "Old pot, covered",
+  "```",
+  "~~~",
+  "",
+  "A note.",
+  "- 2027-01-06",
+  "- 2027-01-02 Sow",
+  "- [x] Sow",
+  "- [ ] Water daily",
+  "- [x] Water daily",
+  "1) [✅] **Water** daily",
+  "- [v] Water daily",
+  "- [ ] Water daily -- done yesterday",
+  "- [x] Thin 2 days after sowing",
+]
+
+test "a jumble of odd lines settles after one run" (picks: List<(u8, u8)>) {
+  var text = "# Terrace\n"
+  for (indent, line) in picks {
+    text += ["", "", "", " ", "  ", "    ", "\t"][Int(indent) % 7]
+    text += "{odd_lines[Int(line) % odd_lines.size]}\n"
+  }
+
+  once = garden.roll_forward(text, day("2027-01-07")).text
+  expect (text, garden.roll_forward(once, day("2027-01-07")).text) == (text, once)
 }
