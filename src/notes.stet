@@ -134,6 +134,7 @@ fn Reader.read_note(edit self, at: Size, line: Str) {
 }
 
 fn Reader.read_heading(edit self, at: Size, heading: Heading) {
+  @owners.clear()
   while @enclosing_pots.last() is some(pot) and @notes.pots[pot].level >= heading.level {
     _ = @enclosing_pots.pop()
   }
