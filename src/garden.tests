@@ -323,3 +323,8 @@ test "whenever another job was done, the second sowing keeps its harvest" (
   expect line_of(rolled("{text}\n- [ ] {name} {schedule}", moved), "Harvest, 30")
     .ends_with("due 2027-02-14")
 }
+
+test "stray fences in two pots do not pair up after a run" {
+  text = rolled("# A\n- [x] Sow\n  ```\nA note.\n  ## B\n  - [ ] Water daily\n  ```\n")
+  expect roll_forward(text, day("2027-01-07")).report.has("  B: Water")
+}
