@@ -73,4 +73,6 @@
 - A history is a `History` heading at a deeper level than its pot's. New entries go at its end.
 - A job's line gets commas between its parts when it's rewritten.
 - A block between ``` or ~~~ fences has no pots or jobs. Indented under a job, it's a remark.
+  Its fences have the same indent, and an indented block can't hold a line that begins with `##`.
+  A job with an unclosed fence under it is reported, and left.
 - If a date would fall after the year 9999, nothing is saved.

@@ -325,6 +325,12 @@ test "whenever another job was done, the second sowing keeps its harvest" (
 }
 
 test "stray fences in two pots do not pair up after a run" {
-  text = rolled("# A\n- [x] Sow\n  ```\nA note.\n  ## B\n  - [ ] Water daily\n  ```\n")
+  above = each("- [x] Sow\n  ```\nA note.", "  ```\n- [x] Sow\n  ## History")
+  text = rolled("# A\n{above}\n  ## B\n  - [ ] Water daily\n  ```\n## History\n")
   expect roll_forward(text, day("2027-01-07")).report.has("  B: Water")
+}
+
+test "a block that mixes tabs and spaces is still a block in the history" {
+  block = "\t```\n    - [x] Sow\n\t```\n"
+  expect rolled("# A\n - [x] Thin\n{block}") == "# A\n\n## History\n- 2027-01-07 Thin\n{block}"
 }

@@ -75,23 +75,44 @@ pub fn indent_width(line: Str) -> Int {
   indent(line).bytes.sum(byte => if byte == '\t' { 4 } else { 1 })
 }
 
-// Says for each line whether it's part of a block between two fences. A fence is ordinary text if
-// it isn't closed before the notes end or the indent drops, so that it can't hide the jobs below
-// it.
+// Says for each line whether it's part of a block between two matching fences. A fence that's never
+// closed is ordinary text, so that it can't hide every job below it.
 pub fn fenced(lines: [Text]) -> List<Bool> {
-  var is_fenced = List.filled(lines.size, false), opened: Int? = none
-  for at, line in lines {
-    if line.is_blank() { continue }
-    if opened is some(start) and indent_width(line) >= indent_width(lines[start]) {
-      if fence(line) != fence(lines[start]) { continue }
-      for inside in start..=at { is_fenced[inside] = true }
-      opened = none
-    } else {
-      opened = if fence(line) is none { none } else { at }
-    }
+  var is_fenced = List.filled(lines.size, false)
+  for start in 0..lines.size {
+    if is_fenced[start] { continue }
+    end = closing_fence(lines, start) else continue
+    for inside in start..=end { is_fenced[inside] = true }
   }
 
   is_fenced
+}
+
+fn closing_fence(lines: [Text], start: Size) -> Size? {
+  opening = lines[start]
+  kind = try fence(opening)
+  for at in start + 1..lines.size {
+    line = lines[at]
+    if fence(line) == kind and indent(line) == indent(opening) { return at }
+    if indent(opening).is_empty() or line.is_blank() { continue }
+
+    // An indented block is part of one pot's text, so it can't run past these.
+    if indent_width(line) < indent_width(opening) or heading(line) is not none { return none }
+  }
+
+  none
+}
+
+// Whether a fence that's never closed is among the lines that are indented below this one.
+pub fn has_open_fence(lines: [Text], is_fenced: [Bool], owner: Size) -> Bool {
+  for at in owner + 1..lines.size {
+    line = lines[at]
+    if line.is_blank() { continue }
+    if indent_width(line) <= indent_width(lines[owner]) or heading(line) is not none { break }
+    if not is_fenced[at] and fence(line) is not none { return true }
+  }
+
+  false
 }
 
 type Fence = backticks | tildes
@@ -111,3 +132,4 @@ expect checkbox("  * [X] Sow\n") == Checkbox { lead: "  * ", mark: :ticked, text
 expect checkbox("12. [] Sow") == Checkbox { lead: "12. ", mark: :open, text: "Sow" }
 expect checkbox(each("- [x](seeds.html)", "[1] The seed packet", "- [photo] Buds")) is none
 expect fenced(["```", "a", "```", "b", "```", "c"]) == [true, true, true, false, false, false]
+expect fenced(["~~~", "```", "a", "```"]) == [false, true, true, true]

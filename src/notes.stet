@@ -51,6 +51,7 @@ data Owner { indent_width: Int, item: Size? }
 
 type Reader {
   notes: Notes,
+  is_fenced: List<Bool>,
   today: Day,
   section: Section = :outside,
   enclosing_pots: List<Size> = [],
@@ -61,11 +62,10 @@ type Reader {
 
 pub fn read(text: Str, today: Day) -> Notes {
   lines = text.split_inclusive('\n').map(line => Text(line))
-  is_fenced = markup.fenced(lines)
-  var reader = Reader { notes: Notes { lines }, today }
+  var reader = Reader { notes: Notes { lines }, is_fenced: markup.fenced(lines), today }
   for at, line in lines {
     if line.is_blank() { continue }
-    reader.read_line(at, line, is_fenced[at])
+    reader.read_line(at, line)
     reader.extend_section(at)
   }
 
@@ -105,7 +105,8 @@ fn Reader.extend_section(edit self, at: Size) {
   if @current_pot() is some(pot) { @notes.pots[pot].last_line = at }
 }
 
-fn Reader.read_line(edit self, at: Size, line: Str, is_fenced: Bool) {
+fn Reader.read_line(edit self, at: Size, line: Str) {
+  is_fenced = @is_fenced[at]
   indent_width = markup.indent_width(line)
   while @owners.last() is some(owner) and owner.indent_width >= indent_width { _ = @owners.pop() }
 
@@ -219,6 +220,12 @@ fn Reader.read_checkbox(edit self, at: Size, checkbox: Checkbox) -> Size? {
 
   if checkbox.mark is :unknown {
     @complain(at, "expected [ ], [x] for a finished job, or [-] for a stopped one")
+    return none
+  }
+
+  // If such a fence moved, it could pair with another, and change which lines are jobs.
+  if markup.has_open_fence(@notes.lines, @is_fenced, at) {
+    @complain(at, "the lines under it have a ``` or ~~~ that isn't closed")
     return none
   }
 

@@ -58,12 +58,15 @@ fn Draft.write_open(edit self, item: Item, status: Status, extra_remarks: [Text]
 // Takes an item's remark lines out of the notes, and returns them as they'd stand under a line
 // with the given indent.
 fn Draft.cut_remark_lines(edit self, item: Item, indent: Str) -> Text {
+  // They lose the item's indent together or not at all, so that none of them changes its meaning.
+  old_indent = markup.indent(item.lead)
+  can_shift = item.remark_lines.all(line => {
+    @lines[line].strip_prefix(old_indent) is some(rest) and markup.heading(rest) is none
+  })
+
   var moved = ""
   for line in item.remark_lines {
-    shifted = indent + @lines[line].trim_prefix(markup.indent(item.lead))
-
-    // With less of an indent, a remark that begins with `#` could become a heading.
-    moved.add(if markup.heading(shifted) is none { shifted } else { @lines[line] })
+    moved.add(indent + @lines[line].trim_prefix(if can_shift { old_indent } else { "" }))
     @slots[line].clear()
   }
 

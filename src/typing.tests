@@ -61,7 +61,7 @@ test "every checkbox is rolled or reported" {
 
 test "a block is kept whole, and hides nothing outside it" {
   (opening, closing) = each(("```", "```"), ("```text", "```"), ("~~~", "~~~"), ("````", "````"))
-  inside = each("- [x] Example", "## Example", "```inline```")
+  inside = each("- [x] Example", "# Example", "```inline```")
   indent = each("", "  ", "\t")
   stray = each("", "```NPK``` is good.\n", "  ```\n")
   block = "{indent}{opening}\n{indent}{inside}\n{indent}{closing}\n"
