@@ -6,12 +6,23 @@
 - **How much rain is enough, and for how long?** Any logged rain counts, unless it's 0 mm, and it
   stands in for one watering. A downpour postpones no further than a shower.
 - **Does a second sowing replace the first?** It's taken to be a second batch, so a job that's due
-  for the first sowing keeps its date. Dropping a job silently seemed worse than showing one too soon.
+  for the first sowing keeps its date. Dropping a job silently seemed worse than showing one too
+  soon.
 - **May a job other than watering count from rain?** Yes, as in `1 day after rain`. Rain gives such
   a job its date, and more rain never moves that date.
-- **Which names mean watering?** One that begins with `Water` or ends with `watering`, unless it names
-  other work too, or only mentions watering. That goes by the lists of words in src/watering.stet,
-  so other work that isn't listed, as in `Water lily: divide`, still passes for watering.
+- **Which names mean watering?** One that begins with `Water` or ends with `watering`, unless it
+  names other work too, or only mentions watering. That goes by the name's shape and the lists in
+  src/watering.stet. So `Water well and tie up` passes for watering, and `Deep water` and
+  `Watering the seedlings` don't. Only a marker on the line would settle every name.
+- **Should a line record which sowing it's for?** It doesn't, which keeps it short. So a harvest
+  that she brings halfway or more to the previous one's date is asked for once more. A sowing that
+  she logs after a later one has dated the job gets no turn of its own. Correcting a sowing's date,
+  or the rain's, doesn't move a job that has already taken its date from it.
+- **Do `indoors` and `under cover` mean covered?** Only the word `covered` does, so rain postpones
+  those pots.
+- **May a pot be divided?** Each deeper heading, even `Jobs`, or `2026` in a history, is a pot of
+  its own, whose sowings don't count for the one above. Checkboxes don't divide a pot, so
+  `Water daily` under `[ ] Tomato` and under `[ ] Chilli` is one job, and is merged.
 
 ## Rules that must always hold
 1. Each of my active recurring jobs has exactly one open checkbox, however long I've been away.
@@ -34,24 +45,28 @@
   undoes it. If she changes the postponed date, that date becomes the planned one.
 - Watering that's a one-off, or follows another job, skips the day of rain and the next. Watering
   `3 days after rain` counts from the latest rain, in a pot that isn't covered.
-- `Fertilise after watering`, `Water and feed`, `Water-soluble feed` and `Water tank` aren't watering,
-  but `Water lily` and `Water after repotting` are.
+- `Fertilise after watering`, `Water and feed`, `Water-soluble feed` and `Water tank` aren't
+  watering. Nor are `Water with neem`, or `Water mint: gently`, which has the shape of
+  `Water lily: divide`. `Water lily`, `Water mint: 2 litres`, `Water with the can` and
+  `Water after repotting` are.
 - Rain logged as `0 mm`, `dry`, `none`, `nil` or `no rain` doesn't count. If a line says several
   things, the first decides, so `dry morning, 20 mm at night` is dry. Each day needs its own line.
 - Rain or history with a future date is reported, and not counted until that day.
 - The rain log's heading may have a month or a year, and so may deeper headings that divide it. Any
   other heading ends it, and any heading at all ends a history.
-- A line under a pot's heading that says only `Covered`, `Uncovered` or `Covered: yes` or `no` counts
-  as the heading would, unless it's a job's remark or in the history. A pause on a line of its own is
-  reported, and doesn't count. So is a cover among other things, as in `Clay pot, covered`.
-- Emphasis, quotes or brackets around words, as in `Fern [covered]` or `**Water**`, make no difference.
+- A line under a pot's heading that says only `Covered`, `Uncovered` or `Covered: yes` or `no`
+  counts as the heading would, unless it's a job's remark or in the history. A pause on a line of
+  its own is reported, and doesn't count. So is a cover among other things, as in
+  `Clay pot, covered`.
+- Emphasis, quotes or brackets around words, as in `Fern [covered]` or `**Water**`, make no
+  difference.
 - A job that was overdue when a pause began is due on the first free day after that pause.
 - A heading's pause leaves one-off jobs alone. A job that's paused all year is reported, and left.
 - A pause's range may have `to`, `through`, `till` or `until`, and always includes its end. If a
   heading's pause can't be read to its end, it's reported, and none of that heading's pauses count.
-- A job that follows an event says `waiting` when there's nothing to count from. A new one counts from
-  the latest event. After that each sowing gets its turn, and a tick also clears any others that
-  have fallen due. A tick of a job that follows rain clears all the rain before that day.
+- A job that follows an event says `waiting` when there's nothing to count from. A new one counts
+  from the latest event. After that each sowing gets its turn, and a tick also clears any others
+  that have fallen due. A tick of a job that follows rain clears all the rain before that day.
 - If she moves such a job's date, its tick clears the sowings that are due by that date. It clears
   the next one only if the date is nearest to that one's, and the history shows that the earlier
   ones have had their turns, which it can't if another job in the pot has the same name.
@@ -62,14 +77,14 @@
   earliest date. With another schedule or pause, it's another job, but they share their history.
 - A copy is reported and left, not merged, if a line that could be a pot's title comes between the
   two: one with words, and no indent, bullet, leading date or final full stop.
-- A line that begins with `##` is a heading however it's spaced. A single `#` needs a space after it,
-  and at most one before it.
+- A line that begins with `##` is a heading however it's spaced. A single `#` needs a space after
+  it, and at most one before it.
 - A tick is `x`, `X`, `✓`, `✔`, `✅` or `☑`. A box with another letter or sign is reported.
-- A name that sounds like a schedule, such as `Feed monthly` or `Water twice a week`, is reported and
-  isn't taken for a one-off. So are `twice weekly`, a one-off whose remark is a schedule, and a range
-  with a long dash, as in `Mon—Fri`. Gaps are in days or weeks.
-- `done` and `due` may have `on`, `by` or a colon after them. A tick is reported and left if its only
-  date is in a one-off's name, or in its remark, as in `-- old seed, done yesterday`.
+- A name that sounds like a schedule, such as `Feed monthly` or `Water twice a week`, is reported
+  and isn't taken for a one-off. So are `twice weekly`, a one-off whose remark is a schedule, and a
+  range with a long dash, as in `Mon—Fri`. Gaps are in days or weeks.
+- `done` and `due` may have `on`, `by` or a colon after them. A tick is reported and left if its
+  only date is in a one-off's name, or in its remark, as in `-- old seed, done yesterday`.
 - A history is a `History` heading at a deeper level than its pot's. New entries go at its end.
 - A job's line gets commas between its parts when it's rewritten.
 - A block between ``` or ~~~ fences has no pots or jobs. Indented under a job, it's a remark.

@@ -81,12 +81,13 @@ NOTES.md has the finer rules.
 ## What's proved, and what's tested
 
 The proofs begin with a pot as it has been read, and end with what's to be written for each of its
-checkboxes. They hold in a run that finishes, and that a run finishes is only tested.
+checkboxes. They hold in a run that finishes, and that a run finishes is only tested. They don't cover
+a line that's reported and left as it is.
 
 - Each recurring job in a pot is given exactly one open checkbox. A one-off stays until it's ticked.
 - Rain makes no difference to a covered pot's job, or to any job except watering. A job that's
-  written as `after rain` takes its date from rain, and then the same holds for it until it's ticked.
-  Telling which jobs are watering and which pots are covered is only tested.
+  written as `after rain` takes its date from rain, and then the same holds for it until it's
+  ticked. Telling which jobs are watering and which pots are covered is only tested.
 - No job is given a date in one of its pauses, or is due while one lasts. For a recurring job, that
   includes its pot's pauses. Which days a pause covers is only tested.
 - With no pause, and no rain that counts for it, a job isn't postponed. A postponement ends by the
@@ -96,7 +97,8 @@ checkboxes. They hold in a run that finishes, and that a run finishes is only te
   by the history. One on fixed weekdays is planned for one of them, within a fortnight after that.
   Which day an early tick stands in for is only tested.
 - A ticked job that follows another job, or rain, either waits or is planned for the right number of
-  days after one of those. Which sowings or days of rain a tick clears is only tested.
+  days after one of those. Which sowings or days of rain a tick clears is only tested, and so is
+  the first date of a job that has never been ticked.
 - A second run on the same day gives each open checkbox the same date, provided that the new notes
   read back as they were meant. That they do is only tested.
 
@@ -108,6 +110,7 @@ Reading and rewriting the text is only tested, and so is the to-do list:
 |-|-|
 | src/diary.tests | Every date and the to-do list match a day-by-day model, through early, late and backdated ticks, dates changed by hand, rain and pauses. Bringing forward a job that follows a sowing has only examples. |
 | src/rain.tests | Rain postpones just the watering in the open, for tables of names, schedules and covers. |
+| src/typing.tests | Many ways of typing a heading, tick, schedule, date, pause, cover or day of rain are each understood or reported. Other wordings can still pass for a plain note or a name. |
 | src/layout.tests | In generated notes, each remark goes with its own job and pot, and the other lines keep their text and order. |
 | src/messy.tests | Generated notes read back as they were meant, and a second run leaves the whole file as it is. |
 | src/main.tests | Through simulated crashes, power cuts and simultaneous runs, the file is wholly old or wholly new. |
