@@ -172,10 +172,6 @@ proof fn reread_status_is_settled(
       and postpone(job, pot, planned, rain.last(), today) returns first
       and first == next_job.status {
     if planned is :waiting(counted) and followed_days(next_job, next_completions) returns events {
-      prove every day: Day {
-        if events.has(day) { not follow.is_new(day, counted) }
-      }
-
       prove every day in events { not follow.is_new(day, counted) }
     }
 
