@@ -334,3 +334,31 @@ test "a block that mixes tabs and spaces is still a block in the history" {
   block = "\t```\n    - [x] Sow\n\t```\n"
   expect rolled("# A\n - [x] Thin\n{block}") == "# A\n\n## History\n- 2027-01-07 Thin\n{block}"
 }
+
+test "ticking one plant's job leaves the next plant's, and reports it" {
+  chilli = "- Chilli\n  - [ ] Feed every 14 days\n"
+  text = rolled("## Trough\n- Tomato\n  - [x] Feed every 14 days\n{chilli}")
+  expect text
+    == "## Trough\n- Tomato\n  - [ ] Feed, every 14 days, due 2027-01-21\n{chilli}"
+      + "\n### History\n- 2027-01-07 Feed\n"
+  expect reported_lines(text) == [4]
+}
+
+fn reported_lines(text: Str) -> List<Size> {
+  roll_forward(text, day("2027-01-07")).problems.map(problem => problem.line)
+}
+
+const feed = "- [ ] Feed, every 14 days, due 2027-01-21\n"
+
+test "a checkbox is left if rolling it would put two plants' jobs together" {
+  water = "- [ ] Water, daily, due 2027-01-08\n"
+  (lines, reported) = each(
+    ("- [ ] Tomato\n  {feed}- [x] Chilli\n  {feed}", [3, 4]),
+    ("- [x] Tomato\n  {feed}{feed}", [1, 3]),
+    ("- [x] Inspect weekly\n  - Tomato\n    {feed}  - Chilli\n    {feed}", [1, 5]),
+    ("{water}  {feed}{water}  {feed}", [3, 4]),
+    ("{water}  {feed}  - Chilli\n    {feed}{water}  a remark that would move up\n", [1, 4]),
+  )
+  expect rolled("# Trough\n{lines}") == "# Trough\n{lines}"
+  expect reported_lines("# Trough\n{lines}") == reported
+}
