@@ -21,8 +21,7 @@
 - **Do `indoors` and `under cover` mean covered?** Only the word `covered` does, so rain postpones
   those pots.
 - **May a pot be divided?** Each deeper heading, even `Jobs`, or `2026` in a history, is a pot of
-  its own, whose sowings don't count for the one above. Checkboxes don't divide a pot, so
-  `Water daily` under `[ ] Tomato` and under `[ ] Chilli` is one job, and is merged.
+  its own, whose sowings don't count for the one above.
 
 ## Rules that must always hold
 1. Each of my active recurring jobs has exactly one open checkbox, however long I've been away.
@@ -33,6 +32,7 @@
 5. A job comes back when its schedule says: on its weekday, or so many days after I did it, after
    the job that it follows, or after rain.
 6. I'm never asked to do a job during its seasonal pause.
+7. No plant's job is deleted as a copy of another plant's.
 
 ## Other rules
 - An overdue job keeps its date and is listed as late. Missed occurrences don't pile up.
@@ -77,6 +77,10 @@
   earliest date. With another schedule or pause, it's another job, but they share their history.
 - A copy is reported and left, not merged, if a line that could be a pot's title comes between the
   two: one with words, and no indent, bullet, leading date or final full stop.
+- So is a copy that isn't indented under the same list line as the first. A list line has a bullet,
+  a number or a checkbox, and the nearest one counts. Copies that are under none are merged.
+- A tick is reported and left if rolling it would bring two such copies under one list line, or
+  leave both under none. So is an open checkbox whose merging would.
 - A line that begins with `##` is a heading however it's spaced. A single `#` needs a space after
   it, and at most one before it.
 - A tick is `x`, `X`, `✓`, `✔`, `✅` or `☑`. A box with another letter or sign is reported.

@@ -1,6 +1,7 @@
 // One whole run, from the text of the notes to their new text. It uses no files and no clock.
 import ./calendar { Day }
-import ./notes { Problem }
+import ./notes { Notes, Problem }
+import ./plants
 import ./report { Report }
 import ./rewrite { Draft }
 import ./roll
@@ -18,20 +19,36 @@ pub fn roll_forward(text: Str, today: Day) -> Rolled {
   mark = if text.starts_with(byte_order_mark) { byte_order_mark } else { "" }
   newline = if text.cut('\n').0.ends_with("\r") { "\r\n" } else { "\n" }
   missing_newline = if text.ends_with("\n") { "" } else { newline }
-  found = notes.read(text.trim_prefix(mark) + missing_newline, today)
+  var found = plants.read_apart(text.trim_prefix(mark) + missing_newline, today)
+  old_problems = found.problems
 
-  var draft = Draft(found.lines, newline), summary = Report(today)
+  var summary = Report(today)
+  var new_text = roll_pots(found, newline, today, edit summary)
+  while not found.problems.is_empty() and new_text != found.lines.join("") {
+    found = plants.read_apart(new_text, today)
+    if not found.has_copies_apart() { break }
+
+    // With the other lines moved, a checkbox that was left may be safe to roll. That mustn't be
+    // left for a second run to find.
+    summary.clear_to_do()
+    new_text = roll_pots(found, newline, today, edit summary)
+  }
+
+  Rolled {
+    text: mark + new_text.trim_suffix(missing_newline),
+    report: summary.lines(),
+    problems: found.problems,
+    old_problems,
+  }
+}
+
+fn roll_pots(found: Notes, newline: Str, today: Day, edit summary: Report) -> Text {
+  var draft = Draft(found.lines, newline)
   for pot in found.pots {
     outcomes = roll.roll(pot, found.rain, today)
     draft.apply(pot, outcomes, today)
     summary.add(pot, outcomes)
   }
 
-  new_text = draft.text()
-  Rolled {
-    text: mark + new_text.trim_suffix(missing_newline),
-    report: summary.lines(),
-    problems: if found.problems.is_empty() { [] } else { notes.read(new_text, today).problems },
-    old_problems: found.problems,
-  }
+  draft.text()
 }

@@ -362,3 +362,17 @@ test "a checkbox is left if rolling it would put two plants' jobs together" {
   expect rolled("# Trough\n{lines}") == "# Trough\n{lines}"
   expect reported_lines("# Trough\n{lines}") == reported
 }
+
+test "a checkbox that's only safe to roll after the others doesn't wait for a second run" {
+  text = rolled("""
+    # Trough
+    - [x] Weed daily
+        - [x] Feed weekly
+    - [ ] Weed daily
+      - [x] Feed weekly
+      - Tomato
+    - [ ] Weed daily
+      A note.
+    """)
+  expect text.count("] Weed") == 1 and text.count("] Feed") == 2
+}

@@ -1,10 +1,11 @@
 // A model of where each line belongs after a run. It goes by the drawn lines, and parses no text.
 import ./garden
 import ./helpers { day }
-import ./untidy { Indent, JobLine, Line, Tick, without_status }
+import ./untidy { Indent, JobLine, Line, Tick, left_lines, without_status }
 
 // A line is known by its index, and a pot by its lines, from its heading to the next pot's.
-data Layout { lines: List<Line> }
+// `left` has the checkboxes that are reported and left.
+data Layout { lines: List<Line>, left: List<Int> = [] }
 
 fn Layout.is_fenced(self, at: Int) -> Bool {
   @lines[at] is :fence
@@ -12,7 +13,7 @@ fn Layout.is_fenced(self, at: Int) -> Bool {
 }
 
 fn Layout.job(self, at: Int) -> JobLine? {
-  if @lines[at] is :job(_, job) and not @is_fenced(at) { job } else { none }
+  if @lines[at] is :job(_, job) and not @is_fenced(at) and not @left.has(at) { job } else { none }
 }
 
 fn Layout.indent(self, at: Int) -> Indent {
@@ -35,6 +36,40 @@ fn Layout.owner(self, note: Int) -> Int? {
   none
 }
 
+// The nearest list line that's indented less than every line from there to this one.
+fn Layout.parent(self, line: Int) -> Int? {
+  var least = Int(@indent(line))
+  for at in reverse 0..line {
+    if @lines[at] is :blank or Int(@indent(at)) >= least { continue }
+    if @lines[at] is :job(_, _) | :entry(_, _) | :mistyped | :stopped(_) { return at }
+    least = Int(@indent(at))
+  }
+
+  none
+}
+
+fn Layout.copies(self, pot: [Int], job: JobLine) -> List<Int> {
+  pot.filter(at => @job(at) is some(it) and (it.name, it.schedule) == (job.name, job.schedule))
+}
+
+// A copy under another list line than the first's has to be reported. A checkbox that one of them
+// is under may be too, and plants.tests says when. No other job may be.
+fn Layout.check_reports(self, pot: [Int], reported: [Int]) {
+  var strays = List<Int>(), parents = List<Int?>()
+  for at in pot {
+    if @job(at) is not some(job) or job.schedule is :once { continue }
+    first = @copies(pot, job)[0]
+    if @parent(at) == @parent(first) { continue }
+    strays.push(at)
+    parents += [@parent(at), @parent(first)]
+  }
+
+  expect strays.all(at => reported.has(at))
+  for at in pot.filter(it => reported.has(it) and @job(it) is not none) {
+    expect strays.has(at) or parents.has(at)
+  }
+}
+
 // The remark lines of one job, as they stand below a line with the given indent.
 fn Layout.remark_lines(self, pot: [Int], job: Int, below: Indent) -> List<Text> {
   pot.filter(at => @owner(at) == job).map(at => below.text + @lines[at].text(at))
@@ -46,9 +81,7 @@ fn Layout.open_copies(self, pot: [Int], at: Int, job: JobLine) -> List<Int>? {
     return if job.tick is none { [at] } else { none }
   }
 
-  copies = pot.filter(
-    other => @job(other) is some(it) and (it.name, it.schedule) == (job.name, job.schedule)
-  )
+  copies = @copies(pot, job)
   if copies[0] == at { copies.filter(other => @job(other)?.tick is none) } else { none }
 }
 
@@ -126,11 +159,15 @@ fn undated(line: Str) -> Text {
 }
 
 fn check_layout(lines: [Line]) {
-  layout = Layout { lines: [Line.heading(:terrace)] + lines }
+  var layout = Layout { lines: [Line.heading(:terrace)] + lines }
   before = List.filled_by(layout.lines.size, at => "{layout.lines[at].text(at)}\n").join("")
-  after = garden.roll_forward(before, day("2031-01-06")).text
+  after = garden.roll_forward(before, day("2031-01-06"))
+  reported = left_lines(after.old_problems)
+  for pot in layout.pots() { layout.check_reports(pot, reported) }
+
+  layout.left = reported
   expected = layout.pots().flat_map(pot => layout.rolled_pot(pot))
-  expect after.lines().map(line => undated(line)) == expected.map(line => undated(line))
+  expect after.text.lines().map(line => undated(line)) == expected.map(line => undated(line))
 }
 
 test "each remark goes with its own job and pot, and her other lines keep their order" (

@@ -57,6 +57,10 @@ pub fn without_bullet(line: Str) -> Str {
   if is_numbered { skip_spaces(after_number[1..]) } else { text }
 }
 
+pub fn is_list_line(line: Str) -> Bool {
+  without_bullet(line).size < line.trim_start().size or checkbox(line) is not none
+}
+
 fn skip_spaces(text: Str) -> Str { unicode.split_prefix_where(text, c => c.is_space()).1 }
 
 // Puts spaces in place of the emphasis, brackets and long dashes that can cling to a word.

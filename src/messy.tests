@@ -4,9 +4,10 @@ import ./garden
 import ./helpers { day }
 import ./job { Job }
 import ./markup
-import ./notes { Pot }
+import ./notes { Pot, Problem }
+import ./plants
 import ./roll
-import ./untidy { January, Line, Name, Schedule, date, without_status }
+import ./untidy { January, Line, Name, Schedule, date, left_lines, without_status }
 
 fn text_of(lines: [Line]) -> Text {
   var text = "# Garden\n"
@@ -46,8 +47,8 @@ test "the new notes read back as the outcomes" (
   run: Today,
 ) {
   today = day(run.text)
-  found = notes.read(notes_of(lines, rain), today)
-  reread = notes.read(rolled(lines, rain, run.text), today)
+  found = plants.read_apart(notes_of(lines, rain), today)
+  reread = plants.read_apart(rolled(lines, rain, run.text), today)
   expect reread.rain == found.rain and reread.pots.size == found.pots.size
   for number, pot in found.pots {
     var open = List<Job>()
@@ -85,14 +86,26 @@ fn by_pot(text: Str) -> List<Text> {
   pots
 }
 
+// Blanks the checkboxes that are reported and left. layout.tests says which those may be.
+fn without_left(text: Str, problems: [Problem]) -> Text {
+  var lines = text.lines()
+  for at in left_lines(problems) {
+    if lines[at].contains("- [") { lines[at] = "" }
+  }
+
+  lines.join("\n")
+}
+
 test "in each pot, a recurring job has one open box, and each tick is in the history" (
   drawn: List<Line>,
   rain: List<January>,
 ) {
   // The counts below can't tell what a fence hides, or which pot a stray history heading is in.
   lines = drawn.filter(line => line is not :fence | :heading(:history))
-  before = by_pot("# Rain\n{text_of(lines)}")
-  after = by_pot(rolled(lines, rain, "2031-01-06"))
+  text = notes_of(lines, rain)
+  once = garden.roll_forward(text, day("2031-01-06"))
+  before = by_pot(without_left(text, once.old_problems))
+  after = by_pot(without_left(once.text, once.problems))
   expect after.size == before.size
   for at, pot in before {
     for name in Name.all {
@@ -176,6 +189,7 @@ const odd_lines: List<Text> = [
   "A note.",
   "- 2027-01-06",
   "- 2027-01-02 Sow",
+  "- Tomato",
   "- [x] Sow",
   "- [ ] Water daily",
   "- [x] Water daily",

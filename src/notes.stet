@@ -2,6 +2,7 @@
 import ./calendar { Day }
 import ./job { Identity, Job }
 import ./markup { Checkbox, Heading }
+import ./outline { Outline }
 import ./rainfall
 import ./season { Season }
 import ./words { Words }
@@ -14,6 +15,8 @@ pub data Notes {
   problems: List<Problem> = [],
 }
 
+pub fn Notes.has_copies_apart(self) -> Bool { @pots.any(pot => not pot.copies_apart.is_empty()) }
+
 pub data Problem { line: Size, reason: Text }
 
 pub data Pot {
@@ -22,8 +25,10 @@ pub data Pot {
   is_covered: Bool = false,
   pauses: List<Season> = [],
   items: List<Item> = [],
+  copies_apart: Map<(Identity, Size?), List<Place>> = Map(),  // by job, and by the title above
   history: List<Entry> = [],
   has_history_heading: Bool = false,
+  first_line: Size,
   last_line: Size,  // where its history ends, or else its own text
 }
 
@@ -40,6 +45,9 @@ pub fn Item.done_on(self, today: Day) -> Day? {
   if @is_ticked { @job.done else today } else { none }
 }
 
+// A job's line, with those of the nearest list line and the nearest checkbox that it's under.
+pub data Place { line: Size, parent: Size?, owner: Size? }
+
 // A finished job, with the words of its name.
 pub data Entry { day: Day, key: List<Text> }
 
@@ -47,7 +55,7 @@ pub data Entry { day: Day, key: List<Text> }
 type Section = outside | rain_log(level: Size) | pot(Size) | history(Size)
 
 // A checkbox that owns the deeper lines below it. It has no item if it's stopped or unreadable.
-data Owner { indent_width: Int, item: Size? }
+data Owner { line: Size, indent_width: Int, item: Size? }
 
 type Reader {
   notes: Notes,
@@ -56,8 +64,9 @@ type Reader {
   section: Section = :outside,
   enclosing_pots: List<Size> = [],
   owners: List<Owner> = [],
+  lists: Outline = Outline(),
   last_title: Size? = none,  // the last line that she may have meant as a heading
-  first_lines: Map<(Size, Identity), Size> = Map(),  // where each pot first has each job
+  first_places: Map<(Size, Identity), Place> = Map(),  // where each pot first has each job
 }
 
 pub fn read(text: Str, today: Day) -> Notes {
@@ -107,14 +116,15 @@ fn Reader.extend_section(edit self, at: Size) {
 
 fn Reader.read_line(edit self, at: Size, line: Str) {
   is_fenced = @is_fenced[at]
+  parent = @lists.add(at, line)
   indent_width = markup.indent_width(line)
   while @owners.last() is some(owner) and owner.indent_width >= indent_width { _ = @owners.pop() }
 
   if not is_fenced and markup.heading(line) is some(heading) {
     @read_heading(at, heading)
   } else if not is_fenced and markup.checkbox(line) is some(checkbox) {
-    item = @read_checkbox(at, checkbox)
-    @owners.push(Owner { indent_width, item })
+    item = @read_checkbox(Place { line: at, parent, owner: @owners.last()?.line }, checkbox)
+    @owners.push(Owner { line: at, indent_width, item })
   } else if @owners.last() is some(owner) {
     if owner.item is some(item) and @current_pot() is some(pot) {
       @notes.pots[pot].items[item].remark_lines.push(at)
@@ -157,7 +167,7 @@ fn Reader.read_heading(edit self, at: Size, heading: Heading) {
     return
   }
 
-  var pot = Pot { name: heading.title, level: heading.level, last_line: at }
+  var pot = Pot { name: heading.title, level: heading.level, first_line: at, last_line: at }
   if @enclosing_pots.last() is some(outer) {
     pot.is_covered = @notes.pots[outer].is_covered
     pot.pauses = @notes.pots[outer].pauses
@@ -210,7 +220,9 @@ fn has_cover_phrase(note: Str) -> Bool {
 }
 
 // Returns the index of the item that it added to the current pot.
-fn Reader.read_checkbox(edit self, at: Size, checkbox: Checkbox) -> Size? {
+fn Reader.read_checkbox(edit self, place: Place, checkbox: Checkbox) -> Size? {
+  at = place.line
+
   // An empty box is one that she has yet to fill in.
   if checkbox.mark is :stopped or checkbox.text.is_empty() { return none }
   pot = @current_pot() else {
@@ -250,9 +262,7 @@ fn Reader.read_checkbox(edit self, at: Size, checkbox: Checkbox) -> Size? {
     return none
   }
 
-  // Merging deletes a line, so it mustn't happen if the two may belong to different pots.
-  first: Size = @first_lines.get_or_insert((pot, found.identity()), at)
-  if found.is_recurring() and @last_title is some(title) and first < title {
+  if found.is_recurring() and not @admit_copy(pot, found.identity(), place) {
     @complain(at, "this pot has that job already. Another pot needs a heading such as '## Tulsi'")
     return none
   }
@@ -260,6 +270,18 @@ fn Reader.read_checkbox(edit self, at: Size, checkbox: Checkbox) -> Size? {
   edit items = @notes.pots[pot].items
   items.push(Item { line: at, lead: checkbox.lead, is_ticked, job: found })
   items.size - 1
+}
+
+// Merging deletes a line, so it mustn't happen if the two may belong to different pots or plants.
+fn Reader.admit_copy(edit self, pot: Size, identity: Identity, place: Place) -> Bool {
+  first: Place = @first_places.get_or_insert((pot, identity), place)
+  is_below_title = @last_title is some(title) and first.line < title
+  if place.parent == first.parent and not is_below_title { return true }
+
+  edit places = @notes.pots[pot].copies_apart.get_or_insert((identity, @last_title), [])
+  if places.is_empty() and not is_below_title { places.push(first) }
+  places.push(place)
+  false
 }
 
 // Splits `- 2027-01-07 some words` into the day and the words.

@@ -23,6 +23,8 @@ pub fn Report.add(edit self, pot: Pot, outcomes: [Outcome]) {
   }
 }
 
+pub fn Report.clear_to_do(edit self) { @to_do.clear() }
+
 fn Report.add_open(edit self, label: Str, item: Item, status: Status) {
   if item.is_ticked or status != item.job.status { @changes.push("{label}: {describe(status)}") }
 

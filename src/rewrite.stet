@@ -3,6 +3,7 @@ import ./calendar { Day }
 import ./job { Job }
 import ./markup
 import ./notes { Item, Pot }
+import ./outline { Outline }
 import ./roll { Outcome }
 import ./status { Status }
 
@@ -36,6 +37,24 @@ pub fn Draft.apply(edit self, pot: Pot, outcomes: [Outcome], today: Day) {
   }
 
   if not entries.is_empty() { @add_history(pot, entries) }
+}
+
+pub fn Draft.undo(edit self, pot: Pot) {
+  for at in pot.first_line..=pot.last_line { @slots[at] = @lines[at] }
+}
+
+// The parent that each of the pot's lines now has. Added lines are numbered after all the others.
+pub fn Draft.parents(self, pot: Pot) -> Map<Size, Size> {
+  var lists = Outline(), parents = Map<Size, Size>(), last_added = @lines.size
+  for at in pot.first_line..=pot.last_line {
+    for offset, line in @slots[at].lines() {
+      if offset > 0 { last_added += 1 }
+      number = if offset > 0 { last_added } else { at }
+      if lists.add(number, line) is some(parent) { parents[number] = parent }
+    }
+  }
+
+  parents
 }
 
 // A ticked job's remark lines go to the history, and an open one's stay.

@@ -1,4 +1,5 @@
 // The untidy lines that drawn notes are put together from.
+import ./notes { Problem }
 
 pub table Heading | text: Str {
   terrace         | "# Terrace"
@@ -70,6 +71,11 @@ pub fn Line.text(self, at: Int) -> Text {
     :fence => "```"
     :blank => ""
   }
+}
+
+// The lines that are reported and left. A job that follows an unknown name still rolls.
+pub fn left_lines(problems: [Problem]) -> List<Int> {
+  problems.filter(it => not it.reason.starts_with("no other job")).map(it => Int(it.line))
 }
 
 // A job's line apart from its date, and from the commas that a rewrite adds.

@@ -1,0 +1,48 @@
+// Two plants' copies of a job are only told apart by the list lines that they're under. Rolling a
+// checkbox can take such a line away, and then the next run would merge them.
+import ./calendar { Day }
+import ./notes { Notes, Place, Pot, Problem }
+import ./rewrite { Draft }
+import ./roll
+
+const would_merge = "rolling this would let two plants' jobs merge. Give each plant a heading"
+
+// Reads the notes, and reports and leaves each checkbox that a trial shows would do that.
+pub fn read_apart(text: Str, today: Day) -> Notes {
+  var found = notes.read(text, today)
+  if not found.has_copies_apart() { return found }
+
+  var trial = Draft(found.lines, "\n")
+  for edit pot in found.pots {
+    while not pot.copies_apart.is_empty() {
+      trial.apply(pot, roll.roll(pot, found.rain, today), today)
+      lines = joining_checkboxes(pot, trial.parents(pot))
+      if lines.is_empty() { break }
+
+      // A line that stays can become a parent too, so the rest need another trial.
+      trial.undo(pot)
+      pot.items.retain(item => not lines.has(item.line))
+      for line in lines { found.problems.push(Problem { line, reason: would_merge }) }
+    }
+  }
+
+  found.problems.sort_by(problem => problem.line)
+  found
+}
+
+// The lines of the checkboxes that have brought two plants' copies under one parent.
+fn joining_checkboxes(pot: Pot, new_parents: Map<Size, Size>) -> Set<Size> {
+  var lines = Set<Size>()
+  for _, places in pot.copies_apart {
+    var first_under = Map<Size?, Place>()
+    for place in places {
+      parent = new_parents.get(place.line)
+      first: Place = first_under.get_or_insert(parent, place)
+      if first.parent == place.parent { continue }
+      moved = if parent == place.parent { first } else { place }
+      lines.add(moved.owner else panic("only the checkbox above a job can change its parent"))
+    }
+  }
+
+  lines
+}
