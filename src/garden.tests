@@ -376,3 +376,24 @@ test "a checkbox that's only safe to roll after the others doesn't wait for a se
     """)
   expect text.count("] Weed") == 1 and text.count("] Feed") == 2
 }
+
+test "rain doesn't postpone a pot that's indoors or under cover" {
+  pots = """
+    ## Fern (indoors)
+    - [ ] Water every 3 days
+    ## Orchid
+    Under cover
+    - [ ] Water every 3 days
+    ## Indoor plants
+    ### Pothos
+    - [ ] Water every 3 days
+    ## Aloe (not under cover)
+    - [ ] Water every 3 days
+    """
+  expect dates_in(rolled(rain_log + pots))
+    == ["2027-01-07", "2027-01-07", "2027-01-07", "2027-01-09 (2027-01-07 + 2 days for rain)"]
+}
+
+fn dates_in(text: Str) -> List<Text> {
+  text.lines().filter_map(line => Text(try line.cut_text(", due ").1))
+}
