@@ -34,6 +34,9 @@ table Schedule | text: Str               | postponed: Str {
 table Cover  | text: Str                                 | is_covered: Bool? {
   unsaid     | "Tulsi"                                   | none
   in_a_word  | "Recovered rose"                          | none
+  unlisted   | "Mint (inside, undercover, sheltered)"    | none
+  opposite   | "Mint (outdoors)"                         | none
+  in_pieces  | "Cover crop, under the neem"              | none
   in_a_note  | "Methi\nCovered the seeds with cocopeat." | none
   heading    | "Fern (covered)"                          | true
   bracketed  | "Fern [COVERED]"                          | true
@@ -47,6 +50,23 @@ table Cover  | text: Str                                 | is_covered: Bool? {
   contracted | "Mint (isn't covered)"                    | false
   as_false   | "Mint (covered: false)"                   | false
   moved_out  | "Mint (covered)\nCovered: no"             | false
+}
+
+table CoverWord | text: Str {
+  covered       | "covered"
+  indoors       | "indoors"
+  indoor        | "indoor"
+  under_cover   | "under cover"
+}
+
+// Its text, with another word in place of `covered`.
+fn Cover.worded(self, word: CoverWord) -> Text {
+  var text = @text.lower_ascii()
+  for before in [" ", "\n", "(", "["] {
+    text = text.replace("{before}covered", "{before}{word.text}")
+  }
+
+  if word is :covered { @text } else { text }
 }
 
 // Rolls the jobs below the given headings, and expects the exact notes that come out.
@@ -67,7 +87,12 @@ fn check_rain(headings: Str, is_covered: Bool, names: [Name], schedules: [Schedu
 
 test "for every name, schedule and cover, rain postpones just the watering in the open" {
   cover = each(Cover.all)
-  check_rain("# {cover.text}", cover.is_covered else false, Name.all, Schedule.all)
+  check_rain(
+    "# {cover.worded(each(CoverWord.all))}",
+    cover.is_covered else false,
+    Name.all,
+    Schedule.all,
+  )
 }
 
 test "cover comes from the nearest heading that says, and never from a neighbour" (
@@ -75,8 +100,10 @@ test "cover comes from the nearest heading that says, and never from a neighbour
   middle: Cover,
   neighbour: Cover,
   own: Cover,
+  words: [CoverWord; 4],
 ) {
-  headings = "# {outer.text}\n## {middle.text}\n### {neighbour.text}\n#### History\n### {own.text}"
+  headings = "# {outer.worded(words[0])}\n## {middle.worded(words[1])}\n"
+    + "### {neighbour.worded(words[2])}\n#### History\n### {own.worded(words[3])}"
   is_covered = own.is_covered else middle.is_covered else outer.is_covered else false
   check_rain(headings, is_covered, [:plain, :feed], [:interval])
 }
