@@ -18,8 +18,8 @@
   that she brings halfway or more to the previous one's date is asked for once more. A sowing that
   she logs after a later one has dated the job gets no turn of its own. Correcting a sowing's date,
   or the rain's, doesn't move a job that has already taken its date from it.
-- **Do `indoors` and `under cover` mean covered?** Only the word `covered` does, so rain postpones
-  those pots.
+- **Is `Fern (covered, not indoors)` covered?** The words for cover all mean the same, and a
+  heading's last one decides, so rain postpones it. So it does a `not indoors` pot in a covered area.
 - **May a pot be divided?** Each deeper heading, even `Jobs`, or `2026` in a history, is a pot of
   its own, whose sowings don't count for the one above.
 
@@ -57,7 +57,7 @@
 - A line under a pot's heading that says only `Covered`, `Uncovered` or `Covered: yes` or `no`
   counts as the heading would, unless it's a job's remark or in the history. A pause on a line of
   its own is reported, and doesn't count. So is a cover among other things, as in
-  `Clay pot, covered`.
+  `Clay pot, covered`. The other words for cover work in the same ways.
 - Emphasis, quotes or brackets around words, as in `Fern [covered]` or `**Water**`, make no
   difference.
 - A job that was overdue when a pause began is due on the first free day after that pause.

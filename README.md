@@ -74,6 +74,8 @@ and then any of these. With no schedule it's a one-off.
   other work. So rain doesn't postpone `Water and feed` or `Fertilise after watering`.
 - **A pot's heading** can say `covered`, `uncovered` or a pause, as in `## Lily (covered, pause
   Nov-Jan)`. That goes for the headings inside it too.
+- **The words for cover** are `covered`, `indoors`, `indoor` and `under cover`, and no others. They
+  all mean the same, so `not indoors` means that rain reaches the pot, as `not covered` does.
 - **To stop a job,** delete its line or mark it `[-]`.
 
 NOTES.md has the finer rules.

@@ -178,11 +178,25 @@ fn Reader.read_heading(edit self, at: Size, heading: Heading) {
     []
   }
 
-  if says_covered(key) is some(is_covered) { pot.is_covered = is_covered }
+  if says_covered(cover_key(title)) is some(is_covered) { pot.is_covered = is_covered }
 
   @section = :pot(@notes.pots.size)
   @enclosing_pots.push(@notes.pots.size)
   @notes.pots.push(pot)
+}
+
+// A text's words, with `covered` in place of each other way to say that.
+fn cover_key(text: Str) -> List<Text> {
+  var key = List<Text>()
+  for word in take words.key(text) {
+    if word == "cover" and key is [.., "under"] {
+      key[key.size - 1] = "covered"
+    } else {
+      key.push(if word is "indoors" | "indoor" { "covered" } else { word })
+    }
+  }
+
+  key
 }
 
 // Returns none if the heading's words don't say.
@@ -201,7 +215,7 @@ fn says_covered(key: [Text]) -> Bool? {
 // Most notes mean nothing to the program. But it mustn't pass over one that's plainly meant for it.
 fn Reader.read_pot_note(edit self, at: Size, line: Str, pot: Size) {
   note = markup.without_decoration(markup.without_bullet(line))
-  match words.key(note) {
+  match cover_key(note) {
     ["covered"] | ["covered", "yes"] => @notes.pots[pot].is_covered = true
     ["uncovered"] | ["not", "covered"] | ["covered", "no"] => @notes.pots[pot].is_covered = false
     ["pause" | "paused", ..] if season.names_pause(note) => {
@@ -216,7 +230,7 @@ fn Reader.read_pot_note(edit self, at: Size, line: Str, pot: Size) {
 
 // `Clay pot, covered` has one, but not `Covered the seeds`.
 fn has_cover_phrase(note: Str) -> Bool {
-  words.phrases(note).any(phrase => words.key(phrase) is ["covered"])
+  words.phrases(note).any(phrase => cover_key(phrase) is ["covered"])
 }
 
 // Returns the index of the item that it added to the current pot.
