@@ -397,3 +397,18 @@ test "rain doesn't postpone a pot that's indoors or under cover" {
 fn dates_in(text: Str) -> List<Text> {
   text.lines().filter_map(line => Text(try line.cut_text(", due ").1))
 }
+
+test "a sowing that's ticked late gets its harvest, and then the later one does" {
+  text = rolled("""
+    ## Methi
+    - [x] Sow methi, done 2026-12-20
+    - [ ] Harvest, 25 days after sowing, due 2027-01-30
+    - [ ] Thin, 10 days after sowing, due 2027-01-15
+    - [ ] Feed, 20 days after sowing, due 2027-01-28
+    ### History
+    - 2026-12-30 Thin
+    - 2027-01-05 Sow methi
+    """)
+  expect dates_in(text) == ["2027-01-14", "2027-01-15", "2027-01-28"]
+  expect dates_in(rolled(tick(text, "Harvest"), "2027-01-14"))[0] == "2027-01-30"
+}
