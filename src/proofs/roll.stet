@@ -31,6 +31,47 @@ spec fn has_tick(pot: Pot, job: Job) -> Bool {
   any item in pot.items { item.is_ticked and is_same_job(item.job, job) }
 }
 
+// A job that's planned from one sowing doesn't pass over the turn of another that she has just
+// ticked, unless it has been done since that turn came.
+pub proof fn late_sowing_gets_its_turn(
+  pot: Pot,
+  at: Size,
+  gap: Gap,
+  sown: Day,
+  late: Day,
+  rain: [Day],
+  today: Day,
+) {
+  require at < pot.items.size and is_lone_and_open(pot, at)
+  require pot.items[at].job.rule is :after_job(days, _) and days == gap
+  require pot.items[at].job.status.planned_day() is some(planned) and planned == sown + gap
+  require any key: List<Text> {
+    pot.items[at].job.follows(key) and was_done(pot, key, sown, today)
+  }
+
+  require is_event_ticked(pot, pot.items[at].job, late, today)
+  require every day: Day {
+    if was_done(pot, pot.items[at].job.key, day, today) { day < late + gap }
+  }
+
+  claim if roll(pot, rain, today) returns outcomes {
+    outcomes[at] is :open(status) and status.planned_day() is some(next) and next <= late + gap
+  }
+}
+
+spec fn is_lone_and_open(pot: Pot, at: Size) -> Bool {
+  at < pot.items.size and not pot.items[at].is_ticked and every other, item in pot.items {
+    if is_same_job(item.job, pot.items[at].job) { other == at }
+  }
+}
+
+// Whether a job that this one follows is ticked for that day.
+spec fn is_event_ticked(pot: Pot, job: Job, day: Int, today: Day) -> Bool {
+  any item in pot.items {
+    item.is_ticked and job.follows(item.job.key) and (item.job.done else today) == day
+  }
+}
+
 // With no pause, and no rain that counts for it, a job is due on the day that it's planned for.
 pub proof fn nothing_else_postpones(pot: Pot, at: Size, rain: [Day], today: Day) {
   require at < pot.items.size
