@@ -15,11 +15,14 @@
   src/watering.stet. So `Water well and tie up` passes for watering, and `Deep water` and
   `Watering the seedlings` don't. Only a marker on the line would settle every name.
 - **Should a line record which sowing it's for?** It doesn't, which keeps it short. So a harvest
-  that she brings halfway or more to the previous one's date is asked for once more. A sowing that
-  she logs after a later one has dated the job gets no turn of its own. Correcting a sowing's date,
+  that she brings halfway or more to the previous one's date is asked for once more.
+  Correcting a sowing's date,
   or the rain's, doesn't move a job that has already taken its date from it.
 - **Is `Fern (covered, not indoors)` covered?** The words for cover all mean the same, and a
   heading's last one decides, so rain postpones it. So it does a `not indoors` pot in a covered area.
+- **Which batch is a harvest for, if it's ticked in the same run as a late sowing?** The late one's,
+  if it was done before that one's day. Otherwise it "has been done on or after that day", so the
+  late sowing gets no turn, and the tick clears the batch whose date is on the line.
 - **May a pot be divided?** Each deeper heading, even `Jobs`, or `2026` in a history, is a pot of
   its own, whose sowings don't count for the one above.
 
@@ -71,7 +74,11 @@
   the next one only if the date is nearest to that one's, and the history shows that the earlier
   ones have had their turns, which it can't if another job in the pot has the same name.
   A sowing that's ticked with it, for the same day, counts as before it.
-- A job that follows a name which the pot and its history don't have is reported.
+- A job that's planned for exactly the day that one sowing gives takes the day of an earlier sowing
+  that she ticks, unless it has been done on or after that day. Of several, the earliest that
+  qualifies goes first. That holds for any job that follows another, but not for rain, and not for
+  one that's waiting. A postponed job goes by its planned day, and a namesake's history counts.
+ the pot and its history don't have is reported.
 - Lines in one pot with the same name, schedule and pauses are one job, whatever their case. They're
   merged into the first, with their remarks in order. The latest tick decides its date, or else the
   earliest date. With another schedule or pause, it's another job, but they share their history.

@@ -101,6 +101,9 @@ a line that's reported and left as it is.
 - A ticked job that follows another job, or rain, either waits or is planned for the right number of
   days after one of those. Which sowings or days of rain a tick clears is only tested, and so is
   the first date of a job that has never been ticked.
+- An open job keeps the day that it's planned for, with one exception. If a sowing gives it exactly
+  that day, it takes the earliest day that a newly ticked sowing gives it, of those that are earlier
+  and that it hasn't been done on or after. Telling which jobs it follows is only tested.
 - A second run on the same day gives each open checkbox the same date, provided that the new notes
   read back as they were meant. That they do is only tested.
 
@@ -114,6 +117,8 @@ Reading and rewriting the text is only tested, and so is the to-do list:
 | src/rain.tests | Rain postpones just the watering in the open, for tables of names, schedules and covers. |
 | src/typing.tests | Many ways of typing a heading, tick, schedule, date, pause, cover or day of rain are each understood or reported. Other wordings can still pass for a plain note or a name. |
 | src/layout.tests | In generated notes, each remark goes with its own job and pot, and the other lines keep their text and order. |
+| src/plants.tests | In generated lists of plants, no plant's job is merged with another's, whatever is ticked. |
+| src/sowing.tests | Sowings that are ticked out of order get their turns in order. |
 | src/messy.tests | Generated notes read back as they were meant, and a second run leaves the whole file as it is. |
 | src/main.tests | Through simulated crashes, power cuts and simultaneous runs, the file is wholly old or wholly new. |
 

@@ -32,6 +32,31 @@ pub fn first_status(events: [Day], gap: Gap, last_done: Day?) -> Status {
   if last_done is some(done) and done >= due { :waiting(latest) } else { :due(due) }
 }
 
+// The day that a job is planned for once the `ticked` events, which are among `events`, have had
+// their say. A date that no event gives is one that she chose, so it stays.
+pub fn earliest_turn(events: [Day], ticked: [Day], gap: Gap, planned: Day, last_done: Day?) -> Day {
+  claim result == planned
+    or (result < planned
+      and (last_done is not some(done) or done < result)
+      and (any event in events { planned == event + gap })
+      and (any event in ticked { result == event + gap }))
+
+  claim if any event in events { planned == event + gap } {
+    every event in ticked {
+      if last_done is not some(done) or done < event + gap { result <= event + gap }
+    }
+  }
+
+  if not events.any(event => event + gap == planned) { return planned }
+  var earliest = planned
+  for event in ticked {
+    turn = event + gap
+    if turn < earliest and (last_done is not some(done) or done < turn) { earliest = turn }
+  }
+
+  earliest
+}
+
 // Returns the last event that a tick takes care of. That's the one that its planned day came from,
 // or any later one that's at least `ripe_after` days old, so a long absence leaves no backlog.
 // `ticks` are the days on which this job is known to have been done.

@@ -412,3 +412,15 @@ test "a sowing that's ticked late gets its harvest, and then the later one does"
   expect dates_in(text) == ["2027-01-14", "2027-01-15", "2027-01-28"]
   expect dates_in(rolled(tick(text, "Harvest"), "2027-01-14"))[0] == "2027-01-30"
 }
+
+test "a harvest that's ticked with a late sowing is that one's, if it's ahead of that one's day" {
+  text = tick(two_sowings, "Harvest") + "\n- [x] Sow, done 2026-12-20"
+  expect dates_in(rolled(text, "2027-01-18")) == ["2027-01-31"]
+  expect dates_in(rolled(text, "2027-01-19")) == ["2027-02-14"]
+}
+
+test "a postponed job takes a late sowing's turn, and is postponed afresh" {
+  job = "- [ ] Water, 2 days after sowing, due 2027-01-08 (2027-01-07 + 1 day for rain)"
+  text = "{rain_log}# A\n{job}\n- [x] Sow, done 2027-01-03\n## History\n- 2027-01-05 Sow"
+  expect dates_in(rolled(text)) == ["2027-01-08 (2027-01-05 + 3 days for rain)"]
+}

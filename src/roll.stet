@@ -311,9 +311,22 @@ fn open_status(
 
   claim if succeeds { respects_pauses(result, job, pot, today) }
 
-  // An open job keeps its planned day, and is never brought forward from it.
+  // An open job keeps its planned day, unless that came from one sowing and she has just ticked an
+  // earlier one that it's still owed. It's never due before the day that it's planned for.
   claim if succeeds and standing.ticked is none and standing.status.planned_day() is some(planned) {
-    result.planned_day() == planned and result.due_day() is some(due) and due >= planned
+    result.planned_day() is some(next)
+      and result.due_day() is some(due)
+      and due >= next
+      and (next == planned or is_earlier_turn(job, pot, completions, planned, next, today))
+  }
+
+  // It never passes over such a turn.
+  claim if succeeds and standing.ticked is none and standing.status.planned_day() is some(planned) {
+    every turn: Day {
+      if is_earlier_turn(job, pot, completions, planned, turn, today) {
+        result.planned_day() is some(next) and next <= turn
+      }
+    }
   }
 
   // A new date for a job that follows another counts from a day on which that one was done.
@@ -336,11 +349,91 @@ fn open_status(
   postpone(job, pot, plan(job, pot, standing, completions, rain, today), rain.last(), today)
 }
 
-// A date that's already on an open line stands, since she may have chosen it herself.
-fn plan(
+// Whether a job that this one follows is ticked for that day.
+spec fn is_event_ticked(items: [Item], job: Job, day: Int, today: Day) -> Bool {
+  any item in items {
+    item.is_ticked and job.follows(item.job.key) and (item.job.done else today) == day
+  }
+}
+
+spec fn is_earlier_turn(
+  job: Job,
+  pot: Pot,
+  completions: Completions,
+  planned: Day,
+  turn: Day,
+  today: Day,
+) -> Bool {
+  :after_job(gap, _) = job.rule else return false
+  turn < planned
+    and is_event_ticked(pot.items, job, turn - gap, today)
+    and (any key: List<Text>, day: Day {
+      job.follows(key) and lists(completions, key, day) and planned == day + gap
+    })
+    and every day: Day {
+      if lists(completions, job.key, day) { day < turn }
+    }
+}
+
+// A sowing that she ticks late goes ahead of the later one that has dated the job.
+fn after_late_ticks(
   job: Job,
   pot: Pot,
   standing: Standing,
+  completions: Completions,
+  today: Day,
+) -> Standing {
+  claim result.ticked == standing.ticked
+  claim if every item in pot.items { not (item.is_ticked and job.follows(item.job.key)) } {
+    result == standing
+  }
+
+  claim if standing.status.planned_day() is some(planned) {
+    every turn: Day {
+      if is_earlier_turn(job, pot, completions, planned, turn, today) {
+        result.status.planned_day() is some(next) and next <= turn
+      }
+    }
+  }
+
+  claim if standing.status.planned_day() is some(planned) {
+    result.status.planned_day() is some(next)
+      and (next == planned or is_earlier_turn(job, pot, completions, planned, next, today))
+  }
+
+  :after_job(gap, _) = job.rule else return standing
+  ticked = ticked_events(job, pot, today)
+  prove ticked.is_empty() or ticked.has(ticked[0])
+  if ticked.is_empty() { return standing }
+
+  planned = standing.status.planned_day() else return standing
+  done: [Day] = completions.get(job.key) else []
+  day = follow.earliest_turn(followed_days(job, completions), ticked, gap, planned, done.max())
+  Standing { ..standing, status: :due(day) }
+}
+
+fn ticked_events(job: Job, pot: Pot, today: Day) -> List<Day> {
+  claim every day: Day {
+    result.has(day) == is_event_ticked(pot.items, job, day, today)
+  }
+
+  var days = List<Day>()
+  for at, item in pot.items {
+    invariant every day: Day {
+      days.has(day) == is_event_ticked(pot.items[..at], job, day, today)
+    }
+
+    if item.done_on(today) is some(day) and job.follows(item.job.key) { days.push(day) }
+  }
+
+  days
+}
+
+// Late ticks aside, a date that's on an open line stands, since she may have chosen it herself.
+fn plan(
+  job: Job,
+  pot: Pot,
+  written: Standing,
   completions: Completions,
   rain: [Day],
   today: Day,
@@ -352,6 +445,7 @@ fn plan(
     }
   }
 
+  standing = after_late_ticks(job, pot, written, completions, today)
   if standing.ticked is none and standing.status.planned_day() is some(day) { return :due(day) }
 
   ticks: [Day] = completions.get(job.key) else []

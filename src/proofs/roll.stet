@@ -49,7 +49,7 @@ pub proof fn late_sowing_gets_its_turn(
     pot.items[at].job.follows(key) and was_done(pot, key, sown, today)
   }
 
-  require is_event_ticked(pot, pot.items[at].job, late, today)
+  require is_event_ticked(pot.items, pot.items[at].job, late, today)
   require every day: Day {
     if was_done(pot, pot.items[at].job.key, day, today) { day < late + gap }
   }
@@ -57,18 +57,19 @@ pub proof fn late_sowing_gets_its_turn(
   claim if roll(pot, rain, today) returns outcomes {
     outcomes[at] is :open(status) and status.planned_day() is some(next) and next <= late + gap
   }
+
+  if roll(pot, rain, today) returns _ and late < sown {
+    item = pot.items[at]
+    completions = completions_in(pot, today)
+    prove standings_of(pot.items, first_occurrences(pot.items), today)[at]
+      == standing_of(item, today)
+    prove is_earlier_turn(item.job, pot, completions, sown + gap, late + gap, today)
+  }
 }
 
 spec fn is_lone_and_open(pot: Pot, at: Size) -> Bool {
   at < pot.items.size and not pot.items[at].is_ticked and every other, item in pot.items {
     if is_same_job(item.job, pot.items[at].job) { other == at }
-  }
-}
-
-// Whether a job that this one follows is ticked for that day.
-spec fn is_event_ticked(pot: Pot, job: Job, day: Int, today: Day) -> Bool {
-  any item in pot.items {
-    item.is_ticked and job.follows(item.job.key) and (item.job.done else today) == day
   }
 }
 
@@ -149,7 +150,7 @@ pub proof fn outcome_is_settled(
     was_done(reread, key, day, today) == was_done(pot, key, day, today)
   }
 
-  require not reread.items[kept].is_ticked
+  require every item in reread.items { not item.is_ticked }
   require every other, item in reread.items {
     if item.job.is_recurring() and is_same_job(item.job, reread.items[kept].job) { other == kept }
   }
@@ -193,6 +194,7 @@ proof fn reread_status_is_settled(
   today: Day,
 ) {
   require is_same_setting(job, pot, next_job, next_pot)
+  require every item in next_pot.items { not item.is_ticked }
   require every key: List<Text>, day: Day {
     lists(next_completions, key, day) == lists(completions, key, day)
   }
@@ -220,7 +222,8 @@ proof fn reread_status_is_settled(
   }
 }
 
-// Given the status that it has just worked out, a second run works out the same one.
+// Given the status that it has just worked out, a second run works out the same one. A ticked
+// sowing is history by then, so `outcome_is_settled` has that case.
 pub proof fn status_is_settled(
   job: Job,
   pot: Pot,
@@ -229,8 +232,19 @@ pub proof fn status_is_settled(
   rain: [Day],
   today: Day,
 ) {
+  require every item in pot.items { not (item.is_ticked and job.follows(item.job.key)) }
+
   claim if open_status(job, pot, standing, completions, rain, today) returns first {
     open_status(job, pot, Standing { status: first, ticked: none }, completions, rain, today)
       == first
+  }
+
+  if plan(job, pot, standing, completions, rain, today) returns planned
+      and postpone(job, pot, planned, rain.last(), today) returns first {
+    next = Standing { status: first, ticked: none }
+    prove planned is not :postponed(_, _, _)
+    prove first.planned_day() == planned.planned_day()
+    prove if after_late_ticks(job, pot, next, completions, today) returns same { same == next }
+    prove if plan(job, pot, next, completions, rain, today) returns again { again == planned }
   }
 }
