@@ -424,3 +424,18 @@ test "a postponed job takes a late sowing's turn, and is postponed afresh" {
   text = "{rain_log}# A\n{job}\n- [x] Sow, done 2027-01-03\n## History\n- 2027-01-05 Sow"
   expect dates_in(rolled(text)) == ["2027-01-08 (2027-01-05 + 3 days for rain)"]
 }
+
+test "a history may be divided by year or month" {
+  history = """
+    ### History
+    #### 2026
+    - 2026-12-20 Sow methi
+    #### January 2027
+    - 2027-01-02 Feed
+    """
+  jobs =
+    "- [ ] Sow methi every 40 days\n- [ ] Harvest 25 days after sowing\n- [ ] Feed every 10 days"
+  text = rolled("## Methi\n{jobs}\n{history}")
+  expect dates_in(text) == ["2027-01-29", "2027-01-14", "2027-01-12"]
+  expect rolled(tick(text, "Feed")).ends_with("{history}\n- 2027-01-07 Feed")
+}
