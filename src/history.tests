@@ -1,0 +1,56 @@
+// A history that's divided by month or year means what it would without those headings.
+import ./garden
+import ./helpers { day }
+import ./untidy { January, Name, date }
+
+const pot = """
+  # Terrace
+  ## Methi
+  - [x] Water every 3 days -- dry
+  - [ ] Feed every 10 days
+  - [ ] Sow every 40 days
+  - [ ] Harvest 25 days after sowing
+  ### History
+
+  """
+
+table Divider | text: Str {
+  year        | "#### 2026"
+  month       | "##### Dec"
+  both        | "#### January 2027"
+  bold        | "####**May**"
+}
+
+type Line = divider(Divider) | entry(Name, January) | tick(Name)
+
+fn Line.text(self) -> Text {
+  match self {
+    :divider(divider) => "{divider.text}\n"
+    :entry(name, when) => "- {date(when)} {name.text}\n"
+    :tick(name) => "- [x] {name.text}\n"
+  }
+}
+
+fn text_of(lines: [Line]) -> Text { lines.map(line => line.text()).join("") }
+
+test "dividing a history changes no date, and new entries go at its very end" (lines: List<Line>) {
+  // None of these is a part of the history, so its sowing doesn't count.
+  next = each("### 2027", "## May", "#### Tray 2027", "#### Tray\n##### 2027", "#### Marigold")
+  below = "\n{next}\n- 2027-01-16 Sow\n"
+  undivided = lines.filter(line => line is not :divider(_))
+  plain = garden.roll_forward(pot + text_of(undivided), day("2027-01-16"))
+  divided = garden.roll_forward(pot + text_of(lines) + below, day("2027-01-16"))
+  expect divided.report == plain.report and divided.problems.is_empty()
+
+  (jobs, some(history)) = plain.text.cut_text("### History\n") else panic("the heading stays")
+  added = history.trim_prefix(text_of(lines.filter(line => line is :entry(_, _))))
+  kept = text_of(lines.filter(line => line is not :tick(_)))
+  expect divided.text == "{jobs}### History\n{kept}{added}{below}"
+}
+
+// Earlier versions wrote one for a tick under a year's heading.
+test "a History heading inside a history doesn't cut it short" {
+  history = "#### 2026\n##### History\n- 2026-12-01 Sow\n#### 2027\n- 2027-01-05 Sow\n"
+  expect garden.roll_forward(pot + history, day("2027-01-07")).report
+    .has("Methi: Harvest: due Sat 2027-01-30")
+}
