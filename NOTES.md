@@ -23,8 +23,6 @@
 - **Which batch is a harvest for, if it's ticked in the same run as a late sowing?** The late one's,
   if it was done before that one's day. Otherwise it "has been done on or after that day", so the
   late sowing gets no turn, and the tick clears the batch whose date is on the line.
-- **May a pot be divided?** Each deeper heading, even `Jobs`, or `2026` in a history, is a pot of
-  its own, whose sowings don't count for the one above.
 
 ## Rules that must always hold
 1. Each of my active recurring jobs has exactly one open checkbox, however long I've been away.
@@ -56,7 +54,7 @@
   things, the first decides, so `dry morning, 20 mm at night` is dry. Each day needs its own line.
 - Rain or history with a future date is reported, and not counted until that day.
 - The rain log's heading may have a month or a year, and so may deeper headings that divide it. Any
-  other heading ends it, and any heading at all ends a history.
+  other heading ends it.
 - A line under a pot's heading that says only `Covered`, `Uncovered` or `Covered: yes` or `no`
   counts as the heading would, unless it's a job's remark or in the history. A pause on a line of
   its own is reported, and doesn't count. So is a cover among other things, as in
@@ -96,7 +94,11 @@
   range with a long dash, as in `Mon—Fri`. Gaps are in days or weeks.
 - `done` and `due` may have `on`, `by` or a colon after them. A tick is reported and left if its
   only date is in a one-off's name, or in its remark, as in `-- old seed, done yesterday`.
-- A history is a `History` heading at a deeper level than its pot's. New entries go at its end.
+- A history is a `History` heading at a deeper level than its pot's. Still deeper headings that
+  name only a month or a year, or say `History` again, divide it. New entries go at the end of the
+  whole history, and no such heading is added or moved.
+- Any other subheading, even `Jobs`, or `2026` outside a history, is a pot of its own. If a new
+  `History` heading goes just above such a month or year, it's made at least as deep.
 - A job's line gets commas between its parts when it's rewritten.
 - A block between ``` or ~~~ fences has no pots or jobs. Indented under a job, it's a remark.
   Its fences have the same indent, and an indented block can't hold a line that begins with `##`.

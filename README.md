@@ -76,6 +76,8 @@ and then any of these. With no schedule it's a one-off.
   Nov-Jan)`. That goes for the headings inside it too.
 - **The words for cover** are `covered`, `indoors`, `indoor` and `under cover`, and no others. They
   all mean the same, so `not indoors` means that rain reaches the pot, as `not covered` does.
+- **A history or the rain log** may be divided by deeper headings that name only a month or a year,
+  such as `#### 2026` or `#### January 2027`. New entries go at the end of the whole history.
 - **To stop a job,** delete its line or mark it `[-]`.
 
 NOTES.md has the finer rules.
@@ -119,6 +121,7 @@ Reading and rewriting the text is only tested, and so is the to-do list:
 | src/layout.tests | In generated notes, each remark goes with its own job and pot, and the other lines keep their text and order. |
 | src/plants.tests | In generated lists of plants, no plant's job is merged with another's, whatever is ticked. |
 | src/sowing.tests | Sowings that are ticked out of order get their turns in order. |
+| src/history.tests | A history that's divided by month or year gives the same dates as one that isn't. |
 | src/messy.tests | Generated notes read back as they were meant, and a second run leaves the whole file as it is. |
 | src/main.tests | Through simulated crashes, power cuts and simultaneous runs, the file is wholly old or wholly new. |
 

@@ -54,3 +54,10 @@ test "a History heading inside a history doesn't cut it short" {
   expect garden.roll_forward(pot + history, day("2027-01-07")).report
     .has("Methi: Harvest: due Sat 2027-01-30")
 }
+
+test "a new history doesn't take in the pot below it" {
+  job = "- [ ] Water, daily, due 2027-01-07\n"
+  once = garden.roll_forward("# A\n{job}- [x] Sow\n### May\n{job}", day("2027-01-07")).text
+  expect once == "# A\n{job}\n### History\n- 2027-01-07 Sow\n### May\n{job}"
+  expect garden.roll_forward(once, day("2027-01-07")).text == once
+}

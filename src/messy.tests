@@ -180,6 +180,7 @@ const odd_lines: List<Text> = [
   "## History",
   "# Rain 2027",
   "## Jan",
+  "#### 2026",
   "**Fern**",
   "Covered",
   "Old pot, covered",

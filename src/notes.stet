@@ -28,6 +28,7 @@ pub data Pot {
   copies_apart: Map<(Identity, Size?), List<Place>> = Map(),  // by job, and by the title above
   history: List<Entry> = [],
   has_history_heading: Bool = false,
+  new_history_level: Size,
   first_line: Size,
   last_line: Size,  // where its history ends, or else its own text
 }
@@ -52,7 +53,7 @@ pub data Place { line: Size, parent: Size?, owner: Size? }
 pub data Entry { day: Day, key: List<Text> }
 
 // What the last heading began. A pot or a history has its index into `Notes.pots`.
-type Section = outside | rain_log(level: Size) | pot(Size) | history(Size)
+type Section = outside | rain_log(level: Size) | pot(Size) | history(Size, level: Size)
 
 // A checkbox that owns the deeper lines below it. It has no item if it's stopped or unreadable.
 data Owner { line: Size, indent_width: Int, item: Size? }
@@ -105,7 +106,7 @@ fn Reader.complain(edit self, line: Size, reason: Str) {
 
 fn Reader.current_pot(self) -> Size? {
   match @section {
-    :pot(pot) | :history(pot) => pot
+    :pot(pot) | :history(pot, _) => pot
     :outside | :rain_log(_) => none
   }
 }
@@ -138,7 +139,7 @@ fn Reader.read_note(edit self, at: Size, line: Str) {
   if markup.looks_like_title(line) and dated(line) is none { @last_title = at }
   match @section {
     :pot(pot) => @read_pot_note(at, line, pot)
-    :history(pot) => if markup.indent(line).is_empty() { @read_entry(at, line, pot) }
+    :history(pot, _) => if markup.indent(line).is_empty() { @read_entry(at, line, pot) }
     :rain_log(_) => @read_rain(at, line)
     :outside => {}
   }
@@ -152,8 +153,16 @@ fn Reader.read_heading(edit self, at: Size, heading: Heading) {
 
   title = markup.without_decoration(heading.title)
   key = words.key(title)
-  if @section is :rain_log(level) and heading.level > level and rainfall.is_period_heading(key) {
-    return
+  is_period = names_period(key)
+  match @section {
+    :rain_log(level) if heading.level > level and is_period => return
+    :history(_, level) if heading.level > level and (is_period or key is ["history"]) => return
+
+    // This one begins a pot, so it mustn't be deeper than a history that's added above it.
+    :pot(above) if is_period => {
+      @notes.pots[above].new_history_level = max(@notes.pots[above].level + 1, heading.level)
+    }
+    else => {}
   }
 
   if rainfall.is_log_heading(key) {
@@ -163,11 +172,18 @@ fn Reader.read_heading(edit self, at: Size, heading: Heading) {
 
   if key is ["history"] and @enclosing_pots.last() is some(pot) {
     @notes.pots[pot].has_history_heading = true
-    @section = :history(pot)
+    @section = :history(pot, heading.level)
     return
   }
 
-  var pot = Pot { name: heading.title, level: heading.level, first_line: at, last_line: at }
+  var pot = Pot {
+    name: heading.title,
+    level: heading.level,
+    new_history_level: heading.level + 1,
+    first_line: at,
+    last_line: at,
+  }
+
   if @enclosing_pots.last() is some(outer) {
     pot.is_covered = @notes.pots[outer].is_covered
     pot.pauses = @notes.pots[outer].pauses
@@ -183,6 +199,11 @@ fn Reader.read_heading(edit self, at: Size, heading: Heading) {
   @section = :pot(@notes.pots.size)
   @enclosing_pots.push(@notes.pots.size)
   @notes.pots.push(pot)
+}
+
+// A heading that only names a month or a year divides the rain log or the history that it's in.
+fn names_period(key: [Text]) -> Bool {
+  key.all(word => words.month_named(word) is not none or word.to_int() is some(1900..=9999))
 }
 
 // A text's words, with `covered` in place of each other way to say that.

@@ -38,7 +38,8 @@ test "an indented line is a remark on the nearest checkbox that's indented less"
 
 test "a fenced block has no pots or jobs" {
   notes = read_today("# Tulsi\n```\n# Example\n- [x] Water\n```\n")
-  expect notes.pots == [Pot { name: "Tulsi", level: 1, first_line: 0, last_line: 4 }]
+  expect notes.pots
+    == [Pot { name: "Tulsi", level: 1, new_history_level: 2, first_line: 0, last_line: 4 }]
 }
 
 test "lines that can't be used are reported" {

@@ -10,11 +10,6 @@ pub fn is_log_heading(key: [Text]) -> Bool {
   named is ["rain" | "rainfall", ..] and named[1..].all(word => word is "log" | "mm" | "in")
 }
 
-// Whether a heading only names a month or a year, and so divides the log that it's in.
-pub fn is_period_heading(key: [Text]) -> Bool {
-  key.all(word => month_named(word) is not none or word.to_int() is some(1900..=9999))
-}
-
 // Whether the words after a date go on to another, as in `2027-01-04 to 2027-01-06`.
 pub fn adds_date(text: Str) -> Bool {
   next = words.key(text).first_where(word => word is not "to" | "and") else return false

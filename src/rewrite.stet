@@ -109,7 +109,7 @@ fn Draft.cut_entries(edit self, pot: Pot, today: Day) -> Text {
 fn Draft.add_history(edit self, pot: Pot, entries: Str) {
   if not pot.has_history_heading {
     if not @ends_with_blank_line(pot.last_line) { @slots[pot.last_line].add(@newline) }
-    @slots[pot.last_line].add("{"#".repeat(pot.level + 1)} History{@newline}")
+    @slots[pot.last_line].add("{"#".repeat(pot.new_history_level)} History{@newline}")
   }
 
   @slots[pot.last_line].add(entries)
