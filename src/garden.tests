@@ -439,3 +439,20 @@ test "a history may be divided by year or month" {
   expect dates_in(text) == ["2027-01-29", "2027-01-14", "2027-01-12"]
   expect rolled(tick(text, "Feed")).ends_with("{history}\n- 2027-01-07 Feed")
 }
+
+test "a marker overrules the guess at what's watering" {
+  pots = """
+    ## Tomato
+    - [ ] Water well and tie up, not watering, every 7 days
+    - [ ] Deep water, every 7 days, is watering
+    ## Fern (covered)
+    - [ ] Soak, is watering, every 7 days
+    """
+  text = rolled(rain_log + pots)
+  expect dates_in(text) == ["2027-01-07", "2027-01-13 (2027-01-07 + 6 days for rain)", "2027-01-07"]
+  expect roll_forward(text, day("2027-01-09")).report == [
+    "To do on Sat 2027-01-09:",
+    "  Tomato: Water well and tie up (2 days late)",
+    "  Fern (covered): Soak (2 days late)",
+  ]
+}
