@@ -69,14 +69,27 @@ fn Cover.worded(self, word: CoverWord) -> Text {
   if word is :covered { @text } else { text }
 }
 
+table Marker | text: Str        | is_watering: Bool? {
+  unmarked   | ""               | none
+  watering   | ", is watering"  | true
+  other_work | ", not watering" | false
+}
+
 // Rolls the jobs below the given headings, and expects the exact notes that come out.
-fn check_rain(headings: Str, is_covered: Bool, names: [Name], schedules: [Schedule]) {
+fn check_rain(
+  headings: Str,
+  is_covered: Bool,
+  names: [Name],
+  schedules: [Schedule],
+  marker: Marker = :unmarked,
+) {
   var before = "# Rain\n- 2027-01-06\n- 2027-01-03\n{headings}\n"
   var after = copy before
   for name in names {
     for schedule in schedules {
-      line = "- [ ] {name.text}{schedule.text}, due"
-      due = if name.is_watering and not is_covered { schedule.postponed } else { "2027-01-07" }
+      line = "- [ ] {name.text}{schedule.text}{marker.text}, due"
+      is_watering = marker.is_watering else name.is_watering
+      due = if is_watering and not is_covered { schedule.postponed } else { "2027-01-07" }
       before += "{line} 2027-01-07\n"
       after += "{line} {due}\n"
     }
@@ -93,6 +106,26 @@ test "for every name, schedule and cover, rain postpones just the watering in th
     Name.all,
     Schedule.all,
   )
+}
+
+test "a marker decides for any name and schedule, except in a covered pot" {
+  cover = each(Cover.unsaid, :heading)
+  check_rain("# {cover.text}", cover is :heading, Name.all, Schedule.all, each(Marker.all))
+}
+
+test "a marker stays through a tick, and is in no name" (name: Name, schedule: Schedule) {
+  marker = each(", is watering", ", not watering", ", **Not Watering**")
+  due = ", due 2027-01-07"
+  parts =
+    each(marker + schedule.text + due, schedule.text + marker + due, schedule.text + due + marker)
+  history = "## History\n- 2027-01-03 Sow\n"
+  marked = garden.roll_forward("# A\n- [x] {name.text}{parts}\n{history}", day("2027-01-07"))
+  plain =
+    garden.roll_forward("# A\n- [x] {name.text}{schedule.text}{due}\n{history}", day("2027-01-07"))
+  expect marked.report == plain.report and marked.problems.is_empty()
+  expect marked.text.replace_first(marker, "") == plain.text
+  expect marked.text.lines()[1].contains(marker) == (schedule is not :once)
+  expect marked.text.ends_with("- 2027-01-07 {name.text}\n")
 }
 
 test "cover comes from the nearest heading that says, and never from a neighbour" (
