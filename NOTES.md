@@ -10,10 +10,6 @@
   soon.
 - **May a job other than watering count from rain?** Yes, as in `1 day after rain`. Rain gives such
   a job its date, and more rain never moves that date.
-- **Which names mean watering?** One that begins with `Water` or ends with `watering`, unless it
-  names other work too, or only mentions watering. That goes by the name's shape and the lists in
-  src/watering.stet. So `Water well and tie up` passes for watering, and `Deep water` and
-  `Watering the seedlings` don't. Only a marker on the line would settle every name.
 - **Should a line record which sowing it's for?** It doesn't, which keeps it short. So a harvest
   that she brings halfway or more to the previous one's date is asked for once more.
   Correcting a sowing's date,
@@ -26,7 +22,7 @@
 
 ## Rules that must always hold
 1. Each of my active recurring jobs has exactly one open checkbox, however long I've been away.
-2. Rain never postpones a covered pot, or any job except watering.
+2. Rain never postpones a covered pot, a job that's marked `not watering`, or any job except watering.
 3. Running it twice on the same day changes nothing more.
 4. Nothing that I wrote is lost. A finished job goes to its own pot's history once, with my remarks,
    and my other notes stay as they are, even if the power fails during a run.
@@ -46,10 +42,12 @@
   undoes it. If she changes the postponed date, that date becomes the planned one.
 - Watering that's a one-off, or follows another job, skips the day of rain and the next. Watering
   `3 days after rain` counts from the latest rain, in a pot that isn't covered.
-- `Fertilise after watering`, `Water and feed`, `Water-soluble feed` and `Water tank` aren't
-  watering. Nor are `Water with neem`, or `Water mint: gently`, which has the shape of
-  `Water lily: divide`. `Water lily`, `Water mint: 2 litres`, `Water with the can` and
+- With no marker, `Fertilise after watering`, `Water and feed`, `Water-soluble feed` and
+  `Water tank` aren't watering. Nor are `Water with neem`, or `Water mint: gently`, which has the
+  shape of `Water lily: divide`. `Water lily`, `Water mint: 2 litres`, `Water with the can` and
   `Water after repotting` are.
+- A marker needs a comma before it, and no more of the name after it. In a remark, it's only a
+  remark. A line with both markers is reported and left.
 - Rain logged as `0 mm`, `dry`, `none`, `nil` or `no rain` doesn't count. If a line says several
   things, the first decides, so `dry morning, 20 mm at night` is dry. Each day needs its own line.
 - Rain or history with a future date is reported, and not counted until that day.
@@ -77,9 +75,10 @@
   qualifies goes first. That holds for any job that follows another, but not for rain, and not for
   one that's waiting. A postponed job goes by its planned day, and a namesake's history counts.
  the pot and its history don't have is reported.
-- Lines in one pot with the same name, schedule and pauses are one job, whatever their case. They're
-  merged into the first, with their remarks in order. The latest tick decides its date, or else the
-  earliest date. With another schedule or pause, it's another job, but they share their history.
+- Lines in one pot with the same name, schedule, pauses and marker are one job, whatever their case.
+  They're merged into the first, with their remarks in order. The latest tick decides its date, or
+  else the earliest date. With another schedule, pause or marker, it's another job, but they share
+  their history.
 - A copy is reported and left, not merged, if a line that could be a pot's title comes between the
   two: one with words, and no indent, bullet, leading date or final full stop.
 - So is a copy that isn't indented under the same list line as the first. A list line has a bullet,

@@ -64,14 +64,17 @@ and then any of these. With no schedule it's a one-off.
 | `10 days after sowing` | counts from the pot's jobs whose names begin that way, such as `Sow methi` |
 | `1 day after rain` | counts from logged rain |
 | `pause Jun-Sep`, `pause 15 Nov to 10 Feb` | rests every year, including both ends |
+| `is watering`, `not watering` | after a comma, says whether rain can do this job |
 | `due 2027-01-09` | its date, which you may change, or delete to have it worked out again |
 | `done 2027-01-05`, `done yesterday` | when you did a ticked job, if it wasn't on the day of the run |
 | `-- any words`, or indented lines below | remarks, which go to the history with it |
 
 - **Rain** is a list of dates under a `Rain` heading. It counts as a watering, so `every 3 days`
   starts again from it. Watering on fixed weekdays skips the day of rain and the next.
-- **Watering** is a job whose name begins with `Water` or ends with `watering`, and names no
-  other work. So rain doesn't postpone `Water and feed` or `Fertilise after watering`.
+- **Watering** is a guess without a marker. The guess is a name that begins with `Water` or ends
+  with `watering`, and names no other work, so rain doesn't postpone `Water and feed`. Where it's
+  wrong, write `Deep water, is watering` or `Water well and tie up, not watering`. The marker stays
+  on the line, and isn't part of the name. A covered pot ignores rain, whatever the marker says.
 - **A pot's heading** can say `covered`, `uncovered` or a pause, as in `## Lily (covered, pause
   Nov-Jan)`. That goes for the headings inside it too.
 - **The words for cover** are `covered`, `indoors`, `indoor` and `under cover`, and no others. They
@@ -89,9 +92,10 @@ checkboxes. They hold in a run that finishes, and that a run finishes is only te
 a line that's reported and left as it is.
 
 - Each recurring job in a pot is given exactly one open checkbox. A one-off stays until it's ticked.
-- Rain makes no difference to a covered pot's job, or to any job except watering. A job that's
-  written as `after rain` takes its date from rain, and then the same holds for it until it's
-  ticked. Telling which jobs are watering and which pots are covered is only tested.
+- Rain makes no difference to a covered pot's job, to one that's marked `not watering`, or to any
+  other that isn't watering. A job that's written as `after rain` takes its date from rain, and then
+  the same holds for it until it's ticked. Reading markers and covers is only tested, and so is the
+  guess at which names are watering.
 - No job is given a date in one of its pauses, or is due while one lasts. For a recurring job, that
   includes its pot's pauses. Which days a pause covers is only tested.
 - With no pause, and no rain that counts for it, a job isn't postponed. A postponement ends by the
@@ -116,7 +120,7 @@ Reading and rewriting the text is only tested, and so is the to-do list:
 | Tests | What they check |
 |-|-|
 | src/diary.tests | Every date and the to-do list match a day-by-day model, through early, late and backdated ticks, dates changed by hand, rain and pauses. Bringing forward a job that follows a sowing has only examples. |
-| src/rain.tests | Rain postpones just the watering in the open, for tables of names, schedules and covers. |
+| src/rain.tests | Rain postpones just the watering in the open, for tables of names, schedules, markers and covers. |
 | src/typing.tests | Many ways of typing a heading, tick, schedule, date, pause, cover or day of rain are each understood or reported. Other wordings can still pass for a plain note or a name. |
 | src/layout.tests | In generated notes, each remark goes with its own job and pot, and the other lines keep their text and order. |
 | src/plants.tests | In generated lists of plants, no plant's job is merged with another's, whatever is ticked. |

@@ -456,3 +456,15 @@ test "a marker overrules the guess at what's watering" {
     "  Fern (covered): Soak (2 days late)",
   ]
 }
+
+test "a line with both markers is reported and left" {
+  text = "# A\n- [x] Soak, is watering, daily, not watering\n"
+  expect rolled(text) == text and reported_lines(text) == [1]
+}
+
+test "lines are only one job if they have the same marker" {
+  lines = ["", ", is watering", ", not watering"]
+    .map(marker => "- [ ] Water, daily{marker}, due 2027-01-07\n")
+    .join("")
+  expect rolled("# A\n{lines}{lines}- [ ] Water, NOT watering, daily\n") == "# A\n{lines}"
+}

@@ -17,22 +17,29 @@ pub data Job {
   key: List<Text>,  // the name's words, by which it's compared
   rule: Rule = :once,
   pauses: List<Season> = [],
-  clauses: List<Text> = [],  // the schedule, as she typed it
+  marker: Marker? = none,
+  clauses: List<Text> = [],  // the schedule and the marker, as she typed them
   status: Status = :undated,
   done: Day? = none,
   remark: Text = "",
 }
 
-// A pot's lines with the same name, schedule and pauses are occurrences of one job.
-pub data Identity { key: List<Text>, rule: Rule, pauses: List<Season> }
+// Her own word on whether rain can do the job.
+pub type Marker = is_watering | not_watering
 
-pub fn Job.identity(self) -> Identity { Identity { key: @key, rule: @rule, pauses: @pauses } }
+// A pot's lines with the same name, schedule, pauses and marker are occurrences of one job.
+pub data Identity { key: List<Text>, rule: Rule, pauses: List<Season>, marker: Marker? }
+
+pub fn Job.identity(self) -> Identity {
+  Identity { key: @key, rule: @rule, pauses: @pauses, marker: @marker }
+}
 
 pub fn Job.is_recurring(self) -> Bool { @rule is not :once }
 
-// `Water the seedlings` and `Evening watering` are, but not `Check water level` or
-// `Water-soluble feed`.
-pub fn Job.is_watering(self) -> Bool { watering.is_named(@name) }
+// With no marker, it's a guess from the name.
+pub fn Job.is_watering(self) -> Bool {
+  if @marker is some(marker) { marker is :is_watering } else { watering.is_named(@name) }
+}
 
 // Whether this job counts from the one with the given key.
 pub fn Job.follows(self, key: [Text]) -> Bool {
@@ -79,6 +86,8 @@ pub fn parse(text: Str, today: Day) -> Job {
   while not input.is_at_end() {
     if input.peek() is "," | ";" | "(" | ")" {
       input.skip()
+    } else if marker_at(input) is some(marker) {
+      job.read_marker(edit input, marker)
     } else {
       job.read_clause(edit input, today)
     }
@@ -138,7 +147,36 @@ fn clause_at(input: Words) -> Clause? {
 }
 
 // `waiting` is only ever written after a schedule, so before one it's part of the name.
-fn ends_name(input: Words) -> Bool { input.peek() != "waiting" and clause_at(input) is not none }
+fn ends_name(input: Words) -> Bool {
+  marker_at(input) is not none or (input.peek() != "waiting" and clause_at(input) is not none)
+}
+
+// A marker is a part of its own, so `Check the drip is watering` and `Water, not watering can` have
+// none. It needs no comma before a clause, since a rewrite would put one there.
+fn marker_at(input: Words) -> Marker? {
+  if not input.is_after_comma() or input.peek(1) != "watering" { return none }
+  marker: Marker = match input.peek() {
+    "is" => :is_watering
+    "not" => :not_watering
+    else => return none
+  }
+
+  var rest = copy input
+  rest.skip(2)
+  while rest.peek() is ":" | "-" | "–" { rest.skip() }
+  if rest.is_at_break() or clause_at(rest) is not none { marker } else { none }
+}
+
+fn Job.read_marker(edit self, edit input: Words, marker: Marker) {
+  if @marker is some(other) and other != marker {
+    fail Unreadable { reason: "it says both 'is watering' and 'not watering'" }
+  }
+
+  start = input.at
+  input.skip(2)
+  @marker = marker
+  @clauses.push(input.typed_since(start))
+}
 
 fn is_unit_after(word: Str, next: Str) -> Bool {
   next == "after" and (unit_days(word) is not none or word is "month" | "months")

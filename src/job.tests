@@ -103,3 +103,17 @@ test "a date may follow `done on` or `due:`" {
   expect read("Sow, done on 2027-01-02").done == day("2027-01-02")
   expect read("Repot, due: 2027-01-02").status == :due(day("2027-01-02"))
 }
+
+test "a marker is a part of its own, after a comma" {
+  name = each(
+    "Check the drip is watering",
+    "Water, not watering can",
+    "Not watering",
+    "Soak (is watering)",
+  )
+  job = read("{name}, daily")
+  expect job.name == name and job.marker is none
+  expect read(each("Soak, is watering daily", "Soak, is watering, is watering")).marker
+    == :is_watering
+  expect read(each("Soak daily is watering", "Soak, is watering: daily")) fails Unreadable { .. }
+}

@@ -149,6 +149,7 @@ const vocabulary: List<Text> = [
   "waiting", "due", "done", "2027-01-05", "daily", ",", "(", ")", "-", "--", "—", ":", "[x]",
   "ನೀರು", "every 3 days", "2 days after", "pause Jan", "due 2027-01-05", "done yesterday", "\n",
   "\r\n", "on", "by", "/", ";", "till", "twice", "weekly", "**", "**daily**", "[Jan]", "tomorrow",
+  ", is watering", ", not watering", "is", "watering",
 ]
 
 test "a jumble of keywords settles after one run" (picks: List<u8>, is_ticked: Bool) {

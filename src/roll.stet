@@ -164,7 +164,7 @@ spec fn rests(pot: Pot, job: Job, day: Day) -> Bool {
 }
 
 spec fn is_same_job(a: Job, b: Job) -> Bool {
-  a.key == b.key and a.rule == b.rule and a.pauses == b.pauses
+  a.key == b.key and a.rule == b.rule and a.pauses == b.pauses and a.marker == b.marker
 }
 
 // Returns, for each item, the index of the first with the same identity.

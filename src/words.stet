@@ -76,6 +76,8 @@ pub fn Words.peek(self, ahead: Size = 0) -> Str {
 
 pub fn Words.is_at_break(self) -> Bool { @peek() is "" | "," | ";" | "(" | ")" }
 
+pub fn Words.is_after_comma(self) -> Bool { @at > 0 and @tokens[@at - 1].word == "," }
+
 // Whether `Jun` or `15 Jun` comes next.
 pub fn Words.is_at_month(self, ahead: Size = 0) -> Bool {
   month_named(@peek(if starts_with_digit(@peek(ahead)) { ahead + 1 } else { ahead })) is not none

@@ -116,7 +116,9 @@ pub proof fn rain_is_ignored(
 // The same holds of the outcomes that get written, whichever two logs of rain are compared.
 pub proof fn outcome_ignores_rain(pot: Pot, at: Size, rain: [Day], other_rain: [Day], today: Day) {
   require at < pot.items.size
-  require pot.is_covered or not pot.items[at].job.is_watering()
+  require pot.is_covered
+    or pot.items[at].job.marker == :not_watering
+    or not pot.items[at].job.is_watering()
   require pot.items[at].job.rule is not :after_rain(_) or has_its_date(pot, pot.items[at].job)
 
   claim if roll(pot, rain, today) returns ours and roll(pot, other_rain, today) returns theirs {
