@@ -1,19 +1,6 @@
 # Notes
 
 ## Open questions about the spec
-- **What do her notes look like?** The spec gives no format. They're taken to be Markdown-like, with
-  `#` headings, `- [ ]` checkboxes, schedules in plain English and dates as 2027-01-07.
-- **How much rain is enough, and for how long?** Any logged rain counts, unless it's 0 mm, and it
-  stands in for one watering. A downpour postpones no further than a shower.
-- **Does a second sowing replace the first?** It's taken to be a second batch, so a job that's due
-  for the first sowing keeps its date. Dropping a job silently seemed worse than showing one too
-  soon.
-- **May a job other than watering count from rain?** Yes, as in `1 day after rain`. Rain gives such
-  a job its date, and more rain never moves that date.
-- **Should a line record which sowing it's for?** It doesn't, which keeps it short. So a harvest
-  that she brings halfway or more to the previous one's date is asked for once more.
-  Correcting a sowing's date,
-  or the rain's, doesn't move a job that has already taken its date from it.
 - **Is `Fern (covered, not indoors)` covered?** The words for cover all mean the same, and a
   heading's last one decides, so rain postpones it. So it does a `not indoors` pot in a covered area.
 - **Which batch is a harvest for, if it's ticked in the same run as a late sowing?** The late one's,
@@ -48,6 +35,8 @@
   `Water after repotting` are.
 - A marker needs a comma before it, and no more of the name after it. In a remark, it's only a
   remark. A line with both markers is reported and left.
+- Any rain above 0 mm counts as one watering, so a downpour postpones no further than a shower.
+- Any job may count from rain. Unless it's watering, more rain never moves the date that it's given.
 - Rain logged as `0 mm`, `dry`, `none`, `nil` or `no rain` doesn't count. If a line says several
   things, the first decides, so `dry morning, 20 mm at night` is dry. Each day needs its own line.
 - Rain or history with a future date is reported, and not counted until that day.
@@ -63,6 +52,7 @@
 - A heading's pause leaves one-off jobs alone. A job that's paused all year is reported, and left.
 - A pause's range may have `to`, `through`, `till` or `until`, and always includes its end. If a
   heading's pause can't be read to its end, it's reported, and none of that heading's pauses count.
+- A second sowing is a second batch, so a job that's due for the first keeps its date.
 - A job that follows an event says `waiting` when there's nothing to count from. A new one counts
   from the latest event. After that each sowing gets its turn, and a tick also clears any others
   that have fallen due. A tick of a job that follows rain clears all the rain before that day.

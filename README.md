@@ -81,9 +81,29 @@ and then any of these. With no schedule it's a one-off.
   all mean the same, so `not indoors` means that rain reaches the pot, as `not covered` does.
 - **A history or the rain log** may be divided by deeper headings that name only a month or a year,
   such as `#### 2026` or `#### January 2027`. New entries go at the end of the whole history.
+- **Plants that are listed in one pot** share its jobs and its history. If two have the same job
+  indented under them, the second is reported and left. So is a tick that would let the two merge.
+  To have both roll, give each plant a heading, or name the jobs apart, as in `Feed chilli`.
 - **To stop a job,** delete its line or mark it `[-]`.
 
 NOTES.md has the finer rules.
+
+## Limits
+
+A job's line doesn't record which sowing it's for. That has three consequences.
+
+- **A harvest that's brought far forward is asked for again.** That happens if you move its date
+  halfway or more to the previous batch's. To harvest early, leave the date alone and just tick it.
+  If it has already come back, change its date to the next batch's. If there's no next batch, put
+  `waiting (last counted 2027-01-05)` in place of `due …`, with the day of the last sowing.
+- **Correcting a sowing or rain doesn't move a date that it has already given.** Change that date
+  yourself, or delete `due …` to have it worked out from the latest sowing or rain. A postponement
+  for rain is different, and is worked out afresh in each run.
+- **An earlier sowing gets a turn only if you tick it** while the job is planned for exactly the day
+  that a later sowing gives it, and the job hasn't been done on or after the day that the earlier
+  one would give it. It gets none if you type it into the history, if you've moved the job's date, or
+  if the job is waiting after a later sowing. So tick the sowing, and run `garden` before you tick
+  its harvest. Otherwise add a one-off for that batch, such as `Harvest old methi, due 2027-01-14`.
 
 ## What's proved, and what's tested
 
