@@ -30,3 +30,15 @@ test "$(wc -l < notes.md)" -eq $((lines + 1500))
 cp notes.md once.md
 "$PROGRAM" notes.md --today 2027-01-07 > out
 cmp notes.md once.md
+
+# One pot lists 20,000 plants, all ticked. Only the first tick can roll, and no job is lost.
+awk 'BEGIN {
+  print "# Trough"
+  for (plant = 1; plant <= 20000; plant++) print "- [x] Plant " plant "\n  - [ ] Feed weekly"
+}' > notes.md
+
+status=0
+"$PROGRAM" notes.md --today 2027-01-07 > out 2> problems || status=$?
+test "$status" -eq 1
+test "$(grep -c '\] Feed' notes.md)" -eq 20000
+test "$(grep -c '^- \[x\] Plant' notes.md)" -eq 19999
