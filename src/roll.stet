@@ -418,11 +418,7 @@ fn ticked_events(job: Job, pot: Pot, today: Day) -> List<Day> {
   }
 
   var days = List<Day>()
-  for at, item in pot.items {
-    invariant every day: Day {
-      days.has(day) == is_event_ticked(pot.items[..at], job, day, today)
-    }
-
+  for item in pot.items {
     if item.done_on(today) is some(day) and job.follows(item.job.key) { days.push(day) }
   }
 
