@@ -129,19 +129,19 @@ fn is_schedule(remark: Str, today: Day) -> Bool {
 type Clause = repeat | after | pause | status | done
 
 // A keyword can also be part of a name, as in `Check every leaf`, so the next word decides.
-fn clause_at(input: Words) -> Clause? {
-  next = input.peek(1)
-  date = if leads_to_date(next) { input.peek(2) } else { next }
-  match input.peek() {
+fn clause_at(input: Words, ahead: Size = 0) -> Clause? {
+  next = input.peek(ahead + 1)
+  date = if leads_to_date(next) { input.peek(ahead + 2) } else { next }
+  match input.peek(ahead) {
     "daily" | "weekly" => :repeat
     "on" if is_plural_weekday(next) => :repeat
     "every" | "each" if is_date_like(next) or next == "other" or unit_days(next) is not none =>
       :repeat
-    _ if season.is_at_pause(input) => :pause
+    _ if season.is_at_pause(input, ahead) => :pause
     "due" if is_date_like(date) or date is "today" | "tomorrow" => :status
     "waiting" => :status
     "done" if is_date_like(date) or date is "today" | "yesterday" => :done
-    word if word.to_u64() is not none and is_unit_after(next, input.peek(2)) => :after
+    word if word.to_u64() is not none and is_unit_after(next, input.peek(ahead + 2)) => :after
     else => none
   }
 }
@@ -161,10 +161,9 @@ fn marker_at(input: Words) -> Marker? {
     else => return none
   }
 
-  var rest = copy input
-  rest.skip(2)
-  while rest.peek() is ":" | "-" | "–" { rest.skip() }
-  if rest.is_at_break() or clause_at(rest) is not none { marker } else { none }
+  var ahead: Size = 2
+  while input.peek(ahead) is ":" | "-" | "–" { ahead += 1 }
+  if input.is_at_break(ahead) or clause_at(input, ahead) is not none { marker } else { none }
 }
 
 fn Job.read_marker(edit self, edit input: Words, marker: Marker) {

@@ -26,10 +26,10 @@ pub fn pauses_all_year(pauses: [Season]) -> Bool {
 }
 
 // `except` can also be part of a name, as in `All except mint`, so the next word decides.
-pub fn is_at_pause(input: Words) -> Bool {
-  next = input.peek(1)
-  input.peek() is "pause" | "paused"
-    or (input.peek() == "except" and (words.is_date_like(next) or next is "in" | "from"))
+pub fn is_at_pause(input: Words, ahead: Size = 0) -> Bool {
+  next = input.peek(ahead + 1)
+  input.peek(ahead) is "pause" | "paused"
+    or (input.peek(ahead) == "except" and (words.is_date_like(next) or next is "in" | "from"))
 }
 
 // Reads `pause Jun-Sep`, `paused from 15 Nov to 10 Feb` or `except in Apr and Oct`.

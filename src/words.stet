@@ -74,7 +74,9 @@ pub fn Words.peek(self, ahead: Size = 0) -> Str {
   if @at + ahead < @tokens.size { @tokens[@at + ahead].word } else { "" }
 }
 
-pub fn Words.is_at_break(self) -> Bool { @peek() is "" | "," | ";" | "(" | ")" }
+pub fn Words.is_at_break(self, ahead: Size = 0) -> Bool {
+  @peek(ahead) is "" | "," | ";" | "(" | ")"
+}
 
 pub fn Words.is_after_comma(self) -> Bool { @at > 0 and @tokens[@at - 1].word == "," }
 
