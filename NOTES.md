@@ -2,14 +2,16 @@
 
 ## Open questions about the spec
 - **Is `Fern (covered, not indoors)` covered?** The words for cover all mean the same, and a
-  heading's last one decides, so rain postpones it. So it does a `not indoors` pot in a covered area.
+  heading's last one decides, so rain postpones it. Likewise, `not indoors` undoes the cover of the
+  heading around it.
 - **Which batch is a harvest for, if it's ticked in the same run as a late sowing?** The late one's,
   if it was done before that one's day. Otherwise it "has been done on or after that day", so the
   late sowing gets no turn, and the tick clears the batch whose date is on the line.
 
 ## Rules that must always hold
 1. Each of my active recurring jobs has exactly one open checkbox, however long I've been away.
-2. Rain never postpones a covered pot, a job that's marked `not watering`, or any job except watering.
+2. Rain never postpones a covered pot, a job that's marked `not watering`, or any job except
+   watering.
 3. Running it twice on the same day changes nothing more.
 4. Nothing that I wrote is lost. A finished job goes to its own pot's history once, with my remarks,
    and my other notes stay as they are, even if the power fails during a run.

@@ -25,7 +25,7 @@ pub data Pot {
   is_covered: Bool = false,
   pauses: List<Season> = [],
   items: List<Item> = [],
-  copies_apart: Map<(Identity, Size?), List<Place>> = Map(),  // by job, and by the title above
+  copies_apart: Map<(Identity, Size?), List<Place>> = Map(),  // unmerged, by job and title line
   history: List<Entry> = [],
   has_history_heading: Bool = false,
   new_history_level: Size,
