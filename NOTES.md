@@ -1,17 +1,16 @@
 # Notes
 
 ## Open questions about the spec
-- **Is `Fern (covered, not indoors)` covered?** The words for cover all mean the same, and a
-  heading's last one decides, so rain postpones it. Likewise, `not indoors` undoes the cover of the
-  heading around it.
-- **Which batch is a harvest for, if it's ticked in the same run as a late sowing?** The late one's,
-  if it was done before that one's day. Otherwise it "has been done on or after that day", so the
-  late sowing gets no turn, and the tick clears the batch whose date is on the line.
+- **Where does a need end and a name begin?** `Repot, needs 10 mm gravel` and `Buy stakes, needs 4`
+  are names, like `Repot, needs 2 bags`. `Mulch, needs 5 cm` is taken for a need, and so is reported.
+- **Is `needs 0 mm` the same as writing nothing?** It isn't reported on a job such as `Feed`. But it
+  does tell two lines apart, since only the line without it takes a heading's need.
+- **Should `Needs 10 mm` on a line of its own be reported,** as a pause is? It's still just a note.
 
 ## Rules that must always hold
 1. Each of my active recurring jobs has exactly one open checkbox, however long I've been away.
 2. Rain never postpones a covered pot, a job that's marked `not watering`, or any job except
-   watering.
+   watering, whatever its need.
 3. Running it twice on the same day changes nothing more.
 4. Nothing that I wrote is lost. A finished job goes to its own pot's history once, with my remarks,
    and my other notes stay as they are, even if the power fails during a run.
@@ -19,6 +18,7 @@
    the job that it follows, or after rain.
 6. I'm never asked to do a job during its seasonal pause.
 7. No plant's job is deleted as a copy of another plant's.
+8. Rain dates or postpones a job with a need only from a day that counts for it.
 
 ## Other rules
 - An overdue job keeps its date and is listed as late. Missed occurrences don't pile up.
@@ -26,7 +26,8 @@
   weekdays is due on the first of them from today.
 - A weekday job that's ticked ahead of its next day isn't asked for again on that day. Once its
   planned day has come, its next day is the one that it was postponed to.
-- Changing a job's schedule leaves the date on its line alone, until it's ticked or she deletes it.
+- Changing a job's schedule or need leaves its planned date alone, until it's ticked or she deletes
+  that date.
 - A postponement is worked out afresh in each run, so correcting the rain, the cover or the pause
   undoes it. If she changes the postponed date, that date becomes the planned one.
 - Watering that's a one-off, or follows another job, skips the day of rain and the next. Watering
@@ -37,10 +38,26 @@
   `Water after repotting` are.
 - A marker needs a comma before it, and no more of the name after it. In a remark, it's only a
   remark. A line with both markers is reported and left.
-- Any rain above 0 mm counts as one watering, so a downpour postpones no further than a shower.
+- A job with no need counts any rain. For one with a need, a day counts if its own amount is above 0
+  and, with the previous day's, reaches the need. No other day is rain for that job, in any rule.
+  A day that counts is one watering, however heavy.
+- A job's need is placed as a marker is. It wins over the nearest heading's, which is only for
+  watering. A need above 0 on a job that neither is watering nor follows rain is reported and left.
+- A need may be in `cm` too. One that can't be read is reported, and so are two on a line, even equal
+  ones. Then a job is left, and a heading passes on the need of the one around it.
+- Unreadable needs include `needs 1 inch`, `needs about 10 mm` and `needs 10 mm a week`. So is
+  `needs 10`, in a heading or on a job that could have a need.
+- A rain line's amount is a number with `mm` or `cm`, or one in mm that's alone between the date and
+  the end or a comma. Amounts and needs have up to three decimals, and a day's lines add up exactly.
+- Other rain is unmeasured, and isn't reported. That includes `5 to 10 mm`, `<1 mm`, `1/2 cm`,
+  `1,5 mm` and `1.2345 mm`.
+- A rain line with two amounts, even `8 mm, 0 mm by evening` or `5 mm to 10 mm`, is reported and
+  counts for no job. So is one that begins as dry and goes on to an amount above 0.
+- The to-do list gives the total of today's and yesterday's amounts for watering with a need in an
+  uncovered pot, if that's above 0 and below the need.
 - Any job may count from rain. Unless it's watering, more rain never moves the date that it's given.
-- Rain logged as `0 mm`, `dry`, `none`, `nil` or `no rain` doesn't count. If a line says several
-  things, the first decides, so `dry morning, 20 mm at night` is dry. Each day needs its own line.
+- Rain logged as `0 mm`, `dry`, `none`, `nil` or `no rain` doesn't count, even if unmeasured rain
+  follows, as in `dry morning, drizzle at night`. Each day needs its own line.
 - Rain or history with a future date is reported, and not counted until that day.
 - The rain log's heading may have a month or a year, and so may deeper headings that divide it. Any
   other heading ends it.
@@ -48,6 +65,8 @@
   counts as the heading would, unless it's a job's remark or in the history. A pause on a line of
   its own is reported, and doesn't count. So is a cover among other things, as in
   `Clay pot, covered`. The other words for cover work in the same ways.
+- A negation of `indoors` or `indoor`, such as `not indoors` or `Indoors: no`, says nothing about
+  cover, in a heading or on a line.
 - Emphasis, quotes or brackets around words, as in `Fern [covered]` or `**Water**`, make no
   difference.
 - A job that was overdue when a pause began is due on the first free day after that pause.
@@ -66,11 +85,11 @@
   that she ticks, unless it has been done on or after that day. Of several, the earliest that
   qualifies goes first. That holds for any job that follows another, but not for rain, and not for
   one that's waiting. A postponed job goes by its planned day, and a namesake's history counts.
- the pot and its history don't have is reported.
-- Lines in one pot with the same name, schedule, pauses and marker are one job, whatever their case.
-  They're merged into the first, with their remarks in order. The latest tick decides its date, or
-  else the earliest date. With another schedule, pause or marker, it's another job, but they share
-  their history.
+- A job that follows a name which the pot and its history don't have is reported.
+- Lines in one pot with the same name, schedule, pauses, marker and need are one job, whatever their
+  case. They're merged into the first, with their remarks in order. The latest tick decides its date,
+  or else the earliest date. With another schedule, pause, marker or need, it's another job, but they
+  share their history.
 - A copy is reported and left, not merged, if a line that could be a pot's title comes between the
   two: one with words, and no indent, bullet, leading date or final full stop.
 - So is a copy that isn't indented under the same list line as the first. A list line has a bullet,
