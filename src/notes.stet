@@ -206,31 +206,51 @@ fn names_period(key: [Text]) -> Bool {
   key.all(word => words.month_named(word) is not none or word.to_int() is some(1900..=9999))
 }
 
-// A text's words, with `covered` in place of each other way to say that.
+// A text's words, with `covered` in place of each other way to say that. A pot that isn't indoors
+// may still be covered, so that word stays as it is if it's negated.
 fn cover_key(text: Str) -> List<Text> {
+  typed = words.key(text)
   var key = List<Text>()
-  for word in take words.key(text) {
+  for at, word in typed {
     if word == "cover" and key is [.., "under"] {
       key[key.size - 1] = "covered"
     } else {
-      key.push(if word is "indoors" | "indoor" { "covered" } else { word })
+      key.push(if is_indoors(word) and not is_negated(typed, at) { "covered" } else { word })
     }
   }
 
   key
 }
 
+fn is_indoors(word: Str) -> Bool { word is "indoors" | "indoor" }
+
 // Returns none if the heading's words don't say.
 fn says_covered(key: [Text]) -> Bool? {
   at = try key.find_last_where(word => word is "covered" | "uncovered")
-  is_negated = match key[..at] {
-    [.., "me", "not"] => false  // It's a plant, such as touch-me-not.
-    [.., "not" | "never" | "un" | "non"] => true
-    [.., "not", "yet"] | [.., "no", "longer"] | [.., "isn", "t"] => true
-    else => false
-  }
+  key[at] == "covered" and not is_negated(key, at)
+}
 
-  key[at] == "covered" and not is_negated and key[at + 1..] is not ["no" | "false"]
+fn is_negated(key: [Text], at: Size) -> Bool {
+  negation_size(key[..at]) > 0 or answers_no(key[at + 1..])
+}
+
+// How many of the last words negate the next one.
+fn negation_size(before: [Text]) -> Size {
+  match before {
+    [.., "me", "not"] => 0  // It's a plant, such as touch-me-not.
+    [.., "not" | "never" | "un" | "non"] => 1
+    [.., "not", "yet"] | [.., "no", "longer"] | [.., "isn", "t"] => 2
+    else => 0
+  }
+}
+
+// As in `covered: no` and `covered: no, not indoors`, but not `covered, no sun`.
+fn answers_no(after: [Text]) -> Bool {
+  if after is not ["no" | "false", ..] { return false }
+  rest = after[1..]
+  rest.is_empty()
+    or (rest.first_items(3).find_where(it => is_indoors(it)) is some(at)
+      and negation_size(rest[..at]) == at)
 }
 
 // Most notes mean nothing to the program. But it mustn't pass over one that's plainly meant for it.
@@ -249,9 +269,10 @@ fn Reader.read_pot_note(edit self, at: Size, line: Str, pot: Size) {
   }
 }
 
-// `Clay pot, covered` has one, but not `Covered the seeds`.
+// `Clay pot, covered` has one, but not `Covered the seeds` or `Indoors: no`.
 fn has_cover_phrase(note: Str) -> Bool {
   words.phrases(note).any(phrase => cover_key(phrase) is ["covered"])
+    and cover_key(note).has("covered")
 }
 
 // Returns the index of the item that it added to the current pot.

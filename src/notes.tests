@@ -142,3 +142,29 @@ test "rain may be logged by month, and a dry day may have a word about the weath
 test "an indented heading ends the remarks of the job above it" {
   expect read_today("# A\n- [x] Sow\n # B\n A note.\n").pots[0].items[0].remark_lines.is_empty()
 }
+
+test "a negation of indoors says nothing about cover, and isn't reported" {
+  word = each("indoors", "Indoor")
+  negation = each(
+    "not {word}",
+    "never {word}",
+    "non-{word}",
+    "not yet {word}",
+    "no longer {word}",
+    "isn't {word}",
+    "{word}: no",
+    "{word}: false",
+  )
+  is_porch_covered = each(true, false)
+  (pot, is_covered) = each(
+    ("Fern ({negation})", is_porch_covered),
+    ("Fern\n{negation}", is_porch_covered),
+    ("Fern\nClay pot, {negation}", is_porch_covered),
+    ("Fern (covered, {negation})", true),
+    ("Fern ({negation}, under cover)", true),
+    ("Fern (uncovered, {negation})", false),
+    ("Fern (covered: no, {negation})", false),
+  )
+  notes = read_today("# Porch {if is_porch_covered { "(covered)" } else { "" }}\n## {pot}\n")
+  expect notes.pots[1].is_covered == is_covered and notes.problems.is_empty()
+}

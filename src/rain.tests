@@ -69,6 +69,16 @@ fn Cover.worded(self, word: CoverWord) -> Text {
   if word is :covered { @text } else { text }
 }
 
+// What it says in that wording. A pot that isn't indoors may or may not be covered.
+fn Cover.says(self, word: CoverWord) -> Bool? {
+  if word is :covered | :under_cover { return @is_covered }
+  match self {
+    :negated | :not_ever | :contracted | :as_false => none
+    :moved_out => true
+    else => @is_covered
+  }
+}
+
 table Marker | text: Str        | is_watering: Bool? {
   unmarked   | ""               | none
   watering   | ", is watering"  | true
@@ -99,13 +109,8 @@ fn check_rain(
 }
 
 test "for every name, schedule and cover, rain postpones just the watering in the open" {
-  cover = each(Cover.all)
-  check_rain(
-    "# {cover.worded(each(CoverWord.all))}",
-    cover.is_covered else false,
-    Name.all,
-    Schedule.all,
-  )
+  (cover, word) = (each(Cover.all), each(CoverWord.all))
+  check_rain("# {cover.worded(word)}", cover.says(word) else false, Name.all, Schedule.all)
 }
 
 test "a marker decides for any name and schedule, except in a covered pot" {
@@ -137,7 +142,7 @@ test "cover comes from the nearest heading that says, and never from a neighbour
 ) {
   headings = "# {outer.worded(words[0])}\n## {middle.worded(words[1])}\n"
     + "### {neighbour.worded(words[2])}\n#### History\n### {own.worded(words[3])}"
-  is_covered = own.is_covered else middle.is_covered else outer.is_covered else false
+  is_covered = own.says(words[3]) else middle.says(words[1]) else outer.says(words[0]) else false
   check_rain(headings, is_covered, [:plain, :feed], [:interval])
 }
 
