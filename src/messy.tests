@@ -52,7 +52,7 @@ test "the new notes read back as the outcomes" (
   expect reread.rain == found.rain and reread.pots.size == found.pots.size
   for number, pot in found.pots {
     var open = List<Job>()
-    for at, outcome in roll.roll(pot, found.rain, today) {
+    for at, outcome in roll.roll(pot, found.rain.days, today) {
       if outcome is :open(status) {
         open.push(Job { ..pot.items[at].job, status, done: none, remark: "" })
       }

@@ -5,13 +5,14 @@ import ./markup { Checkbox, Heading }
 import ./outline { Outline }
 import ./rainfall
 import ./season { Season }
+import ./weather { Rain }
 import ./words { Words }
 
 // Every `line` here is an index into `Notes.lines`, whose lines keep their endings.
 pub data Notes {
   lines: List<Text>,
   pots: List<Pot> = [],
-  rain: List<Day> = [],  // oldest first
+  rain: Rain = Rain {},
   problems: List<Problem> = [],
 }
 
@@ -79,7 +80,7 @@ pub fn read(text: Str, today: Day) -> Notes {
     reader.extend_section(at)
   }
 
-  reader.notes.rain.sort()
+  reader.notes.rain.days.sort()
   reader.notes.problems += reader.notes.pots.flat_map(unknown_events)
   reader.notes.problems.sort_by(problem => problem.line)
   take reader.notes
@@ -370,5 +371,7 @@ fn Reader.read_rain(edit self, at: Size, line: Str) {
     @complain(at, "only the first date counts, so give each a line")
   }
 
-  if not rainfall.says_dry(text) { @notes.rain.push(day) }
+  reading = rainfall.read(text) catch e { return @complain(at, e.reason) }
+  :rain(measured) = reading else return
+  if not @notes.rain.add(day, measured) { @complain(at, "that's too much rain to add up") }
 }

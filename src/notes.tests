@@ -111,11 +111,11 @@ test "rain is read in any order, and dry days, forecasts and rain lilies aren't 
     # Rain lily
     - 2027-01-03 flowered
     """)
-  expect notes.rain == [day("2027-01-02"), day("2027-01-05")]
+  expect notes.rain.days == [day("2027-01-02"), day("2027-01-05")]
   expect notes.problems.map(problem => problem.line) == [7, 8]
 }
 
-expect read_today("# Rain\n- 2027-01-06 {each("dry", "None", "nil", "0")}").rain.is_empty()
+expect read_today("# Rain\n- 2027-01-06 {each("dry", "None", "nil", "0")}").rain.days.is_empty()
 
 test "a line can say that its pot is covered, and a pause on a line of its own is reported" {
   notes = read_today("""
@@ -136,7 +136,7 @@ test "a cover that doesn't count is reported" {
 
 test "rain may be logged by month, and a dry day may have a word about the weather" {
   notes = read_today("# Rain 2027\n## January\n- 2027-01-05 4 mm\n- 2027-01-06 sunny, 0 mm\n")
-  expect notes.rain == [day("2027-01-05")]
+  expect notes.rain.days == [day("2027-01-05")]
 }
 
 test "an indented heading ends the remarks of the job above it" {
@@ -167,4 +167,21 @@ test "a negation of indoors says nothing about cover, and isn't reported" {
   )
   notes = read_today("# Porch {if is_porch_covered { "(covered)" } else { "" }}\n## {pot}\n")
   expect notes.pots[1].is_covered == is_covered and notes.problems.is_empty()
+}
+
+test "a day's lines add up exactly, wherever they are" {
+  notes = read_today("""
+    # Rain
+    - 2027-01-06 0.1 mm
+    - 2027-01-05 9
+    - 2027-01-06 drizzle
+    # Rain 2027
+    - 2027-01-06 0.02 cm
+    """)
+  expect notes.rain.amount_on(day("2027-01-06")) == 0.3 and notes.problems.is_empty()
+}
+
+test "a total that's too large to hold is reported" {
+  line = "- 2027-01-06 9000000000000000 mm\n"
+  expect read_today("# Rain\n{line}{line}").problems.map(it => it.line) == [2]
 }

@@ -1,8 +1,9 @@
 // Reads the headings and lines of the rain log.
 import unicode
+import ./amount { Amount, Piece }
 import ./calendar
 import ./markup
-import ./words { Words, month_named, starts_with_digit }
+import ./words { Unreadable, Words, month_named, starts_with_digit }
 
 // `Rain log` and `Rainfall 2027 (mm)` are, but not `Rain lily`. `key` is the heading's words.
 pub fn is_log_heading(key: [Text]) -> Bool {
@@ -28,25 +29,78 @@ pub fn looks_like_entry(line: Str) -> Bool {
   }
 }
 
+// Rain with no amount is unmeasured.
+pub type Reading = dry | rain(Amount?)
+
+// Reads the words after a date.
+pub fn read(text: Str) -> Reading {
+  amounts = amounts_in(text)
+  if amounts.size > 1 {
+    fail Unreadable { reason: "it has two amounts, so it isn't counted. Give each a line" }
+  }
+
+  if begins_dry(text) {
+    if amounts.all(it => it == 0) { return :dry }
+    fail Unreadable { reason: "it says both dry and rain, so it isn't counted. Give each a line" }
+  }
+
+  [measured] = amounts else return :rain(none)
+
+  // Any other figure, as in `5-10 mm, 0 mm by evening`, may be unmeasured rain.
+  if text.bytes.any(byte => byte is '1'..='9') { :rain(measured) } else { :dry }
+}
+
+fn amounts_in(text: Str) -> List<Amount> {
+  pieces = amount.pieces(text)
+  has_inch_mark = text.count("\"") + text.count("“") + text.count("”") == 1
+  var amounts = List<Amount>()
+  for at in 0..pieces.size {
+    found = match pieces[at..] {
+      [:number(number), :word(unit), ..] if not begins_range(pieces[..at]) =>
+        amount.parse(number, unit)
+      [:number(number)] | [:number(number), :sign(','), ..]
+        if pieces[..at].all(is_separator) and not has_inch_mark => amount.parse(number, "mm")
+      else => none
+    }
+
+    if found is some(measured) { amounts.push(measured) }
+  }
+
+  amounts
+}
+
+fn is_separator(piece: Piece) -> Bool { piece is :sign(':' | ',' | '-' | '–' | '=') }
+
+// Whether these leave the next number as only one end of a range, or a part of a larger figure.
+fn begins_range(before: [Piece]) -> Bool {
+  match before {
+    [.., :sign('<' | '>')] => true
+    [.., :number(first)]
+      | [.., :number(first), :sign('-' | '–' | '~' | '/' | '+') | :word("to" | "or" | "and")]
+      | [.., :number(first), :sign('-'), :sign('-')] => amount.is_decimal(first)
+    else => false
+  }
+}
+
 // Someone who reads a gauge each day logs the dry ones too. The first phrase that says decides.
-pub fn says_dry(text: Str) -> Bool {
+fn begins_dry(text: Str) -> Bool {
   if words.key(text) is ["dry" | "none" | "nil", ..] | ["no", "rain", ..] { return true }
-  if words.key(text.cut(',').0) is [amount] and amount.to_float() == 0.0 { return true }
+  if words.key(text.cut(',').0) is [number] and number.to_float() == 0.0 { return true }
   for phrase in words.phrases(text) {
     key = words.key(phrase)
-    if amount_in(key) is some(amount) { return amount == 0.0 }
+    if figure_in(key) is some(figure) { return figure == 0.0 }
     if key is ["dry" | "none" | "nil"] | [.., "no", "rain"] { return true }
   }
 
   false
 }
 
-// Finds the number in `12 mm` or `2cm`.
-fn amount_in(key: [Text]) -> F64? {
+// Finds the number in `12 mm` or `2cm`, even one with too many decimals to be an amount.
+fn figure_in(key: [Text]) -> F64? {
   for at, word in key {
     number = word.trim_suffix("mm").trim_suffix("cm")
     has_unit = number != word or key[at + 1..] is ["mm" | "cm", ..]
-    if has_unit and number.to_float() is some(amount) { return amount }
+    if has_unit and number.to_float() is some(figure) { return figure }
   }
 
   none

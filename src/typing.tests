@@ -230,7 +230,6 @@ test "logged rain postpones watering, and a logged dry day doesn't" {
     ("0.5mm", true),
     ("heavy, 2 cm", true),
     ("00:30 storm", true),
-    ("8 mm, 0 mm by evening", true),
     ("storm, no rain after six", true),
     ("0 cm", false),
     ("0, sunny", false),
@@ -238,11 +237,16 @@ test "logged rain postpones watering, and a logged dry day doesn't" {
     ("rain: 0mm", false),
     ("cloudy but no rain", false),
     ("hot, dry", false),
-    ("dry all day, 20 mm forecast", false),
   )
   rolled = run("# {heading}\n- 2027-01-07 {words}\n## Marigold\n- [ ] Water daily\n")
   expect rolled.problems.is_empty()
   expect rolled.report.has("  Marigold: Water") == not is_rain
+}
+
+test "a rain line that says two things is reported, and counts for no job" {
+  words = each("8 mm, 0 mm by evening", "dry all day, 20 mm forecast", "5 mm, then 7 mm")
+  jobs = "- [ ] Water, daily, due 2027-01-07\n- [ ] Drain, 1 day after rain, waiting\n"
+  expect_refused("# Rain\n- 2027-01-07 {words}\n# Marigold\n{jobs}")
 }
 
 test "a day of rain that can't be read is reported" {
