@@ -45,7 +45,7 @@ pub fn roll_forward(text: Str, today: Day) -> Rolled {
 fn roll_pots(found: Notes, newline: Str, today: Day, edit summary: Report) -> Text {
   var draft = Draft(found.lines, newline)
   for pot in found.pots {
-    outcomes = roll.roll(pot, found.rain.days, today)
+    outcomes = roll.roll(pot, found.rain, today)
     draft.apply(pot, outcomes, today)
     summary.add(pot, outcomes)
   }

@@ -1,7 +1,9 @@
 // Reads and writes the text after a checkbox: a name, then clauses, then an optional remark, as in
 // `Water, every 2 days, due 2027-01-09 -- leaves drooping`.
 import unicode
+import ./amount { Amount }
 import ./calendar { Day, Gap, Weekday, Weekdays }
+import ./need
 import ./schedule { Interval, Rule }
 import ./season { Season }
 import ./status { Status }
@@ -18,7 +20,8 @@ pub data Job {
   rule: Rule = :once,
   pauses: List<Season> = [],
   marker: Marker? = none,
-  clauses: List<Text> = [],  // the schedule and the marker, as she typed them
+  need: Amount? = none,
+  clauses: List<Text> = [],  // the schedule, the marker and the need, as she typed them
   status: Status = :undated,
   done: Day? = none,
   remark: Text = "",
@@ -27,11 +30,17 @@ pub data Job {
 // Her own word on whether rain can do the job.
 pub type Marker = is_watering | not_watering
 
-// A pot's lines with the same name, schedule, pauses and marker are occurrences of one job.
-pub data Identity { key: List<Text>, rule: Rule, pauses: List<Season>, marker: Marker? }
+// A pot's lines with the same name, schedule, pauses, marker and need are occurrences of one job.
+pub data Identity {
+  key: List<Text>,
+  rule: Rule,
+  pauses: List<Season>,
+  marker: Marker?,
+  need: Amount?,
+}
 
 pub fn Job.identity(self) -> Identity {
-  Identity { key: @key, rule: @rule, pauses: @pauses, marker: @marker }
+  Identity { key: @key, rule: @rule, pauses: @pauses, marker: @marker, need: @need }
 }
 
 pub fn Job.is_recurring(self) -> Bool { @rule is not :once }
@@ -88,12 +97,15 @@ pub fn parse(text: Str, today: Day) -> Job {
       input.skip()
     } else if marker_at(input) is some(marker) {
       job.read_marker(edit input, marker)
+    } else if need_size(input) is some(size) {
+      job.read_need(edit input, size)
     } else {
       job.read_clause(edit input, today)
     }
   }
 
   job.check_schedule(today)
+  job.check_need()
   if not job.clauses.is_empty() and wording.splits_range(text, phrase, remark) {
     fail Unreadable { reason: "a long dash begins a remark, so write a range with one hyphen" }
   }
@@ -148,7 +160,9 @@ fn clause_at(input: Words, ahead: Size = 0) -> Clause? {
 
 // `waiting` is only ever written after a schedule, so before one it's part of the name.
 fn ends_name(input: Words) -> Bool {
-  marker_at(input) is not none or (input.peek() != "waiting" and clause_at(input) is not none)
+  marker_at(input) is not none
+    or need_size(input) is not none
+    or (input.peek() != "waiting" and clause_at(input) is not none)
 }
 
 // A marker is a part of its own, so `Check the drip is watering` and `Water, not watering can` have
@@ -176,6 +190,35 @@ fn Job.read_marker(edit self, edit input: Words, marker: Marker) {
   @marker = marker
   @clauses.push(input.typed_since(start))
 }
+
+// How many tokens are in the need that comes next. It's a part of its own, as a marker is.
+fn need_size(input: Words) -> Size? {
+  if not input.is_after_comma() or input.peek() != "needs" { return none }
+  var size: Size = 1
+  while not input.is_at_break(size) and clause_at(input, size) is none { size += 1 }
+  if need.is_meant(input.typed_ahead(size)) { size } else { none }
+}
+
+fn Job.read_need(edit self, edit input: Words, size: Size) {
+  if @need is not none { fail input.expected("only one need") }
+  @need = need.parse(input.typed_ahead(size))
+  @clauses.push(input.typed_ahead(size))
+  input.skip(size)
+}
+
+fn Job.check_need(self) {
+  if @need is some(enough) and enough > 0 and not @can_have_need() {
+    fail Unreadable { reason: "only watering, or a job that follows rain, can have a need" }
+  }
+
+  phrase = @name.split(',').first_where(need.lacks_unit) else return
+
+  // A long dash, as in `needs 5—10 mm`, has made a remark of the rest.
+  is_cut_short = amount.pieces(@remark) is [:number(_), :word("mm" | "cm"), ..]
+  if is_cut_short or @can_have_need() { fail need.unreadable(phrase) }
+}
+
+fn Job.can_have_need(self) -> Bool { @rule is :after_rain(_) or @is_watering() }
 
 fn is_unit_after(word: Str, next: Str) -> Bool {
   next == "after" and (unit_days(word) is not none or word is "month" | "months")

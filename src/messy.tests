@@ -52,7 +52,7 @@ test "the new notes read back as the outcomes" (
   expect reread.rain == found.rain and reread.pots.size == found.pots.size
   for number, pot in found.pots {
     var open = List<Job>()
-    for at, outcome in roll.roll(pot, found.rain.days, today) {
+    for at, outcome in roll.roll(pot, found.rain, today) {
       if outcome is :open(status) {
         open.push(Job { ..pot.items[at].job, status, done: none, remark: "" })
       }
@@ -149,7 +149,8 @@ const vocabulary: List<Text> = [
   "waiting", "due", "done", "2027-01-05", "daily", ",", "(", ")", "-", "--", "—", ":", "[x]",
   "ನೀರು", "every 3 days", "2 days after", "pause Jan", "due 2027-01-05", "done yesterday", "\n",
   "\r\n", "on", "by", "/", ";", "till", "twice", "weekly", "**", "**daily**", "[Jan]", "tomorrow",
-  ", is watering", ", not watering", "is", "watering",
+  ", is watering", ", not watering", "is", "watering", ", needs", ", needs 5 mm", "5", "mm", "5mm-",
+  "of",
 ]
 
 test "a jumble of keywords settles after one run" (picks: List<u8>, is_ticked: Bool) {

@@ -1,4 +1,5 @@
 // Finds the pots, jobs, histories and rain in the notes, and which lines they came from.
+import ./amount { Amount }
 import ./calendar { Day }
 import ./job { Identity, Job }
 import ./markup { Checkbox, Heading }
@@ -38,6 +39,9 @@ pub data Pot {
 pub fn Pot.pauses_for(self, job: Job) -> List<Season> {
   if job.is_recurring() { job.pauses + @pauses } else { job.pauses }
 }
+
+// It's 0 if any rain counts for the job.
+pub fn Pot.need_for(self, job: Job) -> Amount { job.need else 0 }
 
 // A job, and where it stands in the notes.
 pub data Item { line: Size, lead: Text, is_ticked: Bool, job: Job, remark_lines: List<Size> = [] }

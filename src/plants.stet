@@ -15,7 +15,7 @@ pub fn read_apart(text: Str, today: Day) -> Notes {
   var trial = Draft(found.lines, "\n")
   for edit pot in found.pots {
     while not pot.copies_apart.is_empty() {
-      trial.apply(pot, roll.roll(pot, found.rain.days, today), today)
+      trial.apply(pot, roll.roll(pot, found.rain, today), today)
       lines = joining_checkboxes(pot, trial.parents(pot))
       if lines.is_empty() { break }
 

@@ -8,6 +8,7 @@ import ./notes { Entry, Item, Pot }
 import ./schedule { Rule }
 import ./season { Season, is_paused }
 import ./status { Status }
+import ./weather { Rain }
 
 pub type Outcome =
   | open(Status)  // it's the job's open checkbox
@@ -21,7 +22,7 @@ data Standing { status: Status, ticked: Day? }
 type Completions = Map<List<Text>, List<Day>>
 
 // Returns an outcome for each of the pot's items. The days of rain are oldest first.
-pub fn roll(pot: Pot, rain: [Day], today: Day) -> List<Outcome> {
+pub fn roll(pot: Pot, rain: Rain, today: Day) -> List<Outcome> {
   claim if succeeds { result.size == pot.items.size }
 
   // Each recurring job has an open checkbox, which has a date or waits for its event...
@@ -77,9 +78,10 @@ pub fn roll(pot: Pot, rain: [Day], today: Day) -> List<Outcome> {
     completions = completions_in(pot, today)
     every at, item in pot.items {
       if is_kept(item, firsts[at] == at) {
-        open_status(item.job, pot, standings[at], completions, rain, today) returns _
+        wet_days = rain.days_for(pot.need_for(item.job))
+        open_status(item.job, pot, standings[at], completions, wet_days, today) returns _
           and result[at]
-            == :open(open_status(item.job, pot, standings[at], completions, rain, today))
+            == :open(open_status(item.job, pot, standings[at], completions, wet_days, today))
       } else {
         result[at] == if item.is_ticked { :finished } else { :merged(firsts[at]) }
       }
@@ -121,7 +123,8 @@ pub fn roll(pot: Pot, rain: [Day], today: Day) -> List<Outcome> {
     }
 
     if is_kept(item, firsts[at] == at) {
-      outcomes.push(:open(open_status(item.job, pot, standings[at], completions, rain, today)))
+      wet_days = rain.days_for(pot.need_for(item.job))
+      outcomes.push(:open(open_status(item.job, pot, standings[at], completions, wet_days, today)))
     } else {
       outcomes.push(if item.is_ticked { :finished } else { :merged(firsts[at]) })
     }
@@ -164,7 +167,11 @@ spec fn rests(pot: Pot, job: Job, day: Day) -> Bool {
 }
 
 spec fn is_same_job(a: Job, b: Job) -> Bool {
-  a.key == b.key and a.rule == b.rule and a.pauses == b.pauses and a.marker == b.marker
+  a.key == b.key
+    and a.rule == b.rule
+    and a.pauses == b.pauses
+    and a.marker == b.marker
+    and a.need == b.need
 }
 
 // Returns, for each item, the index of the first with the same identity.
@@ -296,6 +303,7 @@ fn add_completion(edit completions: Completions, name: List<Text>, done: Day) {
 }
 
 // What a job's open checkbox says after this run. Every date that's written comes from here.
+// From here on, `rain` is only the days that count for this job.
 fn open_status(
   job: Job,
   pot: Pot,

@@ -1,4 +1,4 @@
-// The rain that she has logged.
+// The rain that she has logged, and which days of it are enough for a need.
 import ./amount { Amount }
 import ./calendar { Day }
 
@@ -19,4 +19,16 @@ pub fn Rain.add(edit self, day: Day, measured: Amount?) -> Bool {
 
   @days.push(day)
   true
+}
+
+// The days that are rain for a job with this need, oldest first. A need of 0 is no need.
+pub fn Rain.days_for(self, need: Amount) -> List<Day> {
+  if need == 0 { return @days }
+
+  // Subtracting can't overflow, as adding could.
+  @days.filter(day => @amount_on(day) > 0 and @amount_before(day) >= need - @amount_on(day))
+}
+
+fn Rain.amount_before(self, day: Day) -> Amount {
+  if Day.of(day - 1) is some(previous) { @amount_on(previous) } else { 0 }
 }

@@ -98,6 +98,11 @@ pub fn Words.typed_since(self, from: Size) -> Str {
   if from < @at { @text[@tokens[from].start..@tokens[@at - 1].end] } else { "" }
 }
 
+// The next `count` tokens, as she typed them.
+pub fn Words.typed_ahead(self, count: Size) -> Str {
+  @text[@tokens[@at].start..@tokens[@at + count - 1].end]
+}
+
 pub fn Words.expected(self, what: Str) -> Unreadable {
   place = if @is_at_end() { "the end" } else { "'{@text[@tokens[@at].start..]}'" }
   Unreadable { reason: "expected {what} at {place}" }

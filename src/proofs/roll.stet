@@ -2,7 +2,7 @@
 part of roll
 
 // A ticked job counts from the last day that it was done, by any tick or line of history.
-pub proof fn ticked_job_comes_back(pot: Pot, at: Size, done: Day, rain: [Day], today: Day) {
+pub proof fn ticked_job_comes_back(pot: Pot, at: Size, done: Day, rain: Rain, today: Day) {
   require at < pot.items.size
   require has_tick(pot, pot.items[at].job)
   require was_done(pot, pot.items[at].job.key, done, today)
@@ -21,7 +21,7 @@ pub proof fn ticked_job_comes_back(pot: Pot, at: Size, done: Day, rain: [Day], t
           pot.items[at].job.follows(key) and was_done(pot, key, day, today) and next == day + gap
         })
       :after_rain(gap) => status is :waiting(_)
-        or (status.planned_day() is some(next) and any day in rain { next == day + gap })
+        or (status.planned_day() is some(next) and any day in rain.days { next == day + gap })
       :once => true
     }
   }
@@ -39,7 +39,7 @@ pub proof fn late_sowing_gets_its_turn(
   gap: Gap,
   sown: Day,
   late: Day,
-  rain: [Day],
+  rain: Rain,
   today: Day,
 ) {
   require at < pot.items.size and is_lone_and_open(pot, at)
@@ -74,10 +74,10 @@ spec fn is_lone_and_open(pot: Pot, at: Size) -> Bool {
 }
 
 // With no pause, and no rain that counts for it, a job is due on the day that it's planned for.
-pub proof fn nothing_else_postpones(pot: Pot, at: Size, rain: [Day], today: Day) {
+pub proof fn nothing_else_postpones(pot: Pot, at: Size, rain: Rain, today: Day) {
   require at < pot.items.size
   require pot.pauses.is_empty() and pot.items[at].job.pauses.is_empty()
-  require rain.is_empty() or pot.is_covered or not pot.items[at].job.is_watering()
+  require rain.days.is_empty() or pot.is_covered or not pot.items[at].job.is_watering()
 
   claim if roll(pot, rain, today) returns outcomes and outcomes[at] is :open(status) {
     status is not :postponed(_, _, _)
@@ -85,11 +85,12 @@ pub proof fn nothing_else_postpones(pot: Pot, at: Size, rain: [Day], today: Day)
 }
 
 // Rain and pauses hold a job back no longer than they have to.
-pub proof fn outcome_resumes_promptly(pot: Pot, at: Size, rain: [Day], today: Day) {
+pub proof fn outcome_resumes_promptly(pot: Pot, at: Size, rain: Rain, today: Day) {
   require at < pot.items.size
 
   claim if roll(pot, rain, today) returns outcomes and outcomes[at] is :open(status) {
-    resumes_promptly(status, pot.items[at].job, pot, rain.last(), today)
+    job = pot.items[at].job
+    resumes_promptly(status, job, pot, rain.days_for(pot.need_for(job)).last(), today)
   }
 }
 
@@ -114,7 +115,7 @@ pub proof fn rain_is_ignored(
 }
 
 // The same holds of the outcomes that get written, whichever two logs of rain are compared.
-pub proof fn outcome_ignores_rain(pot: Pot, at: Size, rain: [Day], other_rain: [Day], today: Day) {
+pub proof fn outcome_ignores_rain(pot: Pot, at: Size, rain: Rain, other_rain: Rain, today: Day) {
   require at < pot.items.size
   require pot.is_covered
     or pot.items[at].job.marker == :not_watering
@@ -128,7 +129,9 @@ pub proof fn outcome_ignores_rain(pot: Pot, at: Size, rain: [Day], other_rain: [
   if roll(pot, rain, today) returns outcomes and outcomes[at] is :open(_) {
     standing = standings_of(pot.items, first_occurrences(pot.items), today)[at]
     completions = completions_in(pot, today)
-    rain_is_ignored(pot.items[at].job, pot, standing, completions, rain, other_rain, today)
+    need = pot.need_for(pot.items[at].job)
+    (ours, theirs) = (rain.days_for(need), other_rain.days_for(need))
+    rain_is_ignored(pot.items[at].job, pot, standing, completions, ours, theirs, today)
   }
 }
 
@@ -143,7 +146,7 @@ pub proof fn outcome_is_settled(
   at: Size,
   reread: Pot,
   kept: Size,
-  rain: [Day],
+  rain: Rain,
   today: Day,
 ) {
   require at < pot.items.size and kept < reread.items.size
@@ -170,7 +173,7 @@ pub proof fn outcome_is_settled(
       reread.items[kept].job,
       reread,
       completions_in(reread, today),
-      rain,
+      rain.days_for(pot.need_for(pot.items[at].job)),
       today,
     )
   }

@@ -1,0 +1,53 @@
+// Reads how much rain is enough. A `phrase` here is a part of a line, such as `needs 10 mm`.
+import ./amount { Amount, Piece }
+import ./words { Unreadable }
+
+pub fn parse(phrase: Str) -> Amount {
+  found = match amount.pieces(phrase) {
+    [_, :number(number), :word(unit)]
+      | [_, :number(number), :word(unit), :word("of"), :word("rain")] => amount.parse(number, unit)
+    else => none
+  }
+
+  found else fail unreadable(phrase)
+}
+
+pub fn unreadable(phrase: Str) -> Unreadable {
+  Unreadable { reason: "expected a need such as 'needs 10 mm' at '{phrase.trim()}'" }
+}
+
+// After a length, any other word is taken for a thing of that size.
+const qualifiers: List<Text> = [
+  "a", "and", "approx", "at", "before", "daily", "during", "each", "every", "for", "if", "in",
+  "min", "minimum", "not", "now", "only", "or", "over", "per", "plus", "rain", "rainfall", "to",
+  "total", "until", "water", "weekly", "when",
+]
+
+// Whether a phrase that begins with `needs` is about rain, even if it can't be read.
+// `needs 5-10 mm` is, but not `needs 2 bags`, `needs 10 mm gravel` or `needs staking at 30 cm`.
+pub fn is_meant(phrase: Str) -> Bool {
+  pieces = amount.pieces(phrase)
+  if pieces is [.., :word("of"), :word("rain")] and pieces.any(piece => piece is :number(_)) {
+    return true
+  }
+
+  at = pieces.find_last_where(is_length_unit) else return false
+  if pieces[at] != :word("mm") and pieces[..at].count(piece => piece is :word(_)) > 2 {
+    return false
+  }
+
+  match pieces[at + 1..] {
+    [:word("of"), :word(next), ..] | [:word(next), ..] => qualifiers.has(next)
+    else => true
+  }
+}
+
+fn is_length_unit(piece: Piece) -> Bool {
+  :word(word) = piece else return false
+  word is "mm" | "mms" | "cm" | "cms" | "inch" | "inches"
+    or word.starts_with("millimet")
+    or word.starts_with("centimet")
+}
+
+// As in `needs 10`, which only the rest of its line can tell from a count of things.
+pub fn lacks_unit(phrase: Str) -> Bool { amount.pieces(phrase) is [:word("needs"), :number(_)] }

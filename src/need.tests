@@ -1,0 +1,153 @@
+// Tries needs on whole files.
+import ./garden { Rolled }
+import ./helpers { day }
+
+// Rolls the notes, and checks that a second run changes nothing. 2027-01-07 is a Thursday.
+fn run(text: Str, today: Str = "2027-01-07") -> Rolled {
+  once = garden.roll_forward(text, day(today))
+  twice = garden.roll_forward(once.text, day(today))
+  expect twice.text == once.text and twice.problems == once.problems
+  expect twice.report == once.report.last_items(twice.report.size)
+  once
+}
+
+fn changes(rolled: Rolled) -> List<Text> {
+  rolled.report.first_items(rolled.report.find("") else 0)
+}
+
+fn reported_lines(rolled: Rolled) -> List<Int> { rolled.problems.map(it => it.line + 1) }
+
+test "a day counts if, with the day before, it reaches the need exactly" {
+  rolled = run("""
+    ## Rain
+    - 2027-01-04 9
+    - 2027-01-05 0.1 mm
+    - 2027-01-06 0.3mm, morning
+    - 2027-01-06 0.04 cm, night
+    ## Tray
+    - [ ] Water every 3 days, needs 0.8 mm
+    ## Chilli
+    - [ ] Water every 3 days, needs 9.1 mm
+    ## Lemon
+    - [ ] Water every 3 days, needs 9.5 mm
+    """)
+  expect rolled.problems.is_empty()
+  expect changes(rolled) == [
+    "Tray: Water: postponed to Sat 2027-01-09 for rain",
+    "Chilli: Water: postponed to Fri 2027-01-08 for rain",
+    "Lemon: Water: due Thu 2027-01-07",
+  ]
+}
+
+test "only the days that count date a job, end its wait or are left by its tick" {
+  rolled = run("""
+    ## Rain
+    - 2027-01-02 30 mm
+    - 2027-01-06 5 mm
+    ## Lemon
+    - [ ] Empty saucer, 1 day after rain, needs 25 mm
+    - [ ] Check drains, 1 day after rain, needs 50 mm
+    - [x] Spray neem, 2 days after rain, needs 25 mm, due 2027-01-04, done 2027-01-04
+    - [ ] Soak, is watering, every Mon and Thu, needs 5 mm
+    """)
+  expect rolled.problems.is_empty()
+  expect rolled.report == [
+    "Lemon: Empty saucer: due Sun 2027-01-03",
+    "Lemon: Check drains: waiting",
+    "Lemon: Spray neem: done Mon 2027-01-04",
+    "Lemon: Spray neem: waiting",
+    "Lemon: Soak: postponed to Mon 2027-01-11 for rain",
+    "",
+    "To do on Thu 2027-01-07:",
+    "  Lemon: Empty saucer (4 days late)",
+  ]
+}
+
+test "a need that's misplaced, unreadable or doubled is reported and left" {
+  text = """
+    ## Lemon
+    - [ ] Feed every 14 days, needs 10 mm
+    - [ ] Water daily, needs 5-10 mm
+    - [ ] Water deeply, every 7 days, needs 5 mm, needs 20 mm
+    - [ ] Repot, needs 2 bags, due 2027-01-07
+    - [x] Water, needs 5 mm, not watering
+    - [x] Water, needs 0 mm, needs 0 mm
+    - [x] Feed, needs 5-10 mm, weekly
+    """
+  rolled = run(text)
+  expect rolled.text == text and reported_lines(rolled) == [2, 3, 4, 6, 7, 8]
+  expect rolled.report == ["To do on Thu 2027-01-07:", "  Lemon: Repot, needs 2 bags"]
+}
+
+const needs_of_ten: List<Text> = [
+  "needs 10 mm",
+  "needs 10mm",
+  "Needs 10.000 MM of rain",
+  "**needs 10 mm**",
+  "needs 1 cm.",
+]
+
+const unreadable_needs: List<Text> = [
+  "needs 5-10 mm",
+  "needs 5 - 10 mm",
+  "needs 5—10 mm",
+  "needs 5 to 10 mm",
+  "needs -5 mm",
+  "needs 1,5 mm",
+  "needs 1.2345 mm",
+  "needs ten mm",
+  "needs at least 10 mm",
+  "needs 10+ mm",
+  "needs 10 mm or so",
+  "needs 10 mm of water",
+  "needs 10 ml of rain",
+  "needs 1 inch",
+  "needs 10",
+  "needs 99999999999999999999 mm",
+]
+
+const other_needs: List<Text> = [
+  "needs 2 bags",
+  "needs sun",
+  "needs 2 rain barrels",
+  "needs 10 mm gravel",
+  "needs 5 cm of straw",
+  "needs staking at 30 cm",
+]
+
+const ten_then_nine = "# Rain\n- 2027-01-05 10 mm\n- 2027-01-07 9 mm\n"
+
+test "a need may be any part of the line, stays through a tick, and is in no name" {
+  need = each(needs_of_ten)
+  (typed, written) = each(
+    (", {need}, every 3 days", "{need}, every 3 days"),
+    (", {need} every 3 days", "{need}, every 3 days"),
+    (" every 3 days, due 2027-01-01, {need}", "every 3 days, {need}"),
+  )
+  expect run("{ten_then_nine}# A\n- [x] Water{typed}, done 2027-01-02 -- dry\n").text
+    == "{ten_then_nine}# A\n- [ ] Water, {written}, due 2027-01-08 (2027-01-05 + 3 days for rain)\n"
+      + "\n## History\n- 2027-01-02 Water -- dry\n"
+}
+
+test "an unreadable need never passes for part of a name" {
+  need = each(unreadable_needs)
+  job = each("Water, {need}", "Water daily, {need}", "Drain, {need}, 1 day after rain")
+  text = "# A\n- [x] {job}\n"
+  rolled = run(text)
+  expect rolled.text == text and reported_lines(rolled) == [2]
+}
+
+test "a job may need other things" {
+  name =
+    each("{each("Repot", "Water")}, {each(other_needs)}", "Buy stakes, needs 4", "Tap needs 10 mm")
+  expect changes(run("# A\n- [ ] {name}, daily\n")) == ["A: {name}: due Thu 2027-01-07"]
+}
+
+expect run("# A\n- [ ] Feed daily, needs 0 mm").problems.is_empty()
+
+test "lines are only one job if they have the same need" {
+  lines = ["", ", needs 0 mm", ", needs 5 mm", ", needs 10 mm"]
+    .map(need => "- [ ] Water, daily{need}, due 2027-01-07\n")
+    .join("")
+  expect run("# A\n{lines}{lines}- [ ] Water, {each(needs_of_ten)}, daily\n").text == "# A\n{lines}"
+}
