@@ -214,8 +214,7 @@ fn Job.check_need(self) {
   phrase = @name.split(',').first_where(need.lacks_unit) else return
 
   // A long dash, as in `needs 5—10 mm`, has made a remark of the rest.
-  is_cut_short = amount.pieces(@remark) is [:number(_), :word("mm" | "cm"), ..]
-  if is_cut_short or @can_have_need() { fail need.unreadable(phrase) }
+  if need.begins_length(@remark) or @can_have_need() { fail need.unreadable(phrase) }
 }
 
 fn Job.can_have_need(self) -> Bool { @rule is :after_rain(_) or @is_watering() }

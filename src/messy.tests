@@ -16,7 +16,7 @@ fn text_of(lines: [Line]) -> Text {
 }
 
 fn notes_of(lines: [Line], rain: [January]) -> Text {
-  log = rain.map(when => "- {date(when)}\n").join("")
+  log = rain.map(when => "- {date(when)} {["", "4 mm", "1 cm"][when % 3]}\n").join("")
   "# Rain\n{log}{text_of(lines)}"
 }
 
@@ -61,7 +61,7 @@ test "the new notes read back as the outcomes" (
     next = reread.pots[number]
     expect next.items.map(item => Job { ..item.job, remark: "" }) == open
     expect not next.items.any(item => item.is_ticked)
-    expect next.is_covered == pot.is_covered and next.pauses == pot.pauses
+    expect next.is_covered == pot.is_covered and next.pauses == pot.pauses and next.need == pot.need
     expect completions_of(next, today) == completions_of(pot, today)
   }
 }
@@ -134,7 +134,7 @@ test "rain changes only watering in the open, and the jobs that follow it" (
     expect wet_lines.size == dry[at].lines().size
     for number, line in dry[at].lines() {
       is_watered_by_rain = line.contains("[ ] Water") and not dry[at].starts_with("## Fern")
-      awaits_rain = line.contains("after rain, waiting")
+      awaits_rain = line.replace(", needs 14 mm", "").contains("after rain, waiting")
       if is_watered_by_rain or awaits_rain {
         expect without_status(wet_lines[number]) == without_status(line)
       } else {

@@ -1,6 +1,7 @@
 // Reads how much rain is enough. A `phrase` here is a part of a line, such as `needs 10 mm`.
 import ./amount { Amount, Piece }
-import ./words { Unreadable }
+import ./season
+import ./words { Unreadable, Words }
 
 pub fn parse(phrase: Str) -> Amount {
   found = match amount.pieces(phrase) {
@@ -51,3 +52,53 @@ fn is_length_unit(piece: Piece) -> Bool {
 
 // As in `needs 10`, which only the rest of its line can tell from a count of things.
 pub fn lacks_unit(phrase: Str) -> Bool { amount.pieces(phrase) is [:word("needs"), :number(_)] }
+
+pub fn begins_length(text: Str) -> Bool {
+  amount.pieces(text) is [:number(_), :word("mm" | "cm"), ..]
+}
+
+// Like a cover or a pause, a heading's need may be anywhere in it.
+pub fn in_heading(title: Str) -> Amount? {
+  var found: Amount? = none
+  for phrase in phrases_in(title) {
+    if not is_meant(phrase) and not lacks_unit(phrase) { continue }
+    if found is not none {
+      fail Unreadable { reason: "expected only one need at '{phrase}'" }
+    }
+
+    found = parse(phrase)
+  }
+
+  found
+}
+
+// The parts of a heading that begin with `needs`.
+fn phrases_in(title: Str) -> List<Text> {
+  var parted = Text(title)
+  for divider in ["[", "]", "|", "—", " - ", " – ", " -- "] {
+    // It ends a part, unless it's inside a range.
+    parted = parted.split_text(divider)
+      .map(it => "{if begins_length(it) { " - " } else { "," }}{it}")
+      .join("")
+  }
+
+  var input = Words(parted), phrases = List<Text>()
+  while not input.is_at_end() {
+    start = input.at
+    if input.accept("needs") {
+      while not ends_phrase(input) { input.skip() }
+      phrases.push(input.typed_since(start))
+    } else {
+      input.skip()
+    }
+  }
+
+  phrases
+}
+
+fn ends_phrase(input: Words) -> Bool {
+  input.is_at_break()
+    or season.is_at_pause(input)
+    or input.peek() is "needs" | "covered" | "uncovered" | "indoors" | "indoor"
+    or (input.peek() == "under" and input.peek(1) == "cover")
+}

@@ -1,6 +1,7 @@
 // Tries needs on whole files.
 import ./garden { Rolled }
 import ./helpers { day }
+import ./notes
 
 // Rolls the notes, and checks that a second run changes nothing. 2027-01-07 is a Thursday.
 fn run(text: Str, today: Str = "2027-01-07") -> Rolled {
@@ -92,6 +93,8 @@ const unreadable_needs: List<Text> = [
   "needs 5 - 10 mm",
   "needs 5—10 mm",
   "needs 5 to 10 mm",
+  "needs 5 mm - 10 mm",
+  "needs 5mm—10mm",
   "needs -5 mm",
   "needs 1,5 mm",
   "needs 1.2345 mm",
@@ -150,4 +153,71 @@ test "lines are only one job if they have the same need" {
     .map(need => "- [ ] Water, daily{need}, due 2027-01-07\n")
     .join("")
   expect run("# A\n{lines}{lines}- [ ] Water, {each(needs_of_ten)}, daily\n").text == "# A\n{lines}"
+}
+
+test "a heading's need is for the watering under it, unless a nearer one is given" {
+  rolled = run("""
+    # Rain
+    - 2027-01-05 3 mm
+    - 2027-01-06 10-15 mm
+    # Terrace (needs 10 mm)
+    ## Lemon
+    - [ ] Water every 3 days
+    - [ ] Empty saucer, 1 day after rain
+    ## Tray (needs 2 mm)
+    - [ ] Water every 3 days
+    ## Mint
+    - [ ] Water every 3 days, needs 0 mm
+    """)
+  expect rolled.problems.is_empty()
+  expect rolled.report == [
+    "Lemon: Water: due Thu 2027-01-07",
+    "Lemon: Empty saucer: due Thu 2027-01-07",
+    "Tray (needs 2 mm): Water: postponed to Fri 2027-01-08 for rain",
+    "Mint: Water: postponed to Sat 2027-01-09 for rain",
+    "",
+    "To do on Thu 2027-01-07:",
+    "  Lemon: Water",
+    "  Lemon: Empty saucer",
+  ]
+}
+
+// The last pot's need, inside a heading that needs 7 mm, and whether anything was reported.
+fn need_under(headings: Str) -> (Amount, Bool) {
+  found = notes.read("# Terrace (needs 7 mm)\n{headings}\n", day("2027-01-07"))
+  (found.pots[found.pots.size - 1].need, not found.problems.is_empty())
+}
+
+test "a heading's need is read whatever is around it, or else is reported" {
+  (before, after) = each(
+    ("(", ")"),
+    ("", ""),
+    ("[", "] by the wall"),
+    ("- ", " - south side"),
+    ("—", ""),
+    ("(covered, ", ", pause Jun)"),
+    ("", " pause Jun"),
+    ("", " uncovered"),
+    ("(needs sun, ", ")"),
+  )
+  for need in needs_of_ten {
+    expect need_under("## Lemon {before}{need}{after}") == (10, false)
+  }
+
+  for need in other_needs {
+    expect need_under("## Lemon {before}{need}{after}") == (7, false)
+  }
+
+  for need in unreadable_needs + ["needs 5 mm, needs 5 mm", "needs 5 mm needs 1 inch"] {
+    expect need_under("## Lemon {before}{need}{after}") == (7, true)
+  }
+}
+
+expect need_under("## Lemon (needs 10 mm)\n### Graft") == (10, false)
+expect need_under("## Lemon (needs 10 mm)\n### History\n## Mint") == (7, false)
+expect need_under(each("## Trays (needs 0 mm)\n### Methi", "# Porch")) == (0, false)
+
+test "a need doesn't change a cover" {
+  rolled = run("# Rain\n- 2027-01-07 5 mm\n# A (covered: no, needs 5 mm)\n- [ ] Water daily")
+  expect rolled.text.ends_with("1 day for rain)")
 }

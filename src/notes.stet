@@ -3,6 +3,7 @@ import ./amount { Amount }
 import ./calendar { Day }
 import ./job { Identity, Job }
 import ./markup { Checkbox, Heading }
+import ./need
 import ./outline { Outline }
 import ./rainfall
 import ./season { Season }
@@ -26,6 +27,7 @@ pub data Pot {
   level: Size,
   is_covered: Bool = false,
   pauses: List<Season> = [],
+  need: Amount = 0,
   items: List<Item> = [],
   copies_apart: Map<(Identity, Size?), List<Place>> = Map(),  // unmerged, by job and title line
   history: List<Entry> = [],
@@ -40,8 +42,10 @@ pub fn Pot.pauses_for(self, job: Job) -> List<Season> {
   if job.is_recurring() { job.pauses + @pauses } else { job.pauses }
 }
 
-// It's 0 if any rain counts for the job.
-pub fn Pot.need_for(self, job: Job) -> Amount { job.need else 0 }
+// A pot's need is only for its watering. The result is 0 if any rain counts for the job.
+pub fn Pot.need_for(self, job: Job) -> Amount {
+  job.need else if @need > 0 and job.is_watering() { @need } else { 0 }
+}
 
 // A job, and where it stands in the notes.
 pub data Item { line: Size, lead: Text, is_ticked: Bool, job: Job, remark_lines: List<Size> = [] }
@@ -192,6 +196,7 @@ fn Reader.read_heading(edit self, at: Size, heading: Heading) {
   if @enclosing_pots.last() is some(outer) {
     pot.is_covered = @notes.pots[outer].is_covered
     pot.pauses = @notes.pots[outer].pauses
+    pot.need = @notes.pots[outer].need
   }
 
   pot.pauses += season.pauses_in(title) catch e {
@@ -199,6 +204,12 @@ fn Reader.read_heading(edit self, at: Size, heading: Heading) {
     []
   }
 
+  own_need = need.in_heading(heading.title) catch e {
+    @complain(at, e.reason)
+    none
+  }
+
+  if own_need is some(enough) { pot.need = enough }
   if says_covered(cover_key(title)) is some(is_covered) { pot.is_covered = is_covered }
 
   @section = :pot(@notes.pots.size)
@@ -249,11 +260,11 @@ fn negation_size(before: [Text]) -> Size {
   }
 }
 
-// As in `covered: no` and `covered: no, not indoors`, but not `covered, no sun`.
+// As in `covered: no`, but not `covered, no sun`. A need or `not indoors` may follow.
 fn answers_no(after: [Text]) -> Bool {
   if after is not ["no" | "false", ..] { return false }
   rest = after[1..]
-  rest.is_empty()
+  rest is [] | ["needs", _, ..]
     or (rest.first_items(3).find_where(it => is_indoors(it)) is some(at)
       and negation_size(rest[..at]) == at)
 }

@@ -6,6 +6,7 @@ pub table Heading | text: Str {
   open            | "## Tulsi"
   covered         | "## Fern (covered)"
   paused          | "## Rose (pause 5 Jan-20 Jan)"
+  thirsty         | "## Lemon (needs 10 mm)"
   history         | "### History"
 }
 
@@ -24,6 +25,7 @@ pub table Schedule | text: Str {
   seasonal         | " every 5 days, pause Dec-9 Jan"
   after_sowing     | " 4 days after sowing"
   after_rain       | " 2 days after rain"
+  after_downpour   | " 1 day after rain, needs 14 mm"
 }
 
 pub table Indent | text: Str {

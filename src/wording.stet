@@ -1,4 +1,5 @@
 // Notices when she has meant a schedule in words that `job.parse` doesn't know, so that she's told.
+import ./need
 import ./words { Words, is_plural_weekday, month_named, starts_with_digit, weekday_named }
 
 const recurring_words: List<Text> = [
@@ -47,5 +48,6 @@ pub fn splits_range(text: Str, phrase: Str, remark: Str) -> Bool {
   next = Words(remark)
   is_range = (weekday_named(last) is not none and weekday_named(next.peek()) is not none)
     or (month_named(last) is not none and next.is_at_month())
+    or (last.last_bytes(2) is "mm" | "cm" and need.begins_length(remark))
   is_range and ["--", "—"].any(dash => text == "{phrase}{dash}{remark}")
 }

@@ -184,6 +184,7 @@ spec fn is_same_setting(job: Job, pot: Pot, other_job: Job, other_pot: Pot) -> B
     and job.name == other_job.name
     and pot.is_covered == other_pot.is_covered
     and pot.pauses == other_pot.pauses
+    and pot.need == other_pot.need
 }
 
 // It doesn't matter in what order the second run finds the completions.
