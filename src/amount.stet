@@ -62,3 +62,7 @@ pub fn parse(number: Str, unit: Str) -> Amount? {
     else => none
   }
 }
+
+pub fn show(amount: Amount) -> Text { amount.text().without_trailing_zeros() }
+
+expect [show(100), show(4.5), show(0.001), show(1200)] == ["100", "4.5", "0.001", "1200"]

@@ -47,7 +47,7 @@ fn roll_pots(found: Notes, newline: Str, today: Day, edit summary: Report) -> Te
   for pot in found.pots {
     outcomes = roll.roll(pot, found.rain, today)
     draft.apply(pot, outcomes, today)
-    summary.add(pot, outcomes)
+    summary.add(pot, outcomes, found.rain)
   }
 
   draft.text()

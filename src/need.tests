@@ -33,10 +33,13 @@ test "a day counts if, with the day before, it reaches the need exactly" {
     - [ ] Water every 3 days, needs 9.5 mm
     """)
   expect rolled.problems.is_empty()
-  expect changes(rolled) == [
+  expect rolled.report == [
     "Tray: Water: postponed to Sat 2027-01-09 for rain",
     "Chilli: Water: postponed to Fri 2027-01-08 for rain",
     "Lemon: Water: due Thu 2027-01-07",
+    "",
+    "To do on Thu 2027-01-07:",
+    "  Lemon: Water (had 0.7 of 9.5 mm)",
   ]
 }
 
@@ -220,4 +223,65 @@ expect need_under(each("## Trays (needs 0 mm)\n### Methi", "# Porch")) == (0, fa
 test "a need doesn't change a cover" {
   rolled = run("# Rain\n- 2027-01-07 5 mm\n# A (covered: no, needs 5 mm)\n- [ ] Water daily")
   expect rolled.text.ends_with("1 day for rain)")
+}
+
+test "the to-do list says how much of its need a watering has had" {
+  rolled = run("""
+    ## Rain
+    - 2027-01-06 4 mm
+    ## Lemon (needs 10 mm)
+    - [x] Water every 3 days, done 2027-01-02
+    ## Methi
+    - [x] Water every 3 days, needs 4 mm, done 2027-01-02
+    ## Chilli
+    - [x] Water every 3 days, needs 4.50 mm of rain, done 2027-01-04
+    ## Tulsi
+    - [ ] Water every 3 days
+    """)
+  expect rolled.problems.is_empty()
+  expect rolled.report == [
+    "Lemon (needs 10 mm): Water: done Sat 2027-01-02",
+    "Lemon (needs 10 mm): Water: due Tue 2027-01-05",
+    "Methi: Water: done Sat 2027-01-02",
+    "Methi: Water: postponed to Sat 2027-01-09 for rain",
+    "Chilli: Water: done Mon 2027-01-04",
+    "Chilli: Water: due Thu 2027-01-07",
+    "Tulsi: Water: postponed to Sat 2027-01-09 for rain",
+    "",
+    "To do on Thu 2027-01-07:",
+    "  Lemon (needs 10 mm): Water (2 days late, had 4 of 10 mm)",
+    "  Chilli: Water (had 4 of 4.5 mm)",
+  ]
+}
+
+test "a covered pot has had no rain, whatever its need" {
+  rolled = run("""
+    # Rain
+    - 2027-01-06 12 mm
+    # Fern (covered, not indoors)
+    - [ ] Water every 3 days, needs 5 mm
+    # Porch (covered, needs 20 mm)
+    ## Palm (not indoors)
+    - [ ] Water every 3 days
+    ## Aloe (uncovered)
+    - [ ] Water every 3 days
+    """)
+  expect rolled.problems.is_empty()
+  expect rolled.report == [
+    "Fern (covered, not indoors): Water: due Thu 2027-01-07",
+    "Palm (not indoors): Water: due Thu 2027-01-07",
+    "Aloe (uncovered): Water: due Thu 2027-01-07",
+    "",
+    "To do on Thu 2027-01-07:",
+    "  Fern (covered, not indoors): Water",
+    "  Palm (not indoors): Water",
+    "  Aloe (uncovered): Water (had 12 of 20 mm)",
+  ]
+}
+
+test "the largest amounts meet the largest need" {
+  most = "9223372036854775.807 mm"
+  rolled =
+    run("# Rain\n- 2027-01-06 {most}\n- 2027-01-07 {most}\n# A\n- [ ] Water daily, needs {most}")
+  expect changes(rolled) == ["A: Water: postponed to Fri 2027-01-08 for rain"]
 }

@@ -32,3 +32,9 @@ pub fn Rain.days_for(self, need: Amount) -> List<Day> {
 fn Rain.amount_before(self, day: Day) -> Amount {
   if Day.of(day - 1) is some(previous) { @amount_on(previous) } else { 0 }
 }
+
+// The total of today's and yesterday's amounts, if there was some but not enough.
+pub fn Rain.short_of(self, need: Amount, today: Day) -> Amount? {
+  total = try @amount_on(today).checked_add(@amount_before(today))  // Too much to hold is enough.
+  if 0 < total < need { total } else { none }
+}
