@@ -25,6 +25,14 @@ const first_notes = """
   # Fern (covered)
   - [ ] Water every 3 days
   - [ ] Water deeply every Tue and Sat, pause Nov-Feb
+  # Trees (needs 10 mm)
+  ## Lemon
+  - [ ] Water every 3 days
+  - [ ] Water deeply every Tue and Sat, needs 4.5 mm, pause 20 Dec-10 Jan
+  - [ ] Drain 1 day after rain
+  - [ ] Spray 2 days after rain, needs 20 mm
+  ## Palm (covered)
+  - [ ] Water 4 days after rain
 
   """
 
@@ -48,6 +56,29 @@ table Chore  | label: Str                     | timing: Timing    | wet_days: In
   soak_lily  | "Lily: Water deeply"           | :after_rain(4)    | 4             | :new_year
   water_fern | "Fern (covered): Water"        | :days(3)          | 0             | :no_rest
   soak_fern  | "Fern (covered): Water deeply" | :weekdays(2, 6)   | 0             | :winter
+  water_tree | "Lemon: Water"                 | :days(3)          | 3             | :no_rest
+  soak_tree  | "Lemon: Water deeply"          | :weekdays(2, 6)   | 2             | :new_year
+  drain_tree | "Lemon: Drain"                 | :after_rain(1)    | 0             | :no_rest
+  spray_tree | "Lemon: Spray"                 | :after_rain(2)    | 0             | :no_rest
+  water_palm | "Palm (covered): Water"        | :after_rain(4)    | 0             | :no_rest
+}
+
+// The model measures rain in tenths of a millimetre.
+table need_of(chore: Chore) -> Int? {
+  :water_tree or :water_palm => 100
+  :soak_tree                 => 45
+  :spray_tree                => 200
+  else                       => none
+}
+
+table Shower | text: Str          | tenths: Int {
+  unmeasured | ""                 | 0
+  range      | " 20-30 mm"        | 0
+  drizzle    | " 0.1mm"           | 1
+  light      | " 4.4"             | 44
+  steady     | " 5.6 mm, evening" | 56
+  heavy      | " 1 cm"            | 100
+  storm      | " 19.9 mm"         | 199
 }
 
 fn date_of(day: DayNumber) -> Date { Date.from_day_number(day) }
@@ -71,15 +102,16 @@ fn Timing.allows(self, day: DayNumber) -> Bool {
 data Progress {
   planned: DayNumber? = none,
   due_since: DayNumber? = none,
+  last_rain: DayNumber? = none,               // that was enough for it
   was_held: Bool = false,                     // by rain or a pause
   written: DayNumber? = none,                 // the date that she can see on its line
   turns: List<DayNumber> = [],                // when each sowing or rain calls for it
   last_tick: (DayNumber, DayNumber)? = none,  // since the last run: when done, and when planned
 }
 
-fn Progress.live_through(edit self, chore: Chore, day: DayNumber, last_rain: DayNumber?) {
+fn Progress.live_through(edit self, chore: Chore, day: DayNumber) {
   if @planned is not some(planned) or day < planned { return }
-  is_wet = last_rain is some(rain) and day - rain < chore.wet_days
+  is_wet = @last_rain is some(rain) and day - rain < chore.wet_days
   if is_wet or chore.rest.covers(date_of(day)) {
     @due_since = none
     @was_held = true
@@ -121,7 +153,8 @@ fn Progress.finish(edit self, timing: Timing, today: DayNumber) {
 type Model {
   today: DayNumber,
   chores: Map<Chore, Progress>,
-  last_rain: DayNumber? = none,
+  gauge: Int = 0,
+  last_gauge: Int = 0,  // yesterday's
   last_sowing: DayNumber? = none,
 }
 
@@ -136,13 +169,21 @@ fn Model.new(today: DayNumber) -> Model {
   model
 }
 
-fn Model.next_day(edit self, is_raining: Bool) {
+fn Model.next_day(edit self, showers: [Shower]) {
   @today += 1
-  if is_raining { @last_rain = @today }
+  @last_gauge = @gauge
+  @gauge = showers.sum(shower => shower.tenths)
   for chore in Chore.all {
     edit progress = @chores[chore]
+    is_raining = if need_of(chore) is some(need) {
+      @gauge > 0 and @gauge + @last_gauge >= need
+    } else {
+      not showers.is_empty()
+    }
+
+    if is_raining { progress.last_rain = @today }
     if is_raining and chore.timing is :after_rain(gap) { progress.add_turn(@today + gap) }
-    progress.live_through(chore, @today, @last_rain)
+    progress.live_through(chore, @today)
   }
 }
 
@@ -165,7 +206,7 @@ fn Model.move_date(edit self, chore: Chore, day: DayNumber) {
   edit progress = @chores[chore]
   progress.plan(day)
   progress.written = day
-  progress.live_through(chore, @today, @last_rain)
+  progress.live_through(chore, @today)
 }
 
 // When the chore fell due, or when it will if there's no more rain.
@@ -173,7 +214,7 @@ fn Model.forecast(self, chore: Chore) -> DayNumber? {
   var progress = copy @chores[chore], day = @today
   while progress.planned is not none and progress.due_since is none {
     day += 1
-    progress.live_through(chore, day, @last_rain)
+    progress.live_through(chore, day)
   }
 
   progress.due_since
@@ -182,13 +223,23 @@ fn Model.forecast(self, chore: Chore) -> DayNumber? {
 fn Model.to_do(self) -> List<Text> {
   Chore.all.filter_map(chore => {
     late = @today - try @chores[chore].due_since
+    had = @top_up(chore)
+    and_had = if had is some(text) { ", {text}" } else { "" }
     match late {
-      0 => "  {chore.label}"
-      1 => "  {chore.label} (1 day late)"
-      else => "  {chore.label} ({late.with_commas()} days late)"
+      0 => if had is some(text) { "  {chore.label} ({text})" } else { "  {chore.label}" }
+      1 => "  {chore.label} (1 day late{and_had})"
+      else => "  {chore.label} ({late.with_commas()} days late{and_had})"
     }
   })
 }
+
+fn Model.top_up(self, chore: Chore) -> Text? {
+  (had, need) = (@gauge + @last_gauge, try need_of(chore))
+  if chore.wet_days == 0 or had == 0 or had >= need { return none }
+  "had {in_mm(had)} of {in_mm(need)} mm"
+}
+
+fn in_mm(tenths: Int) -> Text { "{tenths / 10}.{tenths % 10}".trim_suffix(".0") }
 
 // Her notes beside the model, and what she has done since the last run.
 type Diary { model: Model, lines: List<Text>, done: Map<Chore, DayNumber> = Map() }
@@ -200,11 +251,13 @@ fn Diary.checkboxes(self) -> List<Int> {
   List.filled_by(@lines.size, at => at).filter(at => @lines[at].starts_with("- ["))
 }
 
-fn Diary.pass(edit self, days: Int, starts_with_rain: Bool) {
+fn Diary.pass(edit self, days: Int, rain: [Shower]) {
   for passed in 0..days {
-    is_raining = starts_with_rain and passed == 0
-    @model.next_day(is_raining)
-    if is_raining { @lines.insert(1, "- {date_of(@model.today)}") }  // Her log is newest first.
+    showers: [Shower] = if passed == 0 { rain } else { [] }
+    @model.next_day(showers)
+
+    // Her log is newest first.
+    for shower in showers { @lines.insert(1, "- {date_of(@model.today)}{shower.text}") }
   }
 }
 
@@ -259,12 +312,13 @@ type FewDays = Int where 0 <= it <= 4
 type Fortnight = Int where 0 <= it <= 14
 type Months = Int where 0 <= it <= 150
 type Absence = overnight | short(FewDays) | long(Months)
+type Weather = dry | once(Shower) | twice(Shower, Shower)
 
 // Some days pass, with or without rain on the first of them. Then she does some chores and moves
 // some dates. If she doesn't run the program, her ticks get their `done` dates at a later visit.
 data Visit {
   absence: Absence,
-  has_rained: Bool,
+  weather: Weather,
   does_all_due: Bool,
   chosen: List<Chore>,
   moved: List<(Chore, Fortnight)>,
@@ -291,7 +345,12 @@ test "the dates and the to-do list match a day-by-day model" (start: Start, visi
       :long(many) => many
     }
 
-    diary.pass(days, visit.has_rained)
+    match visit.weather {
+      :dry => diary.pass(days, [])
+      :once(shower) => diary.pass(days, [shower])
+      :twice(first, second) => diary.pass(days, [first, second])
+    }
+
     due = Chore.all.filter(chore => diary.model.chores[chore].due_since is not none)
     if visit.does_all_due {
       for chore in due { diary.finish(chore) }
@@ -303,4 +362,18 @@ test "the dates and the to-do list match a day-by-day model" (start: Start, visi
   }
 
   diary.run_and_compare()
+}
+
+test "sixty days of drizzle don't hold up watering that needs more" {
+  var diary = Diary { model: Model(20_825), lines: lines_of(first_notes) }, waterings = 0
+  diary.run_and_compare()
+  for passed in 0..60 {
+    diary.pass(1, if passed % 2 == 0 { [:drizzle] } else { [] })
+    diary.run_and_compare()
+    if diary.model.chores[:water_tree].due_since is none { continue }
+    diary.finish(:water_tree)
+    waterings += 1
+  }
+
+  expect waterings == 20
 }
