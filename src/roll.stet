@@ -347,6 +347,14 @@ fn open_status(
     }
   }
 
+  // One for a job that follows rain counts from a day of rain.
+  claim if succeeds
+      and job.rule is :after_rain(gap)
+      and (standing.ticked is not none or standing.status.planned_day() is none)
+      and result.planned_day() is some(next) {
+    any day: Day { rain.has(day) and next == day + gap }
+  }
+
   // A pot in the open isn't watered on a day of rain.
   claim if succeeds and job.is_watering() and not pot.is_covered and rain.last() is some(last) {
     result.due_day() is not some(due) or due > last

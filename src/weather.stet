@@ -21,8 +21,26 @@ pub fn Rain.add(edit self, day: Day, measured: Amount?) -> Bool {
   true
 }
 
+// Whether a day is rain for a job with this need.
+pub spec fn counts(rain: Rain, day: Day, need: Amount) -> Bool {
+  rain.days.has(day)
+    and (need == 0 or (fell(rain, day) > 0 and fell(rain, day) + fell(rain, day - 1) >= need.units))
+}
+
+// In thousandths of a millimetre.
+pub spec fn fell(rain: Rain, day: Int) -> Int {
+  if Day.of(day) is some(known) and rain.amounts.get(known) is some(total) {
+    total.units
+  } else {
+    0
+  }
+}
+
 // The days that are rain for a job with this need, oldest first. A need of 0 is no need.
 pub fn Rain.days_for(self, need: Amount) -> List<Day> {
+  claim every day: Day { result.has(day) == counts(self, day, need) }
+  claim if @days.is_sorted() { result.is_sorted() }
+
   if need == 0 { return @days }
 
   // Subtracting can't overflow, as adding could.
@@ -35,6 +53,13 @@ fn Rain.amount_before(self, day: Day) -> Amount {
 
 // The total of today's and yesterday's amounts, if there was some but not enough.
 pub fn Rain.short_of(self, need: Amount, today: Day) -> Amount? {
+  spec had = fell(self, today) + fell(self, today - 1)
+  claim if 0 < had < need.units {
+    result is some(shown) and shown.units == had
+  } else {
+    result is none
+  }
+
   total = try @amount_on(today).checked_add(@amount_before(today))  // Too much to hold is enough.
   if 0 < total < need { total } else { none }
 }

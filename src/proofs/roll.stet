@@ -21,7 +21,9 @@ pub proof fn ticked_job_comes_back(pot: Pot, at: Size, done: Day, rain: Rain, to
           pot.items[at].job.follows(key) and was_done(pot, key, day, today) and next == day + gap
         })
       :after_rain(gap) => status is :waiting(_)
-        or (status.planned_day() is some(next) and any day in rain.days { next == day + gap })
+        or (status.planned_day() is some(next) and any day: Day {
+          counts_for(pot, pot.items[at].job, rain, day) and next == day + gap
+        })
       :once => true
     }
   }
@@ -77,10 +79,72 @@ spec fn is_lone_and_open(pot: Pot, at: Size) -> Bool {
 pub proof fn nothing_else_postpones(pot: Pot, at: Size, rain: Rain, today: Day) {
   require at < pot.items.size
   require pot.pauses.is_empty() and pot.items[at].job.pauses.is_empty()
-  require rain.days.is_empty() or pot.is_covered or not pot.items[at].job.is_watering()
+  require pot.is_covered
+    or not pot.items[at].job.is_watering()
+    or every day: Day { not counts_for(pot, pot.items[at].job, rain, day) }
 
   claim if roll(pot, rain, today) returns outcomes and outcomes[at] is :open(status) {
     status is not :postponed(_, _, _)
+  }
+}
+
+// A job's own need comes first, and a pot's is only for watering.
+spec fn counts_for(pot: Pot, job: Job, rain: Rain, day: Day) -> Bool {
+  if job.need is some(own) { return weather.counts(rain, day, own) }
+  if job.is_watering() { weather.counts(rain, day, pot.need) } else { rain.days.has(day) }
+}
+
+// Rain postpones a job only from a day that counts for it.
+pub proof fn only_enough_rain_postpones(pot: Pot, at: Size, rain: Rain, today: Day) {
+  require at < pot.items.size
+
+  spec job = pot.items[at].job
+  claim if roll(pot, rain, today) returns outcomes
+      and outcomes[at] is :open(:postponed(planned, until, :rain)) {
+    any day: Day {
+      counts_for(pot, job, rain, day)
+        and schedule.after_rainfall(job.rule, planned, day) returns dry_again
+        and until == dry_again
+    }
+  }
+}
+
+// A job that follows rain gets its date only from a day that counts for it.
+pub proof fn only_enough_rain_dates(pot: Pot, at: Size, gap: Gap, rain: Rain, today: Day) {
+  require at < pot.items.size and is_lone_and_open(pot, at)
+  require pot.items[at].job.rule == :after_rain(gap)
+  require pot.items[at].job.status.planned_day() is none
+
+  claim if roll(pot, rain, today) returns outcomes
+      and outcomes[at] is :open(status)
+      and status.planned_day() is some(next) {
+    any day: Day {
+      counts_for(pot, pot.items[at].job, rain, day) and next == day + gap
+    }
+  }
+}
+
+// However long it drizzles, a plant doesn't go thirsty for that.
+pub proof fn drizzle_never_postpones(pot: Pot, at: Size, rain: Rain, today: Day) {
+  require at < pot.items.size
+  require every day: Day {
+    2 * weather.fell(rain, day) < (pot.items[at].job.need else pot.need).units
+  }
+
+  claim if roll(pot, rain, today) returns outcomes {
+    outcomes[at] is not :open(:postponed(_, _, :rain))
+  }
+
+  only_enough_rain_postpones(pot, at, rain, today)
+}
+
+// Nor is she asked to water a pot in the open on the day that it has had enough.
+pub proof fn enough_rain_waters(pot: Pot, at: Size, day: Day, rain: Rain, today: Day) {
+  require at < pot.items.size and pot.items[at].job.is_watering() and not pot.is_covered
+  require rain.days.is_sorted() and counts_for(pot, pot.items[at].job, rain, day)
+
+  claim if roll(pot, rain, today) returns outcomes and outcomes[at] is :open(status) {
+    status.due_day() is not some(due) or due > day
   }
 }
 
