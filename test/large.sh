@@ -31,6 +31,13 @@ cp notes.md once.md
 "$PROGRAM" notes.md --today 2027-01-07 > out
 cmp notes.md once.md
 
+# Each pot has its own need, and today's rain is enough for the first 200.
+awk '/^# Pot/ { print $0 " (needs " $3 / 10 " mm)"; next } { print }' once.md > notes.md
+printf '# Rain\n- 2027-01-09 2 cm\n' >> notes.md
+"$PROGRAM" notes.md --today 2027-01-09 > out
+test "$(grep -c 'Water: postponed' out)" -eq 200
+test "$(grep -c 'Water (had 20 of' out)" -eq 300
+
 # One pot lists 20,000 plants, all ticked. Only the first tick can roll, and no job is lost.
 awk 'BEGIN {
   print "# Trough"
