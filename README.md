@@ -65,20 +65,25 @@ and then any of these. With no schedule it's a one-off.
 | `1 day after rain` | counts from logged rain |
 | `pause Jun-Sep`, `pause 15 Nov to 10 Feb` | rests every year, including both ends |
 | `is watering`, `not watering` | after a comma, says whether rain can do this job |
+| `needs 10 mm`, `needs 10 mm of rain` | after a comma, says how much rain is enough, for watering or a job that follows rain |
 | `due 2027-01-09` | its date, which you may change, or delete to have it worked out again |
 | `done 2027-01-05`, `done yesterday` | when you did a ticked job, if it wasn't on the day of the run |
 | `-- any words`, or indented lines below | remarks, which go to the history with it |
 
 - **Rain** is a list of dates under a `Rain` heading. It counts as a watering, so `every 3 days`
   starts again from it. Watering on fixed weekdays skips the day of rain and the next.
+- **An amount** follows the date, as `12 mm`, `1.2cm` or just `12`, with up to three decimals. A
+  day's lines add up. A line with two amounts, or one like `dry morning, 20 mm at night`, is reported
+  and counts for no job.
 - **Watering** is a guess without a marker. The guess is a name that begins with `Water` or ends
   with `watering`, and names no other work, so rain doesn't postpone `Water and feed`. Where it's
   wrong, write `Deep water, is watering` or `Water well and tie up, not watering`. The marker stays
   on the line, and isn't part of the name. A covered pot ignores rain, whatever the marker says.
-- **A pot's heading** can say `covered`, `uncovered` or a pause, as in `## Lily (covered, pause
-  Nov-Jan)`. That goes for the headings inside it too.
-- **The words for cover** are `covered`, `indoors`, `indoor` and `under cover`, and no others. They
-  all mean the same, so `not indoors` means that rain reaches the pot, as `not covered` does.
+- **A pot's heading** can say `covered`, `uncovered`, a need or a pause, as in
+  `## Lily (covered, pause Nov-Jan)`. That goes for the headings inside it too.
+- **The words for cover** are `covered`, `indoors`, `indoor` and `under cover`, and no others.
+  `not covered` and `not under cover` mean that rain reaches the pot. `not indoors` says nothing
+  either way, so `Fern (covered, not indoors)` is covered.
 - **A history or the rain log** may be divided by deeper headings that name only a month or a year,
   such as `#### 2026` or `#### January 2027`. New entries go at the end of the whole history.
 - **Plants that are listed in one pot** share its jobs and its history. If two have the same job
@@ -88,7 +93,38 @@ and then any of these. With no schedule it's a one-off.
 
 NOTES.md has the finer rules.
 
+## Saying how much rain is enough
+
+A job with no need counts any rain, even a drizzle. To set a need for the whole terrace, put it in a
+heading of its own, with all the pots under it at a deeper level. It can't go in the `Rain` heading.
+
+```markdown
+# Rain
+- 2027-01-06 4.5 mm
+
+# Terrace (needs 5 mm)
+## Tulsi
+- [ ] Water every 2 days
+## Lemon (needs 10 mm)
+- [ ] Water every 3 days
+- [ ] Empty saucer, 1 day after rain, needs 25 mm
+## Seed tray
+- [ ] Water daily, needs 0 mm
+```
+
+A job's own need wins, and then the nearest heading's. A heading's need is only for watering, and
+`needs 0 mm` means no need.
+
+A day counts if its own amount is above 0 and, with the previous day's added, reaches the need. For
+that job, no other day is rain. If today's and yesterday's rain fall short for watering in an
+uncovered pot, the to-do list says so, as in `Water (had 4.5 of 10 mm)`, and you can top it up.
+
 ## Limits
+
+- **Unmeasured rain never meets a need.** A bare date, `heavy`, `5-10 mm` or `1 inch` adds nothing
+  towards one, and isn't reported. Write your best guess as one amount, such as `25 mm`.
+- **Only two days add up.** 4 mm on each of three days running doesn't meet a need of 10 mm. If the
+  soil is wet enough anyway, tick the watering or change its date.
 
 A job's line doesn't record which sowing it's for. That has three consequences.
 
@@ -96,9 +132,9 @@ A job's line doesn't record which sowing it's for. That has three consequences.
   halfway or more to the previous batch's. To harvest early, leave the date alone and just tick it.
   If it has already come back, change its date to the next batch's. If there's no next batch, put
   `waiting (last counted 2027-01-05)` in place of `due …`, with the day of the last sowing.
-- **Correcting a sowing or rain doesn't move a date that it has already given.** Change that date
-  yourself, or delete `due …` to have it worked out from the latest sowing or rain. A postponement
-  for rain is different, and is worked out afresh in each run.
+- **Correcting a sowing or rain doesn't move a date that it has already given,** and nor does
+  changing a need. Change that date yourself, or delete `due …` to have it worked out from the latest
+  sowing or rain. A postponement for rain is different, and is worked out afresh in each run.
 - **An earlier sowing gets a turn only if you tick it** while the job is planned for exactly the day
   that a later sowing gives it, and the job hasn't been done on or after the day that the earlier
   one would give it. It gets none if you type it into the history, if you've moved the job's date, or
@@ -116,6 +152,12 @@ a line that's reported and left as it is.
   other that isn't watering. A job that's written as `after rain` takes its date from rain, and then
   the same holds for it until it's ticked. Reading markers and covers is only tested, and so is the
   guess at which names are watering.
+- A job is postponed for rain only from a day that counts for it, by its own need or, for watering,
+  its pot's. So rain never postpones it while every day has less than half of that need. Watering in
+  the open is never due on or before a day that counts. Reading needs and amounts, finding the
+  nearest heading's need, adding up a day's lines and putting the days in order are only tested.
+- A job that follows rain gets a new date only from a day that counts for it, whether it was ticked,
+  waiting or new. That leaves out a job whose open copies are being merged.
 - No job is given a date in one of its pauses, or is due while one lasts. For a recurring job, that
   includes its pot's pauses. Which days a pause covers is only tested.
 - With no pause, and no rain that counts for it, a job isn't postponed. A postponement ends by the
@@ -126,7 +168,7 @@ a line that's reported and left as it is.
   Which day an early tick stands in for is only tested.
 - A ticked job that follows another job, or rain, either waits or is planned for the right number of
   days after one of those. Which sowings or days of rain a tick clears is only tested, and so is
-  the first date of a job that has never been ticked.
+  which of them dates a job that has never been ticked.
 - An open job keeps the day that it's planned for, with one exception. If a sowing gives it exactly
   that day, it takes the earliest day that a newly ticked sowing gives it, of those that are earlier
   and that it hasn't been done on or after. Telling which jobs it follows is only tested.
@@ -139,8 +181,9 @@ Reading and rewriting the text is only tested, and so is the to-do list:
 
 | Tests | What they check |
 |-|-|
-| src/diary.tests | Every date and the to-do list match a day-by-day model, through early, late and backdated ticks, dates changed by hand, rain and pauses. Bringing forward a job that follows a sowing has only examples. |
+| src/diary.tests | Every date and the to-do list match a day-by-day model, through early, late and backdated ticks, dates changed by hand, measured and unmeasured rain, needs and pauses. Bringing forward a job that follows a sowing has only examples. |
 | src/rain.tests | Rain postpones just the watering in the open, for tables of names, schedules, markers and covers. |
+| src/need.tests, src/rainfall.tests | Tables of needs and amounts are each understood, reported, or taken for a name or for unmeasured rain. |
 | src/typing.tests | Many ways of typing a heading, tick, schedule, date, pause, cover or day of rain are each understood or reported. Other wordings can still pass for a plain note or a name. |
 | src/layout.tests | In generated notes, each remark goes with its own job and pot, and the other lines keep their text and order. |
 | src/plants.tests | In generated lists of plants, no plant's job is merged with another's, whatever is ticked. |
