@@ -74,6 +74,7 @@ pub fn in_heading(title: Str) -> Amount? {
 
 // The parts of a heading that begin with `needs`.
 fn phrases_in(title: Str) -> List<Text> {
+  if not title.lower_ascii().contains("needs") { return [] }
   var parted = Text(title)
   for divider in ["[", "]", "|", "—", " - ", " – ", " -- "] {
     // It ends a part, unless it's inside a range.
