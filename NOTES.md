@@ -2,7 +2,8 @@
 
 ## Open questions about the spec
 - **Where does a need end and a name begin?** `Repot, needs 10 mm gravel` and `Buy stakes, needs 4`
-  are names, like `Repot, needs 2 bags`. `Mulch, needs 5 cm` is taken for a need, and so is reported.
+  are names, like `Repot, needs 2 bags`. `Mulch, needs 5 cm` is taken for a need, and is reported.
+  Headings go the same way, so `Lemon (needs 10 mm outdoors)` gives no need, and isn't reported.
 - **Is `needs 0 mm` the same as writing nothing?** It isn't reported on a job such as `Feed`. But it
   does tell two lines apart, since only the line without it takes a heading's need.
 - **Should `Needs 10 mm` on a line of its own be reported,** as a pause is? It's still just a note.
@@ -43,8 +44,8 @@
   A day that counts is one watering, however heavy.
 - A job's need is placed as a marker is. It wins over the nearest heading's, which is only for
   watering. A need above 0 on a job that neither is watering nor follows rain is reported and left.
-- A need may be in `cm` too. One that can't be read is reported, and so are two on a line, even equal
-  ones. Then a job is left, and a heading passes on the need of the one around it.
+- A need may be in `cm` too. One that can't be read is reported, and so are two on a line, even
+  equal ones. Then a job is left, and a heading passes on the need of the one around it.
 - Unreadable needs include `needs 1 inch`, `needs about 10 mm` and `needs 10 mm a week`. So is
   `needs 10`, in a heading or on a job that could have a need.
 - A rain line's amount is a number with `mm` or `cm`, or one in mm that's alone between the date and
@@ -87,9 +88,9 @@
   one that's waiting. A postponed job goes by its planned day, and a namesake's history counts.
 - A job that follows a name which the pot and its history don't have is reported.
 - Lines in one pot with the same name, schedule, pauses, marker and need are one job, whatever their
-  case. They're merged into the first, with their remarks in order. The latest tick decides its date,
-  or else the earliest date. With another schedule, pause, marker or need, it's another job, but they
-  share their history.
+  case. They're merged into the first, with their remarks in order. The latest tick decides its
+  date, or else the earliest date. With another schedule, pause, marker or need, it's another job,
+  but they share their history.
 - A copy is reported and left, not merged, if a line that could be a pot's title comes between the
   two: one with words, and no indent, bullet, leading date or final full stop.
 - So is a copy that isn't indented under the same list line as the first. A list line has a bullet,
