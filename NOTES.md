@@ -1,18 +1,18 @@
 # Notes
 
 ## Open questions about the spec
-- **Where does a need end and a name begin?** `Repot, needs 10 mm gravel` and `Buy stakes, needs 4`
-  are names, like `Repot, needs 2 bags`. `Mulch, needs 5 cm` is taken for a need, and is reported.
-  Headings go the same way, so `Lemon (needs 10 mm outdoors)` gives no need, and isn't reported.
-- **Is `needs 0 mm` the same as writing nothing?** It isn't reported on a job such as `Feed`. But it
-  does tell two lines apart, since only the line without it takes a heading's need.
-- **Should `Needs 10 mm` on a line of its own be reported,** as a pause is? It's still just a note.
+- **Should `--done` tick a job again on the day that it was done?** The ticket says each open job,
+  due or not, but a second run would then break rule 3. So it passes over such a job, as set out
+  below. To record a second round in one day, tick it by hand.
+- **Is a finished job, or a line that's reported and left, a "job in the notes" for `--done`?** It's
+  taken not to be. So repeating `--done` for a one-off exits with 2, and so does `--done Feed` if
+  the only such line is `Feed every 2 wekes`.
 
 ## Rules that must always hold
 1. Each of my active recurring jobs has exactly one open checkbox, however long I've been away.
 2. Rain never postpones a covered pot, a job that's marked `not watering`, or any job except
    watering, whatever its need.
-3. Running it twice on the same day changes nothing more.
+3. Running it twice on the same day changes nothing more, with `--done` or without.
 4. Nothing that I wrote is lost. A finished job goes to its own pot's history once, with my remarks,
    and my other notes stay as they are, even if the power fails during a run.
 5. A job comes back when its schedule says: on its weekday, or so many days after I did it, after
@@ -20,6 +20,8 @@
 6. I'm never asked to do a job during its seasonal pause.
 7. No plant's job is deleted as a copy of another plant's.
 8. Rain dates or postpones a job with a need only from a day that counts for it.
+9. `--done` never ticks a job with another name.
+10. A dry run saves nothing, with `--done` or without.
 
 ## Other rules
 - An overdue job keeps its date and is listed as late. Missed occurrences don't pile up.
@@ -48,6 +50,12 @@
   equal ones. Then a job is left, and a heading passes on the need of the one around it.
 - Unreadable needs include `needs 1 inch`, `needs about 10 mm` and `needs 10 mm a week`. So is
   `needs 10`, in a heading or on a job that could have a need.
+- `Repot, needs 10 mm gravel` and `Buy stakes, needs 4` are names, like `Repot, needs 2 bags`.
+  `Mulch, needs 5 cm` is taken for a need, and is reported.
+- `needs 0 mm` isn't reported on a job such as `Feed`. It does tell two lines apart, since only the
+  line without it takes a heading's need.
+- A line that says only a need is reported wherever a pause on its own line is, and doesn't count.
+  That includes `Needs 0 mm` and unreadable needs, but not `Needs 10 mm, says the label`.
 - A rain line's amount is a number with `mm` or `cm`, or one in mm that's alone between the date and
   the end or a comma. Amounts and needs have up to three decimals, and a day's lines add up exactly.
 - Other rain is unmeasured, and isn't reported. That includes `5 to 10 mm`, `<1 mm`, `1/2 cm`,
@@ -114,4 +122,12 @@
 - A block between ``` or ~~~ fences has no pots or jobs. Indented under a job, it's a remark.
   Its fences have the same indent, and an indented block can't hold a line that begins with `##`.
   A job with an unclosed fence under it is reported, and left.
+- `--done` compares names as merging does, so emphasis, spacing and punctuation make no difference.
+  A job that she has ticked by hand counts as having the name, and a stopped one doesn't.
+- `--done` passes over a recurring job if its pot's history has that name for today, and its planned
+  day is one that a tick today could give. That's exactly its interval from today, or for any other
+  schedule, any later day. A namesake's history counts. A one-off is ticked all the same.
+- For `--done`, a job waits or doesn't as the first roll leaves it, and only a pause that covers
+  today counts. Its tick is like `done today`, so a date in a remark or a name doesn't hold it up.
+- If a tick by `--done` would let two plants' jobs merge, the line is reported and stays open.
 - If a date would fall after the year 9999, nothing is saved.
