@@ -113,7 +113,7 @@ heading of its own, with all the pots under it at a deeper level. It can't go in
 ```
 
 A job's own need wins, and then the nearest heading's. A heading's need is only for watering, and
-`needs 0 mm` means no need.
+`needs 0 mm` means no need. A need on a line of its own is reported, and doesn't count.
 
 A day counts if its own amount is above 0 and, with the previous day's added, reaches the need. For
 that job, no other day is rain. If today's and yesterday's rain fall short for watering in an
@@ -125,6 +125,9 @@ uncovered pot, the to-do list says so, as in `Water (had 4.5 of 10 mm)`, and you
   towards one, and isn't reported. Write your best guess as one amount, such as `25 mm`.
 - **Only two days add up.** 4 mm on each of three days running doesn't meet a need of 10 mm. If the
   soil is wet enough anyway, tick the watering or change its date.
+- **A word straight after a need can turn it into a name.** `Lemon (needs 10 mm outdoors)` reads
+  like `Repot, needs 10 mm gravel`, so it gives no need, and isn't reported. Put a comma after the
+  need, as in `Lemon (needs 10 mm, outdoors)`.
 
 A job's line doesn't record which sowing it's for. That has three consequences.
 

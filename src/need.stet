@@ -57,6 +57,15 @@ pub fn begins_length(text: Str) -> Bool {
   amount.pieces(text) is [:number(_), :word("mm" | "cm"), ..]
 }
 
+// Whether a note that begins with `needs` is one need, even an unreadable one, and nothing else.
+pub fn is_alone(note: Str) -> Bool {
+  phrase = note.trim_chars(around_phrase)
+  has_parts = amount.pieces(phrase).any(piece => piece is :sign(',' | ';' | '(' | ')'))
+  not has_parts and (is_meant(phrase) or lacks_unit(phrase))
+}
+
+const around_phrase = ascii_set(" \t\r\n,;().")
+
 // Like a cover or a pause, a heading's need may be anywhere in it.
 pub fn in_heading(title: Str) -> Amount? {
   var found: Amount? = none

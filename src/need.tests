@@ -220,6 +220,51 @@ expect need_under("## Lemon (needs 10 mm)\n### Graft") == (10, false)
 expect need_under("## Lemon (needs 10 mm)\n### History\n## Mint") == (7, false)
 expect need_under(each("## Trays (needs 0 mm)\n### Methi", "# Porch")) == (0, false)
 
+test "a need on a line of its own is reported, and doesn't count" {
+  rolled = run("""
+    ## Rain
+    - 2027-01-06 2 mm
+    ## Lemon
+    Needs 10 mm
+    Needs a bigger pot.
+    - [ ] Water every 3 days
+    """)
+  expect reported_lines(rolled) == [4]
+  expect rolled.report == [
+    "Lemon: Water: postponed to Sat 2027-01-09 for rain",
+    "",
+    "Nothing to do on Thu 2027-01-07.",
+  ]
+}
+
+test "a line is reported if it says only a need, however it's typed" {
+  (before, after) = each(("", ""), ("- ", "."), ("  ", "\r"), ("(", ")"), ("1. _", "_"))
+  for need in needs_of_ten + unreadable_needs + ["Needs: 10 mm", "Needs 0 mm"] {
+    expect (need, need_under("## Lemon\n{before}{need}{after}")) == (need, (7, true))
+  }
+
+  for note in other_needs + ["It needs 10 mm", "Needs 10 mm, says the label", "Needs"] {
+    expect (note, need_under("## Lemon\n{before}{note}{after}")) == (note, (7, false))
+  }
+}
+
+test "a need on a line of its own is reported just where a pause is" {
+  (text, lines) = each(
+    ("# A\n<>", [2]),
+    ("# A (covered)\n- [ ] Sow\n<>", [3]),
+    ("# A\n- Tomato\n  - <>", [3]),
+    ("<>\n# A", []),
+    ("# Rain\n<>", []),
+    ("# A\n## History\n<>", []),
+    ("# A\n- [ ] Water daily\n  <>", []),
+    ("# A\n```\n<>\n```", []),
+  )
+  expect reported_lines(run(text.replace("<>", each("Pause Jun", "Needs 10 mm")))) == lines
+}
+
+expect need_under("## Lemon (needs 10 mm outdoors)") == (7, false)
+expect need_under("## Lemon (needs 10 mm, outdoors)") == (10, false)
+
 test "a need doesn't change a cover" {
   rolled = run("# Rain\n- 2027-01-07 5 mm\n# A (covered: no, needs 5 mm)\n- [ ] Water daily")
   expect rolled.text.ends_with("1 day for rain)")

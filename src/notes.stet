@@ -278,6 +278,9 @@ fn Reader.read_pot_note(edit self, at: Size, line: Str, pot: Size) {
     ["pause" | "paused", ..] if season.names_pause(note) => {
       @complain(at, "a pause only counts on a job's line, or in the pot's heading")
     }
+    ["needs", ..] if need.is_alone(note) => {
+      @complain(at, "a need only counts on a job's line, or in the pot's heading")
+    }
     _ if not @notes.pots[pot].is_covered and has_cover_phrase(note) => {
       @complain(at, "a cover only counts in the pot's heading, or as 'Covered' on a line by itself")
     }
