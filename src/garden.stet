@@ -19,36 +19,50 @@ pub fn roll_forward(text: Str, today: Day) -> Rolled {
   mark = if text.starts_with(byte_order_mark) { byte_order_mark } else { "" }
   newline = if text.cut('\n').0.ends_with("\r") { "\r\n" } else { "\n" }
   missing_newline = if text.ends_with("\n") { "" } else { newline }
-  var found = plants.read_apart(text.trim_prefix(mark) + missing_newline, today)
-  old_problems = found.problems
+  found = plants.read_apart(text.trim_prefix(mark) + missing_newline, today)
+  old_problems = copy found.problems
 
-  var summary = Report(today)
-  var new_text = roll_pots(found, newline, today, edit summary)
-  while not found.problems.is_empty() and new_text != found.lines.join("") {
-    found = plants.read_apart(new_text, today)
-    if not found.has_copies_apart() { break }
-
-    // With the other lines moved, a checkbox that was left may be safe to roll. That mustn't be
-    // left for a second run to find.
-    summary.clear_to_do()
-    new_text = roll_pots(found, newline, today, edit summary)
-  }
+  var run = Run { today, newline, found, summary: Report(today) }
+  run.roll()
 
   Rolled {
-    text: mark + new_text.trim_suffix(missing_newline),
-    report: summary.lines(),
-    problems: found.problems,
+    text: mark + run.text.trim_suffix(missing_newline),
+    report: run.summary.lines(),
+    problems: run.found.problems,
     old_problems,
   }
 }
 
-fn roll_pots(found: Notes, newline: Str, today: Day, edit summary: Report) -> Text {
-  var draft = Draft(found.lines, newline)
-  for pot in found.pots {
-    outcomes = roll.roll(pot, found.rain, today)
-    draft.apply(pot, outcomes, today)
-    summary.add(pot, outcomes, found.rain)
+type Run {
+  today: Day,
+  newline: Text,
+  found: Notes,     // the notes as they were last read
+  text: Text = "",  // what the last roll made of them
+  summary: Report,
+}
+
+fn Run.has_changed(self) -> Bool { @text != @found.lines.join("") }
+
+fn Run.roll(edit self) {
+  @roll_pots()
+  while not @found.problems.is_empty() and @has_changed() {
+    @found = plants.read_apart(@text, @today)
+    if not @found.has_copies_apart() { break }
+
+    // With the other lines moved, a checkbox that was left may be safe to roll. That mustn't be
+    // left for a second run to find.
+    @roll_pots()
+  }
+}
+
+fn Run.roll_pots(edit self) {
+  @summary.clear_to_do()
+  var draft = Draft(@found.lines, @newline)
+  for pot in @found.pots {
+    outcomes = roll.roll(pot, @found.rain, @today)
+    draft.apply(pot, outcomes, @today)
+    @summary.add(pot, outcomes, @found.rain)
   }
 
-  draft.text()
+  @text = draft.text()
 }
