@@ -5,6 +5,8 @@ import ./plants
 import ./report { Report }
 import ./rewrite { Draft }
 import ./roll
+import ./round
+import ./words
 
 pub data Rolled {
   text: Text,
@@ -13,17 +15,22 @@ pub data Rolled {
   old_problems: List<Problem>,  // by their lines in the old text, for when the new isn't saved
 }
 
+pub data UnknownJob { name: Text }
+
 const byte_order_mark = "\u{feff}"
 
-pub fn roll_forward(text: Str, today: Day) -> Rolled {
+// `done` names a job that she has done in every pot.
+pub fn roll_forward(text: Str, today: Day, done: Str? = none) -> Rolled {
   mark = if text.starts_with(byte_order_mark) { byte_order_mark } else { "" }
   newline = if text.cut('\n').0.ends_with("\r") { "\r\n" } else { "\n" }
   missing_newline = if text.ends_with("\n") { "" } else { newline }
   found = plants.read_apart(text.trim_prefix(mark) + missing_newline, today)
   old_problems = copy found.problems
+  if done is some(name) and not round.has_job(found, words.key(name)) { fail UnknownJob { name } }
 
   var run = Run { today, newline, found, summary: Report(today) }
   run.roll()
+  if done is some(name) { run.tick(words.key(name)) }
 
   Rolled {
     text: mark + run.text.trim_suffix(missing_newline),
@@ -53,6 +60,12 @@ fn Run.roll(edit self) {
     // left for a second run to find.
     @roll_pots()
   }
+}
+
+fn Run.tick(edit self, name: [Text]) {
+  @found = plants.read_apart(@text, @today)
+  for edit pot in @found.pots { round.tick(edit pot, name, @today) }
+  @roll()
 }
 
 fn Run.roll_pots(edit self) {

@@ -8,7 +8,7 @@ import system
 import time
 import zone
 import ./calendar { Day, PastCalendar }
-import ./garden { Rolled }
+import ./garden { Rolled, UnknownJob }
 
 // Rolls the ticked jobs in your garden notes forward, and lists what there is to do.
 data Options {
@@ -61,6 +61,7 @@ fn main() -> u8 {
       io.Error(error) => io.report(2, "garden: {error}")
       zone.UnknownZone(error) => io.report(2, "garden: {error}")
       PastCalendar(_) => io.report(2, "garden: a job would fall due after the year 9999")
+      UnknownJob(job) => io.report(2, "garden: no job in the notes is named {job.name}")
     }
   }
 

@@ -1,0 +1,150 @@
+// Tries `--done` on whole files.
+import ./garden { Rolled, UnknownJob }
+import ./helpers { day }
+
+const thursday = day("2027-01-07")
+
+// Ticks the name, and checks that a plain run then finds nothing more to change.
+fn run(text: Str, name: Str) -> Rolled {
+  once = garden.roll_forward(text, thursday, name)
+  plain = garden.roll_forward(once.text, thursday)
+  expect plain.text == once.text
+  expect plain.report == once.report.last_items(plain.report.size)
+  once
+}
+
+test "the whole name is ticked in every pot, whatever its case and whether it's due or not" {
+  rolled = run(
+    """
+      ## Lemon
+      - [ ] Spray neem, every 14 days, due 2027-01-05 -- scale on two leaves
+      - [ ] Water, every 3 days, due 2027-01-07
+      ## Tulsi (covered)
+      - [ ] spray Neem, every 7 days, due 2027-01-11
+      ## Chilli
+      - [ ] Spray neem oil, every 7 days, due 2027-01-07
+      - [ ] Spray neem
+      """,
+    "Spray neem",
+  )
+  expect rolled.problems.is_empty()
+  expect rolled.report == [
+    "Lemon: Spray neem: done Thu 2027-01-07",
+    "Lemon: Spray neem: due Thu 2027-01-21",
+    "Tulsi (covered): spray Neem: done Thu 2027-01-07",
+    "Tulsi (covered): spray Neem: due Thu 2027-01-14",
+    "Chilli: Spray neem: done Thu 2027-01-07",
+    "",
+    "To do on Thu 2027-01-07:",
+    "  Lemon: Water",
+    "  Chilli: Spray neem oil",
+  ]
+
+  expect rolled.text.contains("### History\n- 2027-01-07 Spray neem -- scale on two leaves\n")
+  expect garden.roll_forward(rolled.text, day("2027-01-14")).report == [
+    "To do on Thu 2027-01-14:",
+    "  Lemon: Water (7 days late)",
+    "  Tulsi (covered): spray Neem",
+    "  Chilli: Spray neem oil (7 days late)",
+  ]
+}
+
+test "both rolls' changes come before one to-do list, and rain doesn't hold a tick up" {
+  rolled = run(
+    """
+      ## Rain
+      - 2027-01-06 12 mm
+      ## Tulsi
+      - [ ] Water every 3 days
+      ## Fern (covered)
+      - [x] Water every 2 days, done 2027-01-04 -- drooping
+      - [ ] Feed, every 30 days, due 2027-01-06
+      ## Lemon
+      - [ ] Water, every Mon and Thu, needs 20 mm, due 2027-01-07
+      """,
+    "water",
+  )
+  expect rolled.problems.is_empty()
+  expect rolled.report == [
+    "Tulsi: Water: postponed to Sat 2027-01-09 for rain",
+    "Fern (covered): Water: done Mon 2027-01-04",
+    "Fern (covered): Water: due Wed 2027-01-06",
+    "Tulsi: Water: done Thu 2027-01-07",
+    "Tulsi: Water: due Sun 2027-01-10",
+    "Fern (covered): Water: done Thu 2027-01-07",
+    "Fern (covered): Water: due Sat 2027-01-09",
+    "Lemon: Water: done Thu 2027-01-07",
+    "Lemon: Water: due Mon 2027-01-11",
+    "",
+    "To do on Thu 2027-01-07:",
+    "  Fern (covered): Feed (1 day late)",
+  ]
+}
+
+test "a job that's reported, paused or waiting is passed over" {
+  rolled = run(
+    """
+      ## Rose
+      - [ ] Feed every few days
+      ## Lily (pause Nov-Jan)
+      - [ ] Feed every 14 days
+      ## Methi
+      - [ ] Sow methi
+      - [ ] Feed, 10 days after sowing, waiting
+      ## Lemon
+      - [ ] Feed, every 30 days, pause Jun-Sep, due 2027-01-20
+      """,
+    "Feed",
+  )
+  expect rolled.problems.map(it => it.line + 1) == [2]
+  expect rolled.report == [
+    "Lily (pause Nov-Jan): Feed: postponed to Mon 2027-02-01 for pause",
+    "Lemon: Feed: done Thu 2027-01-07",
+    "Lemon: Feed: due Sat 2027-02-06",
+    "",
+    "Nothing to do on Thu 2027-01-07.",
+  ]
+}
+
+test "only a pause that covers today, or a wait that outlasts the first roll, holds a tick up" {
+  (text, ticks) = each(
+    ("# A (pause Jan)\n- [ ] Feed", 1),
+    ("# A\n- [ ] Feed, pause Jan", 0),
+    ("# A\n- [ ] Feed weekly, pause 7 Jan, due 2027-01-09", 0),
+    ("# A\n- [ ] Feed weekly, pause 8 Jan-Feb, due 2027-01-09", 1),
+    ("# A\n- [ ] Feed every Mon, pause Dec-6 Jan, due 2027-01-04", 1),
+    ("# A\n- [x] Sow\n- [ ] Feed 9 days after sowing, waiting", 1),
+    ("# A\n- [ ] Feed 1 day after rain", 0),
+  )
+  expect run(text, "Feed").text.count("- 2027-01-07 Feed") == ticks
+}
+
+test "a tick dates the jobs that follow it" {
+  text =
+    "## Trough\n- [ ] Sow methi, due 2027-01-07\n- [ ] Harvest, 25 days after sowing, waiting\n"
+  expect run(text, "Sow methi").report == [
+    "Trough: Sow methi: done Thu 2027-01-07",
+    "Trough: Harvest: due Mon 2027-02-01",
+    "",
+    "Nothing to do on Thu 2027-01-07.",
+  ]
+}
+
+test "a tick is for today, whatever date its remarks have" {
+  expect run("# A\r\n- [ ] **Feed** -- half, done yesterday\r\n  the rest today", " FEED ").text
+    == "# A\r\n\r\n## History\r\n- 2027-01-07 **Feed** -- half, done yesterday\r\n  the rest today"
+}
+
+test "the name has to be a job's, though she may have ticked that by hand" {
+  text = """
+    # Trough
+    - [x] Sow methi
+    - [-] Stake
+    - [ ] Feed every 2 wekes
+    ## History
+    - 2027-01-02 Repot
+    """
+  name = each("Sow", "methi", "Sow methi seeds", "Stake", "Feed", "Repot", "Trough", "", "*")
+  expect garden.roll_forward(text, thursday, name) fails UnknownJob { .. }
+  expect run(text, "Sow methi") == garden.roll_forward(text, thursday)
+}
