@@ -2,7 +2,9 @@
 import ./calendar { Day }
 import ./job { Job }
 import ./notes { Notes, Pot }
+import ./schedule { Rule }
 import ./season { is_paused }
+import ./status { Status }
 
 pub fn has_job(found: Notes, name: [Text]) -> Bool {
   found.pots.any(pot => pot.items.any(item => item.job.key == name))
@@ -10,12 +12,27 @@ pub fn has_job(found: Notes, name: [Text]) -> Bool {
 
 // Ticks the jobs with this name for today, in a pot that has been rolled.
 pub fn tick(edit pot: Pot, name: [Text], today: Day) {
+  was_done_today = pot.history.any(entry => entry.day == today and entry.key == name)
   for at in 0..pot.items.size {
     job = pot.items[at].job
-    if job.key == name and can_be_done(job, pot, today) { pot.items[at].is_ticked = true }
+    if job.key != name or not can_be_done(job, pot, today) { continue }
+
+    // Otherwise a second run on the same day would tick it again.
+    if was_done_today and has_come_back(job.rule, job.status, today) { continue }
+    pot.items[at].is_ticked = true
   }
 }
 
 fn can_be_done(job: Job, pot: Pot, today: Day) -> Bool {
   job.status is not :waiting(_) and not is_paused(pot.pauses_for(job), today)
+}
+
+// Whether a tick today could have given this date. The history can't say, as namesakes share it.
+fn has_come_back(rule: Rule, status: Status, today: Day) -> Bool {
+  planned = status.planned_day() else return false
+  match rule {
+    :once => false
+    :interval(interval) => planned == today + interval
+    :weekly(_) | :after_job(_, _) | :after_rain(_) => planned > today
+  }
 }

@@ -4,12 +4,14 @@ import ./helpers { day }
 
 const thursday = day("2027-01-07")
 
-// Ticks the name, and checks that a plain run then finds nothing more to change.
+// Ticks the name, and checks that a second run changes nothing, with the name or without.
 fn run(text: Str, name: Str) -> Rolled {
   once = garden.roll_forward(text, thursday, name)
   plain = garden.roll_forward(once.text, thursday)
   expect plain.text == once.text
   expect plain.report == once.report.last_items(plain.report.size)
+  again = garden.roll_forward(once.text, thursday, name) catch UnknownJob(_) { return once }
+  expect again.text == once.text and again.report == plain.report
   once
 }
 
@@ -147,4 +149,37 @@ test "the name has to be a job's, though she may have ticked that by hand" {
   name = each("Sow", "methi", "Sow methi seeds", "Stake", "Feed", "Repot", "Trough", "", "*")
   expect garden.roll_forward(text, thursday, name) fails UnknownJob { .. }
   expect run(text, "Sow methi") == garden.roll_forward(text, thursday)
+}
+
+test "a job that's done today goes to the history once, however it was ticked" {
+  schedule = each("every 3 days", "every Mon and Fri", "9 days after sowing", "2 days after rain")
+  text = """
+    # Rain
+    - 2027-01-04
+    - 2027-01-07
+    # A
+    - [ ] Feed {schedule}, due 2027-01-06
+    ## History
+    - 2026-12-28 Sow
+    - 2027-01-05 Sow
+    """
+  by_hand = text.replace("[ ]", "[x]")
+  expect run(each(text, by_hand), "Feed") == garden.roll_forward(by_hand, thursday)
+}
+
+test "today's history doesn't hold up a one-off, or a job that can't have just come back" {
+  job = each(
+    "Feed, due 2027-01-09",
+    "Feed every 3 days, due 2027-01-09",
+    "Feed every Thu, due 2027-01-07",
+    "Feed 1 day after rain, due 2027-01-05",
+  )
+  expect run("# A\n- [x] Feed weekly\n- [ ] {job}", "Feed").text.count("- 2027-01-07 Feed") == 2
+}
+
+test "a job is ticked again on the next day, and another pot's tick doesn't count" {
+  text = "# A\n- [x] Feed every Mon\n# B\n- [ ] Feed every Mon\n"
+  once = run(text, "Feed").text
+  expect once.count("- 2027-01-07 Feed") == 2
+  expect garden.roll_forward(once, thursday + 1, "Feed").text.count("- 2027-01-08 Feed") == 2
 }
