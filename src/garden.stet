@@ -28,23 +28,26 @@ pub fn roll_forward(text: Str, today: Day, done: Str? = none) -> Rolled {
   old_problems = copy found.problems
   if done is some(name) and not round.has_job(found, words.key(name)) { fail UnknownJob { name } }
 
-  var run = Run { today, newline, found, summary: Report(today) }
+  origins = List.filled_by(found.lines.size, at => Size(at))
+  var run = Run { today, newline, found, origins, summary: Report(today) }
   run.roll()
-  if done is some(name) { run.tick(words.key(name)) }
+  refusals: List<Problem> = if done is some(name) { run.tick(words.key(name)) } else { [] }
+  old_refusals = refusals.map(it => Problem { ..it, line: run.origins[it.line] })
 
   Rolled {
     text: mark + run.text.trim_suffix(missing_newline),
     report: run.summary.lines(),
-    problems: run.found.problems,
-    old_problems,
+    problems: (run.found.problems + refusals).sorted_by(it => it.line),
+    old_problems: (old_problems + old_refusals).sorted_by(it => it.line),
   }
 }
 
 type Run {
   today: Day,
   newline: Text,
-  found: Notes,     // the notes as they were last read
-  text: Text = "",  // what the last roll made of them
+  found: Notes,         // the notes as they were last read
+  text: Text = "",      // what the last roll made of them
+  origins: List<Size>,  // where each line of that was in the old text
   summary: Report,
 }
 
@@ -62,10 +65,17 @@ fn Run.roll(edit self) {
   }
 }
 
-fn Run.tick(edit self, name: [Text]) {
-  @found = plants.read_apart(@text, @today)
-  for edit pot in @found.pots { round.tick(edit pot, name, @today) }
-  @roll()
+// Reports the checkboxes that it wasn't safe to tick, by their lines in the new text.
+fn Run.tick(edit self, name: [Text]) -> List<Problem> {
+  loop {
+    before = copy @text
+    @found = plants.read_apart(before, @today)
+    refusals = plants.tick_apart(edit @found, name, @today)
+    @roll()
+
+    // As in a roll, one tick may make another safe.
+    if not @found.has_copies_apart() or @text == before { return refusals }
+  }
 }
 
 fn Run.roll_pots(edit self) {
@@ -78,4 +88,5 @@ fn Run.roll_pots(edit self) {
   }
 
   @text = draft.text()
+  @origins = draft.origins().map(at => @origins[at])
 }

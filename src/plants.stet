@@ -4,8 +4,10 @@ import ./calendar { Day }
 import ./notes { Notes, Place, Pot, Problem }
 import ./rewrite { Draft }
 import ./roll
+import ./round
 
 const would_merge = "rolling this would let two plants' jobs merge. Give each plant a heading"
+const not_ticked = "this wasn't ticked, as two plants' jobs would merge. Give each plant a heading"
 
 // Reads the notes, and reports and leaves each checkbox that a trial shows would do that.
 pub fn read_apart(text: Str, today: Day) -> Notes {
@@ -28,6 +30,31 @@ pub fn read_apart(text: Str, today: Day) -> Notes {
 
   found.problems.sort_by(problem => problem.line)
   found
+}
+
+// Ticks the named job in notes that have been rolled. A checkbox stays open if a trial shows that
+// its tick would let two plants' jobs merge, and the result reports those.
+pub fn tick_apart(edit found: Notes, name: [Text], today: Day) -> List<Problem> {
+  for edit pot in found.pots { round.tick(edit pot, name, today) }
+  if not found.has_copies_apart() { return [] }
+
+  var trial = Draft(found.lines, "\n"), refusals = List<Problem>()
+  for edit pot in found.pots {
+    while not pot.copies_apart.is_empty() {
+      trial.apply(pot, roll.roll(pot, found.rain, today), today)
+      lines = joining_checkboxes(pot, trial.parents(pot))
+      if lines.is_empty() { break }
+
+      trial.undo(pot)
+      for edit item in pot.items {
+        if lines.has(item.line) { item.is_ticked = false }
+      }
+
+      for line in lines { refusals.push(Problem { line, reason: not_ticked }) }
+    }
+  }
+
+  refusals
 }
 
 // The lines of the checkboxes that have brought two plants' copies under one parent.

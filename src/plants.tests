@@ -1,5 +1,5 @@
 // A pot may list its plants, with each one's jobs indented under it. No plant may lose a job.
-import ./garden { Rolled }
+import ./garden { Rolled, UnknownJob }
 import ./helpers { day }
 
 fn run(text: Str) -> Rolled {
@@ -71,12 +71,26 @@ fn parent(rows: [Row], at: Int) -> Int? {
   none
 }
 
+// Ticks a name with `--done`, if a job has it, and checks that no second run changes anything.
+fn run_done(text: Str, name: Str) -> Text {
+  once = garden.roll_forward(text, day("2027-01-07"), name) catch UnknownJob(_) {
+    return run(text).text
+  }
+
+  expect run(once.text).text == once.text
+  for problem in once.old_problems { expect text.lines()[problem.line].contains("- [") }
+  twice = garden.roll_forward(once.text, day("2027-01-07"), name) catch UnknownJob(_) { once }
+  expect twice.text == once.text and twice.problems == once.problems
+  once.text
+}
+
 test "however the lists nest, just the copies under the first one's list line are merged" (
   rows: List<Row>,
 ) {
   lines = rows.map(row => "{"  ".repeat(row.depth)}{row.kind.text}\n")
   once = run("# Trough\n{lines.join("")}").text
   all_ticked = run(once.replace("[ ]", "[x]")).text
+  rounds = ["Chilli", "Feed", "Weed"].map(name => run_done("# Trough\n{lines.join("")}", name))
   for job in ["Feed", "Weed"] {
     copies = List.filled_by(rows.size, at => at).filter(at => rows[at].kind.job == job)
     kept = copies.count(at => at == copies[0] or parent(rows, at) != parent(rows, copies[0]))
@@ -86,7 +100,7 @@ test "however the lists nest, just the copies under the first one's list line ar
       rows.get(at + 1) is some(row) and row.depth > rows[at].depth
     }
 
-    for text in [once, all_ticked] {
+    for text in rounds + [once, all_ticked] {
       expect text.count("] {job}") >= kept
       expect text.count("] {job}") == kept or has_lines_below
     }

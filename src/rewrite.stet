@@ -15,6 +15,13 @@ pub fn Draft.new(lines: [Text], newline: Str) -> Draft { Draft { lines, slots: l
 
 pub fn Draft.text(self) -> Text { @slots.join("") }
 
+// For each line of the text, the line of the notes in whose place it goes.
+pub fn Draft.origins(self) -> List<Size> {
+  var origins = List<Size>()
+  for at, slot in @slots { origins.grow_by(slot.count("\n"), at) }
+  origins
+}
+
 pub fn Draft.apply(edit self, pot: Pot, outcomes: [Outcome], today: Day) {
   var extra_remarks = Map<Size, List<Text>>(), extra_lines = Map<Size, Text>()
   for at, item in pot.items {

@@ -12,6 +12,7 @@ fn run(text: Str, name: Str) -> Rolled {
   expect plain.report == once.report.last_items(plain.report.size)
   again = garden.roll_forward(once.text, thursday, name) catch UnknownJob(_) { return once }
   expect again.text == once.text and again.report == plain.report
+  expect again.problems == once.problems
   once
 }
 
@@ -182,4 +183,44 @@ test "a job is ticked again on the next day, and another pot's tick doesn't coun
   once = run(text, "Feed").text
   expect once.count("- 2027-01-07 Feed") == 2
   expect garden.roll_forward(once, thursday + 1, "Feed").text.count("- 2027-01-08 Feed") == 2
+}
+
+test "a tick that would let two plants' jobs merge is reported, and its checkbox stays open" {
+  text = """
+    # Tulsi
+    - [x] Sow
+    # Trough
+    - [ ] Stake, due 2027-01-07
+      - [ ] Feed, weekly, due 2027-01-09
+    - [ ] Stake, due 2027-01-06
+      - [ ] Feed, weekly, due 2027-01-10
+
+    """
+  rolled = run(text, "Stake")
+  expect rolled.text.cut_text("# Trough\n").1 == """
+      - [ ] Feed, weekly, due 2027-01-09
+    - [ ] Stake, due 2027-01-06
+      - [ ] Feed, weekly, due 2027-01-10
+
+    ## History
+    - 2027-01-07 Stake
+
+    """
+  expect rolled.report.last() == "  Trough: Stake (1 day late)"
+  expect rolled.problems.map(it => it.line + 1) == [7, 8]
+  expect rolled.old_problems.map(it => it.line + 1) == [6, 7]
+  expect rolled.problems[0].reason.starts_with("this wasn't ticked")
+}
+
+test "a plant's copy that's reported and left isn't ticked" {
+  rolled = run("# Trough\n- Tomato\n  - [ ] Feed weekly\n- Chilli\n  - [ ] Feed weekly\n", "Feed")
+  expect rolled.text
+    == "# Trough\n- Tomato\n  - [ ] Feed, weekly, due 2027-01-14\n- Chilli\n  - [ ] Feed weekly\n"
+      + "\n## History\n- 2027-01-07 Feed\n"
+}
+
+test "a tick can free a copy that was left, which is then merged in the same run" {
+  plants = "  - Tomato\n    - [x] Chilli\n      - [ ] Feed weekly\n    - [x] Feed weekly\n"
+  text = run("# Trough\n- [ ] Weed daily\n{plants}- [ ] Weed daily\n  A note.\n", "Weed").text
+  expect (text.count("] Weed"), text.count("- 2027-01-07 Weed"), text.count("] Feed")) == (1, 1, 2)
 }
