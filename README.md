@@ -3,9 +3,10 @@
 `garden` keeps the recurring jobs in your garden notes up to date. Tick what you've done and run it.
 It moves each finished job to its pot's history, writes in the next one, and lists what's due.
 
-    stet release -o out/garden    # builds it
-    out/garden notes.md           # rolls the notes forward, in place
-    out/garden notes.md -n        # says what would change, and saves nothing
+    stet release -o out/garden               # builds it
+    out/garden notes.md                      # rolls the notes forward, in place
+    out/garden notes.md -n                   # says what would change, and saves nothing
+    out/garden notes.md --done "Spray neem"  # also ticks that job in every pot
 
 It goes by your computer's date, unless you give one with `--today 2027-01-07`. It exits with 1 if it
 names lines that need your attention. A line that it can't read stays as it is, and the rest still
@@ -92,6 +93,21 @@ and then any of these. With no schedule it's a one-off.
 - **To stop a job,** delete its line or mark it `[-]`.
 
 NOTES.md has the finer rules.
+
+## Ticking a job in every pot
+
+After a round of the whole terrace, run `garden notes.md --done "Spray neem"`. It rolls the notes,
+ticks each open job of that name for today, and rolls again. Each one goes to its pot's history with
+its remarks, comes back on its schedule, and dates the jobs that follow it. You get the changes from
+both rolls, and then one to-do list. `--today` and `-n` work as usual.
+
+- **The whole name has to match,** whatever its case. `Spray neem` isn't `Spray neem oil`.
+- **It needn't be due.** One-offs are ticked too, and so are jobs that rain has postponed.
+- **It passes over** a job that's waiting, one that's in a pause today, and a line that's reported
+  and left. It also passes over a recurring job that has come back from a tick today, so running it
+  twice does no harm.
+- **If no job has that name,** it says so, saves nothing and exits with 2. A job that's stopped, in
+  the history, or reported and left doesn't count.
 
 ## Saying how much rain is enough
 

@@ -1,4 +1,4 @@
-// garden FILE [--today DATE] [--dry-run]
+// garden FILE [--today DATE] [--done NAME] [--dry-run]
 //
 // Exits with 1 if some lines need her attention but the rest were rolled, and with 2 if the notes
 // couldn't be rolled at all.
@@ -14,11 +14,12 @@ import ./garden { Rolled, UnknownJob }
 data Options {
   file: cli.File,
   today: time.Date?,  // act as if this were today's date
+  done: Text?,        // tick the job with this name in every pot, for today
   dry_run: Bool,      // say what would change, and leave the file alone
 }
 
 Options is cli.Cli {
-  file as "FILE", today as "--today DATE", dry_run as "-n --dry-run"
+  file as "FILE", today as "--today DATE", done as "--done NAME", dry_run as "-n --dry-run"
 }
 
 fn today_for(options: Options) -> Day {
@@ -27,12 +28,12 @@ fn today_for(options: Options) -> Day {
 }
 
 // The file is replaced in one step, and other runs wait their turn.
-fn roll_file(path: Path, today: Day) -> Rolled {
+fn roll_file(path: Path, today: Day, done: Str?) -> Rolled {
   var latest: Rolled? = none
   io.update(path, contents => {
     bytes = contents else fail io.error(path, :missing)
     text = bytes.utf8() else fail io.error(path, :not_utf8)
-    rolled = garden.roll_forward(text, today)
+    rolled = garden.roll_forward(text, today, done)
     latest = rolled
     copy rolled.text.bytes
   })
@@ -48,9 +49,9 @@ fn run(options: Options) -> Rolled {
   today = today_for(options)
   path = options.file.path()
   if options.dry_run {
-    garden.roll_forward(io.read_text(path), today)
+    garden.roll_forward(io.read_text(path), today, options.done)
   } else {
-    roll_file(path, today)
+    roll_file(path, today, options.done)
   }
 }
 

@@ -72,6 +72,68 @@ test "notes that can't be rolled are left alone" with scenarios {
   })
 }
 
+test "--done saves both rolls, and a second run only reports" with scenarios {
+  with_notes(() => {
+    write_file("notes", before.replace("[x]", "[ ]"))
+    expect run_command("{roll} --done water")
+      == CommandResult { stdout: "Tulsi: Water: due Thu 2027-01-07\n{changes}{to_do}" }
+    expect read_file("notes") == after
+    expect run_command("{roll} --done water") == CommandResult { stdout: to_do }
+    expect read_file("notes") == after
+  })
+}
+
+test "--done saves nothing in a dry run, or if no job has the name" with scenarios {
+  text =
+    "## Trough\n- [ ] Sow methi, due 2027-01-07\n- [ ] Harvest, 25 days after sowing, waiting\n"
+  with_notes(() => {
+    write_file("notes", text)
+    expect run_command("{roll} --done 'Sow methi' -n") == CommandResult {
+      stdout: """
+        Trough: Sow methi: done Thu 2027-01-07
+        Trough: Harvest: due Mon 2027-02-01
+
+        Nothing to do on Thu 2027-01-07.
+        This was a dry run, so nothing was saved.
+
+        """,
+    }
+
+    expect run_command("{roll} --done Sow")
+      == CommandResult { exit_code: 2, stderr: "garden: no job in the notes is named Sow\n" }
+    expect run_command(roll)
+      == CommandResult { stdout: "To do on Thu 2027-01-07:\n  Trough: Sow methi\n" }
+    expect read_file("notes") == text
+  })
+}
+
+test "an unknown name stops the first roll too, and is all that's reported" with scenarios {
+  text = "{before}- [ ] Feed every 2 wekes\n"
+  flag = each("", " -n")
+  with_notes(() => {
+    write_file("notes", text)
+    expect run_command("{roll} --done 'Spray neem'{flag}") == CommandResult {
+      exit_code: 2,
+      stderr: "garden: no job in the notes is named \"Spray neem\"\n",
+    }
+
+    expect read_file("notes") == text
+  })
+}
+
+test "--help shows --done" with scenarios {
+  with_notes(() => { expect run_command("--help").stdout.contains("--done NAME") })
+}
+
+test "two rounds at once act as if one ran after the other" with scenarios {
+  second = each(roll, "{roll} --done Water", "{roll} --done Repot")
+  with_notes(() => check_concurrent("{roll} --done Repot", second))
+}
+
+test "whatever fails, the notes have both rolls or neither" with scenarios {
+  with_notes(() => check_all_or_nothing("{roll} --done Repot"))
+}
+
 test "two runs at once act as if one ran after the other" with scenarios {
   second =
     each("notes --today 2027-01-07", "notes --today 2027-01-08", "notes -n --today 2027-01-07")
