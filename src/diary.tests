@@ -63,6 +63,8 @@ table Chore  | label: Str                     | timing: Timing    | wet_days: In
   water_palm | "Palm (covered): Water"        | :after_rain(4)    | 0             | :no_rest
 }
 
+fn name_of(chore: Chore) -> Str { chore.label.cut_text(": ").1 else panic("a label has a pot") }
+
 // The model measures rain in tenths of a millimetre.
 table need_of(chore: Chore) -> Int? {
   :water_tree or :water_palm => 100
@@ -102,10 +104,11 @@ fn Timing.allows(self, day: DayNumber) -> Bool {
 data Progress {
   planned: DayNumber? = none,
   due_since: DayNumber? = none,
-  last_rain: DayNumber? = none,               // that was enough for it
-  was_held: Bool = false,                     // by rain or a pause
-  written: DayNumber? = none,                 // the date that she can see on its line
-  turns: List<DayNumber> = [],                // when each sowing or rain calls for it
+  last_rain: DayNumber? = none,  // that was enough for it
+  was_held: Bool = false,        // by rain or a pause
+  written: DayNumber? = none,    // the date that she can see on its line
+  turns: List<DayNumber> = [],   // when each sowing or rain calls for it
+  last_done: DayNumber? = none,
   last_tick: (DayNumber, DayNumber)? = none,  // since the last run: when done, and when planned
 }
 
@@ -131,6 +134,7 @@ fn Progress.add_turn(edit self, day: DayNumber) {
 
 fn Progress.finish(edit self, timing: Timing, today: DayNumber) {
   planned = @planned else panic("she only does a chore that has a date")
+  @last_done = today
   @last_tick = (today, planned)
   match timing {
     :days(gap) => @plan(today + gap)
@@ -199,6 +203,23 @@ fn Model.finish(edit self, chore: Chore) {
       and done == @today
       and @today + gap <= planned
     if not is_cleared { @chores[other].add_turn(@today + gap) }
+  }
+}
+
+// She does every chore of this name, unless it waits, rests, or has just come back from today's.
+fn Model.do_round(edit self, name: Str) {
+  for chore in Chore.all.filter(it => name_of(it) == name) {
+    planned = @chores[chore].planned else continue
+    is_back = if chore.timing is :days(gap) { planned - @today == gap } else { planned > @today }
+    is_done = @chores[chore].last_done == @today and is_back
+    if not is_done and not chore.rest.covers(date_of(@today)) { @finish(chore) }
+  }
+}
+
+fn Model.write_dates(edit self) {
+  for chore in Chore.all {
+    @chores[chore].written = @forecast(chore)
+    @chores[chore].last_tick = none
   }
 }
 
@@ -280,7 +301,7 @@ fn Diary.move_date(edit self, chore: Chore, day: DayNumber) {
   @lines[at] = "{@lines[at].cut_text(", due").0}, due {date_of(day)}"
 }
 
-fn Diary.run_and_compare(edit self) {
+fn Diary.run_and_compare(edit self, round: Str? = none) {
   today = @model.today
   for chore, day in @done {
     at = @checkboxes()[Int(chore)]
@@ -292,7 +313,13 @@ fn Diary.run_and_compare(edit self) {
   }
 
   @done.clear()
-  rolled = garden.roll_forward(@lines.join("\n"), today)
+  @model.write_dates()
+  if round is some(name) {
+    @model.do_round(name)
+    @model.write_dates()
+  }
+
+  rolled = garden.roll_forward(@lines.join("\n"), today, round)
   @lines = lines_of(rolled.text)
   expect rolled.problems.is_empty()
   expect rolled.text.count("[ ]") == Chore.all.size
@@ -300,11 +327,9 @@ fn Diary.run_and_compare(edit self) {
 
   for index, at in @checkboxes() {
     chore = Chore.all[index]
-    due = @model.forecast(chore)
+    due = @model.chores[chore].written
     written = @lines[at].cut_text(", due ").1.map(rest => Text(rest.first_bytes(10)))
     expect (chore, written) == (chore, due.map(day => "{date_of(day)}"))
-    @model.chores[chore].written = due
-    @model.chores[chore].last_tick = none
   }
 }
 
@@ -323,6 +348,7 @@ data Visit {
   chosen: List<Chore>,
   moved: List<(Chore, Fortnight)>,
   is_run: Bool,
+  round: Chore?,  // whose name she gives to `--done`, if she runs it
 }
 
 // Each is shortly before a pause begins or ends.
@@ -358,7 +384,9 @@ test "the dates and the to-do list match a day-by-day model" (start: Start, visi
 
     for chore in visit.chosen { diary.finish(chore) }
     for (chore, ahead) in visit.moved { diary.move_date(chore, diary.model.today + ahead) }
-    if visit.is_run { diary.run_and_compare() }
+    if visit.is_run {
+      diary.run_and_compare(visit.round.map(chore => Text(name_of(chore))))
+    }
   }
 
   diary.run_and_compare()

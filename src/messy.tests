@@ -1,13 +1,13 @@
 // The rules in NOTES.md, tried on whole files that are put together from untidy lines.
 import ./calendar { Day }
-import ./garden
+import ./garden { UnknownJob }
 import ./helpers { day }
 import ./job { Job }
 import ./markup
 import ./notes { Pot, Problem }
 import ./plants
 import ./roll
-import ./untidy { January, Line, Name, Schedule, date, left_lines, without_status }
+import ./untidy { January, JobLine, Line, Name, Schedule, Tick, date, left_lines, without_status }
 
 fn text_of(lines: [Line]) -> Text {
   var text = "# Garden\n"
@@ -142,6 +142,66 @@ test "rain changes only watering in the open, and the jobs that follow it" (
       }
     }
   }
+}
+
+// How many ticks and lines of history have this name.
+fn finished(text: Str, name: Name) -> Int {
+  text.lines().count(line => {
+    line.contains("[x] {name.text}")
+      or (line.trim_start().starts_with("- 20")
+        and line.trim_start()[12..].starts_with(" {name.text}"))
+  })
+}
+
+test "--done ticks no other name, loses no remark, and settles in one run" (
+  lines: List<Line>,
+  rain: List<January>,
+  name: Name,
+  run: Today,
+) {
+  (text, today) = (notes_of(lines, rain), day(run.text))
+  once = garden.roll_forward(text, today, name.text) catch UnknownJob(_) { return }
+  for at in 0..lines.size { expect once.text.count("<{at}>") == text.count("<{at}>") }
+
+  for other in Name.all.filter(it => it != name) {
+    expect finished(once.text, other) == finished(text, other)
+  }
+
+  expect garden.roll_forward(once.text, today).text == once.text
+  twice = garden.roll_forward(once.text, today, name.text) catch UnknownJob(_) { return }
+  expect twice.text == once.text and twice.problems == once.problems
+}
+
+test "--done is like ticking by hand between two runs" (
+  drawn: List<Line>,
+  rain: List<January>,
+  name: Name,
+) {
+  // So that every checkbox is a job that isn't left, and none has been done today.
+  lines = drawn.filter_map(line => match line {
+    :job(_, job) => Line.job(:flush, JobLine { ..job, tick: job.tick.map(_ => Tick.yesterday) })
+    :fence | :heading(:history) | :note(:flush) => none
+    else => line
+  })
+
+  // Only the rose's pause covers this day.
+  (text, today) = (notes_of(lines, rain), day("2027-01-16"))
+  var by_hand = "", is_resting = false
+  for line in garden.roll_forward(text, today).text.lines() {
+    if line.starts_with("#") { is_resting = line.contains("Rose") }
+    is_recurring =
+      line.contains("every") or line.contains(" after sowing") or line.contains(" after rain")
+    is_passed = line.contains(", waiting") or (is_resting and is_recurring)
+    is_ticked = line.starts_with("- [ ] {name.text}") and not is_passed
+    by_hand += "{if is_ticked { line.replace("[ ]", "[x]") } else { line }}\n"
+  }
+
+  done = garden.roll_forward(text, today, name.text) catch UnknownJob(_) {
+    expect not lines.any(line => line is :job(_, job) and job.name == name)
+    return
+  }
+
+  expect done.text == garden.roll_forward(by_hand, today).text
 }
 
 const vocabulary: List<Text> = [
