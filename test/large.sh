@@ -38,6 +38,13 @@ printf '# Rain\n- 2027-01-09 2 cm\n' >> notes.md
 test "$(grep -c 'Water: postponed' out)" -eq 200
 test "$(grep -c 'Water (had 20 of' out)" -eq 300
 
+# A round waters every pot, and a second on the same day changes nothing.
+"$PROGRAM" notes.md --today 2027-01-09 --done water > out
+test "$(grep -c '^- 2027-01-09 Water' notes.md)" -eq 500
+cp notes.md once.md
+"$PROGRAM" notes.md --today 2027-01-09 --done water > out
+cmp notes.md once.md
+
 # One pot lists 20,000 plants, all ticked. Only the first tick can roll, and no job is lost.
 awk 'BEGIN {
   print "# Trough"
@@ -49,3 +56,11 @@ status=0
 test "$status" -eq 1
 test "$(grep -c '\] Feed' notes.md)" -eq 20000
 test "$(grep -c '^- \[x\] Plant' notes.md)" -eq 19999
+
+# Nor does --done tick any of the rest.
+sed 's/\[x\] Plant.*/[ ] Stake/' notes.md > staked.md
+status=0
+"$PROGRAM" staked.md --today 2027-01-07 --done Stake > out 2> problems || status=$?
+test "$status" -eq 1
+test "$(grep -c '\] Feed' staked.md)" -eq 20000
+test "$(grep -c "wasn't ticked" problems)" -eq 19999
