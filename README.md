@@ -10,7 +10,8 @@ It moves each finished job to its pot's history, writes in the next one, and lis
 
 It goes by your computer's date, unless you give one with `--today 2027-01-07`. It exits with 1 if it
 names lines that need your attention. A line that it can't read stays as it is, and the rest still
-roll. It exits with 2 if it couldn't read, roll or save the notes.
+roll. It exits with 2 if it couldn't read, roll or save the notes, or if no job has the name that you
+gave to `--done`.
 
 ## An example
 
@@ -105,7 +106,7 @@ both rolls, and then one to-do list. `--today` and `-n` work as usual.
 - **It needn't be due.** One-offs are ticked too, and so are jobs that rain has postponed.
 - **It passes over** a job that's waiting, one that's in a pause today, and a line that's reported
   and left. It also passes over a recurring job that has come back from a tick today, so running it
-  twice does no harm.
+  twice does no harm. If a tick would let two plants' jobs merge, the line is reported and stays open.
 - **If no job has that name,** it says so, saves nothing and exits with 2. A job that's stopped, in
   the history, or reported and left doesn't count.
 
@@ -193,22 +194,28 @@ a line that's reported and left as it is.
   and that it hasn't been done on or after. Telling which jobs it follows is only tested.
 - A second run on the same day gives each open checkbox the same date, provided that the new notes
   read back as they were meant. That they do is only tested.
+- `--done` never ticks a job with another name. Of those with the name, it chooses all but the ones
+  that are waiting, paused today or back from a tick today. Which spellings are the same name is only
+  tested, and so is leaving a chosen job open to keep two plants apart.
+- A recurring job that's ticked for today comes back waiting, or with a date that `--done` passes
+  over on that day. That its tick then reads back from the history is only tested.
 
-It's also proved that a dry run writes no file.
+It's also proved that a dry run writes no file, with `--done` or without.
 
 Reading and rewriting the text is only tested, and so is the to-do list:
 
 | Tests | What they check |
 |-|-|
-| src/diary.tests | Every date and the to-do list match a day-by-day model, through early, late and backdated ticks, dates changed by hand, measured and unmeasured rain, needs and pauses. Bringing forward a job that follows a sowing has only examples. |
+| src/diary.tests | Every date and the to-do list match a day-by-day model, through early, late and backdated ticks, dates changed by hand, `--done`, measured and unmeasured rain, needs and pauses. Bringing forward a job that follows a sowing has only examples. |
 | src/rain.tests | Rain postpones just the watering in the open, for tables of names, schedules, markers and covers. |
 | src/need.tests, src/rainfall.tests | Tables of needs and amounts are each understood, reported, or taken for a name or for unmeasured rain. |
 | src/typing.tests | Many ways of typing a heading, tick, schedule, date, pause, cover or day of rain are each understood or reported. Other wordings can still pass for a plain note or a name. |
 | src/layout.tests | In generated notes, each remark goes with its own job and pot, and the other lines keep their text and order. |
 | src/plants.tests | In generated lists of plants, no plant's job is merged with another's, whatever is ticked. |
+| src/round.tests | `--done` ticks and passes over the right jobs, prints both rolls, and changes nothing when it's repeated. |
 | src/sowing.tests | Sowings that are ticked out of order get their turns in order. |
 | src/history.tests | A history that's divided by month or year gives the same dates as one that isn't. |
-| src/messy.tests | Generated notes read back as they were meant, and a second run leaves the whole file as it is. |
+| src/messy.tests | Generated notes read back as they were meant, and a second run leaves the whole file as it is. `--done` gives the same notes as ticking by hand. |
 | src/main.tests | Through simulated crashes, power cuts and simultaneous runs, the file is wholly old or wholly new. |
 
 Indexes and arithmetic that the compiler can't prove safe are checked at run time. The notes are only

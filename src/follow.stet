@@ -78,6 +78,11 @@ pub fn counted_by_tick(
     }
   }
 
+  // It uses up every event that's ripe.
+  claim every event in events {
+    if event + ripe_after <= done { result is some(counted) and event <= counted }
+  }
+
   past = events.filter(event => event <= done)
 
   // She may have moved the date by hand, so it needn't match an event exactly. If an earlier event

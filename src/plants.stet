@@ -35,6 +35,14 @@ pub fn read_apart(text: Str, today: Day) -> Notes {
 // Ticks the named job in notes that have been rolled. A checkbox stays open if a trial shows that
 // its tick would let two plants' jobs merge, and the result reports those.
 pub fn tick_apart(edit found: Notes, name: [Text], today: Day) -> List<Problem> {
+  // A job with another name is left just as it was.
+  claim found.pots.size == (old found).pots.size
+  claim every number, pot in (old found).pots {
+    found.pots[number].items.size == pot.items.size and every at, item in pot.items {
+      if item.job.key != name and not item.is_ticked { found.pots[number].items[at] == item }
+    }
+  }
+
   for edit pot in found.pots { round.tick(edit pot, name, today) }
   if not found.has_copies_apart() { return [] }
 

@@ -5,6 +5,7 @@ import ./calendar { Day, Gap }
 import ./follow
 import ./job { Identity, Job }
 import ./notes { Entry, Item, Pot }
+import ./round
 import ./schedule { Rule }
 import ./season { Season, is_paused }
 import ./status { Status }

@@ -29,6 +29,25 @@ pub proof fn ticked_job_comes_back(pot: Pot, at: Size, done: Day, rain: Rain, to
   }
 }
 
+// After a tick for today, `--done` passes over the job, so a second round doesn't tick it
+// again.
+pub proof fn tick_is_not_repeated(pot: Pot, at: Size, rain: Rain, today: Day) {
+  require at < pot.items.size and pot.items[at].job.is_recurring()
+  require has_tick(pot, pot.items[at].job) and was_done(pot, pot.items[at].job.key, today, today)
+
+  // The reader leaves out the days that haven't come yet.
+  require every day in rain.days { day <= today }
+  require every key: List<Text>, day: Day {
+    if was_done(pot, key, day, today) { day <= today }
+  }
+
+  claim if roll(pot, rain, today) returns outcomes and outcomes[at] is :open(status) {
+    status is :waiting(_) or round.is_back(pot.items[at].job.rule, status, today)
+  }
+
+  ticked_job_comes_back(pot, at, today, rain, today)
+}
+
 spec fn has_tick(pot: Pot, job: Job) -> Bool {
   any item in pot.items { item.is_ticked and is_same_job(item.job, job) }
 }
