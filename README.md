@@ -106,7 +106,8 @@ both rolls, and then one to-do list. `--today` and `-n` work as usual.
 - **It needn't be due.** One-offs are ticked too, and so are jobs that rain has postponed.
 - **It passes over** a job that's waiting, one that's in a pause today, and a line that's reported
   and left. It also passes over a recurring job that has come back from a tick today, so running it
-  twice does no harm. If a tick would let two plants' jobs merge, the line is reported and stays open.
+  twice does no harm. If a tick would let two plants' jobs merge, the line is reported and stays
+  open.
 - **If no job has that name,** it says so, saves nothing and exits with 2. A job that's stopped, in
   the history, or reported and left doesn't count.
 
@@ -195,8 +196,8 @@ a line that's reported and left as it is.
 - A second run on the same day gives each open checkbox the same date, provided that the new notes
   read back as they were meant. That they do is only tested.
 - `--done` never ticks a job with another name. Of those with the name, it chooses all but the ones
-  that are waiting, paused today or back from a tick today. Which spellings are the same name is only
-  tested, and so is leaving a chosen job open to keep two plants apart.
+  that are waiting, paused today or back from a tick today. Which spellings are the same name is
+  only tested, and so is leaving a chosen job open to keep two plants apart.
 - A recurring job that's ticked for today comes back waiting, or with a date that `--done` passes
   over on that day. That its tick then reads back from the history is only tested.
 

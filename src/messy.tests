@@ -271,4 +271,8 @@ test "a jumble of odd lines settles after one run" (picks: List<(u8, u8)>) {
 
   once = garden.roll_forward(text, day("2027-01-07")).text
   expect (text, garden.roll_forward(once, day("2027-01-07")).text) == (text, once)
+
+  done = garden.roll_forward(text, day("2027-01-07"), "Water") catch UnknownJob(_) { return }
+  expect (text, garden.roll_forward(done.text, day("2027-01-07"), "Water").text)
+    == (text, done.text)
 }

@@ -29,8 +29,7 @@ pub proof fn ticked_job_comes_back(pot: Pot, at: Size, done: Day, rain: Rain, to
   }
 }
 
-// After a tick for today, `--done` passes over the job, so a second round doesn't tick it
-// again.
+// Once a job has been ticked for today, `--done` passes over it.
 pub proof fn tick_is_not_repeated(pot: Pot, at: Size, rain: Rain, today: Day) {
   require at < pot.items.size and pot.items[at].job.is_recurring()
   require has_tick(pot, pot.items[at].job) and was_done(pot, pot.items[at].job.key, today, today)
