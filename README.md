@@ -164,46 +164,53 @@ A job's line doesn't record which sowing it's for. That has three consequences.
 
 ## What's proved, and what's tested
 
-The proofs begin with a pot as it has been read, and end with what's to be written for each of its
-checkboxes. They hold in a run that finishes, and that a run finishes is only tested. They don't cover
-a line that's reported and left as it is.
+The proofs are about the dates that `garden` works out once it has read your notes. **Reading the
+notes, writing them back and the to-do list are only tested.** Reading includes which pots are
+covered, which jobs are watering, which names match, which days a pause covers, what each job needs,
+and when and how much it rained. If a line is misread, the rules below hold for what was read, and
+not for what you meant. REVIEWS.md has examples.
 
-- Each recurring job in a pot is given exactly one open checkbox. A one-off stays until it's ticked.
-- Rain makes no difference to a covered pot's job, to one that's marked `not watering`, or to any
-  other that isn't watering. A job that's written as `after rain` takes its date from rain, and then
-  the same holds for it until it's ticked. Reading markers and covers is only tested, and so is the
-  guess at which names are watering.
-- A job is postponed for rain only from a day that counts for it, by its own need or, for watering,
-  its pot's. So rain never postpones it while every day has less than half of that need. Watering in
-  the open is never due on or before a day that counts. Reading needs and amounts, finding the
-  nearest heading's need, adding up a day's lines and putting the days in order are only tested.
-- A job that follows rain gets a new date only from a day that counts for it, whether it was ticked,
-  waiting or new. That leaves out a job whose open copies are being merged.
-- No job is given a date in one of its pauses, or is due while one lasts. For a recurring job, that
-  includes its pot's pauses. Which days a pause covers is only tested.
-- With no pause, and no rain that counts for it, a job isn't postponed. A postponement ends by the
-  first day, from today on, that suits the job's weekdays and is clear of its pauses and of rain.
-  For days that are past, that's only tested.
-- A ticked job with an interval is planned for that many days after it was last done, by a tick or
-  by the history. One on fixed weekdays is planned for one of them, within a fortnight after that.
-  Which day an early tick stands in for is only tested.
-- A ticked job that follows another job, or rain, either waits or is planned for the right number of
-  days after one of those. Which sowings or days of rain a tick clears is only tested, and so is
-  which of them dates a job that has never been ticked.
-- An open job keeps the day that it's planned for, with one exception. If a sowing gives it exactly
-  that day, it takes the earliest day that a newly ticked sowing gives it, of those that are earlier
-  and that it hasn't been done on or after. Telling which jobs it follows is only tested.
-- A second run on the same day gives each open checkbox the same date, provided that the new notes
-  read back as they were meant. That they do is only tested.
-- `--done` never ticks a job with another name. Of those with the name, it chooses all but the ones
-  that are waiting, paused today or back from a tick today. Which spellings are the same name is
-  only tested, and so is leaving a chosen job open to keep two plants apart.
-- A recurring job that's ticked for today comes back waiting, or with a date that `--done` passes
-  over on that day. That its tick then reads back from the history is only tested.
+The rules leave out a line that's reported and left as it is. That a run always finishes is only
+tested. A job's *planned day* is its date before rain or a pause postpones it.
 
-It's also proved that a dry run writes no file, with `--done` or without.
+**Checkboxes**
+- Each recurring job gets exactly one open checkbox. A one-off stays until it's ticked.
+- A second run on the same day gives each open checkbox the same date.
+- A dry run writes no file, with `--done` or without.
 
-Reading and rewriting the text is only tested, and so is the to-do list:
+**Dates**
+- A ticked job with an interval is planned for that many days after it was last done. A tick or a
+  history entry for another job of the same name in that pot counts as doing it.
+- A ticked job on fixed weekdays is planned for one of those days, within a fortnight of when it was
+  last done. Whether it rightly skips one, as it should after an early tick, is only tested.
+- A ticked job that follows a sowing, another job or rain either waits, or is planned for the right
+  number of days after one of those. That it picks the right one, and waits only when it should, is
+  only tested. So is the first date of a job that you've just written.
+- An open job keeps its planned day, unless you tick an earlier sowing that gets a turn first, as
+  "Limits" describes. If you've written the job twice, only one of its two dates is kept.
+
+**Rain and pauses**
+- Rain never postpones a covered pot, a job that's marked `not watering`, or any job except watering.
+- Rain postpones a job only after a day with enough rain for it. So a drizzle never does, however
+  long it lasts, if each day has less than half of the job's need.
+- A job that's written as `after rain` takes a new date only from a day with enough rain. For a job
+  that you've written twice, that's only tested.
+- Watering in the open is never due on or before a day with enough rain.
+- No job gets a due date in one of its pauses, or is due while one lasts. For a recurring job, that
+  includes its pot's pauses.
+- Nothing but rain or a pause postpones a job. It's due again by the first day, from today on, that
+  suits its weekdays and is clear of both. How late it's said to be is only tested.
+
+**`--done`**
+- It never ticks a job with another name.
+- In a pot, it chooses every job with that name, unless the job is waiting, is paused today, or
+  looks done today. A recurring job looks done if the history has its name for today and its planned
+  day could have come from that tick, even if the tick was another job's. That the chosen jobs are
+  then ticked in every pot, unless two plants' jobs would merge, is only tested.
+- A recurring job that's ticked for today comes back waiting or looking done, so `--done` doesn't
+  tick it again that day.
+
+These are the main tests:
 
 | Tests | What they check |
 |-|-|
