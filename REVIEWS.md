@@ -136,3 +136,185 @@ reported when it happens.
   ticked.
 - **Moving a remark can change it.** A link that ends in `rose--red` goes to the history as
   `rose -- red`, and a remark's blank lines stay behind, even those inside a fenced block.
+
+## 2027-01-08, a second review, at 21aa041
+The code hasn't changed, so bugs 1 to 8 are still open, and these are numbered after them.
+
+### What I tried
+- By hand: jobs that follow a sowing, correcting a reported line, histories that she types herself,
+  mistyped boxes, emoji, Kannada names, links, fences and HTML comments.
+- Files: 90 runs that were killed, or had their notes appended to or replaced meanwhile, a save that
+  fails part way, and text that isn't UTF-8. Nothing was lost.
+- 1,000 random notes. Twelve daily runs gave the same notes as one run after twelve days away. The
+  order of the pots, CRLF and a byte order mark made no difference, and reports named fitting lines.
+- 30 years of rain with 500 pots, and one pot with 2,000 jobs and 50,000 entries. Each takes under a
+  second.
+
+### Bugs, worst first
+Each run is `garden notes.md --today 2027-01-08`, unless another day is given. The program names no
+line and exits with 0, unless it says otherwise below.
+
+**9. A heading with `except` and a month stops the pot's watering.** Run on 2027-04-01.
+
+    ## Chilli (full sun except Apr-May)
+    - [ ] Water daily
+
+- Right: the watering is due that day, or the heading is reported. She wrote no pause, and neither
+  README.md nor NOTES.md says that `except` makes one.
+- Seen: `postponed to Tue 2027-06-01 for pause`, so the pot gets no water in April or May.
+- `Fern (covered except in April)` and `Tulsi (never pause in April)` are paused for April too.
+
+**10. A sowing that counts from the last sowing doesn't come back.**
+
+    ## Trough
+    - [x] Sow methi, 14 days after sowing
+    ### History
+    - 2026-10-01 Sow palak
+
+- Right: it's due on 2027-01-22, or it's reported. README.md says that `after sowing` counts from
+  the pot's jobs whose names begin that way, such as `Sow methi`.
+- Seen: `waiting (last counted 2026-10-01)`, and there's still nothing to do on 2027-03-01. Without
+  the old palak it's reported. A job that's named just `Sow` comes back on 2027-01-22.
+- `Sow next batch, 14 days after sowing`, below a ticked `Sow methi`, comes up once and then waits.
+
+**11. Rain postpones a covered pot if a sign touches the word.**
+
+    ## Rain
+    - 2027-01-08 12 mm
+    ## Fern (covered☂️)
+    - [ ] Water every 3 days
+
+- Right: the watering is due today, or the heading is reported. SPEC.md says that rain never
+  postpones a covered pot, and NOTES.md that emphasis, quotes or brackets make no difference.
+- Seen: `postponed to Mon 2027-01-11 for rain`. The same happens with `Fern <covered>`,
+  `Fern ==covered==`, `Fern «covered»`, `Fern...covered` and `Fern (East side.Covered)`.
+
+**12. A schedule after a dash is dropped, and the job ends with its first tick.**
+
+    ## Rose
+    - [x] Feed -- every two weeks
+
+- Right: it's reported and left. NOTES.md says so of a one-off whose remark is a schedule.
+- Seen: it goes to the history, and no checkbox is left. The same happens with
+  `Feed -- fortnightly`, `Feed — compost tea, every 14 days` and
+  `Harvest — 25 days after sowing methi`.
+
+**13. Recording a forgotten harvest cancels the harvest of a batch that was sown after it.**
+
+    ## Methi
+    - [x] Harvest, 25 days after sowing, due 2027-01-26, done 2026-12-30
+    ### History
+    - 2026-12-05 Sow methi
+    - 2027-01-01 Sow methi
+    - 2027-01-03 Harvest
+
+- Right: it's still due on 2027-01-26. Both cuts were of December's batch, and one on 2026-12-30
+  can't be of seed that was sown on 2027-01-01.
+- Seen: `waiting (last counted 2027-01-01)`, so January's harvest is never asked for. Bug 7 is the
+  like of this for weekdays.
+
+**14. A slip in ticking makes a job vanish from the to-do list.**
+
+    ## Tulsi
+    - [xx] Water, every 3 days, due 2027-01-08
+
+- Right: it's rolled or reported, as `[o]` is. NOTES.md says that a box with another letter or sign
+  is reported, and SPEC.md that each active job has an open occurrence.
+- Seen: `Nothing to do`, and no next watering. The same happens with `[✓✓]`, `[x.]`, `[done]`,
+  `[x` and `✅ [ ]`, and with a correct checkbox that's indented by no-break spaces.
+
+**15. An indented history is ignored, though indented jobs are read.**
+
+    ## Methi
+      - [ ] Sow methi every 40 days
+      - [ ] Harvest 25 days after sowing
+    ### History
+      - 2027-01-05 Sow methi
+
+- Right: the sowing is due on 2027-02-14 and the harvest on 2027-01-30, as they are without the
+  indent, or the entry is reported. There's no entry above it whose remark it could be.
+- Seen: she's told to sow again today, and the harvest is `waiting`. One space is enough. The same
+  happens with no indent if the date is `**2027-01-05**`, `2027-1-5` or `5 Jan 2027`.
+
+**16. Correcting a reported typo dates a new job from the oldest sowing.**
+
+    ## Methi
+    - [ ] Harvest 25 days after sowng
+    ### History
+    - 2026-03-01 Sow methi
+    - 2026-03-26 Harvest
+    - 2027-01-05 Sow methi
+
+The first run reports `sowng`, and exits with 1. Correct that word, and run again.
+
+- Right: it's due on 2027-01-30. NOTES.md says that a new job counts from the latest event.
+- Seen: it's due on 2026-03-26 and `288 days late`, though the history has it done on that day.
+  Correcting a reported `1 day after heavy rain` likewise goes back to the oldest rain in the log.
+
+**17. A tick's date is passed over if it's in words, or comes before the name.**
+
+    ## Methi
+    - [x] Sow methi, done last Sunday
+
+- Right: it's recorded for 2027-01-03, or reported and left, as `done - 2027-01-02` is.
+- Seen: the history gets `- 2027-01-08 Sow methi, done last Sunday`. It's today as well with
+  `done two days ago` and `Sow methi on 2 Jan`. Bug 4 is the like of this for remarks.
+- `done yesterday, Water, every 3 days, due 2027-01-07` and `2027-01-05 Water every 3 days` are
+  also recorded for today, and come back with those words as part of their names.
+
+**18. `--done` misses a pot whose job has another apostrophe.** Run with `--done "Spray Amma's mix"`.
+
+    ## Rose
+    - [ ] Spray Amma’s mix, weekly, due 2027-01-10
+    ## Lemon
+    - [ ] Spray Amma's mix, weekly, due 2027-01-10
+
+- Right: both are ticked. NOTES.md says that punctuation makes no difference, and phones type `’`.
+- Seen: only the lemon's is. Likewise `--done "Feed 19-19-19"` misses `Feed 19:19:19`.
+
+**19. A link in a job's name is read as a schedule, and is broken in her notes.**
+
+    ## Rose
+    - [ ] Read https://example.com/tips/weekly
+
+- Right: the link stays whole. NOTES.md says that nothing she wrote is lost.
+- Seen: the line becomes `Read https://example.com/tips/, weekly, due 2027-01-08`.
+
+**20. An example inside a longer fence is rolled.**
+
+    ## Tulsi
+    ````markdown
+    ```
+    - [x] Sow methi
+    ```
+    ````
+
+- Right: nothing changes. NOTES.md says that a block between fences has no jobs.
+- Seen: the line is cut out of the block, and the tulsi's history gets a sowing for today.
+
+### For the owner to decide
+README.md or NOTES.md gives the rule behind each of these. I tried each, and none is reported.
+
+- **Watering on the right day can leave a fortnight's gap.** `Water, every Sun` is due on 2027-01-10,
+  and 2 mm falls the day before. `--done Water` on the Sunday gives 2027-01-24, while a tick by hand
+  before any run gives 2027-01-17. A week is also skipped if Monday's rain postpones the job before
+  she records Sunday's watering.
+- **Clearing a pot and resowing it can lose the new harvest.** Tick a waiting `Harvest` for a last
+  cut, and `Sow methi` with it, and the new batch never gets one. Nor does it if the harvest that she
+  ticks was dated by hand, for a crop whose sowing isn't in the notes.
+- **Bringing a harvest forward by one day can bring it back,** if the history has an old sowing with
+  no harvest. README.md's "Limits" only warns of moving it halfway to the previous batch's.
+- **Bringing a weekday job forward asks for it twice.** Move Sunday's date to Saturday and tick it
+  then, and it's due again on Sunday. So is a new line that's ticked before it has a date.
+- **Any length in a rain line is its amount.** `drizzle -- soil still dry 2 cm down` and
+  `drizzle, 40 mm forecast for Sunday` each meet a need of 10 mm, and postpone the watering.
+- **A dose can make a feed count as watering.** Rain leaves `Water with neem` alone, but postpones
+  `Water with neem, 5 ml per can` and `Water with rose mix`.
+- **A cover or a pause at the foot of a pot is ignored** once the pot has a history, which is where
+  the foot then is. So are `Covered ✅` and `Kept indoors`, even above the history.
+- **A pause or a date after a dash is only a remark.** `Feed every 14 days — pause Jan-Feb` is due in
+  January, and `Repot — due 2027-01-08` is never listed.
+- **A heading's pause can't be for one job, or be open-ended.** `Rose (feeding paused Apr-May)` stops
+  the watering too, and `paused from Mar onwards` ends on 31 March.
+- **Fences can hide whole pots.** With `~~~~~~~~` as a rule between pots, every second pot is passed
+  over. A fence that she forgets to close hides everything as far as the next block.
