@@ -1,12 +1,7 @@
 # Notes
 
 ## Open questions about the spec
-- **Should `--done` tick a job again on the day that it was done?** The ticket says each open job,
-  due or not, but a second run would then break rule 3. So it passes over such a job, as set out
-  below. To record a second round in one day, tick it by hand.
-- **Is a finished job, or a line that's reported and left, a "job in the notes" for `--done`?** It's
-  taken not to be. So repeating `--done` for a one-off exits with 2, and so does `--done Feed` if
-  the only such line is `Feed every 2 wekes`.
+None.
 
 ## Rules that must always hold
 1. Each of my active recurring jobs has exactly one open checkbox, however long I've been away.
@@ -123,10 +118,12 @@
   Its fences have the same indent, and an indented block can't hold a line that begins with `##`.
   A job with an unclosed fence under it is reported, and left.
 - `--done` compares names as merging does, so emphasis, spacing and punctuation make no difference.
-  A job that she has ticked by hand counts as having the name, and a stopped one doesn't.
+  A job that she has ticked by hand counts as having the name. One that's stopped, finished, or
+  reported and left doesn't, so repeating `--done` for a one-off exits with 2.
 - `--done` passes over a recurring job if its pot's history has that name for today, and its planned
   day is one that a tick today could give. That's exactly its interval from today, or for any other
   schedule, any later day. A namesake's history counts. A one-off is ticked all the same.
+  A second round in one day takes a tick by hand.
 - For `--done`, a job waits or doesn't as the first roll leaves it, and only a pause that covers
   today counts. Its tick is like `done today`, so a date in a remark or a name doesn't hold it up.
 - `--done` takes one name. If it's given twice, only the last counts.
