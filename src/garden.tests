@@ -150,6 +150,11 @@ test "a weekday job that's ticked ahead of its postponed day isn't asked for on 
     == "- [ ] Water, every Mon and Thu, due 2027-01-14"
 }
 
+test "recording a forgotten tick doesn't skip the coming weekday" {
+  line = "- [x] Feed, every Sun, due 2027-01-10, done 2026-12-27"
+  expect dates_in(rolled("# Rose\n{line}\n## History\n- 2027-01-03 Feed")) == ["2027-01-10"]
+}
+
 test "a date in a pause moves to the first free day after it" {
   expect rolled("""
     # Rose (pause Jan)

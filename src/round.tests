@@ -224,3 +224,26 @@ test "a tick can free a copy that was left, which is then merged in the same run
   text = run("# Trough\n- [ ] Weed daily\n{plants}- [ ] Weed daily\n  A note.\n", "Weed").text
   expect (text.count("] Weed"), text.count("- 2027-01-07 Weed"), text.count("] Feed")) == (1, 1, 2)
 }
+
+test "watering on its own weekday skips none, though rain had postponed it" {
+  text = """
+    ## Rain
+    - 2027-01-09 2 mm
+    ## Tulsi
+    - [ ] Water, every Sun, due 2027-01-10
+    ## Lemon
+    - [ ] Water, every Wed and Sun, due 2027-01-10
+    """
+  rolled = garden.roll_forward(text, day("2027-01-10"), "Water")
+  expect rolled.problems.is_empty()
+  expect rolled.report == [
+    "Tulsi: Water: postponed to Sun 2027-01-17 for rain",
+    "Lemon: Water: postponed to Wed 2027-01-13 for rain",
+    "Tulsi: Water: done Sun 2027-01-10",
+    "Tulsi: Water: due Sun 2027-01-17",
+    "Lemon: Water: done Sun 2027-01-10",
+    "Lemon: Water: due Wed 2027-01-13",
+    "",
+    "Nothing to do on Sun 2027-01-10.",
+  ]
+}
