@@ -141,7 +141,7 @@ fn Progress.finish(edit self, timing: Timing, today: DayNumber) {
     :weekdays(_, _) => {
       coming = List.filled_by(14, ahead => today + 1 + ahead).filter(day => timing.allows(day))
       is_early = coming[0] == planned or (planned <= today and @written == coming[0])
-      @plan(coming[if is_early { 1 } else { 0 }])
+      @plan(coming[if is_early and not timing.allows(today) { 1 } else { 0 }])
     }
     :after_sowing(_) => {
       @turns.retain(turn => turn > planned and turn > today)

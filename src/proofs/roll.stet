@@ -29,6 +29,30 @@ pub proof fn ticked_job_comes_back(pot: Pot, at: Size, done: Day, rain: Rain, to
   }
 }
 
+// A job that was last done on one of its own weekdays skips none, whatever its line said.
+pub proof fn own_weekday_skips_none(
+  pot: Pot,
+  at: Size,
+  weekdays: calendar.Weekdays,
+  done: Day,
+  rain: Rain,
+  today: Day,
+) {
+  require at < pot.items.size and has_tick(pot, pot.items[at].job)
+  require pot.items[at].job.rule == :weekly(weekdays) and calendar.falls_on(done, weekdays)
+  require was_done(pot, pot.items[at].job.key, done, today)
+  require every day: Day {
+    if was_done(pot, pot.items[at].job.key, day, today) { day <= done }
+  }
+
+  claim if roll(pot, rain, today) returns outcomes and outcomes[at] is :open(status) {
+    status.planned_day() is some(next)
+      and next > done
+      and calendar.falls_on(next, weekdays)
+      and every day in done + 1..next { not calendar.falls_on(day, weekdays) }
+  }
+}
+
 // Once a job has been ticked for today, `--done` passes over it.
 pub proof fn tick_is_not_repeated(pot: Pot, at: Size, rain: Rain, today: Day) {
   require at < pot.items.size and pot.items[at].job.is_recurring()
