@@ -17,13 +17,14 @@ None.
 8. Rain dates or postpones a job with a need only from a day that counts for it.
 9. `--done` never ticks a job with another name.
 10. A dry run saves nothing, with `--done` or without.
+11. A ticked job that I last did on one of its own weekdays is planned for the very next of them.
 
 ## Other rules
 - An overdue job keeps its date and is listed as late. Missed occurrences don't pile up.
 - A new job with an interval counts from its last history entry, or else is due today. A new job on
   weekdays is due on the first of them from today.
-- A weekday job that's ticked ahead of its next day isn't asked for again on that day. Once its
-  planned day has come, its next day is the one that it was postponed to.
+- A weekday job that's done between its weekdays, ahead of its next day, isn't asked for again on
+  that day. Once its planned day has come, its next day is the one that it was postponed to.
 - Changing a job's schedule or need leaves its planned date alone, until it's ticked or she deletes
   that date.
 - A postponement is worked out afresh in each run, so correcting the rain, the cover or the pause

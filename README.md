@@ -182,7 +182,8 @@ tested. A job's *planned day* is its date before rain or a pause postpones it.
 - A ticked job with an interval is planned for that many days after it was last done. A tick or a
   history entry for another job of the same name in that pot counts as doing it.
 - A ticked job on fixed weekdays is planned for one of those days, within a fortnight of when it was
-  last done. Whether it rightly skips one, as it should after an early tick, is only tested.
+  last done. If that was on one of them, it's planned for the very next. Whether it rightly skips one
+  after a tick on another day, as it should if that was early, is only tested.
 - A ticked job that follows a sowing, another job or rain either waits, or is planned for the right
   number of days after one of those. That it picks the right one, and waits only when it should, is
   only tested. So is the first date of a job that you've just written.

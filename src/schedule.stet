@@ -28,18 +28,21 @@ pub fn first_by_weekday(weekdays: Weekdays, last_done: Day?, today: Day) -> Day 
   first_on(weekdays, if last_done == today { plus(today, 1) } else { today })
 }
 
-// The date that follows a tick of a job on fixed weekdays. A job that's done ahead of its day
-// isn't asked for again on that day.
+// The date that follows a tick of a job on fixed weekdays. A tick on one of them is that day's own.
+// On another day it may be early, and then the job isn't asked for again on the day ahead.
 pub fn next_by_weekday(weekdays: Weekdays, done: Day, planned: Day?) -> Day {
   claim if done + 14 <= last_day { succeeds }
   claim if succeeds { falls_on(result, weekdays) and done < result <= done + 14 }
-  claim if succeeds { planned != result }
+  claim if succeeds and not falls_on(done, weekdays) { planned != result }
   claim if succeeds {
-    every day in done + 1..result { not falls_on(day, weekdays) or planned == day }
+    every day in done + 1..result {
+      if falls_on(day, weekdays) { planned == day and not falls_on(done, weekdays) }
+    }
   }
 
   next = first_on(weekdays, plus(done, 1))
-  if planned == next { first_on(weekdays, plus(next, 1)) } else { next }
+  is_early = planned == next and not falls_on(done, weekdays)
+  if is_early { first_on(weekdays, plus(next, 1)) } else { next }
 }
 
 // Watering that has no interval of its own isn't needed on a day of rain, or on the next.
