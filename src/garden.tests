@@ -155,6 +155,28 @@ test "recording a forgotten tick doesn't skip the coming weekday" {
   expect dates_in(rolled("# Rose\n{line}\n## History\n- 2027-01-03 Feed")) == ["2027-01-10"]
 }
 
+test "a second early tick doesn't bring back the weekday that the first cleared" {
+  text = """
+    ## Rain
+    - 2027-01-03 12 mm
+    ## Rose
+    - [x] Spray neem, every Sun, due 2027-01-17
+    ### History
+    - 2027-01-08 Spray neem
+    ## Lemon
+    - [x] Feed, every Sun, due 2027-01-10
+    ## Tulsi
+    - [x] Water, every Sun, due 2027-01-10 (2027-01-03 + 7 days for rain)
+    """
+  expect dates_in(rolled(text, "2027-01-09")) == ["2027-01-17", "2027-01-17", "2027-01-17"]
+}
+
+test "a weekday isn't cleared just because she has moved the date past it" {
+  entry = each("", "- 2027-01-02 Feed", "- 2027-01-03 Feed", "- 2027-01-08 Weed")
+  text = "# Rose\n- [x] Feed, every Sun, due 2027-01-17\n## History\n{entry}"
+  expect dates_in(rolled(text, "2027-01-09")) == ["2027-01-10"]
+}
+
 test "a date in a pause moves to the first free day after it" {
   expect rolled("""
     # Rose (pause Jan)
