@@ -100,6 +100,10 @@ fn Timing.allows(self, day: DayNumber) -> Bool {
   self is not :weekdays(a, b) or [a, b].has(date_of(day).weekday())
 }
 
+fn Timing.days_after(self, day: DayNumber) -> List<Int> {
+  List.filled_by(14, ahead => day + 1 + ahead).filter(it => @allows(it))
+}
+
 // How one chore is getting on.
 data Progress {
   planned: DayNumber? = none,
@@ -108,6 +112,7 @@ data Progress {
   was_held: Bool = false,        // by rain or a pause
   written: DayNumber? = none,    // the date that she can see on its line
   turns: List<DayNumber> = [],   // when each sowing or rain calls for it
+  cleared: DayNumber? = none,    // the weekday that she last did it early for
   last_done: DayNumber? = none,
   last_tick: (DayNumber, DayNumber)? = none,  // since the last run: when done, and when planned
 }
@@ -139,9 +144,10 @@ fn Progress.finish(edit self, timing: Timing, today: DayNumber) {
   match timing {
     :days(gap) => @plan(today + gap)
     :weekdays(_, _) => {
-      coming = List.filled_by(14, ahead => today + 1 + ahead).filter(day => timing.allows(day))
+      coming = timing.days_after(today)
       is_early = coming[0] == planned or (planned <= today and @written == coming[0])
-      @plan(coming[if is_early and not timing.allows(today) { 1 } else { 0 }])
+      if is_early and not timing.allows(today) { @cleared = coming[0] }
+      @plan(coming[if @cleared == coming[0] { 1 } else { 0 }])
     }
     :after_sowing(_) => {
       @turns.retain(turn => turn > planned and turn > today)
@@ -228,6 +234,16 @@ fn Model.move_date(edit self, chore: Chore, day: DayNumber) {
   progress.plan(day)
   progress.written = day
   progress.live_through(chore, @today)
+
+  // Her notes only show that a tick was early by the date that it gave.
+  if chore.timing is :weekdays(_, _) and progress.last_done is some(done) {
+    coming = chore.timing.days_after(done)
+    progress.cleared = if day == coming[1] and not chore.timing.allows(done) {
+      coming[0]
+    } else {
+      none
+    }
+  }
 }
 
 // When the chore fell due, or when it will if there's no more rain.

@@ -177,6 +177,26 @@ test "a weekday isn't cleared just because she has moved the date past it" {
   expect dates_in(rolled(text, "2027-01-09")) == ["2027-01-10"]
 }
 
+type WeekdayName = mon | tue | wed | thu | fri | sat | sun
+type FewDays = Int where 0 <= it <= 3
+
+// Each tick comes some days after the last run, and may be for an earlier day since she wrote it.
+test "doing a weekday job again never makes it due sooner" (
+  weekdays: [WeekdayName; 2],
+  ticks: List<(FewDays, FewDays)>,
+) {
+  written = day("2027-01-07")
+  var today = written
+  var text = rolled("# A\n- [ ] Feed every {weekdays[0].name} and {weekdays[1].name}\n")
+  for (wait, ago) in ticks {
+    today += wait
+    done = calendar.show(max(today - ago, written))
+    next = rolled(text.replace("[ ] Feed", "[x] Feed, done {done}"), calendar.show(today))
+    expect dates_in(next)[0] >= dates_in(text)[0]
+    text = next
+  }
+}
+
 test "a date in a pause moves to the first free day after it" {
   expect rolled("""
     # Rose (pause Jan)
