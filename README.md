@@ -146,6 +146,8 @@ uncovered pot, the to-do list says so, as in `Water (had 4.5 of 10 mm)`, and you
 - **A word straight after a need can turn it into a name.** `Lemon (needs 10 mm outdoors)` reads
   like `Repot, needs 10 mm gravel`, so it gives no need, and isn't reported. Put a comma after the
   need, as in `Lemon (needs 10 mm, outdoors)`.
+- **An early tick is only known by the date that it gave.** Tick `every Sun` on Friday and again on
+  Saturday, and Sunday stays cleared. If you change its date in between, Sunday is asked for again.
 
 A job's line doesn't record which sowing it's for. That has three consequences.
 

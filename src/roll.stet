@@ -467,7 +467,8 @@ fn plan(
     :once => :undated
     :interval(interval) => :due(schedule.first_by_interval(interval, last_done, today))
     :weekly(weekdays) => if standing.ticked is not none and last_done is some(done) {
-      :due(schedule.next_by_weekday(weekdays, done, standing.status.day_served_by(done)))
+      served = standing.status.day_served_by(done)
+      :due(schedule.next_by_weekday(weekdays, done, served, last_in_history(job, pot)))
     } else {
       :due(schedule.first_by_weekday(weekdays, last_done, today))
     }
@@ -485,6 +486,10 @@ fn plan(
     :after_rain(gap) =>
       plan_after(rain, gap, min(gap, 1), standing, last_done, own_ticks(job, pot, ticks))
   }
+}
+
+fn last_in_history(job: Job, pot: Pot) -> Day? {
+  pot.history.filter_map(entry => if entry.key == job.key { entry.day } else { none }).max()
 }
 
 // The history only has names, so if another job has this one's, no tick is known to be its own.

@@ -30,19 +30,50 @@ pub fn first_by_weekday(weekdays: Weekdays, last_done: Day?, today: Day) -> Day 
 
 // The date that follows a tick of a job on fixed weekdays. A tick on one of them is that day's own.
 // On another day it may be early, and then the job isn't asked for again on the day ahead.
-pub fn next_by_weekday(weekdays: Weekdays, done: Day, planned: Day?) -> Day {
+// `previous` is when it had last been done before this tick.
+pub fn next_by_weekday(weekdays: Weekdays, done: Day, planned: Day?, previous: Day?) -> Day {
+  require previous is not some(earlier) or earlier <= done
   claim if done + 14 <= last_day { succeeds }
   claim if succeeds { falls_on(result, weekdays) and done < result <= done + 14 }
-  claim if succeeds and not falls_on(done, weekdays) { planned != result }
+  claim if succeeds and first_on(weekdays, done) returns ahead and planned == ahead {
+    result > ahead
+  }
+
+  // It only skips a weekday that this tick is early for, or that the previous one may have cleared.
   claim if succeeds {
     every day in done + 1..result {
-      if falls_on(day, weekdays) { planned == day and not falls_on(done, weekdays) }
+      was_cleared = planned == result
+        and previous is some(earlier)
+        and every between in earlier..day { not falls_on(between, weekdays) }
+      if falls_on(day, weekdays) {
+        (planned == day or was_cleared) and not falls_on(done, weekdays)
+      }
     }
   }
 
   next = first_on(weekdays, plus(done, 1))
-  is_early = planned == next and not falls_on(done, weekdays)
-  if is_early { first_on(weekdays, plus(next, 1)) } else { next }
+  is_early = planned is some(day) and day >= next and not falls_on(done, weekdays)
+  if not is_early { return next }
+
+  following = first_on(weekdays, plus(next, 1))
+  is_repeated = previous is some(earlier) and first_on(weekdays, earlier) == next
+  if planned == next or (planned == following and is_repeated) { following } else { next }
+}
+
+// Doing a job again doesn't bring back a weekday that has been cleared.
+pub proof fn cleared_weekday_stays_cleared(
+  weekdays: Weekdays,
+  done: Day,
+  planned: Day?,
+  previous: Day?,
+  done_again: Day,
+) {
+  require done <= done_again and (previous is not some(earlier) or earlier <= done)
+
+  claim if next_by_weekday(weekdays, done, planned, previous) returns first
+      and next_by_weekday(weekdays, done_again, first, done) returns second {
+    second >= first
+  }
 }
 
 // Watering that has no interval of its own isn't needed on a day of rain, or on the next.

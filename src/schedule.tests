@@ -17,10 +17,16 @@ test "a new weekday job may start today, unless it was done today" {
 test "a weekday job keeps its days, whether it's done early, on time or late" {
   thursday = day("2027-01-07")
   done = day(each("2027-01-06", "2027-01-07", "2027-01-09"))
-  expect next_by_weekday(monday_and_thursday, done, thursday) == day("2027-01-11")
+  expect next_by_weekday(monday_and_thursday, done, thursday, none) == day("2027-01-11")
 }
 
 test "a date far in the future doesn't hold up a weekday job once it's ticked" {
-  next = next_by_weekday(monday_and_thursday, day("2027-01-07"), day("2099-01-01"))
+  next = next_by_weekday(monday_and_thursday, day("2027-01-07"), day("2099-01-01"), none)
+  expect next == day("2027-01-11")
+}
+
+test "a date far in the future isn't taken for an early tick's" {
+  next =
+    next_by_weekday(monday_and_thursday, day("2027-01-09"), day("2099-01-01"), day("2027-01-08"))
   expect next == day("2027-01-11")
 }
