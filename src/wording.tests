@@ -19,3 +19,97 @@ test "a one-off with a schedule in its remark is reported and left" {
   expect rolled.report
     == ["Rose: Buy stakes: done Fri 2027-01-08", "", "Nothing to do on Fri 2027-01-08."]
 }
+
+const readable_schedules: List<Text> = [
+  "daily",
+  "Weekly",
+  "every 14 days",
+  "every other week",
+  "each Monday",
+  "every Mon/Thu",
+  "every Mon-Fri",
+  "every Mon, Wed and Fri",
+  "on Sundays",
+  "1 day after rain",
+  "2 weeks after the last batch",
+]
+
+const other_schedules: List<Text> = [
+  "fortnightly",
+  "Monthly",
+  "quarterly",
+  "annually",
+  "nightly",
+  "everyday",
+  "on weekends",
+  "every two weeks",
+  "every month",
+  "every few days",
+  "every second Sunday",
+  "every other month",
+  "every twenty-five days",
+  "every couple of weeks",
+  "each morning",
+  "on alternate days",
+  "once a month",
+  "once or twice a week",
+  "3 times a week",
+  "2x/week",
+  "once in 15 days",
+  "first Sunday of every month",
+  "ten days after sowing",
+  "a week after repotting",
+  "7-10 days after sowing",
+  "10d after sowing",
+]
+
+// Each of these has a schedule's words, but says something else.
+table Remark | text: Str {
+  plain      | "compost tea"
+  market     | "weekly market"
+  leaves     | "every leaf"
+  count      | "twice"
+  dose       | "5 ml each"
+  length     | "2 days each"
+  choice     | "Sat or Sun"
+  day        | "on Sunday"
+  age        | "3 weeks old"
+  story      | "wilted 2 days after the storm"
+}
+
+fn is_reported_and_left(line: Str) -> Bool {
+  text = "# A\n{line}\n## History\n- 2027-01-05 Sow\n"
+  rolled = garden.roll_forward(text, day("2027-01-08"))
+  if rolled.problems.is_empty() { return false }
+  expect rolled.text == text and reported_lines(rolled) == [2]
+  true
+}
+
+test "a tick never ends a job whose remark has a schedule as one of its parts" (
+  before: List<Remark>,
+  after: List<Remark>,
+  has_long_dash: Bool,
+) {
+  dash = if has_long_dash { "—" } else { "--" }
+  start = "- [x] Feed {dash} {before.map(it => "{it.text}, ").join("")}"
+  end = after.map(it => ", {it.text}").join("")
+  expect not is_reported_and_left("{start}as usual{end}")
+  for schedule in readable_schedules + other_schedules {
+    expect (schedule, is_reported_and_left("{start}{schedule}{end}")) == (schedule, true)
+  }
+}
+
+test "a schedule in a remark is noticed with a pause, a date or an aside" {
+  schedule = each(readable_schedules + other_schedules + ["twice weekly", "every 2–3 days"])
+  (before, after) = each(
+    ("**", "**."),
+    ("(", ")"),
+    ("", " pause Jun-Sep"),
+    ("", " due 2027-01-09"),
+    ("", " (half strength)"),
+    ("", "; half strength"),
+  )
+  remark = "tea, {before}{schedule}{after}"
+  expect is_reported_and_left("- [ ] Feed -- {remark}")
+  expect not is_reported_and_left("- [x] Feed every 3 days -- {remark}")
+}
