@@ -107,8 +107,10 @@ None.
   it, and at most one before it.
 - A tick is `x`, `X`, `✓`, `✔`, `✅` or `☑`. A box with another letter or sign is reported.
 - A name that sounds like a schedule, such as `Feed monthly` or `Water twice a week`, is reported
-  and isn't taken for a one-off. So are `twice weekly`, a one-off whose remark is a schedule, and a
-  range with a long dash, as in `Mon—Fri`. Gaps are in days or weeks.
+  and isn't taken for a one-off. So are `twice weekly`, and a range with a long dash, as in
+  `Mon—Fri`. Gaps are in days or weeks.
+- A schedule in a one-off's remark is reported whether the job is ticked or not, and even if a pause,
+  a date, a bracket or a semicolon follows it.
 - `done` and `due` may have `on`, `by` or a colon after them. A tick is reported and left if its
   only date is in a one-off's name, or in its remark, as in `-- old seed, done yesterday`.
 - A history is a `History` heading at a deeper level than its pot's. Still deeper headings that

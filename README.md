@@ -137,6 +137,14 @@ A day counts if its own amount is above 0 and, with the previous day's added, re
 that job, no other day is rain. If today's and yesterday's rain fall short for watering in an
 uncovered pot, the to-do list says so, as in `Water (had 4.5 of 10 mm)`, and you can top it up.
 
+## Where it guesses at your words
+
+- **A schedule after a dash.** A one-off is reported and left if any part of its remark, between
+  commas, says only a schedule, as in `Feed — compost tea, every 14 days`. That includes
+  `every two weeks`, `fortnightly`, and `25 days after` anything. With any other word the part is just
+  a remark, like `weekly market`. So `Feed — compost tea every 14 days` ends with its first tick, and
+  so does a one-off whose schedule is on an indented line below it.
+
 ## Limits
 
 - **Unmeasured rain never meets a need.** A bare date, `heavy`, `5-10 mm` or `1 inch` adds nothing

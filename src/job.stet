@@ -104,7 +104,7 @@ pub fn parse(text: Str, today: Day) -> Job {
     }
   }
 
-  job.check_schedule(today)
+  job.check_schedule()
   job.check_need()
   if not job.clauses.is_empty() and wording.splits_range(text, phrase, remark) {
     fail Unreadable { reason: "a long dash begins a remark, so write a range with one hyphen" }
@@ -114,7 +114,7 @@ pub fn parse(text: Str, today: Day) -> Job {
 }
 
 // A schedule that's mistyped or cut short mustn't pass for a one-off, or for another schedule.
-fn Job.check_schedule(self, today: Day) {
+fn Job.check_schedule(self) {
   is_unclear = match @rule {
     :once => wording.sounds_recurring(@key)
     :interval(days) => days > 1 and @key.last() is some(word) and wording.is_multiplier(word)
@@ -125,17 +125,20 @@ fn Job.check_schedule(self, today: Day) {
     fail Unreadable { reason: "expected a name and a schedule, such as 'Water, every 3 days'" }
   }
 
-  if not @is_recurring() and is_schedule(@remark, today) {
-    fail Unreadable { reason: "a dash begins a remark, so put a comma before the schedule" }
+  if not @is_recurring() and @remark.split(',').any(is_schedule) {
+    fail Unreadable { reason: "a dash begins a remark, so put the schedule before it" }
   }
 }
 
-// `every 3 days` is one, but `weekly market` and `2 days after the big storm` are remarks.
-fn is_schedule(remark: Str, today: Day) -> Bool {
-  var input = Words(remark), trial = Job { name: "", key: [] }
-  trial.read_clause(edit input, today) catch _ { return false }
-  if trial.rule is :after_job(_, event) and event.size > 1 { return false }
-  trial.is_recurring() and (input.is_at_break() or clause_at(input) is not none)
+// Whether a part of a remark is a schedule. A pause, a date or an aside may follow it.
+fn is_schedule(phrase: Str) -> Bool {
+  var input = Words(phrase)
+  input.skip()
+  while not input.is_at_break() and clause_at(input) is not some(:pause | :status | :done) {
+    input.skip()
+  }
+
+  wording.is_schedule(words.key(input.typed_since(0)))
 }
 
 type Clause = repeat | after | pause | status | done

@@ -152,7 +152,7 @@ test "a one-off job may mention a length of time" {
     "Repot in 2 weeks",
     "Transplant the 3 weeks old seedlings",
     "Buy neem -- weekly market",
-    "Sow -- 2 weeks after the last batch",
+    "Sow -- it sprouted 2 weeks after the last batch",
   )
   expect run("# A\n- [x] {name}\n").text == "# A\n\n## History\n- 2027-01-07 {name}\n"
 }

@@ -2,11 +2,14 @@
 import ./need
 import ./words { Words, is_plural_weekday, month_named, starts_with_digit, weekday_named }
 
-const recurring_words: List<Text> = [
-  "alternate", "annually", "bimonthly", "biweekly", "daily", "evenings", "every", "everyday",
-  "fortnightly", "monthly", "mornings", "nightly", "quarterly", "thrice", "twice", "weekdays",
-  "weekends", "weekly", "yearly",
+// Each of these is a schedule by itself.
+const frequencies: List<Text> = [
+  "annually", "bimonthly", "biweekly", "daily", "everyday", "fortnightly", "monthly", "nightly",
+  "quarterly", "weekdays", "weekends", "weekly", "yearly",
 ]
+
+const recurring_words: List<Text> =
+  frequencies + ["alternate", "evenings", "every", "mornings", "thrice", "twice"]
 
 // `key` is a name's words.
 pub fn sounds_recurring(key: [Text]) -> Bool {
@@ -40,6 +43,74 @@ const digits = ascii_set("0123456789")
 pub fn is_multiplier(word: Str) -> Bool {
   word is "bi" | "tri" | "semi" | "twice" | "thrice" | "times"
     or (starts_with_digit(word) and word.ends_with("x"))
+}
+
+// Whether the words say a schedule and nothing else. `every two weeks` does, but not
+// `weekly market`. Any words may follow `25 days after`.
+pub fn is_schedule(key: [Text]) -> Bool {
+  at = key.find_where(word => not is_timing_word(word)) else return says_how_often(key)
+  key[at] == "after" and (ends_in_length(key[..at]) or says_how_often(key[..at]))
+}
+
+// Whether a schedule can have this word.
+fn is_timing_word(word: Str) -> Bool {
+  frequencies.has(word)
+    or is_multiplier(word)
+    or is_quantity_word(word)
+    or comes_round(word)
+    or word is "every" | "each" | "alternate" | "other" | "once" | "per" | "in" | "on" | "the"
+    or word is "first" | "second" | "third" | "fourth" | "last"
+}
+
+// `timing` is only timing words. `2 days` and `twice` don't say how often.
+fn says_how_often(timing: [Text]) -> Bool {
+  every_at = timing.find_where(word => word is "every" | "each" | "alternate") else timing.size
+  times_at =
+    timing.find_where(word => word is "once" | "per" or is_multiplier(word)) else timing.size
+  timing.any(word => frequencies.has(word) or is_plural_weekday(word))
+    or (timing.count(word => weekday_named(word) is not none) > 1 and not timing.has("or"))
+    or timing[every_at..].any(word => comes_round(word))
+    or timing[times_at..].any(word => is_time_unit(word))
+}
+
+fn comes_round(word: Str) -> Bool {
+  is_time_unit(word)
+    or word is "morning" | "evening" | "night" | "weekday" | "weekend"
+    or weekday_named(word) is not none
+    or month_named(word) is not none
+}
+
+// As in `6 weeks`, `a month` and `10d`.
+fn ends_in_length(key: [Text]) -> Bool {
+  unit = key.last() else return false
+  is_counted = key is [.., count, _] and (count is "a" | "few" or is_number(count))
+  is_time_unit(unit) and (is_counted or starts_with_digit(unit))
+}
+
+// Its number may cling to it.
+fn is_time_unit(word: Str) -> Bool {
+  unit = word.trim_start_chars(digits)
+  unit.trim_suffix("s") is "day" | "week" | "fortnight" | "month" | "year"
+    or (unit is "d" | "w" and starts_with_digit(word))
+}
+
+// As in `about 2 to 3` and `a couple of`.
+fn is_quantity_word(word: Str) -> Bool {
+  is_number(word) or word is "a" | "about" | "few" | "couple" | "of" | "and" | "or" | "to"
+}
+
+const number_words: List<Text> = [
+  "one", "two", "three", "four", "five", "six", "seven", "eight", "nine", "ten", "eleven", "twelve",
+  "thirteen", "fourteen", "fifteen", "sixteen", "seventeen", "eighteen", "nineteen", "twenty",
+  "thirty", "forty", "fifty", "sixty", "seventy", "eighty", "ninety", "hundred",
+]
+
+const figures = ascii_set("0123456789.-")
+
+// `ten`, `2nd` and `7-10` are, but not a date or `19-19-19`.
+fn is_number(word: Str) -> Bool {
+  if not starts_with_digit(word) { return number_words.has(word) }
+  word.count("-") < 2 and word.trim_start_chars(figures) is "" | "st" | "nd" | "rd" | "th"
 }
 
 // Whether the dash before the remark is really inside a range, as in `Mon—Fri` or `Nov--10 Feb`.
