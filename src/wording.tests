@@ -113,3 +113,35 @@ test "a schedule in a remark is noticed with a pause, a date or an aside" {
   expect is_reported_and_left("- [ ] Feed -- {remark}")
   expect not is_reported_and_left("- [x] Feed every 3 days -- {remark}")
 }
+
+test "a line whose name ends in more of its schedule is reported and left" {
+  left = """
+    ## Okra
+    - [x] Feed fortnightly on Sundays
+    - [ ] Spray neem once a month, on Sundays, due 2027-01-10
+    - [ ] Top dress 15, 30 and 45 days after sowing
+    - [ ] Harvest 6 weeks 3 days after sowing
+    - [ ] Thin 10–14 days after sowing
+    - [ ] Stake 20 to 25 days after sowing
+
+    """
+  rest = """
+    - [ ] Water mornings, every 2 days
+    - [ ] Soak for 2 days, every 30 days
+    - [ ] Feed 19-19-19 every 14 days
+    ### History
+    - 2027-01-05 Sow okra
+    """
+  rolled = garden.roll_forward(left + rest, day("2027-01-10"))
+  expect reported_lines(rolled) == [2, 3, 4, 5, 6, 7] and rolled.text.starts_with(left)
+  expect rolled.report == [
+    "Okra: Water mornings: due Sun 2027-01-10",
+    "Okra: Soak for 2 days: due Sun 2027-01-10",
+    "Okra: Feed 19-19-19: due Sun 2027-01-10",
+    "",
+    "To do on Sun 2027-01-10:",
+    "  Okra: Water mornings",
+    "  Okra: Soak for 2 days",
+    "  Okra: Feed 19-19-19",
+  ]
+}
