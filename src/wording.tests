@@ -145,3 +145,45 @@ test "a line whose name ends in more of its schedule is reported and left" {
     "  Okra: Feed 19-19-19",
   ]
 }
+
+const schedule_starts: List<Text> = [
+  "6 weeks", "six weeks", "1 month", "a week and", "2w", "15, 30 and", "20 to", "ten or",
+]
+
+// A comma and a date are what an earlier version added when it rewrote such a line.
+test "no job rolls on just the end of its schedule" {
+  start = each(other_schedules + schedule_starts)
+  (joiner, date) = each((" ", ""), (", ", ", due 2027-01-10"))
+  for end in readable_schedules {
+    line = "- [x] Feed {start}{joiner}{end}{date}"
+    expect (line, is_reported_and_left(line)) == (line, true)
+  }
+}
+
+test "no job rolls on just the last of its numbers" {
+  sign = each("-", "–", "—", "--", " - ", " – ", "- ", " -", "–, ", " –, ", " & ", "/")
+  expect is_reported_and_left("- [{each(" ", "x")}] Thin 10{sign}14 days after sowing")
+}
+
+test "a recurring job's name may have a number, a length of time or a time of day" {
+  name = each(
+    "Water mornings",
+    "Water morning and evening",
+    "Soak for 2 days",
+    "Soak for about 2 to 3 days",
+    "Shade for a week after repotting",
+    "Use within two days",
+    "Monthly feed",
+    "Move to the sun",
+    "Feed (5 ml each)",
+    "Feed 19-19-19",
+    "Feed 19-19-19 -",
+    "Thin tray A -",
+    "Water pots 1 and 2",
+  )
+  schedule = each("every 2 days", "on Sundays", "14 days after sowing")
+  expect not is_reported_and_left("- [x] {name}{each(" ", ", ")}{schedule}")
+}
+
+expect not is_reported_and_left("- [x] Water pot 2 {each("-", "–", "–,")} every 3 days")
+expect not is_reported_and_left("- [x] Water twice daily")
