@@ -111,6 +111,8 @@ None.
   `Mon—Fri`. Gaps are in days or weeks.
 - A schedule in a one-off's remark is reported whether the job is ticked or not, and even if a pause,
   a date, a bracket or a semicolon follows it.
+- A recurring job's name also ends in the start of a schedule with `10 or`, `15 &` or `15/`. Like a
+  dash, those two signs only count between figures, so `Water pot 2 - every 3 days` rolls.
 - `done` and `due` may have `on`, `by` or a colon after them. A tick is reported and left if its
   only date is in a one-off's name, or in its remark, as in `-- old seed, done yesterday`.
 - A history is a `History` heading at a deeper level than its pot's. Still deeper headings that

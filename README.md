@@ -144,6 +144,12 @@ uncovered pot, the to-do list says so, as in `Water (had 4.5 of 10 mm)`, and you
   `every two weeks`, `fortnightly`, and `25 days after` anything. With any other word the part is just
   a remark, like `weekly market`. So `Feed — compost tea every 14 days` ends with its first tick, and
   so does a one-off whose schedule is on an indented line below it.
+- **A schedule that begins in the name.** A line is reported and left if its name ends in another
+  schedule, as in `Feed fortnightly on Sundays`, or in the start of one: `6 weeks`, `30 and`, `20 to`
+  or `10–`. `Water mornings` is just a name, and so is a length of time straight after `for`, `in` or
+  `within`. Only the name's end is checked, so `Feed fortnightly with tea on Sundays` comes back
+  weekly. A bare number passes too, so `Top dress 15, 30, 45 days after sowing` gives one feed.
+  `Thin tray 2 - 14 days after sowing` looks like a range, so use a comma there.
 
 ## Limits
 

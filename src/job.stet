@@ -83,6 +83,9 @@ pub fn split_remark(text: Str) -> (Str, Str) {
 
 const name_endings = ascii_set(" \t,;:(-")
 
+const half_read =
+  "only the end of its schedule can be read. Write just one, such as 'every 14 days'"
+
 pub fn parse(text: Str, today: Day) -> Job {
   (phrase, remark) = split_remark(text)
   var input = Words(phrase)
@@ -91,6 +94,9 @@ pub fn parse(text: Str, today: Day) -> Job {
   name = if input.is_at_end() { phrase } else { input.typed_since(0).trim_end_chars(name_endings) }
   var job = Job { name, key: words.key(name), remark }
   if job.key.is_empty() { fail Unreadable { reason: "the job has no name" } }
+  if clause_at(input) == :after and wording.ends_in_range_start(input.typed_since(0)) {
+    fail Unreadable { reason: half_read }
+  }
 
   while not input.is_at_end() {
     if input.peek() is "," | ";" | "(" | ")" {
@@ -124,6 +130,8 @@ fn Job.check_schedule(self) {
   if is_unclear {
     fail Unreadable { reason: "expected a name and a schedule, such as 'Water, every 3 days'" }
   }
+
+  if @is_recurring() and wording.ends_in_schedule(@key) { fail Unreadable { reason: half_read } }
 
   if not @is_recurring() and @remark.split(',').any(is_schedule) {
     fail Unreadable { reason: "a dash begins a remark, so put the schedule before it" }

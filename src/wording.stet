@@ -1,4 +1,5 @@
 // Notices when she has meant a schedule in words that `job.parse` doesn't know, so that she's told.
+import unicode
 import ./need
 import ./words { Words, is_plural_weekday, month_named, starts_with_digit, weekday_named }
 
@@ -51,6 +52,35 @@ pub fn is_schedule(key: [Text]) -> Bool {
   at = key.find_where(word => not is_timing_word(word)) else return says_how_often(key)
   key[at] == "after" and (ends_in_length(key[..at]) or says_how_often(key[..at]))
 }
+
+// Whether a name's words end in a schedule, or in the start of one, such as `6 weeks` or `30 and`.
+pub fn ends_in_schedule(key: [Text]) -> Bool {
+  is_joined = key is [.., "and" | "or" | "to"]
+  unjoined = if is_joined { key[..key.size - 1] } else { key }
+  ends_in_timing(unjoined)
+    or (is_joined and unjoined.last() is some(word) and is_number(word))
+    or any at, word in key { word == "after" and ends_in_timing(key[..at]) }
+}
+
+// Whether the last words say how often or how soon. `for 2 days` only says how long the job takes.
+fn ends_in_timing(key: [Text]) -> Bool {
+  start = (key.find_last_where(word => not is_timing_word(word)) else -1) + 1
+  if says_how_often(key[start..]) { return true }
+  lead = key.last_where(word => not (is_quantity_word(word) or is_time_unit(word)))
+  ends_in_length(key) and lead is not some("for" | "in" | "within")
+}
+
+// Whether a name ends in a figure and a sign that would join it to another, as in `Thin 10–`.
+pub fn ends_in_range_start(name: Str) -> Bool {
+  (rest, signs) =
+    unicode.split_suffix_where(name, c => c.is_space() or c == ',' or joins_figures(c))
+  signs.chars.any(joins_figures)
+    and words.key(rest).last() is some(word)
+    and starts_with_digit(word)
+    and is_number(word)
+}
+
+fn joins_figures(c: Char) -> Bool { c is '-' | '–' | '&' | '/' }
 
 // Whether a schedule can have this word.
 fn is_timing_word(word: Str) -> Bool {
