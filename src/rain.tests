@@ -166,3 +166,21 @@ test "rain doesn't postpone other work, whatever it's called" (letters: [Letter;
 }
 
 type Letter = u8 where 'a' <= it <= 'z'
+
+test "a pot is covered, whatever else its heading says" {
+  rolled = garden.roll_forward(
+    """
+      ## Rain
+      - 2027-01-08 12 mm
+      ## Orchid (covered, never leave uncovered)
+      - [ ] Water, every 3 days, due 2027-01-08
+      ## Methi (sprouted: not yet, covered)
+      - [ ] Water, every 3 days, due 2027-01-08
+      ## Fern (covered☂️)
+      - [ ] Water, every 3 days, due 2027-01-08
+      """,
+    day("2027-01-08"),
+  )
+  expect not rolled.text.contains("for rain")
+  expect rolled.problems.map(it => it.line + 1) == [3]
+}
