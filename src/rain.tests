@@ -184,3 +184,74 @@ test "a pot is covered, whatever else its heading says" {
   expect not rolled.text.contains("for rain")
   expect rolled.problems.map(it => it.line + 1) == [3]
 }
+
+table Phrase    | text: Str                       | is_covered: Bool? {
+  covered       | "Covered"                       | true
+  answered      | "covered: yes"                  | true
+  indoors       | "kept indoors"                  | true
+  under_cover   | "**under cover**"               | true
+  warning       | "never leave uncovered"         | false
+  moved         | "moved from the uncovered side" | false
+  negated       | "not covered"                   | false
+  hyphenated    | "un-covered"                    | false
+  no_longer     | "no longer under cover"         | false
+  not_indoors   | "not indoors"                   | none
+  ends_in_yet   | "sprouted: not yet"             | none
+  ends_in_never | "flowers: never"                | none
+  ends_in_not   | "like it or not"                | none
+  begins_in_no  | "no sun"                        | none
+  numbered      | "No. 3"                         | none
+  pause         | "pause Jun"                     | none
+  need          | "needs 5 mm"                    | none
+}
+
+// Whether rain postpones the last pot's watering, and whether anything is reported.
+fn after_rain(headings: Str) -> (Bool, Bool) {
+  text = "# Rain\n- 2027-01-07 12 mm\n{headings}\n- [ ] Water daily\n"
+  rolled = garden.roll_forward(text, day("2027-01-07"))
+  (rolled.text.contains("for rain"), not rolled.problems.is_empty())
+}
+
+table Divider | text: Str {
+  comma       | ", "
+  tight_comma | ","
+  semicolon   | "; "
+  brackets    | ") ("
+  square      | "] ["
+  dash        | " - "
+  long_dash   | "—"
+  bar         | " | "
+}
+
+test "a pot is covered if any part of its heading says so, and a contradiction is reported" (
+  parts: [(Divider, Phrase); 4],
+  is_porch_covered: Bool,
+) {
+  var title = "Fern (blue pot", phrases = List<Phrase>()
+  for (divider, phrase) in parts {
+    if phrases.has(phrase) { continue }
+
+    // A pause has to end with a comma or a bracket.
+    title += (if phrases.last() == :pause { ", " } else { divider.text }) + phrase.text
+    phrases.push(phrase)
+    said = phrases.filter_map(it => it.is_covered)
+    is_covered = said.has(true) or (said.is_empty() and is_porch_covered)
+    headings = "# Porch {if is_porch_covered { "(covered)" } else { "" }}\n## {title})"
+    expect (title, after_rain(headings))
+      == (title, (not is_covered, said.has(true) and said.has(false)))
+  }
+}
+
+test "no sign hides a word for cover" {
+  (before, after) = each(("<", ">"), ("==", "=="), ("«", "»"), ("...", ""), ("🏠", "☂️"))
+  expect after_rain("# Fern{before}{each(CoverWord.all).text}{after}") == (false, false)
+}
+
+expect after_rain("# Fern (~~covered~~)") == (true, false)
+expect after_rain("# Fern (covered, no)") == (false, false)
+expect after_rain("# Fern (never uncovered)") == (false, true)
+
+test "a negation doesn't reach across a comma on a line either" {
+  expect after_rain("# Fern\n{each("Sprouted: not yet, indoors", "Not, covered")}") == (true, true)
+  expect after_rain("# Fern (covered)\n{each("Not, covered", "Covered, no")}") == (false, false)
+}
