@@ -192,6 +192,8 @@ table Phrase    | text: Str                       | is_covered: Bool? {
   under_cover   | "**under cover**"               | true
   warning       | "never leave uncovered"         | false
   moved         | "moved from the uncovered side" | false
+  answered_no   | "covered: no"                   | false
+  outside       | "indoors: no"                   | none
   negated       | "not covered"                   | false
   hyphenated    | "un-covered"                    | false
   no_longer     | "no longer under cover"         | false
@@ -248,10 +250,16 @@ test "no sign hides a word for cover" {
 }
 
 expect after_rain("# Fern (~~covered~~)") == (true, false)
-expect after_rain("# Fern (covered, no)") == (false, false)
+
+expect after_rain("# Fern (covered{each(", no", "; no (direct) sun", ": No. 3")})")
+  == (false, false)
+
 expect after_rain("# Fern (never uncovered)") == (false, true)
 
 test "a negation doesn't reach across a comma on a line either" {
   expect after_rain("# Fern\n{each("Sprouted: not yet, indoors", "Not, covered")}") == (true, true)
   expect after_rain("# Fern (covered)\n{each("Not, covered", "Covered, no")}") == (false, false)
 }
+
+expect after_rain("# Mint (covered: no, pause Jun)") == (true, false)
+expect after_rain("# Fern (covered, no sun)") == (false, false)
