@@ -1,7 +1,9 @@
 # Notes
 
 ## Open questions about the spec
-None.
+- **Should a line such as `Covered: no` still uncover a pot whose heading says `covered`?** Rule 12
+  is taken to be about the heading's own words. So the line wins, as it's how she can record moving
+  the pot, and nothing is reported.
 
 ## Rules that must always hold
 1. Each of my active recurring jobs has exactly one open checkbox, however long I've been away.
@@ -18,6 +20,7 @@ None.
 9. `--done` never ticks a job with another name.
 10. A dry run saves nothing, with `--done` or without.
 11. A ticked job that I last did on one of its own weekdays is planned for the very next of them.
+12. Rain never postpones a pot whose heading says that it's covered, whatever else the heading says.
 
 ## Other rules
 - An overdue job keeps its date and is listed as late. Missed occurrences don't pile up.
@@ -75,7 +78,9 @@ None.
 - A negation of `indoors` or `indoor`, such as `not indoors` or `Indoors: no`, says nothing about
   cover, in a heading or on a line.
 - Emphasis, quotes or brackets around words, as in `Fern [covered]` or `**Water**`, make no
-  difference.
+  difference, except that a bracket in a heading can end a negation. No sign hides a heading's word
+  for cover, as in `covered☂️`, unless it's struck out as `~~covered~~`.
+- A heading that says `not uncovered` or `never uncovered` is reported, and counts as covered.
 - A job that was overdue when a pause began is due on the first free day after that pause.
 - A heading's pause leaves one-off jobs alone. A job that's paused all year is reported, and left.
 - A pause's range may have `to`, `through`, `till` or `until`, and always includes its end. If a

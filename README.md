@@ -150,6 +150,11 @@ uncovered pot, the to-do list says so, as in `Water (had 4.5 of 10 mm)`, and you
   `within`. Only the name's end is checked, so `Feed fortnightly with tea on Sundays` comes back
   weekly. A bare number passes too, so `Top dress 15, 30, 45 days after sowing` gives one feed.
   `Thin tray 2 - 14 days after sowing` looks like a range, so use a comma there.
+- **Cover.** A heading that says both covered and uncovered, in any of their words, is reported and
+  counts as covered. `Covered: no` on a line under a heading still overrules it. A negation has to be
+  next to its word, as in `not yet covered` or `covered: no`, so `never leave uncovered` says
+  uncovered. It doesn't reach across a comma, and one that comes first also stops at other
+  punctuation, as in `(sprouted: not yet) (covered)`. `covered, no sun` is covered.
 
 ## Limits
 

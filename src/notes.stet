@@ -1,6 +1,7 @@
 // Finds the pots, jobs, histories and rain in the notes, and which lines they came from.
 import ./amount { Amount }
 import ./calendar { Day }
+import ./cover
 import ./job { Identity, Job }
 import ./markup { Checkbox, Heading }
 import ./need
@@ -210,7 +211,12 @@ fn Reader.read_heading(edit self, at: Size, heading: Heading) {
   }
 
   if own_need is some(enough) { pot.need = enough }
-  if says_covered(cover_key(title)) is some(is_covered) { pot.is_covered = is_covered }
+
+  said = cover.said_in(heading.title)
+  if said is not :nothing { pot.is_covered = said is not :uncovered }
+  if said is :both {
+    @complain(at, "it says both covered and uncovered, so it counts as covered")
+  }
 
   @section = :pot(@notes.pots.size)
   @enclosing_pots.push(@notes.pots.size)
@@ -222,76 +228,26 @@ fn names_period(key: [Text]) -> Bool {
   key.all(word => words.month_named(word) is not none or word.to_int() is some(1900..=9999))
 }
 
-// A text's words, with `covered` in place of each other way to say that. A pot that isn't indoors
-// may still be covered, so that word stays as it is if it's negated.
-fn cover_key(text: Str) -> List<Text> {
-  typed = words.key(text)
-  var key = List<Text>()
-  for at, word in typed {
-    if word == "cover" and key is [.., "under"] {
-      key[key.size - 1] = "covered"
-    } else {
-      key.push(if is_indoors(word) and not is_negated(typed, at) { "covered" } else { word })
-    }
-  }
-
-  key
-}
-
-fn is_indoors(word: Str) -> Bool { word is "indoors" | "indoor" }
-
-// Returns none if the heading's words don't say.
-fn says_covered(key: [Text]) -> Bool? {
-  at = try key.find_last_where(word => word is "covered" | "uncovered")
-  key[at] == "covered" and not is_negated(key, at)
-}
-
-fn is_negated(key: [Text], at: Size) -> Bool {
-  negation_size(key[..at]) > 0 or answers_no(key[at + 1..])
-}
-
-// How many of the last words negate the next one.
-fn negation_size(before: [Text]) -> Size {
-  match before {
-    [.., "me", "not"] => 0  // It's a plant, such as touch-me-not.
-    [.., "not" | "never" | "un" | "non"] => 1
-    [.., "not", "yet"] | [.., "no", "longer"] | [.., "isn", "t"] => 2
-    else => 0
-  }
-}
-
-// As in `covered: no`, but not `covered, no sun`. A need or `not indoors` may follow.
-fn answers_no(after: [Text]) -> Bool {
-  if after is not ["no" | "false", ..] { return false }
-  rest = after[1..]
-  rest is [] | ["needs", _, ..]
-    or (rest.first_items(3).find_where(it => is_indoors(it)) is some(at)
-      and negation_size(rest[..at]) == at)
-}
-
 // Most notes mean nothing to the program. But it mustn't pass over one that's plainly meant for it.
 fn Reader.read_pot_note(edit self, at: Size, line: Str, pot: Size) {
   note = markup.without_decoration(markup.without_bullet(line))
-  match cover_key(note) {
-    ["covered"] | ["covered", "yes"] => @notes.pots[pot].is_covered = true
-    ["uncovered"] | ["not", "covered"] | ["covered", "no"] => @notes.pots[pot].is_covered = false
+  if cover.said_alone(note) is some(is_covered) {
+    @notes.pots[pot].is_covered = is_covered
+    return
+  }
+
+  match words.key(note) {
     ["pause" | "paused", ..] if season.names_pause(note) => {
       @complain(at, "a pause only counts on a job's line, or in the pot's heading")
     }
     ["needs", ..] if need.is_alone(note) => {
       @complain(at, "a need only counts on a job's line, or in the pot's heading")
     }
-    _ if not @notes.pots[pot].is_covered and has_cover_phrase(note) => {
+    _ if not @notes.pots[pot].is_covered and cover.has_phrase(note) => {
       @complain(at, "a cover only counts in the pot's heading, or as 'Covered' on a line by itself")
     }
     else => {}
   }
-}
-
-// `Clay pot, covered` has one, but not `Covered the seeds` or `Indoors: no`.
-fn has_cover_phrase(note: Str) -> Bool {
-  words.phrases(note).any(phrase => cover_key(phrase) is ["covered"])
-    and cover_key(note).has("covered")
 }
 
 // Returns the index of the item that it added to the current pot.
