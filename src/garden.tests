@@ -235,6 +235,30 @@ test "a job can have a schedule for each season" {
     """
 }
 
+test "in a heading only pause or paused makes a pause, and on a job's line so does except" {
+  result = roll_forward(
+    """
+      ## Chilli (full sun except Apr-May)
+      - [ ] Water, daily, due 2027-04-01
+      - [ ] Feed every 14 days except Apr-May
+      ## Tulsi (never pause in April)
+      - [ ] Water, daily, due 2027-04-01
+      ## Lily (paused Apr-May)
+      - [ ] Water, daily, due 2027-04-01
+      """,
+    day("2027-04-01"),
+  )
+  expect result.problems.is_empty()
+  expect result.report == [
+    "Chilli (full sun except Apr-May): Feed: postponed to Tue 2027-06-01 for pause",
+    "Lily (paused Apr-May): Water: postponed to Tue 2027-06-01 for pause",
+    "",
+    "To do on Thu 2027-04-01:",
+    "  Chilli (full sun except Apr-May): Water",
+    "  Tulsi (never pause in April): Water",
+  ]
+}
+
 test "a pause that never ends, or can't be read, is reported" {
   text = each("# A (pause Jan-Jun)\n- [x] Feed daily, pause Jul-Dec", "# A (pause Jnu)")
   expect rolled(text) == text
