@@ -1,4 +1,5 @@
 import ./helpers { day }
+import ./notes
 
 expect day("2001-01-01") == start_of_2001
 expect pauses_in("Rose (pause Jun-Sep)") == [Season { first: 601, last: 930 }]
@@ -24,4 +25,40 @@ test "a pause includes both of its ends, and may run over New Year" {
 
 test "a heading's pause runs to the end of its range" {
   expect pauses_in("Lily (pause Dec through Feb)") == [Season { first: 1201, last: 229 }]
+}
+
+// `month` is the one that she means to pause.
+table Phrase   | text: Str                          | month: Int? {
+  pause        | "pause Jun"                        | 6
+  paused       | "**Paused** in November"           | 11
+  but_never    | "pause Feb but never pause in Mar" | 2
+  sun          | "full sun except Apr-May"          | none
+  cover        | "covered except in April"          | none
+  weekday      | "shade except Sundays"             | none
+  place        | "windy except from the north"      | none
+  never        | "never pause in April"             | none
+  bold_not     | "**NOT** paused Jul-Aug"           | none
+  no           | "no pause"                         | none
+  hyphenated   | "no-pause"                         | none
+  ends_in_no   | "fruit: no"                        | none
+  ends_in_not  | "like it or not"                   | none
+  touch_me_not | "touch-me-not paused Oct"          | 10
+}
+
+test "a heading pauses just the months that she asks for, and isn't reported" (
+  phrases: List<Phrase>,
+) {
+  title = "Chilli ({phrases.map(it => it.text).join(each(", ", "; ", ") ("))})"
+  found = notes.read("# {title}\n", day("2027-01-07"))
+  expect found.problems.is_empty()
+  for month in 1..=12 {
+    expect is_paused(found.pots[0].pauses, day("2027-{month.zero_pad(2)}-15"))
+      == phrases.any(it => it.month == month)
+  }
+}
+
+test "a negation in another part of a heading doesn't cancel its pause" {
+  divider = each(",", " - ", "—", " | ", "] [", ". ", ": ")
+  found = notes.read("# Mint, fruit: no{divider}pause Jun\n", day("2027-01-07"))
+  expect found.pots[0].pauses == [Season { first: 601, last: 630 }]
 }
