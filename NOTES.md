@@ -21,6 +21,7 @@
 10. A dry run saves nothing, with `--done` or without.
 11. A ticked job that I last did on one of its own weekdays is planned for the very next of them.
 12. Rain never postpones a pot whose heading says that it's covered, whatever else the heading says.
+13. A heading pauses nothing unless it says `pause` or `paused`.
 
 ## Other rules
 - An overdue job keeps its date and is listed as late. Missed occurrences don't pile up.

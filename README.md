@@ -65,7 +65,7 @@ and then any of these. With no schedule it's a one-off.
 | `every Mon and Thu`, `every Mon-Fri`, `on Sundays` | fixed weekdays |
 | `10 days after sowing` | counts from the pot's jobs whose names begin that way, such as `Sow methi` |
 | `1 day after rain` | counts from logged rain |
-| `pause Jun-Sep`, `pause 15 Nov to 10 Feb` | rests every year, including both ends |
+| `pause Jun-Sep`, `pause 15 Nov to 10 Feb`, `except Apr-May` | rests every year, including both ends |
 | `is watering`, `not watering` | after a comma, says whether rain can do this job |
 | `needs 10 mm`, `needs 10 mm of rain` | after a comma, says how much rain is enough, for watering or a job that follows rain |
 | `due 2027-01-09` | its date, which you may change, or delete to have it worked out again |
@@ -155,6 +155,10 @@ uncovered pot, the to-do list says so, as in `Water (had 4.5 of 10 mm)`, and you
   next to its word, as in `not yet covered` or `covered: no`, so `never leave uncovered` says
   uncovered. It doesn't reach across a comma, and one that comes first also stops at other
   punctuation, as in `(sprouted: not yet) (covered)`. `covered, no sun` is covered.
+- **A heading's pause.** Only `pause` or `paused` makes one, and not straight after `no`, `not` or
+  `never`. So `full sun except Apr-May` and `never pause in April` pause nothing, and aren't reported.
+  No other words take a pause back, so `don't pause in April` pauses April, and
+  `pause Jun-Sep except Aug` includes August. The `not` of `Touch-me-not` is just a part of its name.
 
 ## Limits
 

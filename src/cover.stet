@@ -63,9 +63,9 @@ fn is_negated(key: [Text], at: Size) -> Bool {
 
 // How many of the last words negate the next one.
 fn negation_size(before: [Text]) -> Size {
+  if terms.ends_in_not(before) { return 1 }
   match before {
-    [.., "me", "not"] => 0  // It's a plant, such as touch-me-not.
-    [.., "not" | "never" | "un" | "non"] => 1
+    [.., "never" | "un" | "non"] => 1
     [.., "not", "yet"] | [.., "no", "longer"] | [.., "isn", "t"] => 2
     else => 0
   }

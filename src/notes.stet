@@ -161,8 +161,7 @@ fn Reader.read_heading(edit self, at: Size, heading: Heading) {
     _ = @enclosing_pots.pop()
   }
 
-  title = markup.without_decoration(heading.title)
-  key = words.key(title)
+  key = words.key(markup.without_decoration(heading.title))
   is_period = names_period(key)
   match @section {
     :rain_log(level) if heading.level > level and is_period => return
@@ -200,7 +199,7 @@ fn Reader.read_heading(edit self, at: Size, heading: Heading) {
     pot.need = @notes.pots[outer].need
   }
 
-  pot.pauses += season.pauses_in(title) catch e {
+  pot.pauses += season.pauses_in(heading.title) catch e {
     @complain(at, e.reason)
     []
   }

@@ -1,6 +1,8 @@
 // The stretches of each year in which a job is paused.
 import time
 import ./calendar { Day }
+import ./markup
+import ./terms
 import ./words { Unreadable, Words, starts_with_digit }
 
 // 15 June is 615, so that days compare in the order of the year.
@@ -25,10 +27,12 @@ pub fn pauses_all_year(pauses: [Season]) -> Bool {
   every day in start_of_2001..start_of_2001 + 365 { is_paused(pauses, day) }
 }
 
+fn is_pause_word(word: Str) -> Bool { word is "pause" | "paused" }
+
 // `except` can also be part of a name, as in `All except mint`, so the next word decides.
 pub fn is_at_pause(input: Words, ahead: Size = 0) -> Bool {
   next = input.peek(ahead + 1)
-  input.peek(ahead) is "pause" | "paused"
+  is_pause_word(input.peek(ahead))
     or (input.peek(ahead) == "except" and (words.is_date_like(next) or next is "in" | "from"))
 }
 
@@ -69,11 +73,13 @@ fn read_month_or_day(edit input: Words) -> Season {
   Season { first: month * 100 + first, last: month * 100 + last }
 }
 
-// Reads every pause that a heading names, as in `Amaryllis (covered, pause Nov-Jan)`.
+// Reads every pause that a heading names, as in `Amaryllis (covered, pause Nov-Jan)`. There,
+// `except` is about something else, as in `full sun except Apr-May`.
 pub fn pauses_in(title: Str) -> List<Season> {
-  var input = Words(title), pauses = List<Season>()
+  var input = Words(markup.without_decoration(without_negated_pauses(title)))
+  var pauses = List<Season>()
   while not input.is_at_end() {
-    if is_at_pause(input) {
+    if is_pause_word(input.peek()) {
       pauses += read_pause(edit input)
       skip_reason(edit input)
     } else {
@@ -82,6 +88,18 @@ pub fn pauses_in(title: Str) -> List<Season> {
   }
 
   pauses
+}
+
+// Puts a comma in place of each `pause` that's straight after `no`, `not` or `never`.
+fn without_negated_pauses(title: Str) -> Text {
+  var kept = "", before = List<Text>()
+  for term in terms.split(title) {
+    is_negated = before is [.., "no" | "never"] or terms.ends_in_not(before)
+    kept.add(if is_negated and is_pause_word(term.word) { "," } else { term.typed })
+    if not term.word.is_empty() { before.push(term.word) }
+  }
+
+  kept
 }
 
 // Words such as `for the monsoon` may follow a pause, but a month or a day means it was cut short.

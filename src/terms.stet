@@ -41,6 +41,9 @@ pub fn key(text: Str) -> List<Text> {
   split(text).map(term => term.word).filter(word => not word.is_empty())
 }
 
+// The `not` of a plant's name, such as touch-me-not, negates nothing.
+pub fn ends_in_not(before: [Text]) -> Bool { before is [.., "not"] and before is not [.., "me", _] }
+
 expect key("Fern - **un-covered** (isn't, No☂)")
   == ["fern", ";", "un", "covered", ";", "isn", "t", ",", "no", "☂", ";"]
 

@@ -197,7 +197,10 @@ test "a pause is respected to its end, or is reported" {
     ("Dec and all of Jan", false),
   )
   text = each("# A ({keyword} {months})\n", "# A\n- [ ] Feed daily, {keyword} {months}\n")
-  if is_known {
+  if text.starts_with("# A (except") {
+    rolled = run(text + "- [ ] Weed daily\n")
+    expect rolled.report.has("  {text[2..].trim()}: Weed") and rolled.problems.is_empty()
+  } else if is_known {
     expect run(text + "- [ ] Weed daily\n").text.contains("due 2027-03-01")
   } else {
     expect_refused(text)
