@@ -263,3 +263,29 @@ test "a negation doesn't reach across a comma on a line either" {
 
 expect after_rain("# Mint (covered: no, pause Jun)") == (true, false)
 expect after_rain("# Fern (covered, no sun)") == (false, false)
+
+test "rain with a decimal comma postpones the one pot that's in the open" {
+  text = """
+    ## Rain
+    - 2027-01-07 12 mm
+    - 2027-01-08 0,5 mm
+    ## Orchid (covered, never leave uncovered)
+    - [ ] Water, every 3 days, due 2027-01-08
+    ## Methi (sprouted: not yet, covered)
+    - [ ] Water, every 3 days, due 2027-01-08
+    ## Mint (covered: no, pause Jun)
+    - [ ] Water, every 3 days, due 2027-01-08
+    ## Fern (covered, no sun)
+    - [ ] Water, every 3 days, due 2027-01-08
+    """
+  rolled = garden.roll_forward(text, day("2027-01-08"))
+  expect rolled.problems.map(it => it.line + 1) == [4]
+  expect rolled.report == [
+    "Mint (covered: no, pause Jun): Water: postponed to Mon 2027-01-11 for rain",
+    "",
+    "To do on Fri 2027-01-08:",
+    "  Orchid (covered, never leave uncovered): Water",
+    "  Methi (sprouted: not yet, covered): Water",
+    "  Fern (covered, no sun): Water",
+  ]
+}

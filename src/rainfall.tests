@@ -38,6 +38,9 @@ test "other rain is unmeasured" {
     "1\"",
     "1/2 cm",
     "1,5 mm",
+    "0,5 mm",
+    "2,0 mm",
+    "1,000 mm",
     "<1 mm",
     "-5 mm",
     "1e3 mm",
