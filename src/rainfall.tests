@@ -54,6 +54,13 @@ test "other rain is unmeasured" {
   expect read(" {text}") == :rain(none)
 }
 
+test "a figure with commas is unmeasured rain, unless all of it is zero" {
+  figure = each("0", "00", "2", "10") + each(",0", ",5", ",000", ",050") + each("", ",000", ".0")
+  text = each(" {figure}", " {figure} mm", " {figure}cm, evening", " storm, {figure} mm")
+  is_zero = figure.chars.all(c => c is '0' | ',' | '.')
+  expect read(text) == if is_zero { :dry } else { :rain(none) }
+}
+
 expect read(each(" 0", ", 0", " 0.0000 mm", " dry morning, 5-10 mm at night")) == :dry
 
 test "two amounts are refused, and so is rain after a dry start" {
