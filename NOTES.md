@@ -61,7 +61,7 @@
 - A rain line's amount is a number with `mm` or `cm`, or one in mm that's alone between the date and
   the end or a comma. Amounts and needs have up to three decimals, and a day's lines add up exactly.
 - Other rain is unmeasured, and isn't reported. That includes `5 to 10 mm`, `<1 mm`, `1/2 cm`,
-  `1,5 mm` and `1.2345 mm`.
+  `1.2345 mm`, and a figure with a comma, such as `0,5 mm` or `1,000 mm`. But `0,0 mm` is dry.
 - A rain line with two amounts, even `8 mm, 0 mm by evening` or `5 mm to 10 mm`, is reported and
   counts for no job. So is one that begins as dry and goes on to an amount above 0.
 - The to-do list gives the total of today's and yesterday's amounts for watering with a need in an

@@ -39,7 +39,7 @@ pub fn read(text: Str) -> Reading {
     fail Unreadable { reason: "it has two amounts, so it isn't counted. Give each a line" }
   }
 
-  if begins_dry(text) {
+  if begins_dry(without_commas_in_figures(text)) {
     if amounts.all(it => it == 0) { return :dry }
     fail Unreadable { reason: "it says both dry and rain, so it isn't counted. Give each a line" }
   }
@@ -80,6 +80,18 @@ fn begins_range(before: [Piece]) -> Bool {
       | [.., :number(first), :sign('-'), :sign('-')] => amount.is_decimal(first)
     else => false
   }
+}
+
+// A comma between digits doesn't end a phrase. Without it, a figure is still zero or still not.
+fn without_commas_in_figures(text: Str) -> Text {
+  var joined = ""
+  for at, piece in text.split(',').list() {
+    is_in_figure = starts_with_digit(joined.last_bytes(1)) and starts_with_digit(piece)
+    if at > 0 and not is_in_figure { joined.add(",") }
+    joined.add(piece)
+  }
+
+  joined
 }
 
 // Someone who reads a gauge each day logs the dry ones too. The first phrase that says decides.
