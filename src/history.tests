@@ -61,3 +61,25 @@ test "a new history doesn't take in the pot below it" {
   expect once == "# A\n{job}\n### History\n- 2027-01-07 Sow\n### May\n{job}"
   expect garden.roll_forward(once, day("2027-01-07")).text == once
 }
+
+test "a heading whose dated lines don't count is reported" {
+  text = """
+    ## Lemon
+    - [ ] Feed every 30 days
+    - [ ] Water every 3 days
+    ## History
+    - 2026-12-30 Feed
+    ## Rain (needs 10 mm)
+    - 2027-01-08 12 mm
+    """
+  rolled = garden.roll_forward(text, day("2027-01-08"))
+  expect rolled.problems.map(it => it.line + 1) == [4, 6]
+  expect rolled.report == [
+    "Lemon: Feed: due Fri 2027-01-08",
+    "Lemon: Water: due Fri 2027-01-08",
+    "",
+    "To do on Fri 2027-01-08:",
+    "  Lemon: Feed",
+    "  Lemon: Water",
+  ]
+}
