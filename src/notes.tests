@@ -185,3 +185,47 @@ test "a total that's too large to hold is reported" {
   line = "- 2027-01-06 9000000000000000 mm\n"
   expect read_today("# Rain\n{line}{line}").problems.map(it => it.line) == [2]
 }
+
+table Log    | heading: Str               | counts: Bool {
+  history    | "### History"              | true
+  level      | "## History"               | false
+  bold       | "## **history:**"          | false
+  shallower  | "# History"                | false
+  with_year  | "### History 2027"         | false
+  with_aside | "### History (old pot)"    | false
+  rain       | "## Rain"                  | true
+  with_unit  | "## Rainfall (mm)"         | true
+  with_need  | "## Rain (needs 10 mm)"    | false
+  bare_need  | "# Rain needs 5 mm"        | false
+  with_place | "## 🌧 Rain log, Bengaluru" | false
+}
+
+test "the dated lines of a history or a rain log count, or else its heading is reported once" {
+  (top, log) = (each("My notes.", "# Terrace"), each(Log.all))
+  start = "{top}\n## Lemon\n- [ ] Feed weekly\n{log.heading}\n{each("", "A note.\n", "#### Jan\n")}"
+  notes = read_today("{start}- 2027-01-05 Feed\n2027-01-06 Feed\n")
+  lemon = notes.pots.first_where(pot => pot.name == "Lemon") else panic("it's a pot")
+  expect lemon.history.size + notes.rain.days.size == if log.counts { 2 } else { 0 }
+  expect notes.problems.map(it => it.line) == if log.counts { [] } else { [3] }
+
+  // None of these has a dated line of the heading's own.
+  below = each("", "## Mint\n- 2027-01-05", "# 2027\n- 2027-01-05", "```\n- 2027-01-05\n```")
+  expect read_today(start + below).problems.is_empty()
+}
+
+test "a pot may have dated notes, even if its name begins as a log's does" {
+  name = each("Rain lily (needs 10 mm)", "Rain-lily", "History of the terrace", "Lemon (rain)")
+  expect read_today("## {name}\n- 2027-01-05 flowered\n").problems.is_empty()
+}
+
+test "a history below the pots inside another is that one's, if it has jobs that come back" {
+  notes = read_today("""
+    # Terrace
+    - [ ] Sweep weekly
+    ## Lemon
+    - [ ] Feed weekly
+    ## History
+    - 2027-01-05 Sweep
+    """)
+  expect notes.pots[0].history.size == 1 and notes.problems.is_empty()
+}
