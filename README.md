@@ -159,6 +159,11 @@ uncovered pot, the to-do list says so, as in `Water (had 4.5 of 10 mm)`, and you
   `never`. So `full sun except Apr-May` and `never pause in April` pause nothing, and aren't reported.
   No other words take a pause back, so `don't pause in April` pauses April, and
   `pause Jun-Sep except Aug` includes August. The `not` of `Touch-me-not` is just a part of its name.
+- **Dated lines that don't count.** A heading is reported if it has dated lines, and is nearly a
+  history or the rain log: `## History` under `## Lemon`, `History 2026`, or either word with more
+  after punctuation, as in `Rain (needs 10 mm)`. `Rain gauge` passes for a pot, as `Rain lily` does.
+  And if `## Lemon` is inside a `# Terrace` that has recurring jobs of its own, `## History` is the
+  terrace's, and isn't reported.
 
 ## Limits
 

@@ -8,6 +8,7 @@ import ./need
 import ./outline { Outline }
 import ./rainfall
 import ./season { Season }
+import ./terms
 import ./weather { Rain }
 import ./words { Words }
 
@@ -68,12 +69,16 @@ type Section = outside | rain_log(level: Size) | pot(Size) | history(Size, level
 // A checkbox that owns the deeper lines below it. It has no item if it's stopped or unreadable.
 data Owner { line: Size, indent_width: Int, item: Size? }
 
+// A heading that only looks like a history or the rain log. It's reported if it has dated lines.
+data Lookalike { level: Size, problem: Problem }
+
 type Reader {
   notes: Notes,
   is_fenced: List<Bool>,
   today: Day,
   section: Section = :outside,
   enclosing_pots: List<Size> = [],
+  lookalike: Lookalike? = none,
   owners: List<Owner> = [],
   lists: Outline = Outline(),
   last_title: Size? = none,  // the last line that she may have meant as a heading
@@ -147,6 +152,11 @@ fn Reader.read_line(edit self, at: Size, line: Str) {
 
 fn Reader.read_note(edit self, at: Size, line: Str) {
   if markup.looks_like_title(line) and dated(line) is none { @last_title = at }
+  if @lookalike is some(heading) and dated(line) is not none {
+    @notes.problems.push(heading.problem)
+    @lookalike = none
+  }
+
   match @section {
     :pot(pot) => @read_pot_note(at, line, pot)
     :history(pot, _) => if markup.indent(line).is_empty() { @read_entry(at, line, pot) }
@@ -163,6 +173,10 @@ fn Reader.read_heading(edit self, at: Size, heading: Heading) {
 
   key = words.key(markup.without_decoration(heading.title))
   is_period = names_period(key)
+  if @lookalike is some(above) and not (is_period and heading.level > above.level) {
+    @lookalike = none
+  }
+
   match @section {
     :rain_log(level) if heading.level > level and is_period => return
     :history(_, level) if heading.level > level and (is_period or key is ["history"]) => return
@@ -179,12 +193,21 @@ fn Reader.read_heading(edit self, at: Size, heading: Heading) {
     return
   }
 
+  if @why_uncounted(heading.title, key) is some(why) {
+    reason = "the dated lines under this heading aren't counted. {why}"
+    @lookalike = Lookalike { level: heading.level, problem: Problem { line: at, reason } }
+  }
+
   if key is ["history"] and @enclosing_pots.last() is some(pot) {
     @notes.pots[pot].has_history_heading = true
     @section = :history(pot, heading.level)
     return
   }
 
+  @begin_pot(at, heading)
+}
+
+fn Reader.begin_pot(edit self, at: Size, heading: Heading) {
   var pot = Pot {
     name: heading.title,
     level: heading.level,
@@ -220,6 +243,35 @@ fn Reader.read_heading(edit self, at: Size, heading: Heading) {
   @section = :pot(@notes.pots.size)
   @enclosing_pots.push(@notes.pots.size)
   @notes.pots.push(pot)
+}
+
+// Says what's wrong if a heading that isn't the rain log's seems meant for dated lines, but no job
+// would count from them.
+fn Reader.why_uncounted(self, title: Str, key: [Text]) -> Text? {
+  if key is ["history"] {
+    return if @is_history_too_shallow() { "It needs more # signs than its pot's" } else { none }
+  }
+
+  subject = first_part(title)
+  if rainfall.is_log_heading(subject) { return "It has to say just 'Rain'" }
+  is_history = subject is ["history", ..] and names_period(subject[1..])
+  if is_history { "It has to say just 'History'" } else { none }
+}
+
+// Whether a history here would be no pot's, or would pass over pots that have jobs for a heading
+// around them that has none to count from it.
+fn Reader.is_history_too_shallow(self) -> Bool {
+  outer = @enclosing_pots.last() else return true
+  not @notes.pots[outer].items.any(item => item.job.is_recurring())
+    and @notes.pots[outer + 1..].any(inner => not inner.items.is_empty())
+}
+
+// A heading's words, as far as any punctuation or need.
+fn first_part(title: Str) -> List<Text> {
+  terms.key(title)
+      .split_where(word => word is "," | ":" | ";" | "needs")
+      .first_where(part => not part.is_empty())
+    else []
 }
 
 // A heading that only names a month or a year divides the rain log or the history that it's in.
