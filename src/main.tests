@@ -121,6 +121,18 @@ test "an unknown name stops the first roll too, and is all that's reported" with
   })
 }
 
+test "a second --done is refused, and nothing is saved" with scenarios {
+  text = "## Tulsi\n- [ ] Feed every 14 days\n- [ ] Water daily\n"
+  second = each("--done Water", "--done Feed", "--done=Water", "-n --done Water")
+  with_notes(() => {
+    write_file("notes", text)
+    result = run_command("{roll} --done Feed {second}")
+    expect result.exit_code == 2 and result.stdout.is_empty()
+    expect result.stderr.starts_with("garden: --done can only be given once")
+    expect read_file("notes") == text
+  })
+}
+
 test "--help shows --done" with scenarios {
   with_notes(() => { expect run_command("--help").stdout.contains("--done NAME") })
 }
