@@ -139,6 +139,5 @@
   A second round in one day takes a tick by hand.
 - For `--done`, a job waits or doesn't as the first roll leaves it, and only a pause that covers
   today counts. Its tick is like `done today`, so a date in a remark or a name doesn't hold it up.
-- `--done` takes one name. If it's given twice, only the last counts.
 - If a tick by `--done` would let two plants' jobs merge, the line is reported and stays open.
 - If a date would fall after the year 9999, nothing is saved.

@@ -108,6 +108,7 @@ both rolls, and then one to-do list. `--today` and `-n` work as usual.
   and left. It also passes over a recurring job that has come back from a tick today, so running it
   twice does no harm. If a tick would let two plants' jobs merge, the line is reported and stays
   open.
+- **It takes one name.** A second `--done` is refused, so it saves nothing and exits with 2.
 - **If no job has that name,** it says so, saves nothing and exits with 2. A job that's stopped, in
   the history, or reported and left doesn't count.
 

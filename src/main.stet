@@ -55,8 +55,19 @@ fn run(options: Options) -> Rolled {
   }
 }
 
+// cli would keep only the last one. It can refuse a repeat, but only of every option alike.
+fn is_done_repeated() -> Bool {
+  args = Env.args()
+  end = args.find_where(arg => arg == "--") else args.size
+  args[..end].count(arg => arg == "--done" or arg.starts_with("--done=")) > 1
+}
+
 fn main() -> u8 {
   options = cli.read<Options>("garden") catch e { return cli.report(e) }
+  if is_done_repeated() {
+    return cli.report(cli.invalid("garden", "--done can only be given once"))
+  }
+
   rolled = run(options) catch e {
     return match e {
       io.Error(error) => io.report(2, "garden: {error}")
