@@ -140,7 +140,7 @@ fn Job.check_schedule(self) {
 
 // Whether a part of a remark is a schedule. A pause, a date or an aside may follow it.
 fn is_schedule(phrase: Str) -> Bool {
-  var input = Words(phrase)
+  var input = Words(phrase.replace("—", " "))
   input.skip()
   while not input.is_at_break() and clause_at(input) is not some(:pause | :status | :done) {
     input.skip()

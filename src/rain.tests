@@ -254,6 +254,9 @@ expect after_rain("# Fern (~~covered~~)") == (true, false)
 expect after_rain("# Fern (covered{each(", no", "; no (direct) sun", ": No. 3")})")
   == (false, false)
 
+expect after_rain(each("# Fern (sprouted: not yet/covered)", "# Fern (covered: no/low sun)"))
+  == (false, false)
+
 expect after_rain("# Fern (never uncovered)") == (false, true)
 
 test "a negation doesn't reach across a comma on a line either" {

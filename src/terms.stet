@@ -2,8 +2,8 @@
 import unicode
 import ./words
 
-// `word` is in lower case. What's between two words is "," or ":" if it has that mark, ";" if other
-// punctuation parts them, and else empty.
+// `word` is in lower case. What's between two words is "," or ":" if it has that mark, "/" if it's
+// only that, ";" if other punctuation parts them, and else empty.
 pub data Term { typed: Text, word: Text }
 
 type Kind = letter | punctuation | symbol
@@ -34,7 +34,8 @@ pub fn split(text: Str) -> List<Term> {
 fn divider(punctuation: Str) -> Str {
   if punctuation.has(',') { return "," }
   if punctuation.has(':') { return ":" }
-  if punctuation is "-" | "–" | "/" or punctuation.chars.all(is_spacing) { "" } else { ";" }
+  if punctuation == "/" { return "/" }
+  if punctuation is "-" | "–" or punctuation.chars.all(is_spacing) { "" } else { ";" }
 }
 
 pub fn key(text: Str) -> List<Text> {

@@ -100,7 +100,8 @@ test "a tick never ends a job whose remark has a schedule as one of its parts" (
 }
 
 test "a schedule in a remark is noticed with a pause, a date or an aside" {
-  schedule = each(readable_schedules + other_schedules + ["twice weekly", "every 2–3 days"])
+  schedule =
+    each(readable_schedules + other_schedules + ["twice weekly", "every 2–3 days", "every Mon—Fri"])
   (before, after) = each(
     ("**", "**."),
     ("(", ")"),
