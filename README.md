@@ -215,6 +215,8 @@ tested. A job's *planned day* is its date before rain or a pause postpones it.
 - A ticked job on fixed weekdays is planned for one of those days, within a fortnight of when it was
   last done. If that was on one of them, it's planned for the very next. Whether it rightly skips one
   after a tick on another day, as it should if that was early, is only tested.
+- Ticking a weekday job again never makes it due sooner than its previous tick did, if you've left
+  its date alone. Finding that previous tick in the history is only tested.
 - A ticked job that follows a sowing, another job or rain either waits, or is planned for the right
   number of days after one of those. That it picks the right one, and waits only when it should, is
   only tested. So is the first date of a job that you've just written.
@@ -247,7 +249,10 @@ These are the main tests:
 | Tests | What they check |
 |-|-|
 | src/diary.tests | Every date and the to-do list match a day-by-day model, through early, late and backdated ticks, dates changed by hand, `--done`, measured and unmeasured rain, needs and pauses. Bringing forward a job that follows a sowing has only examples. |
-| src/rain.tests | Rain postpones just the watering in the open, for tables of names, schedules, markers and covers. |
+| src/rain.tests | Rain postpones just the watering in the open, for tables of names, schedules, markers and covers. In generated headings, any part that says covered makes the pot covered. |
+| src/season.tests | Generated headings pause just the months that they ask for. |
+| src/wording.tests | Tables of schedules are reported in a one-off's remark, and at the end of a recurring job's name. |
+| src/notes.tests | For a table of headings, the dated lines of a history or a rain log count or are reported. |
 | src/need.tests, src/rainfall.tests | Tables of needs and amounts are each understood, reported, or taken for a name or for unmeasured rain. |
 | src/typing.tests | Many ways of typing a heading, tick, schedule, date, pause, cover or day of rain are each understood or reported. Other wordings can still pass for a plain note or a name. |
 | src/layout.tests | In generated notes, each remark goes with its own job and pot, and the other lines keep their text and order. |
