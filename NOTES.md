@@ -30,7 +30,7 @@
 - A weekday job that's done between its weekdays, ahead of its next day, isn't asked for again on
   that day. Once its planned day has come, its next day is the one that it was postponed to.
 - That day stays cleared through further ticks. It counts as cleared if the job is planned for the
-  weekday after it, and the history has the job's name since the weekday before it.
+  weekday after it, and the history or another tick has the job's name since the weekday before it.
 - Changing a job's schedule or need leaves its planned date alone, until it's ticked or she deletes
   that date.
 - A postponement is worked out afresh in each run, so correcting the rain, the cover or the pause

@@ -215,8 +215,8 @@ tested. A job's *planned day* is its date before rain or a pause postpones it.
 - A ticked job on fixed weekdays is planned for one of those days, within a fortnight of when it was
   last done. If that was on one of them, it's planned for the very next. Whether it rightly skips one
   after a tick on another day, as it should if that was early, is only tested.
-- Ticking a weekday job again never makes it due sooner than its previous tick did, if you've left
-  its date alone. Finding that previous tick in the history is only tested.
+- Given a weekday job's previous tick and the day that it planned, another tick never plans an
+  earlier day. Finding those two in your notes is only tested.
 - A ticked job that follows a sowing, another job or rain either waits, or is planned for the right
   number of days after one of those. That it picks the right one, and waits only when it should, is
   only tested. So is the first date of a job that you've just written.

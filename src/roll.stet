@@ -466,9 +466,9 @@ fn plan(
   match job.rule {
     :once => :undated
     :interval(interval) => :due(schedule.first_by_interval(interval, last_done, today))
-    :weekly(weekdays) => if standing.ticked is not none and last_done is some(done) {
+    :weekly(weekdays) => if standing.ticked is some(ticked) and last_done is some(done) {
       served = standing.status.day_served_by(done)
-      :due(schedule.next_by_weekday(weekdays, done, served, last_in_history(job, pot)))
+      :due(schedule.next_by_weekday(weekdays, done, served, last_other(ticks, ticked)))
     } else {
       :due(schedule.first_by_weekday(weekdays, last_done, today))
     }
@@ -488,8 +488,11 @@ fn plan(
   }
 }
 
-fn last_in_history(job: Job, pot: Pot) -> Day? {
-  pot.history.filter_map(entry => if entry.key == job.key { entry.day } else { none }).max()
+// When the job was last done, apart from this tick.
+fn last_other(ticks: [Day], ticked: Day) -> Day? {
+  var others = copy ticks
+  if others.find(ticked) is some(at) { _ = others.swap_remove(at) }
+  others.max()
 }
 
 // The history only has names, so if another job has this one's, no tick is known to be its own.

@@ -30,7 +30,7 @@ pub fn first_by_weekday(weekdays: Weekdays, last_done: Day?, today: Day) -> Day 
 
 // The date that follows a tick of a job on fixed weekdays. A tick on one of them is that day's own.
 // On another day it may be early, and then the job isn't asked for again on the day ahead.
-// `previous` is when it had last been done before this tick.
+// `previous` is when it was last done, apart from this tick.
 pub fn next_by_weekday(weekdays: Weekdays, done: Day, planned: Day?, previous: Day?) -> Day {
   require previous is not some(earlier) or earlier <= done
   claim if done + 14 <= last_day { succeeds }
