@@ -1,27 +1,22 @@
 # Notes
 
-## Open questions about the spec
-- **Should a line such as `Covered: no` still uncover a pot whose heading says `covered`?** Rule 12
-  is taken to be about the heading's own words. So the line wins, as it's how she can record moving
-  the pot, and nothing is reported.
-
 ## Rules that must always hold
 1. Each of my active recurring jobs has exactly one open checkbox, however long I've been away.
 2. Rain never postpones a covered pot, a job that's marked `not watering`, or any job except
-   watering, whatever its need.
+   watering, whatever its need. A pot is covered if its heading says so, whatever else the heading
+   says, unless a line under it such as `Covered: no` overrules the heading.
 3. Running it twice on the same day changes nothing more, with `--done` or without.
 4. Nothing that I wrote is lost. A finished job goes to its own pot's history once, with my remarks,
-   and my other notes stay as they are, even if the power fails during a run.
+   no plant's job is deleted as a copy of another plant's, and my other notes stay as they are, even
+   if the power fails during a run.
 5. A job comes back when its schedule says: on its weekday, or so many days after I did it, after
-   the job that it follows, or after rain.
-6. I'm never asked to do a job during its seasonal pause.
-7. No plant's job is deleted as a copy of another plant's.
-8. Rain dates or postpones a job with a need only from a day that counts for it.
-9. `--done` never ticks a job with another name.
-10. A dry run saves nothing, with `--done` or without.
-11. A ticked job that I last did on one of its own weekdays is planned for the very next of them.
-12. Rain never postpones a pot whose heading says that it's covered, whatever else the heading says.
-13. A heading pauses nothing unless it says `pause` or `paused`.
+   the job that it follows, or after rain. If I last did it on one of its own weekdays, a tick plans
+   it for the very next of them.
+6. I'm never asked to do a job during its seasonal pause, and a heading pauses nothing unless it
+   says `pause` or `paused`.
+7. Rain dates or postpones a job with a need only from a day that counts for it.
+8. `--done` never ticks a job with another name.
+9. A dry run saves nothing, with `--done` or without.
 
 ## Other rules
 - An overdue job keeps its date and is listed as late. Missed occurrences don't pile up.
