@@ -1,4 +1,5 @@
 // Reads whether rain reaches a pot, from its heading or from a note under that.
+import ./lexer
 import ./terms
 import ./words
 
@@ -35,7 +36,7 @@ pub fn said_alone(note: Str) -> Bool? {
 
 // `Clay pot, covered` has one, but not `Covered the seeds` or `Indoors: no`.
 pub fn has_phrase(note: Str) -> Bool {
-  words.phrases(note).any(phrase => unified(words.key(phrase)) is ["covered"])
+  lexer.phrases(note).any(phrase => unified(words.key(phrase)) is ["covered"])
     and unified(terms.key(note)).has("covered")
 }
 

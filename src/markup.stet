@@ -1,6 +1,5 @@
 // The few pieces of Markdown that give the notes their shape, a line at a time.
 import unicode
-import ./words
 
 pub data Heading { level: Size, title: Str }
 
@@ -62,16 +61,6 @@ pub fn is_list_line(line: Str) -> Bool {
 }
 
 fn skip_spaces(text: Str) -> Str { unicode.split_prefix_where(text, c => c.is_space()).1 }
-
-// Puts spaces in place of the emphasis, brackets and long dashes that can cling to a word.
-pub fn without_decoration(text: Str) -> Text {
-  var plain = ""
-  for c in text.chars {
-    plain.push_char(if words.is_decoration(c) or c is '|' | '—' { ' ' } else { c })
-  }
-
-  plain
-}
 
 pub fn indent(line: Str) -> Str { line[..line.size - line.trim_start().size] }
 

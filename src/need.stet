@@ -1,10 +1,11 @@
 // Reads how much rain is enough. A `phrase` here is a part of a line, such as `needs 10 mm`.
-import ./amount { Amount, Piece }
+import ./amount { Amount }
+import ./lexer { Token }
 import ./season
 import ./words { Unreadable, Words }
 
 pub fn parse(phrase: Str) -> Amount {
-  found = match amount.pieces(phrase) {
+  found = match lexer.tokens(phrase, :amounts) {
     [_, :number(number), :word(unit)]
       | [_, :number(number), :word(unit), :word("of"), :word("rain")] => amount.parse(number, unit)
     else => none
@@ -27,40 +28,42 @@ const qualifiers: List<Text> = [
 // Whether a phrase that begins with `needs` is about rain, even if it can't be read.
 // `needs 5-10 mm` is, but not `needs 2 bags`, `needs 10 mm gravel` or `needs staking at 30 cm`.
 pub fn is_meant(phrase: Str) -> Bool {
-  pieces = amount.pieces(phrase)
-  if pieces is [.., :word("of"), :word("rain")] and pieces.any(piece => piece is :number(_)) {
+  tokens = lexer.tokens(phrase, :amounts)
+  if tokens is [.., :word("of"), :word("rain")] and tokens.any(token => token is :number(_)) {
     return true
   }
 
-  at = pieces.find_last_where(is_length_unit) else return false
-  if pieces[at] != :word("mm") and pieces[..at].count(piece => piece is :word(_)) > 2 {
+  at = tokens.find_last_where(is_length_unit) else return false
+  if tokens[at] != :word("mm") and tokens[..at].count(token => token is :word(_)) > 2 {
     return false
   }
 
-  match pieces[at + 1..] {
+  match tokens[at + 1..] {
     [:word("of"), :word(next), ..] | [:word(next), ..] => qualifiers.has(next)
     else => true
   }
 }
 
-fn is_length_unit(piece: Piece) -> Bool {
-  :word(word) = piece else return false
+fn is_length_unit(token: Token) -> Bool {
+  :word(word) = token else return false
   word is "mm" | "mms" | "cm" | "cms" | "inch" | "inches"
     or word.starts_with("millimet")
     or word.starts_with("centimet")
 }
 
 // As in `needs 10`, which only the rest of its line can tell from a count of things.
-pub fn lacks_unit(phrase: Str) -> Bool { amount.pieces(phrase) is [:word("needs"), :number(_)] }
+pub fn lacks_unit(phrase: Str) -> Bool {
+  lexer.tokens(phrase, :amounts) is [:word("needs"), :number(_)]
+}
 
 pub fn begins_length(text: Str) -> Bool {
-  amount.pieces(text) is [:number(_), :word("mm" | "cm"), ..]
+  lexer.tokens(text, :amounts) is [:number(_), :word("mm" | "cm"), ..]
 }
 
 // Whether a note that begins with `needs` is one need, even an unreadable one, and nothing else.
 pub fn is_alone(note: Str) -> Bool {
   phrase = note.trim_chars(around_phrase)
-  has_parts = amount.pieces(phrase).any(piece => piece is :sign(',' | ';' | '(' | ')'))
+  has_parts = lexer.tokens(phrase, :amounts).any(token => token is :sign("," | ";" | "(" | ")"))
   not has_parts and (is_meant(phrase) or lacks_unit(phrase))
 }
 

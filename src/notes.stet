@@ -3,6 +3,7 @@ import ./amount { Amount }
 import ./calendar { Day }
 import ./cover
 import ./job { Identity, Job }
+import ./lexer
 import ./markup { Checkbox, Heading }
 import ./need
 import ./outline { Outline }
@@ -171,7 +172,7 @@ fn Reader.read_heading(edit self, at: Size, heading: Heading) {
     _ = @enclosing_pots.pop()
   }
 
-  key = words.key(markup.without_decoration(heading.title))
+  key = words.key(lexer.without_decoration(heading.title))
   is_period = names_period(key)
   if @lookalike is some(above) and not (is_period and heading.level > above.level) {
     @lookalike = none
@@ -281,7 +282,7 @@ fn names_period(key: [Text]) -> Bool {
 
 // Most notes mean nothing to the program. But it mustn't pass over one that's plainly meant for it.
 fn Reader.read_pot_note(edit self, at: Size, line: Str, pot: Size) {
-  note = markup.without_decoration(markup.without_bullet(line))
+  note = lexer.without_decoration(markup.without_bullet(line))
   if cover.said_alone(note) is some(is_covered) {
     @notes.pots[pot].is_covered = is_covered
     return

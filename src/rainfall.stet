@@ -1,7 +1,8 @@
 // Reads the headings and lines of the rain log.
 import unicode
-import ./amount { Amount, Piece }
+import ./amount { Amount }
 import ./calendar
+import ./lexer { Token }
 import ./markup
 import ./words { Unreadable, Words, month_named, starts_with_digit }
 
@@ -21,7 +22,7 @@ pub fn adds_date(text: Str) -> Bool {
 pub fn looks_like_entry(line: Str) -> Bool {
   is_listed = markup.indent(line).is_empty() and markup.without_bullet(line) != line
   if is_listed or starts_with_digit(line) { return true }
-  match words.key(markup.without_decoration(line)).filter(it => words.weekday_named(it) is none) {
+  match words.key(lexer.without_decoration(line)).filter(it => words.weekday_named(it) is none) {
     [date, ..] if calendar.parse_day(date) is not none => true
     [day, month, ..] if starts_with_digit(day) => month_named(month) is not none
     [month, day, ..] => month_named(month) is not none and starts_with_digit(day)
@@ -51,15 +52,15 @@ pub fn read(text: Str) -> Reading {
 }
 
 fn amounts_in(text: Str) -> List<Amount> {
-  pieces = amount.pieces(text)
+  tokens = lexer.tokens(text, :amounts)
   has_inch_mark = text.count("\"") + text.count("“") + text.count("”") == 1
   var amounts = List<Amount>()
-  for at in 0..pieces.size {
-    found = match pieces[at..] {
-      [:number(number), :word(unit), ..] if not begins_range(pieces[..at]) =>
+  for at in 0..tokens.size {
+    found = match tokens[at..] {
+      [:number(number), :word(unit), ..] if not begins_range(tokens[..at]) =>
         amount.parse(number, unit)
-      [:number(number)] | [:number(number), :sign(','), ..]
-        if pieces[..at].all(is_separator) and not has_inch_mark => amount.parse(number, "mm")
+      [:number(number)] | [:number(number), :sign(","), ..]
+        if tokens[..at].all(is_separator) and not has_inch_mark => amount.parse(number, "mm")
       else => none
     }
 
@@ -69,15 +70,15 @@ fn amounts_in(text: Str) -> List<Amount> {
   amounts
 }
 
-fn is_separator(piece: Piece) -> Bool { piece is :sign(':' | ',' | '-' | '–' | '=') }
+fn is_separator(token: Token) -> Bool { token is :sign(":" | "," | "-" | "–" | "=") }
 
 // Whether these leave the next number as only one end of a range, or a part of a larger figure.
-fn begins_range(before: [Piece]) -> Bool {
+fn begins_range(before: [Token]) -> Bool {
   match before {
-    [.., :sign('<' | '>')] => true
+    [.., :sign("<" | ">")] => true
     [.., :number(first)]
-      | [.., :number(first), :sign('-' | '–' | '~' | '/' | '+') | :word("to" | "or" | "and")]
-      | [.., :number(first), :sign('-'), :sign('-')] => amount.is_decimal(first)
+      | [.., :number(first), :sign("-" | "–" | "~" | "/" | "+") | :word("to" | "or" | "and")]
+      | [.., :number(first), :sign("-"), :sign("-")] => amount.is_decimal(first)
     else => false
   }
 }
@@ -98,7 +99,7 @@ fn without_commas_in_figures(text: Str) -> Text {
 fn begins_dry(text: Str) -> Bool {
   if words.key(text) is ["dry" | "none" | "nil", ..] | ["no", "rain", ..] { return true }
   if words.key(text.cut(',').0) is [number] and number.to_float() == 0.0 { return true }
-  for phrase in words.phrases(text) {
+  for phrase in lexer.phrases(text) {
     key = words.key(phrase)
     if figure_in(key) is some(figure) { return figure == 0.0 }
     if key is ["dry" | "none" | "nil"] | [.., "no", "rain"] { return true }

@@ -1,7 +1,7 @@
 // The stretches of each year in which a job is paused.
 import time
 import ./calendar { Day }
-import ./markup
+import ./lexer
 import ./terms
 import ./words { Unreadable, Words, starts_with_digit }
 
@@ -76,7 +76,7 @@ fn read_month_or_day(edit input: Words) -> Season {
 // Reads every pause that a heading names, as in `Amaryllis (covered, pause Nov-Jan)`. There,
 // `except` is about something else, as in `full sun except Apr-May`.
 pub fn pauses_in(title: Str) -> List<Season> {
-  var input = Words(markup.without_decoration(without_negated_pauses(title)))
+  var input = Words(lexer.without_decoration(without_negated_pauses(title)))
   var pauses = List<Season>()
   while not input.is_at_end() {
     if is_pause_word(input.peek()) {

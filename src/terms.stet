@@ -1,6 +1,6 @@
 // Splits a heading or a note into its words and what parts them, to tell which words go together.
 import unicode
-import ./words
+import ./lexer
 
 // `word` is in lower case. What's between two words is "," or ":" if it has that mark, "/" if it's
 // only that, ";" if other punctuation parts them, and else empty.
@@ -15,7 +15,7 @@ fn kind_of(c: Char) -> Kind {
 }
 
 fn is_spacing(c: Char) -> Bool {
-  c.is_space() or (words.is_decoration(c) and c is not ']' | '}' | '!' | '?')
+  c.is_space() or (lexer.is_decoration(c) and c is not ']' | '}' | '!' | '?')
 }
 
 pub fn split(text: Str) -> List<Term> {

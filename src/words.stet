@@ -1,57 +1,24 @@
-// Splits a phrase into lower-case words and punctuation marks, for the parsers to step through.
+// Steps through a phrase's words and punctuation marks, for the parsers.
 import time
-import unicode
 import ./calendar { Day, Weekday }
+import ./lexer { Span }
 
 // What's wrong with a line, in words for the gardener.
 pub data Unreadable { reason: Text }
 
-data Token { word: Text, start: Size, end: Size }
+pub type Words { text: Text, spans: List<Span>, pub readonly at: Size = 0 }
 
-pub type Words { text: Text, tokens: List<Token>, pub readonly at: Size = 0 }
-
-fn is_mark(c: Char) -> Bool {
-  c is ',' | ';' | ':' | '(' | ')' | '/' | '&' | '+' | '-' | '–'
-}
-
-pub fn Words.new(text: Str) -> Words {
-  var tokens = List<Token>(), start = 0
-  for (at, c) in unicode.char_indices(text) {
-    is_inside_date = c == '-' and start < at and text[start].is_digit()
-    if is_inside_date or not (c.is_space() or is_mark(c)) { continue }
-    if start < at { push_token(edit tokens, text, start, at) }
-    start = at + c.utf8_size()
-    if is_mark(c) { push_token(edit tokens, text, at, start) }
-  }
-
-  if start < text.size { push_token(edit tokens, text, start, text.size) }
-  Words { text, tokens }
-}
-
-// Emphasis, quotes and the like, which cling to a word without changing it.
-pub fn is_decoration(c: Char) -> Bool {
-  c is '*' | '_' | '`' | '#' | '@' | '!' | '?' | '[' | ']' | '{' | '}'
-    or c is '"' | '\'' | '“' | '”' | '‘' | '’'
-}
-
-// Decoration and a full stop aren't part of a word. Decoration by itself is kept as a token, so
-// that a rewrite doesn't drop it. No token is empty, since `peek` keeps that for the end.
-fn push_token(edit tokens: List<Token>, text: Str, start: Size, end: Size) {
-  typed = text[start..end].trim_end_chars(".")
-  bare = unicode.trim_where(typed, is_decoration).trim_end_chars(".")
-  word = unicode.name_key(if bare.is_empty() { typed } else { bare })
-  if not word.is_empty() { tokens.push(Token { word, start, end }) }
-}
+pub fn Words.new(text: Str) -> Words { Words { text, spans: lexer.spans(text, :whole_words) } }
 
 // The words of a name, in the form by which names are compared.
 pub fn key(name: Str) -> List<Text> {
-  Words(name).tokens
-    .filter(it => not it.word.chars.all(c => is_mark(c) or is_decoration(c)))
-    .map(it => it.word)
-}
+  var found = List<Text>()
+  for span in lexer.spans(name, :whole_words) {
+    if span.token is :word(word) { found.push(word) }
+  }
 
-// The parts of a text between its punctuation marks.
-pub fn phrases(text: Str) -> List<Str> { unicode.split_where(text, is_mark) }
+  found
+}
 
 // Whether a name begins with these words. `sowing` and `sow` both begin `Sow methi`.
 pub fn begins_name(start: [Text], name: [Text]) -> Bool {
@@ -67,25 +34,25 @@ pub fn is_ing_form(word: Str, verb: Str) -> Bool {
   stem == verb or stem == verb.trim_suffix("e") or stem == verb + verb.last_bytes(1)
 }
 
-pub fn Words.is_at_end(self) -> Bool { @at >= @tokens.size }
+pub fn Words.is_at_end(self) -> Bool { @at >= @spans.size }
 
 // Past the end, the word is empty.
 pub fn Words.peek(self, ahead: Size = 0) -> Str {
-  if @at + ahead < @tokens.size { @tokens[@at + ahead].word } else { "" }
+  if @at + ahead < @spans.size { @spans[@at + ahead].token.text() } else { "" }
 }
 
 pub fn Words.is_at_break(self, ahead: Size = 0) -> Bool {
   @peek(ahead) is "" | "," | ";" | "(" | ")"
 }
 
-pub fn Words.is_after_comma(self) -> Bool { @at > 0 and @tokens[@at - 1].word == "," }
+pub fn Words.is_after_comma(self) -> Bool { @at > 0 and @spans[@at - 1].token is :sign(",") }
 
 // Whether `Jun` or `15 Jun` comes next.
 pub fn Words.is_at_month(self, ahead: Size = 0) -> Bool {
   month_named(@peek(if starts_with_digit(@peek(ahead)) { ahead + 1 } else { ahead })) is not none
 }
 
-pub fn Words.skip(edit self, count: Size = 1) { @at = min(@at + count, @tokens.size) }
+pub fn Words.skip(edit self, count: Size = 1) { @at = min(@at + count, @spans.size) }
 
 pub fn Words.accept(edit self, word: Str) -> Bool {
   is_there = @peek() == word
@@ -95,16 +62,16 @@ pub fn Words.accept(edit self, word: Str) -> Bool {
 
 // The text as she typed it, from the token at `from` to the last one that was read.
 pub fn Words.typed_since(self, from: Size) -> Str {
-  if from < @at { @text[@tokens[from].start..@tokens[@at - 1].end] } else { "" }
+  if from < @at { @text[@spans[from].start..@spans[@at - 1].end] } else { "" }
 }
 
 // The next `count` tokens, as she typed them.
 pub fn Words.typed_ahead(self, count: Size) -> Str {
-  @text[@tokens[@at].start..@tokens[@at + count - 1].end]
+  @text[@spans[@at].start..@spans[@at + count - 1].end]
 }
 
 pub fn Words.expected(self, what: Str) -> Unreadable {
-  place = if @is_at_end() { "the end" } else { "'{@text[@tokens[@at].start..]}'" }
+  place = if @is_at_end() { "the end" } else { "'{@text[@spans[@at].start..]}'" }
   Unreadable { reason: "expected {what} at {place}" }
 }
 

@@ -1,0 +1,128 @@
+// The one place where a line's text is split into tokens.
+import unicode
+
+// Words are in lower case.
+pub type Token =
+  | word(Text)
+  | number(Text)  // anything that's written in figures, such as `4.5`, `-5`, `5-10` or `06:30`
+  | sign(Text)
+
+pub fn Token.text(self) -> Str {
+  match self {
+    :word(text) | :number(text) | :sign(text) => text
+  }
+}
+
+// Where a token ends depends on what's being looked for. lexer.tests shows the grains side by side.
+pub type Grain =
+  | whole_words  // for names and schedules, in which `Amma's`, `12mm` or a date is one word
+  | amounts      // for rain, where `12mm` is a number and a word, and `1/2` or `1,5` is one number
+
+// A token, and the bytes of the text that it came from.
+pub data Span { token: Token, start: Size, end: Size }
+
+pub fn spans(text: Str, grain: Grain) -> List<Span> {
+  var found = List<Span>(), start: Size = 0
+  while text[start..].chars.first() is some(first) {
+    (before, rest) = (text[..start], text[start..])
+    Step { size, token } = match grain {
+      :whole_words => next_whole_word(first, rest)
+      :amounts => next_in_amount(before, first, rest)
+    }
+
+    if take token is some(kept) { found.push(Span { token: kept, start, end: start + size }) }
+    start += size
+  }
+
+  found
+}
+
+pub fn tokens(text: Str, grain: Grain) -> List<Token> { spans(text, grain).map(span => span.token) }
+
+// How many bytes come next, and their token, unless they're only spacing.
+data Step { size: Size, token: Token? = none }
+
+fn next_whole_word(first: Char, rest: Str) -> Step {
+  if first.is_space() { return Step { size: first.utf8_size() } }
+  if is_mark(first) { return single_sign(first) }
+
+  // The hyphens of a date or of `19-19-19` don't end it.
+  typed = run_of(rest, c => not (c.is_space() or is_mark(c)) or (c == '-' and first.is_digit()))
+  Step { size: typed.size, token: whole_word(typed.trim_end_chars(".")) }
+}
+
+// Decoration and a full stop aren't part of a word. Decoration by itself is kept as a sign, so
+// that a rewrite doesn't drop it. No token is empty, since `Words.peek` keeps that for the end.
+fn whole_word(typed: Str) -> Token? {
+  bare = unicode.trim_where(typed, is_decoration).trim_end_chars(".")
+  word = unicode.name_key(if bare.is_empty() { typed } else { bare })
+  if word.is_empty() { return none }
+  if word.chars.all(c => is_mark(c) or is_decoration(c)) { :sign(word) } else { :word(word) }
+}
+
+fn next_in_amount(before: Str, first: Char, rest: Str) -> Step {
+  if starts_number(before, first, rest) {
+    var size: Size = 1
+    while is_digit_at(rest, size) or joins_digits(rest, size) { size += 1 }
+    return Step { size, token: :number(rest[..size]) }
+  }
+
+  if unicode.is_letter(first) {
+    typed = run_of(rest, is_letter_or_digit)
+    return Step { size: typed.size, token: :word(typed.lower_ascii()) }
+  }
+
+  if reads_as_space(first) or first == '.' { return Step { size: first.utf8_size() } }
+  single_sign(first)
+}
+
+// `-5` and `.5` are numbers, but not in `rain-5` or `approx.5`.
+fn starts_number(before: Str, first: Char, rest: Str) -> Bool {
+  if first is not '-' | '.' or not is_digit_at(rest, 1) { return first.is_digit() }
+  previous = before.last_bytes(max_char_size).chars.last() else return true
+  if first == '-' { return reads_as_space(previous) }
+  previous != '.' and not unicode.is_letter(previous)
+}
+
+const max_char_size = 4
+
+fn joins_digits(text: Str, at: Int) -> Bool {
+  text.get(at) is some('.' | ',' | ':' | '/' | '-') and is_digit_at(text, at + 1)
+}
+
+fn single_sign(c: Char) -> Step { Step { size: c.utf8_size(), token: :sign("{c}") } }
+
+fn run_of(text: Str, belongs: fn(Char) -> Bool) -> Str {
+  unicode.split_prefix_where(text, belongs).0
+}
+
+// The parts of a text between its punctuation marks.
+pub fn phrases(text: Str) -> List<Str> { unicode.split_where(text, is_mark) }
+
+// Puts spaces in place of the emphasis, brackets and long dashes that can cling to a word.
+pub fn without_decoration(text: Str) -> Text {
+  var plain = ""
+  for c in text.chars {
+    plain.push_char(if can_cling(c) { ' ' } else { c })
+  }
+
+  plain
+}
+
+fn is_digit_at(text: Str, at: Int) -> Bool { text.get(at) is some(byte) and byte.is_digit() }
+
+fn is_letter_or_digit(c: Char) -> Bool { unicode.is_letter(c) or c.is_digit() }
+
+fn is_mark(c: Char) -> Bool {
+  c is ',' | ';' | ':' | '(' | ')' | '/' | '&' | '+' | '-' | '–'
+}
+
+// Emphasis, quotes and the like, which don't change a word.
+pub fn is_decoration(c: Char) -> Bool {
+  c is '*' | '_' | '`' | '#' | '@' | '!' | '?' | '[' | ']' | '{' | '}'
+    or c is '"' | '\'' | '“' | '”' | '‘' | '’'
+}
+
+fn can_cling(c: Char) -> Bool { is_decoration(c) or c is '|' | '—' }
+
+fn reads_as_space(c: Char) -> Bool { c.is_space() or can_cling(c) }
