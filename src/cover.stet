@@ -1,16 +1,16 @@
 // Reads whether rain reaches a pot, from its heading or from a note under that.
-import ./lexer
-import ./terms
+import ./lexer { Token }
+import ./negation
 import ./words
 
 pub type Said = nothing | covered | uncovered | both
 
 pub fn said_in(text: Str) -> Said {
-  key = unified(terms.key(text))
+  tokens = unified(lexer.tokens(text, :bare_words))
   var said: Said = :nothing
-  for at, word in key {
-    if word is not "covered" | "uncovered" { continue }
-    here = meaning(word == "covered", is_negated(key, at))
+  for at, token in tokens {
+    if token is not :word("covered" | "uncovered") { continue }
+    here = meaning(token is :word("covered"), is_negated(tokens, at))
     said = if said is :nothing or said == here { here } else { :both }
   }
 
@@ -27,7 +27,7 @@ table meaning(is_covered: Bool, has_negation: Bool) -> Said {
 
 // Whether the pot is covered, if that's all that the note says.
 pub fn said_alone(note: Str) -> Bool? {
-  match unified(words.key(note)) {
+  match unified_words(note).map(token => token.text()) {
     ["covered"] | ["covered", "yes"] => true
     ["uncovered"] | ["not", "covered"] | ["covered", "no"] if said_in(note) is :uncovered => false
     else => none
@@ -36,52 +36,53 @@ pub fn said_alone(note: Str) -> Bool? {
 
 // `Clay pot, covered` has one, but not `Covered the seeds` or `Indoors: no`.
 pub fn has_phrase(note: Str) -> Bool {
-  lexer.phrases(note).any(phrase => unified(words.key(phrase)) is ["covered"])
-    and unified(terms.key(note)).has("covered")
+  lexer.phrases(note).any(phrase => unified_words(phrase) is [:word("covered")])
+    and unified(lexer.tokens(note, :bare_words)).has(:word("covered"))
+}
+
+fn unified_words(text: Str) -> List<Token> {
+  var tokens = lexer.tokens(text, :whole_words)
+  tokens.retain(token => token is :word(_))
+  unified(tokens)
 }
 
 // Puts `covered` in place of each other way to say that. A pot that isn't indoors may still be
 // covered, so that word stays as it is if it's negated.
-fn unified(typed: [Text]) -> List<Text> {
-  var key = List<Text>()
-  for at, word in typed {
-    if word == "cover" and key is [.., "under", ";"] { _ = key.pop() }
-    if word == "cover" and key is [.., "under"] {
-      key[key.size - 1] = "covered"
+fn unified(typed: [Token]) -> List<Token> {
+  var tokens = List<Token>()
+  for at, token in typed {
+    if token is :word("cover") and tokens is [.., :word("under"), :divider(:other)] {
+      _ = tokens.pop()
+    }
+
+    if token is :word("cover") and tokens is [.., :word("under")] {
+      tokens[tokens.size - 1] = :word("covered")
     } else {
-      key.push(if is_indoors(word) and not is_negated(typed, at) { "covered" } else { word })
+      is_covered = is_indoors(token) and not is_negated(typed, at)
+      tokens.push(if is_covered { :word("covered") } else { token })
     }
   }
 
-  key
+  tokens
 }
 
-fn is_indoors(word: Str) -> Bool { word is "indoors" | "indoor" }
+fn is_indoors(token: Token) -> Bool { token is :word("indoors" | "indoor") }
 
-fn is_negated(key: [Text], at: Size) -> Bool {
-  negation_size(key[..at]) > 0 or answers_no(key[at + 1..])
-}
-
-// How many of the last words negate the next one.
-fn negation_size(before: [Text]) -> Size {
-  if terms.ends_in_not(before) { return 1 }
-  match before {
-    [.., "never" | "un" | "non"] => 1
-    [.., "not", "yet"] | [.., "no", "longer"] | [.., "isn", "t"] => 2
-    else => 0
-  }
+fn is_negated(tokens: [Token], at: Size) -> Bool {
+  negation.size_before_cover(tokens[..at]) > 0 or answers_no(tokens[at + 1..])
 }
 
 // As in `covered: no`, but not `covered: no sun` or `(covered) No. 3`. Only a need or `not indoors`
 // may follow without punctuation.
-fn answers_no(after: [Text]) -> Bool {
-  answer = if after is [":" | ";", ..] { after[1..] } else { after }
-  if answer is not ["no" | "false", ..] { return false }
+fn answers_no(after: [Token]) -> Bool {
+  answer = if after is [:divider(:colon | :other), ..] { after[1..] } else { after }
+  if answer is not [:word("no" | "false"), ..] { return false }
   rest = answer[1..]
   match rest {
-    [";", next, ..] => after[0] == ":" and not words.starts_with_digit(next)
-    [] | [";"] | [",", ..] | ["needs", _, ..] => true
-    else => rest.first_items(3).find_where(it => is_indoors(it)) is some(at)
-      and negation_size(rest[..at]) == at
+    [:divider(:other), next, ..] =>
+      after[0] is :divider(:colon) and not words.starts_with_digit(next.text())
+    [] | [:divider(:other)] | [:divider(:comma), ..] | [:word("needs"), _, ..] => true
+    else => rest.first_items(3).find_where(is_indoors) is some(at)
+      and negation.size_before_cover(rest[..at]) == at
   }
 }

@@ -6,16 +6,26 @@ pub type Token =
   | word(Text)
   | number(Text)  // anything that's written in figures, such as `4.5`, `-5`, `5-10` or `06:30`
   | sign(Text)
+  | divider(Divider)
 
+// A whole run of punctuation between two bare words.
+pub type Divider =
+  | comma  // it has a comma
+  | colon  // it has a colon, and no comma
+  | other  // such as a bracket, a semicolon, a full stop or a spaced dash
+
+// A divider has no text of its own.
 pub fn Token.text(self) -> Str {
   match self {
     :word(text) | :number(text) | :sign(text) => text
+    :divider(_) => ""
   }
 }
 
 // Where a token ends depends on what's being looked for. lexer.tests shows the grains side by side.
 pub type Grain =
   | whole_words  // for names and schedules, in which `Amma's`, `12mm` or a date is one word
+  | bare_words   // for keywords such as `covered`, which no sign may hide, and what divides them
   | amounts      // for rain, where `12mm` is a number and a word, and `1/2` or `1,5` is one number
 
 // A token, and the bytes of the text that it came from.
@@ -27,6 +37,7 @@ pub fn spans(text: Str, grain: Grain) -> List<Span> {
     (before, rest) = (text[..start], text[start..])
     Step { size, token } = match grain {
       :whole_words => next_whole_word(first, rest)
+      :bare_words => next_bare_word(first, rest)
       :amounts => next_in_amount(before, first, rest)
     }
 
@@ -58,6 +69,38 @@ fn whole_word(typed: Str) -> Token? {
   word = unicode.name_key(if bare.is_empty() { typed } else { bare })
   if word.is_empty() { return none }
   if word.chars.all(c => is_mark(c) or is_decoration(c)) { :sign(word) } else { :word(word) }
+}
+
+fn next_bare_word(first: Char, rest: Str) -> Step {
+  class = class_of(first)
+  typed = run_of(rest, c => class_of(c) == class)
+  token: Token? = match class {
+    :letter => :word(unicode.name_key(typed))
+    :punctuation => punctuation(typed)
+    :symbol => symbol(unicode.name_key(typed))
+  }
+
+  Step { size: typed.size, token }
+}
+
+type Class = letter | punctuation | symbol
+
+// A word that's struck out with `~~` isn't that word any more.
+fn class_of(c: Char) -> Class {
+  if is_letter_or_digit(c) or c == '~' { return :letter }
+  if Int(c) < 128 or c is '–' | '—' or keeps_words_together(c) { :punctuation } else { :symbol }
+}
+
+fn punctuation(typed: Str) -> Token? {
+  if typed.has(',') { return :divider(:comma) }
+  if typed.has(':') { return :divider(:colon) }
+  if typed == "/" { return :sign("/") }
+  if typed is "-" | "–" or typed.chars.all(keeps_words_together) { none } else { :divider(:other) }
+}
+
+// Unicode takes the Greek question mark for a semicolon.
+fn symbol(take key: Text) -> Token {
+  if key == ";" { :divider(:other) } else { :sign(key) }
 }
 
 fn next_in_amount(before: Str, first: Char, rest: Str) -> Step {
@@ -118,7 +161,7 @@ fn is_mark(c: Char) -> Bool {
 }
 
 // Emphasis, quotes and the like, which don't change a word.
-pub fn is_decoration(c: Char) -> Bool {
+fn is_decoration(c: Char) -> Bool {
   c is '*' | '_' | '`' | '#' | '@' | '!' | '?' | '[' | ']' | '{' | '}'
     or c is '"' | '\'' | '“' | '”' | '‘' | '’'
 }
@@ -126,3 +169,8 @@ pub fn is_decoration(c: Char) -> Bool {
 fn can_cling(c: Char) -> Bool { is_decoration(c) or c is '|' | '—' }
 
 fn reads_as_space(c: Char) -> Bool { c.is_space() or can_cling(c) }
+
+// Decoration divides two words only if it closes a bracket or a sentence.
+fn keeps_words_together(c: Char) -> Bool {
+  c.is_space() or (is_decoration(c) and c is not ']' | '}' | '!' | '?')
+}

@@ -9,7 +9,6 @@ import ./need
 import ./outline { Outline }
 import ./rainfall
 import ./season { Season }
-import ./terms
 import ./weather { Rain }
 import ./words { Words }
 
@@ -269,10 +268,10 @@ fn Reader.is_history_too_shallow(self) -> Bool {
 
 // A heading's words, as far as any punctuation or need.
 fn first_part(title: Str) -> List<Text> {
-  terms.key(title)
-      .split_where(word => word is "," | ":" | ";" | "needs")
-      .first_where(part => not part.is_empty())
-    else []
+  parts =
+    lexer.tokens(title, :bare_words).split_where(token => token is :divider(_) | :word("needs"))
+  first = parts.first_where(part => not part.is_empty()) else return []
+  first.map(token => Text(token.text()))
 }
 
 // A heading that only names a month or a year divides the rain log or the history that it's in.

@@ -2,7 +2,7 @@
 import time
 import ./calendar { Day }
 import ./lexer
-import ./terms
+import ./negation
 import ./words { Unreadable, Words, starts_with_digit }
 
 // 15 June is 615, so that days compare in the order of the year.
@@ -92,14 +92,17 @@ pub fn pauses_in(title: Str) -> List<Season> {
 
 // Puts a comma in place of each `pause` that's straight after `no`, `not` or `never`.
 fn without_negated_pauses(title: Str) -> Text {
-  var kept = "", before = List<Text>()
-  for term in terms.split(title) {
-    is_negated = before is [.., "no" | "never"] or terms.ends_in_not(before)
-    kept.add(if is_negated and is_pause_word(term.word) { "," } else { term.typed })
-    if not term.word.is_empty() { before.push(term.word) }
+  spans = lexer.spans(title, :bare_words)
+  tokens = spans.map(span => span.token)
+  var kept = "", start: Size = 0
+  for at, span in spans {
+    if is_pause_word(span.token.text()) and negation.is_before_pause(tokens[..at]) {
+      kept.add("{title[start..span.start]},")
+      start = span.end
+    }
   }
 
-  kept
+  kept + title[start..]
 }
 
 // Words such as `for the monsoon` may follow a pause, but a month or a day means it was cut short.
