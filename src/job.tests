@@ -3,7 +3,7 @@ import ./helpers { day }
 fn read(text: Str) -> Job { parse(text, day("2027-01-07")) }
 
 fn complaint(text: Str) -> Text {
-  _ = read(text) catch e { return e.reason }
+  _ = read(text) catch e { return e.message() }
   "no complaint"
 }
 

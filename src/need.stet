@@ -15,7 +15,7 @@ pub fn parse(phrase: Str) -> Amount {
 }
 
 pub fn unreadable(phrase: Str) -> Unreadable {
-  Unreadable { reason: "expected a need such as 'needs 10 mm' at '{phrase.trim()}'" }
+  Unreadable { reason: "expected a need such as 'needs 10 mm'", quote: phrase.trim() }
 }
 
 // After a length, any other word is taken for a thing of that size.
@@ -75,7 +75,7 @@ pub fn in_heading(title: Str) -> Amount? {
   for phrase in phrases_in(title) {
     if not is_meant(phrase) and not lacks_unit(phrase) { continue }
     if found is not none {
-      fail Unreadable { reason: "expected only one need at '{phrase}'" }
+      fail Unreadable { reason: "expected only one need", quote: phrase }
     }
 
     found = parse(phrase)

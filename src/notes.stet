@@ -223,12 +223,12 @@ fn Reader.begin_pot(edit self, at: Size, heading: Heading) {
   }
 
   pot.pauses += season.pauses_in(heading.title) catch e {
-    @complain(at, e.reason)
+    @complain(at, e.message())
     []
   }
 
   own_need = need.in_heading(heading.title) catch e {
-    @complain(at, e.reason)
+    @complain(at, e.message())
     none
   }
 
@@ -324,7 +324,7 @@ fn Reader.read_checkbox(edit self, place: Place, checkbox: Checkbox) -> Size? {
   }
 
   found = job.parse(checkbox.text, @today) catch e {
-    @complain(at, e.reason)
+    @complain(at, e.message())
     return none
   }
 
@@ -396,7 +396,7 @@ fn Reader.read_rain(edit self, at: Size, line: Str) {
     @complain(at, "only the first date counts, so give each a line")
   }
 
-  reading = rainfall.read(text) catch e { return @complain(at, e.reason) }
+  reading = rainfall.read(text) catch e { return @complain(at, e.message()) }
   :rain(measured) = reading else return
   if not @notes.rain.add(day, measured) { @complain(at, "that's too much rain to add up") }
 }

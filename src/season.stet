@@ -1,7 +1,7 @@
 // The stretches of each year in which a job is paused.
 import time
 import ./calendar { Day }
-import ./lexer
+import ./lexer { Token }
 import ./negation
 import ./words { Unreadable, Words, starts_with_digit }
 
@@ -76,8 +76,33 @@ fn read_month_or_day(edit input: Words) -> Season {
 // Reads every pause that a heading names, as in `Amaryllis (covered, pause Nov-Jan)`. There,
 // `except` is about something else, as in `full sun except Apr-May`.
 pub fn pauses_in(title: Str) -> List<Season> {
-  var input = Words(lexer.without_decoration(without_negated_pauses(title)))
+  parts = around_negated_pauses(title)
   var pauses = List<Season>()
+  for at, part in parts {
+    pauses += pauses_in_part(part) catch e { fail quoted_to_end(e, parts[at + 1..]) }
+  }
+
+  pauses
+}
+
+// The parts of a heading on either side of each `pause` that's negated, as in `never pause in May`.
+fn around_negated_pauses(title: Str) -> List<Str> {
+  var parts = List<Str>(), before = List<Token>(), start: Size = 0
+  for span in lexer.spans(title, :bare_words) {
+    if is_pause_word(span.token.text()) and negation.is_before_pause(before) {
+      parts.push(title[start..span.start])
+      start = span.end
+    }
+
+    before.push(span.token)
+  }
+
+  parts.push(title[start..])
+  parts
+}
+
+fn pauses_in_part(part: Str) -> List<Season> {
+  var input = Words(lexer.without_decoration(part)), pauses = List<Season>()
   while not input.is_at_end() {
     if is_pause_word(input.peek()) {
       pauses += read_pause(edit input)
@@ -90,19 +115,10 @@ pub fn pauses_in(title: Str) -> List<Season> {
   pauses
 }
 
-// Puts a comma in place of each `pause` that's straight after `no`, `not` or `never`.
-fn without_negated_pauses(title: Str) -> Text {
-  spans = lexer.spans(title, :bare_words)
-  tokens = spans.map(span => span.token)
-  var kept = "", start: Size = 0
-  for at, span in spans {
-    if is_pause_word(span.token.text()) and negation.is_before_pause(tokens[..at]) {
-      kept.add("{title[start..span.start]},")
-      start = span.end
-    }
-  }
-
-  kept + title[start..]
+// A report quotes the heading's later parts too.
+fn quoted_to_end(problem: Unreadable, later_parts: [Str]) -> Unreadable {
+  rest = later_parts.map(part => ",{lexer.without_decoration(part)}").join("")
+  Unreadable { ..problem, quote: problem.quote.map(quote => quote + rest) }
 }
 
 // Words such as `for the monsoon` may follow a pause, but a month or a day means it was cut short.

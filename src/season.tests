@@ -8,7 +8,11 @@ expect pauses_in("Rose, paused from 15 November to Feb") == [Season { first: 111
 expect pauses_in("pause Apr, 2 Oct–9 Oct")
   == [Season { first: 401, last: 430 }, Season { first: 1002, last: 1009 }]
 
-expect pauses_in("pause 31 Jun") fails Unreadable { reason: "that month has no day 31" }
+expect pauses_in("pause 31 Jun") fails Unreadable {
+  reason: "that month has no day 31",
+  quote: none,
+}
+
 expect pauses_in("pause Jnu-Sep") fails Unreadable { .. }
 expect pauses_all_year(pauses_in("pause Mar-Aug and Sep-28 Feb"))
 expect not pauses_all_year(pauses_in("pause 2 Jan-Dec"))
@@ -61,4 +65,11 @@ test "a negation in another part of a heading doesn't cancel its pause" {
   divider = each(",", " - ", "—", " | ", "] [", ". ", ": ")
   found = notes.read("# Mint, fruit: no{divider}pause Jun\n", day("2027-01-07"))
   expect found.pots[0].pauses == [Season { first: 601, last: 630 }]
+}
+
+test "an unreadable pause is quoted to the end of its heading" {
+  expect pauses_in("pause Jnu but no pause in May") fails Unreadable {
+    quote: some("Jnu but no , in May"),
+    ..,
+  }
 }

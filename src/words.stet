@@ -4,7 +4,14 @@ import ./calendar { Day, Weekday }
 import ./lexer { Span }
 
 // What's wrong with a line, in words for the gardener.
-pub data Unreadable { reason: Text }
+pub data Unreadable {
+  reason: Text,
+  quote: Text? = none,  // her own words, from where the trouble begins
+}
+
+pub fn Unreadable.message(self) -> Text {
+  if @quote is some(quote) { "{@reason} at '{quote}'" } else { @reason }
+}
 
 pub type Words { text: Text, spans: List<Span>, pub readonly at: Size = 0 }
 
@@ -71,8 +78,8 @@ pub fn Words.typed_ahead(self, count: Size) -> Str {
 }
 
 pub fn Words.expected(self, what: Str) -> Unreadable {
-  place = if @is_at_end() { "the end" } else { "'{@text[@spans[@at].start..]}'" }
-  Unreadable { reason: "expected {what} at {place}" }
+  if @is_at_end() { return Unreadable { reason: "expected {what} at the end" } }
+  Unreadable { reason: "expected {what}", quote: @text[@spans[@at].start..] }
 }
 
 pub fn Words.read_day(edit self) -> Day {
