@@ -1,7 +1,24 @@
 // Reads whether rain reaches a pot, from its heading or from a note under that.
 import ./lexer { Token }
 import ./negation
-import ./words
+import ./words { Words }
+
+type Keyword = covered | uncovered | indoors
+
+// These and `under cover` are all the words for cover.
+table keyword(word: Str) -> Keyword? {
+  "covered"             => :covered
+  "uncovered"           => :uncovered
+  "indoors" or "indoor" => :indoors
+  else                  => none
+}
+
+fn is_under_cover(first: Str, second: Str) -> Bool { first == "under" and second == "cover" }
+
+// Whether a word for cover comes next.
+pub fn is_at_word(input: Words) -> Bool {
+  keyword(input.peek()) is not none or is_under_cover(input.peek(), input.peek(1))
+}
 
 pub type Said = nothing | covered | uncovered | both
 
@@ -9,8 +26,9 @@ pub fn said_in(text: Str) -> Said {
   tokens = unified(lexer.tokens(text, :bare_words))
   var said: Said = :nothing
   for at, token in tokens {
-    if token is not :word("covered" | "uncovered") { continue }
-    here = meaning(token is :word("covered"), is_negated(tokens, at))
+    word = keyword(token.text())
+    if word is not some(:covered | :uncovered) { continue }
+    here = meaning(word == :covered, is_negated(tokens, at))
     said = if said is :nothing or said == here { here } else { :both }
   }
 
@@ -51,12 +69,11 @@ fn unified_words(text: Str) -> List<Token> {
 fn unified(typed: [Token]) -> List<Token> {
   var tokens = List<Token>()
   for at, token in typed {
-    if token is :word("cover") and tokens is [.., :word("under"), :divider(:other)] {
-      _ = tokens.pop()
-    }
-
-    if token is :word("cover") and tokens is [.., :word("under")] {
-      tokens[tokens.size - 1] = :word("covered")
+    // A comma or a colon parts `under` from `cover`, but no other divider does.
+    previous = tokens.size - if tokens is [.., :divider(:other)] { 2 } else { 1 }
+    if previous >= 0 and is_under_cover(tokens[previous].text(), token.text()) {
+      tokens.truncate(previous)
+      tokens.push(:word("covered"))
     } else {
       is_covered = is_indoors(token) and not is_negated(typed, at)
       tokens.push(if is_covered { :word("covered") } else { token })
@@ -66,7 +83,7 @@ fn unified(typed: [Token]) -> List<Token> {
   tokens
 }
 
-fn is_indoors(token: Token) -> Bool { token is :word("indoors" | "indoor") }
+fn is_indoors(token: Token) -> Bool { keyword(token.text()) == :indoors }
 
 fn is_negated(tokens: [Token], at: Size) -> Bool {
   negation.size_before_cover(tokens[..at]) > 0 or answers_no(tokens[at + 1..])

@@ -1,5 +1,6 @@
 // Reads how much rain is enough. A `phrase` here is a part of a line, such as `needs 10 mm`.
 import ./amount { Amount }
+import ./cover
 import ./lexer { Token }
 import ./season
 import ./words { Unreadable, Words }
@@ -84,18 +85,37 @@ pub fn in_heading(title: Str) -> Amount? {
   found
 }
 
-// The parts of a heading that begin with `needs`.
+// The phrases in a heading that begin with `needs`.
 fn phrases_in(title: Str) -> List<Text> {
   if not title.lower_ascii().contains("needs") { return [] }
-  var parted = Text(title)
-  for divider in ["[", "]", "|", "—", " - ", " – ", " -- "] {
-    // It ends a part, unless it's inside a range.
-    parted = parted.split_text(divider)
-      .map(it => "{if begins_length(it) { " - " } else { "," }}{it}")
-      .join("")
+  var parts: List<Text> = [title]
+  for separator in separators {
+    parts = parts.flat_map(it => split_outside_ranges(it, separator))
   }
 
-  var input = Words(parted), phrases = List<Text>()
+  parts.flat_map(part => phrases_in_part(part))
+}
+
+// These end a heading's need, as a comma does.
+const separators: List<Text> = ["[", "]", "|", "—", " - ", " – ", " -- "]
+
+// A separator that a length follows is the dash of a range, as in `5—10 mm`. The range stays in one
+// part, as `5 - 10 mm`, so that it's reported whole.
+fn split_outside_ranges(text: Str, separator: Str) -> List<Text> {
+  var parts = List<Text>()
+  for piece in text.split_text(separator) {
+    if not parts.is_empty() and begins_length(piece) {
+      parts[parts.size - 1].add(" - {piece}")
+    } else {
+      parts.push(piece)
+    }
+  }
+
+  parts
+}
+
+fn phrases_in_part(part: Str) -> List<Text> {
+  var input = Words(part), phrases = List<Text>()
   while not input.is_at_end() {
     start = input.at
     if input.accept("needs") {
@@ -111,7 +131,7 @@ fn phrases_in(title: Str) -> List<Text> {
 
 fn ends_phrase(input: Words) -> Bool {
   input.is_at_break()
+    or input.peek() == "needs"
     or season.is_at_pause(input)
-    or input.peek() is "needs" | "covered" | "uncovered" | "indoors" | "indoor"
-    or (input.peek() == "under" and input.peek(1) == "cover")
+    or cover.is_at_word(input)
 }

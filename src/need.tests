@@ -201,6 +201,8 @@ test "a heading's need is read whatever is around it, or else is reported" {
     ("(covered, ", ", pause Jun)"),
     ("", " pause Jun"),
     ("", " uncovered"),
+    ("", " indoors"),
+    ("", " under cover"),
     ("(needs sun, ", ")"),
   )
   for need in needs_of_ten {
