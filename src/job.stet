@@ -7,6 +7,7 @@ import ./need
 import ./schedule { Interval, Rule }
 import ./season { Season }
 import ./status { Status }
+import ./timing
 import ./watering
 import ./wording
 import ./words {
@@ -123,7 +124,7 @@ pub fn parse(text: Str, today: Day) -> Job {
 fn Job.check_schedule(self) {
   is_unclear = match @rule {
     :once => wording.sounds_recurring(@key)
-    :interval(days) => days > 1 and @key.last() is some(word) and wording.is_multiplier(word)
+    :interval(days) => days > 1 and @key.last() is some(word) and timing.is_multiplier(word)
     :weekly(_) | :after_job(_, _) | :after_rain(_) => false
   }
 
@@ -231,7 +232,7 @@ fn Job.check_need(self) {
 fn Job.can_have_need(self) -> Bool { @rule is :after_rain(_) or @is_watering() }
 
 fn is_unit_after(word: Str, next: Str) -> Bool {
-  next == "after" and (unit_days(word) is not none or word is "month" | "months")
+  next == "after" and timing.suggests_gap(timing.unit_named(word))
 }
 
 fn Job.read_clause(edit self, edit input: Words, today: Day) {
@@ -304,11 +305,7 @@ fn read_after(edit input: Words, key: [Text]) -> Rule {
   }
 }
 
-table unit_days(word: Str) -> Int? {
-  "day" or "days"   => 1
-  "week" or "weeks" => 7
-  else              => none
-}
+fn unit_days(word: Str) -> Int? { timing.unit_named(word)?.days }
 
 // Reads `3 days`, `other week` or just `day`.
 fn read_gap(edit input: Words) -> Gap {

@@ -1,55 +1,55 @@
 // Notices when she has meant a schedule in words that `job.parse` doesn't know, so that she's told.
+//
+// There are two tests, which differ on purpose. A one-off's name is searched for any sign of a
+// schedule, by `sounds_recurring`, since its tick would end the job. So each sign has to be one
+// that an ordinary name seldom has. A remark, or the end of a recurring job's name, counts only if
+// all its words are a schedule's. There a weaker sign is enough, and `says_how_often` looks for
+// those.
 import unicode
 import ./need
-import ./words { Words, is_plural_weekday, month_named, starts_with_digit, weekday_named }
-
-// Each of these is a schedule by itself.
-const frequencies: List<Text> = [
-  "annually", "bimonthly", "biweekly", "daily", "everyday", "fortnightly", "monthly", "nightly",
-  "quarterly", "weekdays", "weekends", "weekly", "yearly",
-]
-
-const recurring_words: List<Text> =
-  frequencies + ["alternate", "evenings", "every", "mornings", "thrice", "twice"]
+import ./timing { Unit, is_number, is_schedule_word, is_unit, suggests_gap }
+import ./words { Words, month_named, starts_with_digit, weekday_named }
 
 // `key` is a name's words.
 pub fn sounds_recurring(key: [Text]) -> Bool {
-  key.any(word => recurring_words.has(word) or is_plural_weekday(word))
-    or key.count(word => weekday_named(word) is not none) > 1
+  key.any(word => timing.is_frequency(word) or recurs_by_itself(word))
+    or names_several_weekdays(key)
     or any at in 0..key.size { begins_period(key[..at], key[at..]) }
 }
 
+// `each`, `once` and `times` aren't here, as they're common in a dose. `mornings` and `evenings`
+// count only here, since `Water mornings, every 2 days` has just one schedule.
+fn recurs_by_itself(word: Str) -> Bool {
+  word is "every" | "alternate" | "twice" | "thrice" | "mornings" | "evenings"
+}
+
+fn names_several_weekdays(key: [Text]) -> Bool {
+  key.count(word => weekday_named(word) is not none) > 1
+}
+
+// Whether `rest` begins as `each morning`, `per week`, `days after` or `3 weeks` does.
 fn begins_period(before: [Text], rest: [Text]) -> Bool {
   match rest {
-    ["each", "morning" | "evening" | "night", ..] => true
-    [word, "day" | "week" | "fortnight" | "month" | "year", ..] => {
-      word is "a" | "per" | "each" or is_multiplier(word)
-    }
-    [gap, "after", ..] => {
-      unit = gap.trim_start_chars(digits)
-      unit is "day" | "days" | "week" | "weeks" | "month" | "months"
-        or (unit is "d" | "w" and starts_with_digit(gap))
-    }
+    ["each", time, ..] if timing.is_time_of_day(time) => true
+    [word, unit, ..] if Unit.from_name(unit) is not none =>
+      word is "a" | "per" | "each" or timing.is_multiplier(word)
+    [gap, "after", ..] => suggests_gap(timing.unit_in(gap))
     [_, _, "old" | "ago", ..] => false
-    [count, "days" | "weeks" | "months", ..] if starts_with_digit(count) => {
-      before is [.., "once", "in"] or before is not [.., "for" | "in" | "within"]
-    }
+    [count, unit, ..] if starts_with_digit(count) and unit.ends_with("s") => suggests_gap(
+      timing.unit_named(unit)
+    ) and (before is [.., "once", "in"] or not is_before_duration(before))
     else => false
   }
 }
 
-const digits = ascii_set("0123456789")
-
-// As in `twice weekly`, `bi-weekly` and `2x a week`.
-pub fn is_multiplier(word: Str) -> Bool {
-  word is "bi" | "tri" | "semi" | "twice" | "thrice" | "times"
-    or (starts_with_digit(word) and word.ends_with("x"))
+fn is_before_duration(before: [Text]) -> Bool {
+  before.last() is some(word) and timing.leads_to_duration(word)
 }
 
 // Whether the words say a schedule and nothing else. `every two weeks` does, but not
 // `weekly market`. Any words may follow `25 days after`.
 pub fn is_schedule(key: [Text]) -> Bool {
-  at = key.find_where(word => not is_timing_word(word)) else return says_how_often(key)
+  at = key.find_where(word => not is_schedule_word(word)) else return says_how_often(key)
   key[at] == "after" and (ends_in_length(key[..at]) or says_how_often(key[..at]))
 }
 
@@ -64,10 +64,14 @@ pub fn ends_in_schedule(key: [Text]) -> Bool {
 
 // Whether the last words say how often or how soon. `for 2 days` only says how long the job takes.
 fn ends_in_timing(key: [Text]) -> Bool {
-  start = (key.find_last_where(word => not is_timing_word(word)) else -1) + 1
-  if says_how_often(key[start..]) { return true }
-  lead = key.last_where(word => not (is_quantity_word(word) or is_time_unit(word)))
-  ends_in_length(key) and lead is not some("for" | "in" | "within")
+  if says_how_often(key[start_of_last(key, is_schedule_word)..]) { return true }
+  length_at = start_of_last(key, word => timing.is_quantity_word(word) or is_unit(word))
+  ends_in_length(key) and not is_before_duration(key[..length_at])
+}
+
+// Where the run of such words at the end begins.
+fn start_of_last(key: [Text], belongs: fn(Str) -> Bool) -> Size {
+  (key.find_last_where(word => not belongs(word)) else -1) + 1
 }
 
 // Whether a name ends in a figure and a sign that would join it to another, as in `Thin 10–`.
@@ -82,65 +86,21 @@ pub fn ends_in_range_start(name: Str) -> Bool {
 
 fn joins_figures(c: Char) -> Bool { c is '-' | '–' | '&' | '/' }
 
-// Whether a schedule can have this word.
-fn is_timing_word(word: Str) -> Bool {
-  frequencies.has(word)
-    or is_multiplier(word)
-    or is_quantity_word(word)
-    or comes_round(word)
-    or word is "every" | "each" | "alternate" | "other" | "once" | "per" | "in" | "on" | "the"
-    or word is "first" | "second" | "third" | "fourth" | "last"
-}
-
-// `timing` is only timing words. `2 days` and `twice` don't say how often.
-fn says_how_often(timing: [Text]) -> Bool {
-  every_at = timing.find_where(word => word is "every" | "each" | "alternate") else timing.size
-  times_at =
-    timing.find_where(word => word is "once" | "per" or is_multiplier(word)) else timing.size
-  timing.any(word => frequencies.has(word) or is_plural_weekday(word))
-    or (timing.count(word => weekday_named(word) is not none) > 1 and not timing.has("or"))
-    or timing[every_at..].any(word => comes_round(word))
-    or timing[times_at..].any(word => is_time_unit(word))
-}
-
-fn comes_round(word: Str) -> Bool {
-  is_time_unit(word)
-    or word is "morning" | "evening" | "night" | "weekday" | "weekend"
-    or weekday_named(word) is not none
-    or month_named(word) is not none
+// `key` has only a schedule's words. `2 days`, `twice` and `Sat or Sun` don't say how often.
+fn says_how_often(key: [Text]) -> Bool {
+  every_at = key.find_where(word => timing.means_every(word)) else key.size
+  rate_at = key.find_where(word => timing.begins_rate(word)) else key.size
+  key.any(word => timing.is_frequency(word))
+    or (names_several_weekdays(key) and not key.has("or"))
+    or key[every_at..].any(word => timing.comes_round(word))
+    or key[rate_at..].any(word => is_unit(word))
 }
 
 // As in `6 weeks`, `a month` and `10d`.
 fn ends_in_length(key: [Text]) -> Bool {
   unit = key.last() else return false
   is_counted = key is [.., count, _] and (count is "a" | "few" or is_number(count))
-  is_time_unit(unit) and (is_counted or starts_with_digit(unit))
-}
-
-// Its number may cling to it.
-fn is_time_unit(word: Str) -> Bool {
-  unit = word.trim_start_chars(digits)
-  unit.trim_suffix("s") is "day" | "week" | "fortnight" | "month" | "year"
-    or (unit is "d" | "w" and starts_with_digit(word))
-}
-
-// As in `about 2 to 3` and `a couple of`.
-fn is_quantity_word(word: Str) -> Bool {
-  is_number(word) or word is "a" | "about" | "few" | "couple" | "of" | "and" | "or" | "to"
-}
-
-const number_words: List<Text> = [
-  "one", "two", "three", "four", "five", "six", "seven", "eight", "nine", "ten", "eleven", "twelve",
-  "thirteen", "fourteen", "fifteen", "sixteen", "seventeen", "eighteen", "nineteen", "twenty",
-  "thirty", "forty", "fifty", "sixty", "seventy", "eighty", "ninety", "hundred",
-]
-
-const figures = ascii_set("0123456789.-")
-
-// `ten`, `2nd` and `7-10` are, but not a date or `19-19-19`.
-fn is_number(word: Str) -> Bool {
-  if not starts_with_digit(word) { return number_words.has(word) }
-  word.count("-") < 2 and word.trim_start_chars(figures) is "" | "st" | "nd" | "rd" | "th"
+  is_unit(unit) and (is_counted or starts_with_digit(unit))
 }
 
 // Whether the dash before the remark is really inside a range, as in `Mon—Fri` or `Nov--10 Feb`.

@@ -188,3 +188,22 @@ test "a recurring job's name may have a number, a length of time or a time of da
 
 expect not is_reported_and_left("- [x] Water pot 2 {each("-", "–", "–,")} every 3 days")
 expect not is_reported_and_left("- [x] Water twice daily")
+
+// Whether the words are noticed in a one-off's name, and as a remark.
+fn is_noticed(text: Str) -> (Bool, Bool) {
+  (sounds_recurring(words.key(text)), is_schedule(words.key(text)))
+}
+
+test is_noticed {
+  "each week"             => (true, true)
+  "2 months after sowing" => (true, true)
+  "2 years after sowing"  => (false, true)
+  "each June"             => (false, true)
+  "every leaf"            => (true, false)
+  "twice"                 => (true, false)
+  "mornings"              => (true, false)
+  "3 weeks"               => (true, false)
+  "Sat or Sun"            => (true, false)
+  "3 years"               => (false, false)
+  "for 3 weeks"           => (false, false)
+}
