@@ -1,5 +1,7 @@
 // Reads and writes the text after a checkbox: a name, then clauses, then an optional remark, as in
 // `Water, every 2 days, due 2027-01-09 -- leaves drooping`.
+part job_checks
+
 import unicode
 import ./amount { Amount }
 import ./calendar { Day, Gap, Weekday, Weekdays }
@@ -82,72 +84,40 @@ pub fn split_remark(text: Str) -> (Str, Str) {
   (unicode.trim(before), unicode.trim(remark else ""))
 }
 
-const name_endings = ascii_set(" \t,;:(-")
-
-const half_read =
-  "only the end of its schedule can be read. Write just one, such as 'every 14 days'"
-
 pub fn parse(text: Str, today: Day) -> Job {
   (phrase, remark) = split_remark(text)
   var input = Words(phrase)
-  input.skip()
-  while not input.is_at_end() and not ends_name(input) { input.skip() }
-  name = if input.is_at_end() { phrase } else { input.typed_since(0).trim_end_chars(name_endings) }
+  name = read_name(edit input, phrase)
   var job = Job { name, key: words.key(name), remark }
   if job.key.is_empty() { fail Unreadable { reason: "the job has no name" } }
-  if clause_at(input) == :after and wording.ends_in_range_start(input.typed_since(0)) {
-    fail Unreadable { reason: half_read }
-  }
-
-  while not input.is_at_end() {
-    if input.peek() is "," | ";" | "(" | ")" {
-      input.skip()
-    } else if marker_at(input) is some(marker) {
-      job.read_marker(edit input, marker)
-    } else if need_size(input) is some(size) {
-      job.read_need(edit input, size)
-    } else {
-      job.read_clause(edit input, today)
-    }
-  }
-
-  job.check_schedule()
-  job.check_need()
-  if not job.clauses.is_empty() and wording.splits_range(text, phrase, remark) {
-    fail Unreadable { reason: "a long dash begins a remark, so write a range with one hyphen" }
-  }
-
+  while not input.is_at_end() { job.read_part(edit input, today) }
+  job.check(text, phrase)
   job
 }
 
-// A schedule that's mistyped or cut short mustn't pass for a one-off, or for another schedule.
-fn Job.check_schedule(self) {
-  is_unclear = match @rule {
-    :once => wording.sounds_recurring(@key)
-    :interval(days) => days > 1 and @key.last() is some(word) and timing.is_multiplier(word)
-    :weekly(_) | :after_job(_, _) | :after_rain(_) => false
-  }
+const name_endings = ascii_set(" \t,;:(-")
 
-  if is_unclear {
-    fail Unreadable { reason: "expected a name and a schedule, such as 'Water, every 3 days'" }
-  }
+fn read_name(edit input: Words, phrase: Str) -> Text {
+  input.skip()
+  while not input.is_at_end() and not ends_name(input) { input.skip() }
+  if input.is_at_end() { return phrase }
 
-  if @is_recurring() and wording.ends_in_schedule(@key) { fail Unreadable { reason: half_read } }
-
-  if not @is_recurring() and @remark.split(',').any(is_schedule) {
-    fail Unreadable { reason: "a dash begins a remark, so put the schedule before it" }
-  }
+  // In `Thin 10–14 days after sowing`, the name would end in the middle of a range.
+  typed = input.typed_since(0)
+  if clause_at(input) == :after and wording.ends_in_range_start(typed) { fail half_read }
+  typed.trim_end_chars(name_endings)
 }
 
-// Whether a part of a remark is a schedule. A pause, a date or an aside may follow it.
-fn is_schedule(phrase: Str) -> Bool {
-  var input = Words(phrase.replace("—", " "))
-  input.skip()
-  while not input.is_at_break() and clause_at(input) is not some(:pause | :status | :done) {
+fn Job.read_part(edit self, edit input: Words, today: Day) {
+  if input.is_at_break() {
     input.skip()
+  } else if marker_at(input) is some(marker) {
+    @read_marker(edit input, marker)
+  } else if need_size(input) is some(size) {
+    @read_need(edit input, size)
+  } else {
+    @read_clause(edit input, today)
   }
-
-  wording.is_schedule(words.key(input.typed_since(0)))
 }
 
 type Clause = repeat | after | pause | status | done
@@ -217,19 +187,6 @@ fn Job.read_need(edit self, edit input: Words, size: Size) {
   @clauses.push(input.typed_ahead(size))
   input.skip(size)
 }
-
-fn Job.check_need(self) {
-  if @need is some(enough) and enough > 0 and not @can_have_need() {
-    fail Unreadable { reason: "only watering, or a job that follows rain, can have a need" }
-  }
-
-  phrase = @name.split(',').first_where(need.lacks_unit) else return
-
-  // A long dash, as in `needs 5—10 mm`, has made a remark of the rest.
-  if need.begins_length(@remark) or @can_have_need() { fail need.unreadable(phrase) }
-}
-
-fn Job.can_have_need(self) -> Bool { @rule is :after_rain(_) or @is_watering() }
 
 fn is_unit_after(word: Str, next: Str) -> Bool {
   next == "after" and timing.suggests_gap(timing.unit_named(word))
