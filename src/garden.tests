@@ -1,11 +1,4 @@
-import ./helpers { day }
-
-// Rolls the notes, and checks that a second run changes nothing. 2027-01-07 is a Thursday.
-fn rolled(text: Str, today: Str = "2027-01-07") -> Text {
-  once = roll_forward(text, day(today)).text
-  expect roll_forward(once, day(today)).text == once
-  once
-}
+import ./helpers { day, reported_lines, rolled, run }
 
 test "ticked jobs move to the history with their remarks, and recurring ones come back" {
   expect rolled("""
@@ -236,7 +229,7 @@ test "a job can have a schedule for each season" {
 }
 
 test "in a heading only pause or paused makes a pause, and on a job's line so does except" {
-  result = roll_forward(
+  result = run(
     """
       ## Chilli (full sun except Apr-May)
       - [ ] Water, daily, due 2027-04-01
@@ -246,7 +239,7 @@ test "in a heading only pause or paused makes a pause, and on a job's line so do
       ## Lily (paused Apr-May)
       - [ ] Water, daily, due 2027-04-01
       """,
-    day("2027-04-01"),
+    "2027-04-01",
   )
   expect result.problems.is_empty()
   expect result.report == [
@@ -262,7 +255,7 @@ test "in a heading only pause or paused makes a pause, and on a job's line so do
 test "a pause that never ends, or can't be read, is reported" {
   text = each("# A (pause Jan-Jun)\n- [x] Feed daily, pause Jul-Dec", "# A (pause Jnu)")
   expect rolled(text) == text
-  expect roll_forward(text, day("2027-01-07")).problems.size == 1
+  expect run(text).problems.size == 1
 }
 
 // Ticks the first open job that begins with these words.
@@ -326,7 +319,7 @@ test "a job that follows rain isn't put off by more of it, unless it's watering"
 }
 
 test "another pot's sowing doesn't count, and she's told that there's none" {
-  result = roll_forward("# A\n- [x] Sow\n# B\n- [ ] Thin 9 days after sowing\n", day("2027-01-07"))
+  result = run("# A\n- [x] Sow\n# B\n- [ ] Thin 9 days after sowing\n")
   expect line_of(result.text, "Thin").ends_with("waiting")
   expect result.problems.map(problem => problem.reason)
     == ["no other job in this pot, or in its history, begins with 'sowing'"]
@@ -395,10 +388,13 @@ test "whenever another job was done, the second sowing keeps its harvest" (
     .ends_with("due 2027-02-14")
 }
 
+// This can't use `run`. Its last History gets a first entry, which only the second run reports.
 test "stray fences in two pots do not pair up after a run" {
   above = each("- [x] Sow\n  ```\nA note.", "  ```\n- [x] Sow\n  ## History")
-  text = rolled("# A\n{above}\n  ## B\n  - [ ] Water daily\n  ```\n## History\n")
-  expect roll_forward(text, day("2027-01-07")).report.has("  B: Water")
+  text = "# A\n{above}\n  ## B\n  - [ ] Water daily\n  ```\n## History\n"
+  once = roll_forward(text, day("2027-01-07"))
+  twice = roll_forward(once.text, day("2027-01-07"))
+  expect twice.text == once.text and twice.report.has("  B: Water")
 }
 
 test "a block that mixes tabs and spaces is still a block in the history" {
@@ -412,11 +408,7 @@ test "ticking one plant's job leaves the next plant's, and reports it" {
   expect text
     == "## Trough\n- Tomato\n  - [ ] Feed, every 14 days, due 2027-01-21\n{chilli}"
       + "\n### History\n- 2027-01-07 Feed\n"
-  expect reported_lines(text) == [4]
-}
-
-fn reported_lines(text: Str) -> List<Size> {
-  roll_forward(text, day("2027-01-07")).problems.map(problem => problem.line)
+  expect reported_lines(run(text)) == [5]
 }
 
 const feed = "- [ ] Feed, every 14 days, due 2027-01-21\n"
@@ -424,14 +416,14 @@ const feed = "- [ ] Feed, every 14 days, due 2027-01-21\n"
 test "a checkbox is left if rolling it would put two plants' jobs together" {
   water = "- [ ] Water, daily, due 2027-01-08\n"
   (lines, reported) = each(
-    ("- [ ] Tomato\n  {feed}- [x] Chilli\n  {feed}", [3, 4]),
-    ("- [x] Tomato\n  {feed}{feed}", [1, 3]),
-    ("- [x] Inspect weekly\n  - Tomato\n    {feed}  - Chilli\n    {feed}", [1, 5]),
-    ("{water}  {feed}{water}  {feed}", [3, 4]),
-    ("{water}  {feed}  - Chilli\n    {feed}{water}  a remark that would move up\n", [1, 4]),
+    ("- [ ] Tomato\n  {feed}- [x] Chilli\n  {feed}", [4, 5]),
+    ("- [x] Tomato\n  {feed}{feed}", [2, 4]),
+    ("- [x] Inspect weekly\n  - Tomato\n    {feed}  - Chilli\n    {feed}", [2, 6]),
+    ("{water}  {feed}{water}  {feed}", [4, 5]),
+    ("{water}  {feed}  - Chilli\n    {feed}{water}  a remark that would move up\n", [2, 5]),
   )
   expect rolled("# Trough\n{lines}") == "# Trough\n{lines}"
-  expect reported_lines("# Trough\n{lines}") == reported
+  expect reported_lines(run("# Trough\n{lines}")) == reported
 }
 
 test "a checkbox that's only safe to roll after the others doesn't wait for a second run" {
@@ -521,7 +513,7 @@ test "a marker overrules the guess at what's watering" {
     """
   text = rolled(rain_log + pots)
   expect dates_in(text) == ["2027-01-07", "2027-01-13 (2027-01-07 + 6 days for rain)", "2027-01-07"]
-  expect roll_forward(text, day("2027-01-09")).report == [
+  expect run(text, "2027-01-09").report == [
     "To do on Sat 2027-01-09:",
     "  Tomato: Water well and tie up (2 days late)",
     "  Fern (covered): Soak (2 days late)",
@@ -530,7 +522,7 @@ test "a marker overrules the guess at what's watering" {
 
 test "a line with both markers is reported and left" {
   text = "# A\n- [x] Soak, is watering, daily, not watering\n"
-  expect rolled(text) == text and reported_lines(text) == [1]
+  expect rolled(text) == text and reported_lines(run(text)) == [2]
 }
 
 test "lines are only one job if they have the same marker" {

@@ -1,3 +1,37 @@
 import ./calendar { Day }
+import ./garden { Rolled, UnknownJob }
 
 pub fn day(text: Str) -> Day { calendar.parse_day(text) else panic("not a date: {text}") }
+
+// The day of a run, unless a test gives another.
+pub const thursday = "2027-01-07"
+
+// Rolls the notes, and checks that a second run changes nothing and only repeats the to-do list and
+// the problems.
+pub fn run(text: Str, today: Str = thursday) -> Rolled {
+  once = garden.roll_forward(text, day(today))
+  twice = garden.roll_forward(once.text, day(today))
+  expect (text, twice.text) == (text, once.text)
+  expect twice.problems == once.problems
+  expect twice.report == once.report.last_items(twice.report.size)
+  once
+}
+
+pub fn rolled(text: Str, today: Str = thursday) -> Text { run(text, today).text }
+
+// Ticks a name with `--done`, and checks that a second run changes nothing, with it or without.
+pub fn run_done(text: Str, name: Str, today: Str = thursday) -> Rolled {
+  once = garden.roll_forward(text, day(today), name)
+  plain = run(once.text, today)
+  expect plain.text == once.text
+  expect plain.report == once.report.last_items(plain.report.size)
+
+  // A one-off has gone by then.
+  again = garden.roll_forward(once.text, day(today), name) catch UnknownJob(_) { return once }
+  expect again.text == once.text and again.report == plain.report
+  expect again.problems == once.problems
+  once
+}
+
+// These count from 1, as the command's messages do.
+pub fn reported_lines(result: Rolled) -> List<Int> { result.problems.map(it => it.line + 1) }

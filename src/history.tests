@@ -1,6 +1,5 @@
 // A history that's divided by month or year means what it would without those headings.
-import ./garden
-import ./helpers { day }
+import ./helpers { reported_lines, run }
 import ./untidy { January, Name, date }
 
 const pot = """
@@ -38,8 +37,8 @@ test "dividing a history changes no date, and new entries go at its very end" (l
   next = each("### 2027", "## May", "#### Tray 2027", "#### Tray\n##### 2027", "#### Marigold")
   below = "\n{next}\n- 2027-01-16 Sow\n"
   undivided = lines.filter(line => line is not :divider(_))
-  plain = garden.roll_forward(pot + text_of(undivided), day("2027-01-16"))
-  divided = garden.roll_forward(pot + text_of(lines) + below, day("2027-01-16"))
+  plain = run(pot + text_of(undivided), "2027-01-16")
+  divided = run(pot + text_of(lines) + below, "2027-01-16")
   expect divided.report == plain.report and divided.problems.is_empty()
 
   (jobs, some(history)) = plain.text.cut_text("### History\n") else panic("the heading stays")
@@ -51,15 +50,13 @@ test "dividing a history changes no date, and new entries go at its very end" (l
 // Earlier versions wrote one for a tick under a year's heading.
 test "a History heading inside a history doesn't cut it short" {
   history = "#### 2026\n##### History\n- 2026-12-01 Sow\n#### 2027\n- 2027-01-05 Sow\n"
-  expect garden.roll_forward(pot + history, day("2027-01-07")).report
-    .has("Methi: Harvest: due Sat 2027-01-30")
+  expect run(pot + history).report.has("Methi: Harvest: due Sat 2027-01-30")
 }
 
 test "a new history doesn't take in the pot below it" {
   job = "- [ ] Water, daily, due 2027-01-07\n"
-  once = garden.roll_forward("# A\n{job}- [x] Sow\n### May\n{job}", day("2027-01-07")).text
+  once = run("# A\n{job}- [x] Sow\n### May\n{job}").text
   expect once == "# A\n{job}\n### History\n- 2027-01-07 Sow\n### May\n{job}"
-  expect garden.roll_forward(once, day("2027-01-07")).text == once
 }
 
 test "a heading whose dated lines don't count is reported" {
@@ -72,8 +69,8 @@ test "a heading whose dated lines don't count is reported" {
     ## Rain (needs 10 mm)
     - 2027-01-08 12 mm
     """
-  rolled = garden.roll_forward(text, day("2027-01-08"))
-  expect rolled.problems.map(it => it.line + 1) == [4, 6]
+  rolled = run(text, "2027-01-08")
+  expect reported_lines(rolled) == [4, 6]
   expect rolled.report == [
     "Lemon: Feed: due Fri 2027-01-08",
     "Lemon: Water: due Fri 2027-01-08",

@@ -1,22 +1,11 @@
 // Tries needs on whole files.
-import ./garden { Rolled }
-import ./helpers { day }
+import ./helpers { day, reported_lines, run }
 import ./notes
-
-// Rolls the notes, and checks that a second run changes nothing. 2027-01-07 is a Thursday.
-fn run(text: Str, today: Str = "2027-01-07") -> Rolled {
-  once = garden.roll_forward(text, day(today))
-  twice = garden.roll_forward(once.text, day(today))
-  expect twice.text == once.text and twice.problems == once.problems
-  expect twice.report == once.report.last_items(twice.report.size)
-  once
-}
+import ./garden { Rolled }
 
 fn changes(rolled: Rolled) -> List<Text> {
   rolled.report.first_items(rolled.report.find("") else 0)
 }
-
-fn reported_lines(rolled: Rolled) -> List<Int> { rolled.problems.map(it => it.line + 1) }
 
 test "a day counts if, with the day before, it reaches the need exactly" {
   rolled = run("""

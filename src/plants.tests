@@ -1,14 +1,6 @@
 // A pot may list its plants, with each one's jobs indented under it. No plant may lose a job.
-import ./garden { Rolled, UnknownJob }
-import ./helpers { day }
-
-fn run(text: Str) -> Rolled {
-  once = garden.roll_forward(text, day("2027-01-07"))
-  twice = garden.roll_forward(once.text, day("2027-01-07"))
-  expect (text, twice.text) == (text, once.text)
-  expect twice.problems == once.problems
-  once
-}
+import ./garden { UnknownJob }
+import ./helpers { rolled, run, run_done }
 
 table Label | text: Str {
   dash      | "-"
@@ -42,9 +34,9 @@ test "each plant keeps its job, and a plant's tick is left only if it parts two 
     is_fed_above = plant.is_fed or (is_fed_above and not stays)
   }
 
-  rolled = run(before)
-  expect rolled.text.cut_text("\n## History").0 == after
-  expect rolled.problems.size == reports
+  result = run(before)
+  expect result.text.cut_text("\n## History").0 == after
+  expect result.problems.size == reports
 }
 
 table Kind | text: Str           | is_listed: Bool | job: Str? {
@@ -71,17 +63,11 @@ fn parent(rows: [Row], at: Int) -> Int? {
   none
 }
 
-// Ticks a name with `--done`, if a job has it, and checks that no second run changes anything.
-fn run_done(text: Str, name: Str) -> Text {
-  once = garden.roll_forward(text, day("2027-01-07"), name) catch UnknownJob(_) {
-    return run(text).text
-  }
-
-  expect run(once.text).text == once.text
-  for problem in once.old_problems { expect text.lines()[problem.line].contains("- [") }
-  twice = garden.roll_forward(once.text, day("2027-01-07"), name) catch UnknownJob(_) { once }
-  expect twice.text == once.text and twice.problems == once.problems
-  once.text
+// Ticks a name with `--done`, if a job has it.
+fn after_round(text: Str, name: Str) -> Text {
+  result = run_done(text, name) catch UnknownJob(_) { return rolled(text) }
+  for problem in result.old_problems { expect text.lines()[problem.line].contains("- [") }
+  result.text
 }
 
 test "however the lists nest, just the copies under the first one's list line are merged" (
@@ -90,7 +76,7 @@ test "however the lists nest, just the copies under the first one's list line ar
   lines = rows.map(row => "{"  ".repeat(row.depth)}{row.kind.text}\n")
   once = run("# Trough\n{lines.join("")}").text
   all_ticked = run(once.replace("[ ]", "[x]")).text
-  rounds = ["Chilli", "Feed", "Weed"].map(name => run_done("# Trough\n{lines.join("")}", name))
+  rounds = ["Chilli", "Feed", "Weed"].map(name => after_round("# Trough\n{lines.join("")}", name))
   for job in ["Feed", "Weed"] {
     copies = List.filled_by(rows.size, at => at).filter(at => rows[at].kind.job == job)
     kept = copies.count(at => at == copies[0] or parent(rows, at) != parent(rows, copies[0]))

@@ -1,7 +1,6 @@
 // Tries the rain rule on whole files. The tables say which names are watering and which pots are
 // covered, so nothing here takes the program's word for either.
-import ./garden
-import ./helpers { day }
+import ./helpers { reported_lines, run }
 
 table Name         | text: Str                     | is_watering: Bool {
   plain            | "Water"                       | true
@@ -105,7 +104,7 @@ fn check_rain(
     }
   }
 
-  expect garden.roll_forward(before, day("2027-01-07")).text == after
+  expect run(before).text == after
 }
 
 test "for every name, schedule and cover, rain postpones just the watering in the open" {
@@ -124,9 +123,8 @@ test "a marker stays through a tick, and is in no name" (name: Name, schedule: S
   parts =
     each(marker + schedule.text + due, schedule.text + marker + due, schedule.text + due + marker)
   history = "## History\n- 2027-01-03 Sow\n"
-  marked = garden.roll_forward("# A\n- [x] {name.text}{parts}\n{history}", day("2027-01-07"))
-  plain =
-    garden.roll_forward("# A\n- [x] {name.text}{schedule.text}{due}\n{history}", day("2027-01-07"))
+  marked = run("# A\n- [x] {name.text}{parts}\n{history}")
+  plain = run("# A\n- [x] {name.text}{schedule.text}{due}\n{history}")
   expect marked.report == plain.report and marked.problems.is_empty()
   expect marked.text.replace_first(marker, "") == plain.text
   expect marked.text.lines()[1].contains(marker) == (schedule is not :once)
@@ -162,13 +160,13 @@ test "rain doesn't postpone other work, whatever it's called" (letters: [Letter;
     "{work} after watering",
   )
   text = "# Rain\n- 2027-01-06\n# A\n- [ ] {name}, every 3 days, due 2027-01-07\n"
-  expect garden.roll_forward(text, day("2027-01-07")).text == text
+  expect run(text).text == text
 }
 
 type Letter = u8 where 'a' <= it <= 'z'
 
 test "a pot is covered, whatever else its heading says" {
-  rolled = garden.roll_forward(
+  rolled = run(
     """
       ## Rain
       - 2027-01-08 12 mm
@@ -179,10 +177,10 @@ test "a pot is covered, whatever else its heading says" {
       ## Fern (covered☂️)
       - [ ] Water, every 3 days, due 2027-01-08
       """,
-    day("2027-01-08"),
+    "2027-01-08",
   )
   expect not rolled.text.contains("for rain")
-  expect rolled.problems.map(it => it.line + 1) == [3]
+  expect reported_lines(rolled) == [3]
 }
 
 table Phrase    | text: Str                       | is_covered: Bool? {
@@ -210,7 +208,7 @@ table Phrase    | text: Str                       | is_covered: Bool? {
 // Whether rain postpones the last pot's watering, and whether anything is reported.
 fn after_rain(headings: Str) -> (Bool, Bool) {
   text = "# Rain\n- 2027-01-07 12 mm\n{headings}\n- [ ] Water daily\n"
-  rolled = garden.roll_forward(text, day("2027-01-07"))
+  rolled = run(text)
   (rolled.text.contains("for rain"), not rolled.problems.is_empty())
 }
 
@@ -281,8 +279,8 @@ test "rain with a decimal comma postpones the one pot that's in the open" {
     ## Fern (covered, no sun)
     - [ ] Water, every 3 days, due 2027-01-08
     """
-  rolled = garden.roll_forward(text, day("2027-01-08"))
-  expect rolled.problems.map(it => it.line + 1) == [4]
+  rolled = run(text, "2027-01-08")
+  expect reported_lines(rolled) == [4]
   expect rolled.report == [
     "Mint (covered: no, pause Jun): Water: postponed to Mon 2027-01-11 for rain",
     "",

@@ -1,23 +1,9 @@
 // Tries `--done` on whole files.
-import ./garden { Rolled, UnknownJob }
-import ./helpers { day }
-
-const thursday = day("2027-01-07")
-
-// Ticks the name, and checks that a second run changes nothing, with the name or without.
-fn run(text: Str, name: Str) -> Rolled {
-  once = garden.roll_forward(text, thursday, name)
-  plain = garden.roll_forward(once.text, thursday)
-  expect plain.text == once.text
-  expect plain.report == once.report.last_items(plain.report.size)
-  again = garden.roll_forward(once.text, thursday, name) catch UnknownJob(_) { return once }
-  expect again.text == once.text and again.report == plain.report
-  expect again.problems == once.problems
-  once
-}
+import ./garden { UnknownJob }
+import ./helpers { day, reported_lines, run, run_done, thursday }
 
 test "the whole name is ticked in every pot, whatever its case and whether it's due or not" {
-  rolled = run(
+  rolled = run_done(
     """
       ## Lemon
       - [ ] Spray neem, every 14 days, due 2027-01-05 -- scale on two leaves
@@ -44,7 +30,7 @@ test "the whole name is ticked in every pot, whatever its case and whether it's 
   ]
 
   expect rolled.text.contains("### History\n- 2027-01-07 Spray neem -- scale on two leaves\n")
-  expect garden.roll_forward(rolled.text, day("2027-01-14")).report == [
+  expect run(rolled.text, "2027-01-14").report == [
     "To do on Thu 2027-01-14:",
     "  Lemon: Water (7 days late)",
     "  Tulsi (covered): spray Neem",
@@ -53,7 +39,7 @@ test "the whole name is ticked in every pot, whatever its case and whether it's 
 }
 
 test "both rolls' changes come before one to-do list, and rain doesn't hold a tick up" {
-  rolled = run(
+  rolled = run_done(
     """
       ## Rain
       - 2027-01-06 12 mm
@@ -85,7 +71,7 @@ test "both rolls' changes come before one to-do list, and rain doesn't hold a ti
 }
 
 test "a job that's reported, paused or waiting is passed over" {
-  rolled = run(
+  rolled = run_done(
     """
       ## Rose
       - [ ] Feed every few days
@@ -99,7 +85,7 @@ test "a job that's reported, paused or waiting is passed over" {
       """,
     "Feed",
   )
-  expect rolled.problems.map(it => it.line + 1) == [2]
+  expect reported_lines(rolled) == [2]
   expect rolled.report == [
     "Lily (pause Nov-Jan): Feed: postponed to Mon 2027-02-01 for pause",
     "Lemon: Feed: done Thu 2027-01-07",
@@ -119,13 +105,13 @@ test "only a pause that covers today, or a wait that outlasts the first roll, ho
     ("# A\n- [x] Sow\n- [ ] Feed 9 days after sowing, waiting", 1),
     ("# A\n- [ ] Feed 1 day after rain", 0),
   )
-  expect run(text, "Feed").text.count("- 2027-01-07 Feed") == ticks
+  expect run_done(text, "Feed").text.count("- 2027-01-07 Feed") == ticks
 }
 
 test "a tick dates the jobs that follow it" {
   text =
     "## Trough\n- [ ] Sow methi, due 2027-01-07\n- [ ] Harvest, 25 days after sowing, waiting\n"
-  expect run(text, "Sow methi").report == [
+  expect run_done(text, "Sow methi").report == [
     "Trough: Sow methi: done Thu 2027-01-07",
     "Trough: Harvest: due Mon 2027-02-01",
     "",
@@ -134,7 +120,10 @@ test "a tick dates the jobs that follow it" {
 }
 
 test "a tick is for today, whatever date its remarks have" {
-  expect run("# A\r\n- [ ] **Feed** -- half, done yesterday\r\n  the rest today", " FEED ").text
+  expect run_done(
+    "# A\r\n- [ ] **Feed** -- half, done yesterday\r\n  the rest today",
+    " FEED ",
+  ).text
     == "# A\r\n\r\n## History\r\n- 2027-01-07 **Feed** -- half, done yesterday\r\n  the rest today"
 }
 
@@ -148,8 +137,8 @@ test "the name has to be a job's, though she may have ticked that by hand" {
     - 2027-01-02 Repot
     """
   name = each("Sow", "methi", "Sow methi seeds", "Stake", "Feed", "Repot", "Trough", "", "*")
-  expect garden.roll_forward(text, thursday, name) fails UnknownJob { .. }
-  expect run(text, "Sow methi") == garden.roll_forward(text, thursday)
+  expect garden.roll_forward(text, day(thursday), name) fails UnknownJob { .. }
+  expect run_done(text, "Sow methi") == run(text)
 }
 
 test "a job that's done today goes to the history once, however it was ticked" {
@@ -165,7 +154,7 @@ test "a job that's done today goes to the history once, however it was ticked" {
     - 2027-01-05 Sow
     """
   by_hand = text.replace("[ ]", "[x]")
-  expect run(each(text, by_hand), "Feed") == garden.roll_forward(by_hand, thursday)
+  expect run_done(each(text, by_hand), "Feed") == run(by_hand)
 }
 
 test "today's history doesn't hold up a one-off, or a job that can't have just come back" {
@@ -175,14 +164,15 @@ test "today's history doesn't hold up a one-off, or a job that can't have just c
     "Feed every Thu, due 2027-01-07",
     "Feed 1 day after rain, due 2027-01-05",
   )
-  expect run("# A\n- [x] Feed weekly\n- [ ] {job}", "Feed").text.count("- 2027-01-07 Feed") == 2
+  expect run_done("# A\n- [x] Feed weekly\n- [ ] {job}", "Feed").text.count("- 2027-01-07 Feed")
+    == 2
 }
 
 test "a job is ticked again on the next day, and another pot's tick doesn't count" {
   text = "# A\n- [x] Feed every Mon\n# B\n- [ ] Feed every Mon\n"
-  once = run(text, "Feed").text
+  once = run_done(text, "Feed").text
   expect once.count("- 2027-01-07 Feed") == 2
-  expect garden.roll_forward(once, thursday + 1, "Feed").text.count("- 2027-01-08 Feed") == 2
+  expect run_done(once, "Feed", "2027-01-08").text.count("- 2027-01-08 Feed") == 2
 }
 
 test "a tick that would let two plants' jobs merge is reported, and its checkbox stays open" {
@@ -196,7 +186,7 @@ test "a tick that would let two plants' jobs merge is reported, and its checkbox
       - [ ] Feed, weekly, due 2027-01-10
 
     """
-  rolled = run(text, "Stake")
+  rolled = run_done(text, "Stake")
   expect rolled.text.cut_text("# Trough\n").1 == """
       - [ ] Feed, weekly, due 2027-01-09
     - [ ] Stake, due 2027-01-06
@@ -207,13 +197,14 @@ test "a tick that would let two plants' jobs merge is reported, and its checkbox
 
     """
   expect rolled.report.last() == "  Trough: Stake (1 day late)"
-  expect rolled.problems.map(it => it.line + 1) == [7, 8]
+  expect reported_lines(rolled) == [7, 8]
   expect rolled.old_problems.map(it => it.line + 1) == [6, 7]
   expect rolled.problems[0].reason.starts_with("this wasn't ticked")
 }
 
 test "a plant's copy that's reported and left isn't ticked" {
-  rolled = run("# Trough\n- Tomato\n  - [ ] Feed weekly\n- Chilli\n  - [ ] Feed weekly\n", "Feed")
+  rolled =
+    run_done("# Trough\n- Tomato\n  - [ ] Feed weekly\n- Chilli\n  - [ ] Feed weekly\n", "Feed")
   expect rolled.text
     == "# Trough\n- Tomato\n  - [ ] Feed, weekly, due 2027-01-14\n- Chilli\n  - [ ] Feed weekly\n"
       + "\n## History\n- 2027-01-07 Feed\n"
@@ -221,7 +212,7 @@ test "a plant's copy that's reported and left isn't ticked" {
 
 test "a tick can free a copy that was left, which is then merged in the same run" {
   plants = "  - Tomato\n    - [x] Chilli\n      - [ ] Feed weekly\n    - [x] Feed weekly\n"
-  text = run("# Trough\n- [ ] Weed daily\n{plants}- [ ] Weed daily\n  A note.\n", "Weed").text
+  text = run_done("# Trough\n- [ ] Weed daily\n{plants}- [ ] Weed daily\n  A note.\n", "Weed").text
   expect (text.count("] Weed"), text.count("- 2027-01-07 Weed"), text.count("] Feed")) == (1, 1, 2)
 }
 
@@ -234,7 +225,7 @@ test "watering on its own weekday skips none, though rain had postponed it" {
     ## Lemon
     - [ ] Water, every Wed and Sun, due 2027-01-10
     """
-  rolled = garden.roll_forward(text, day("2027-01-10"), "Water")
+  rolled = run_done(text, "Water", "2027-01-10")
   expect rolled.problems.is_empty()
   expect rolled.report == [
     "Tulsi: Water: postponed to Sun 2027-01-17 for rain",

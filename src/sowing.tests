@@ -1,7 +1,6 @@
 // Sowings that she ticks out of order. Each batch is owed its turn.
 import ./calendar
-import ./garden
-import ./helpers { day }
+import ./helpers { day, rolled }
 
 // Days count from 2027-01-01, and the run is on the last of these.
 type Past = Int where 0 <= it <= 12
@@ -9,12 +8,6 @@ type Gap = Int where 0 <= it <= 15
 const today = 12
 
 fn date(number: Int) -> Text { calendar.show(day("2027-01-01") + number) }
-
-fn rolled(text: Str, on: Int) -> Text {
-  once = garden.roll_forward(text, day(date(on))).text
-  expect garden.roll_forward(once, day(date(on))).text == once
-  once
-}
 
 fn ticks(name: Str, days: [Past]) -> Text {
   days.map(it => "- [x] {name}, done {date(it)}\n").join("")
@@ -33,11 +26,11 @@ test "every batch gets its turn in order, however late it's ticked" (
   var text = rolled(
     "# A\n- [ ] {job}, due {date(logged + wait)}\n{ticks(name, late)}"
       + "## History\n{entries(name, [logged])}",
-    today,
+    date(today),
   )
   for sown in Set.of(late + [logged]).keys().sorted() {
     expect text.contains("{job}, due {date(sown + wait)}\n")
-    text = rolled(text.replace("[ ]", "[x]"), sown + wait)
+    text = rolled(text.replace("[ ]", "[x]"), date(sown + wait))
   }
 
   expect text.contains("{job}, waiting")
@@ -57,7 +50,7 @@ test "a date only moves for a ticked sowing whose turn is earlier, and still owe
       + "- [ ] Drain, {gap} days after rain, due {date(planned)}\n"
       + "{ticks("Sow", late)}{ticks("Rain", unrelated)}## History\n{history}"
       + "# B\n{ticks("Sow", unrelated)}# Rain\n{entries("", logged)}{entries("", late)}",
-    today,
+    date(today),
   )
 
   var expected = planned
@@ -78,6 +71,6 @@ test "a waiting job only takes a sowing that's later than the one that it last c
   waiting = "waiting (last counted {date(counted)})"
   text = "# A\n- [ ] Thin, 20 days after sowing, {waiting}\n{ticks("Sow", [late])}"
     + "## History\n{entries("Sow", [counted])}"
-  expect rolled(text, today)
+  expect rolled(text, date(today))
     .contains(if late > counted { "due {date(late + 20)}" } else { waiting })
 }

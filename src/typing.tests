@@ -1,14 +1,6 @@
 // The many ways in which she may type one thing. Each is understood, or else it's reported and left
 // alone. The tables say what she meant, so nothing here takes the program's word for that.
-import ./garden { Rolled }
-import ./helpers { day }
-
-// It's a Thursday.
-fn run(text: Str) -> Rolled {
-  once = garden.roll_forward(text, day("2027-01-07"))
-  expect garden.roll_forward(once.text, day("2027-01-07")).text == once.text
-  once
-}
+import ./helpers { run }
 
 fn expect_refused(text: Str) {
   rolled = run(text)

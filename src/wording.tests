@@ -1,8 +1,5 @@
 // Tries schedules that she writes in a remark or a name, where they aren't read, on whole files.
-import ./garden { Rolled }
-import ./helpers { day }
-
-fn reported_lines(rolled: Rolled) -> List<Int> { rolled.problems.map(it => it.line + 1) }
+import ./helpers { reported_lines, run }
 
 test "a one-off with a schedule in its remark is reported and left" {
   left = """
@@ -13,8 +10,7 @@ test "a one-off with a schedule in its remark is reported and left" {
     - [x] Harvest — 25 days after sowing methi
 
     """
-  rolled =
-    garden.roll_forward("{left}- [x] Buy stakes -- bamboo, weekly market\n", day("2027-01-08"))
+  rolled = run("{left}- [x] Buy stakes -- bamboo, weekly market\n", "2027-01-08")
   expect rolled.text.starts_with(left) and reported_lines(rolled) == [2, 3, 4, 5]
   expect rolled.report
     == ["Rose: Buy stakes: done Fri 2027-01-08", "", "Nothing to do on Fri 2027-01-08."]
@@ -79,7 +75,7 @@ table Remark | text: Str {
 
 fn is_reported_and_left(line: Str) -> Bool {
   text = "# A\n{line}\n## History\n- 2027-01-05 Sow\n"
-  rolled = garden.roll_forward(text, day("2027-01-08"))
+  rolled = run(text, "2027-01-08")
   if rolled.problems.is_empty() { return false }
   expect rolled.text == text and reported_lines(rolled) == [2]
   true
@@ -133,7 +129,7 @@ test "a line whose name ends in more of its schedule is reported and left" {
     ### History
     - 2027-01-05 Sow okra
     """
-  rolled = garden.roll_forward(left + rest, day("2027-01-10"))
+  rolled = run(left + rest, "2027-01-10")
   expect reported_lines(rolled) == [2, 3, 4, 5, 6, 7] and rolled.text.starts_with(left)
   expect rolled.report == [
     "Okra: Water mornings: due Sun 2027-01-10",
