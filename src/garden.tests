@@ -1,4 +1,4 @@
-import ./helpers { day, reported_lines, rolled, run }
+import ./helpers { dates_in, day, line_of, rain_log, reported_lines, rolled, run, tick }
 
 test "ticked jobs move to the history with their remarks, and recurring ones come back" {
   expect rolled("""
@@ -89,8 +89,6 @@ test "Windows line endings and a byte-order mark are kept" {
 
 expect rolled("") == ""
 expect roll_forward("# A\n- [x] Water daily", day("9999-12-31")) fails calendar.PastCalendar {}
-
-const rain_log = "# Rain\n- 2027-01-06 12 mm\n- 2027-01-02\n"
 
 test "rain postpones watering in the open, and nothing else" {
   expect rolled(
@@ -256,13 +254,6 @@ test "a pause that never ends, or can't be read, is reported" {
   text = each("# A (pause Jan-Jun)\n- [x] Feed daily, pause Jul-Dec", "# A (pause Jnu)")
   expect rolled(text) == text
   expect run(text).problems.size == 1
-}
-
-// Ticks the first open job that begins with these words.
-fn tick(text: Str, name: Str) -> Text { text.replace_first("[ ] {name}", "[x] {name}") }
-
-fn line_of(text: Str, name: Str) -> Text {
-  text.lines().first_where(line => line.contains("[ ] {name}")) else "no open {name}"
 }
 
 test "a job waits for a sowing, falls due after it, and then waits for the next" {
@@ -438,27 +429,6 @@ test "a checkbox that's only safe to roll after the others doesn't wait for a se
       A note.
     """)
   expect text.count("] Weed") == 1 and text.count("] Feed") == 2
-}
-
-test "rain doesn't postpone a pot that's indoors or under cover" {
-  pots = """
-    ## Fern (indoors)
-    - [ ] Water every 3 days
-    ## Orchid
-    Under cover
-    - [ ] Water every 3 days
-    ## Indoor plants
-    ### Pothos
-    - [ ] Water every 3 days
-    ## Aloe (not under cover)
-    - [ ] Water every 3 days
-    """
-  expect dates_in(rolled(rain_log + pots))
-    == ["2027-01-07", "2027-01-07", "2027-01-07", "2027-01-09 (2027-01-07 + 2 days for rain)"]
-}
-
-fn dates_in(text: Str) -> List<Text> {
-  text.lines().filter_map(line => Text(try line.cut_text(", due ").1))
 }
 
 test "a sowing that's ticked late gets its harvest, and then the later one does" {

@@ -35,3 +35,16 @@ pub fn run_done(text: Str, name: Str, today: Str = thursday) -> Rolled {
 
 // These count from 1, as the command's messages do.
 pub fn reported_lines(result: Rolled) -> List<Int> { result.problems.map(it => it.line + 1) }
+
+// Ticks the first open job that begins with these words.
+pub fn tick(text: Str, name: Str) -> Text { text.replace_first("[ ] {name}", "[x] {name}") }
+
+pub fn line_of(text: Str, name: Str) -> Text {
+  text.lines().first_where(line => line.contains("[ ] {name}")) else "no open {name}"
+}
+
+pub fn dates_in(text: Str) -> List<Text> {
+  text.lines().filter_map(line => Text(try line.cut_text(", due ").1))
+}
+
+pub const rain_log = "# Rain\n- 2027-01-06 12 mm\n- 2027-01-02\n"

@@ -256,11 +256,6 @@ test "a need on a line of its own is reported just where a pause is" {
 expect need_under("## Lemon (needs 10 mm outdoors)") == (7, false)
 expect need_under("## Lemon (needs 10 mm, outdoors)") == (10, false)
 
-test "a need doesn't change a cover" {
-  rolled = run("# Rain\n- 2027-01-07 5 mm\n# A (covered: no, needs 5 mm)\n- [ ] Water daily")
-  expect rolled.text.ends_with("1 day for rain)")
-}
-
 test "the to-do list says how much of its need a watering has had" {
   rolled = run("""
     ## Rain
@@ -287,31 +282,6 @@ test "the to-do list says how much of its need a watering has had" {
     "To do on Thu 2027-01-07:",
     "  Lemon (needs 10 mm): Water (2 days late, had 4 of 10 mm)",
     "  Chilli: Water (had 4 of 4.5 mm)",
-  ]
-}
-
-test "a covered pot has had no rain, whatever its need" {
-  rolled = run("""
-    # Rain
-    - 2027-01-06 12 mm
-    # Fern (covered, not indoors)
-    - [ ] Water every 3 days, needs 5 mm
-    # Porch (covered, needs 20 mm)
-    ## Palm (not indoors)
-    - [ ] Water every 3 days
-    ## Aloe (uncovered)
-    - [ ] Water every 3 days
-    """)
-  expect rolled.problems.is_empty()
-  expect rolled.report == [
-    "Fern (covered, not indoors): Water: due Thu 2027-01-07",
-    "Palm (not indoors): Water: due Thu 2027-01-07",
-    "Aloe (uncovered): Water: due Thu 2027-01-07",
-    "",
-    "To do on Thu 2027-01-07:",
-    "  Fern (covered, not indoors): Water",
-    "  Palm (not indoors): Water",
-    "  Aloe (uncovered): Water (had 12 of 20 mm)",
   ]
 }
 

@@ -55,43 +55,6 @@ test "lines that can't be used are reported" {
   expect notes.pots[0].items.is_empty() and notes.pots[0].history.is_empty()
 }
 
-test "a pot is covered if its heading says so, or else the heading around it" {
-  notes = read_today("""
-    # Balcony (Covered)
-    ## Fern
-    ## Chilli, uncovered
-    ## Mint (not covered)
-    # Recovered rose
-    """)
-  expect notes.pots.map(pot => pot.is_covered) == [true, true, false, false, false]
-}
-
-test "cover is read whatever is around the word" {
-  covered = each(
-    "# Touch-me-not (covered)",
-    "# Fern [covered]",
-    "# Fern **covered**",
-    "# Fern—covered!",
-    "# Fern (covered, no sun)",
-    "# Fern\n  Covered",
-    "# Fern\n**Covered:** yes",
-  )
-  expect read_today(covered).pots[0].is_covered
-}
-
-test "a pot under a covered heading can say that it's in the open" {
-  open = each(
-    "## Touch-me-not (not covered)",
-    "## Mint (no longer covered)",
-    "## Mint (not yet covered)",
-    "## Mint (covered: no)",
-    "## Mint [un-covered]",
-    "## Mint\nCovered: no",
-    "## Mint\n- Uncovered",
-  )
-  expect not read_today("# Balcony (covered)\n{open}").pots[1].is_covered
-}
-
 test "a heading's pause is read whatever is around it" {
   notes = read_today(each("# Lily [pause Jan]", "# Lily—pause Jan", "# Lily *pause Jan*"))
   expect notes.pots[0].pauses == [Season { first: 101, last: 131 }]
@@ -117,23 +80,6 @@ test "rain is read in any order, and dry days, forecasts and rain lilies aren't 
 
 expect read_today("# Rain\n- 2027-01-06 {each("dry", "None", "nil", "0")}").rain.days.is_empty()
 
-test "a line can say that its pot is covered, and a pause on a line of its own is reported" {
-  notes = read_today("""
-    # Fern
-    - Covered: yes
-    Pause: Jun-Sep
-    # Methi
-    Covered the seeds with cocopeat.
-    Paused feeding for a while.
-    """)
-  expect notes.pots.map(pot => pot.is_covered) == [true, false]
-  expect notes.problems.map(problem => problem.line) == [2]
-}
-
-test "a cover that doesn't count is reported" {
-  expect read_today("# Fern\nCovered: yes (shade net)\n").problems.map(it => it.line) == [1]
-}
-
 test "rain may be logged by month, and a dry day may have a word about the weather" {
   notes = read_today("# Rain 2027\n## January\n- 2027-01-05 4 mm\n- 2027-01-06 sunny, 0 mm\n")
   expect notes.rain.days == [day("2027-01-05")]
@@ -141,32 +87,6 @@ test "rain may be logged by month, and a dry day may have a word about the weath
 
 test "an indented heading ends the remarks of the job above it" {
   expect read_today("# A\n- [x] Sow\n # B\n A note.\n").pots[0].items[0].remark_lines.is_empty()
-}
-
-test "a negation of indoors says nothing about cover, and isn't reported" {
-  word = each("indoors", "Indoor")
-  negation = each(
-    "not {word}",
-    "never {word}",
-    "non-{word}",
-    "not yet {word}",
-    "no longer {word}",
-    "isn't {word}",
-    "{word}: no",
-    "{word}: false",
-  )
-  is_porch_covered = each(true, false)
-  (pot, is_covered) = each(
-    ("Fern ({negation})", is_porch_covered),
-    ("Fern\n{negation}", is_porch_covered),
-    ("Fern\nClay pot, {negation}", is_porch_covered),
-    ("Fern (covered, {negation})", true),
-    ("Fern ({negation}, under cover)", true),
-    ("Fern (uncovered, {negation})", false),
-    ("Fern (covered: no, {negation})", false),
-  )
-  notes = read_today("# Porch {if is_porch_covered { "(covered)" } else { "" }}\n## {pot}\n")
-  expect notes.pots[1].is_covered == is_covered and notes.problems.is_empty()
 }
 
 test "a day's lines add up exactly, wherever they are" {

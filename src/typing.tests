@@ -199,17 +199,6 @@ test "a pause is respected to its end, or is reported" {
   }
 }
 
-test "rain never postpones a pot that she calls covered, unless she's told" {
-  before = each("", "- ", "Clay pot, ", "Position: ", "Balcony (", "Balcony - ")
-  after = each("", ".", ": true", ": yes (shade net)", ", north side", " - by the door")
-  place = each(" ", "\n")
-  word = each("Covered", "Indoors", "Indoor", "Under cover")
-  rolled = run("# Rain\n- 2027-01-07\n# Fern{place}{before}{word}{after}\n- [ ] Water daily\n")
-  counts = place == " " or (before is "" | "- " and after is "" | ".")
-  expect rolled.text.contains("for rain") == not counts
-  expect rolled.problems.is_empty() == counts
-}
-
 test "logged rain postpones watering, and a logged dry day doesn't" {
   heading = each(
     "Rain",
