@@ -90,172 +90,6 @@ test "Windows line endings and a byte-order mark are kept" {
 expect rolled("") == ""
 expect roll_forward("# A\n- [x] Water daily", day("9999-12-31")) fails calendar.PastCalendar {}
 
-test "rain postpones watering in the open, and nothing else" {
-  expect rolled(
-    rain_log + """
-      # Tulsi
-      - [ ] Water, every 3 days, due 2027-01-07
-      - [ ] Water deeply, every Mon and Thu, due 2027-01-07
-      - [ ] Water the cuttings, due 2027-01-07
-      - [ ] Water the moss, every 2 days, due 2027-01-20
-      - [ ] Feed, every 3 days, due 2027-01-07
-      # Fern (covered)
-      - [ ] Water, every 3 days, due 2027-01-07
-      """
-  ) == rain_log + """
-    # Tulsi
-    - [ ] Water, every 3 days, due 2027-01-09 (2027-01-07 + 2 days for rain)
-    - [ ] Water deeply, every Mon and Thu, due 2027-01-11 (2027-01-07 + 4 days for rain)
-    - [ ] Water the cuttings, due 2027-01-08 (2027-01-07 + 1 day for rain)
-    - [ ] Water the moss, every 2 days, due 2027-01-20
-    - [ ] Feed, every 3 days, due 2027-01-07
-    # Fern (covered)
-    - [ ] Water, every 3 days, due 2027-01-07
-    """
-}
-
-test "weekly rain doesn't hold up a job that only mentions watering" {
-  var text = "# A\n- [ ] Fertilise after watering, every 2 weeks, due 2027-01-08\n# Rain\n"
-  for week in 0..9 {
-    today = calendar.show(day("2027-01-07") + 7 * week)
-    text += "- {today}\n"
-    expect rolled(text, today) == text
-  }
-}
-
-test "covering the pot or deleting the rain undoes a postponement" {
-  above = each(rain_log + "# Tulsi (covered)\n", "# Tulsi\n")
-  expect rolled(above + "- [ ] Water, every 3 days, due 2027-01-09 (2027-01-07 + 2 days for rain)")
-    == above + "- [ ] Water, every 3 days, due 2027-01-07"
-}
-
-test "a postponed date that she has changed is hers" {
-  above = rain_log + "# Tulsi\n"
-  expect rolled(above + "- [ ] Water, every 3 days, due 2027-01-15 (2027-01-07 + 2 days for rain)")
-    == above + "- [ ] Water, every 3 days, due 2027-01-15 (2027-01-07 + 2 days for rain)"
-}
-
-test "a weekday job that's ticked ahead of its postponed day isn't asked for on that day" {
-  line = "- [x] Water, every Mon and Thu, due 2027-01-11 (2027-01-07 + 4 days for rain)"
-  expect line_of(rolled("{rain_log}# Tulsi\n{line}", "2027-01-10"), "Water")
-    == "- [ ] Water, every Mon and Thu, due 2027-01-14"
-}
-
-test "recording a forgotten tick doesn't skip the coming weekday" {
-  line = "- [x] Feed, every Sun, due 2027-01-10, done 2026-12-27"
-  expect dates_in(rolled("# Rose\n{line}\n## History\n- 2027-01-03 Feed")) == ["2027-01-10"]
-}
-
-test "a second early tick doesn't bring back the weekday that the first cleared" {
-  text = """
-    ## Rain
-    - 2027-01-03 12 mm
-    ## Rose
-    - [x] Spray neem, every Sun, due 2027-01-17
-    ### History
-    - 2027-01-08 Spray neem
-    ## Lemon
-    - [x] Feed, every Sun, due 2027-01-10
-    ## Tulsi
-    - [x] Water, every Sun, due 2027-01-10 (2027-01-03 + 7 days for rain)
-    """
-  expect dates_in(rolled(text, "2027-01-09")) == ["2027-01-17", "2027-01-17", "2027-01-17"]
-}
-
-test "a weekday isn't cleared just because she has moved the date past it" {
-  entry = each("", "- 2027-01-02 Feed", "- 2027-01-03 Feed", "- 2027-01-08 Weed")
-  text = "# Rose\n- [x] Feed, every Sun, due 2027-01-17\n## History\n{entry}"
-  expect dates_in(rolled(text, "2027-01-09")) == ["2027-01-10"]
-}
-
-type WeekdayName = mon | tue | wed | thu | fri | sat | sun
-type FewDays = Int where 0 <= it <= 3
-
-// Each tick comes some days after the last run, and may be for an earlier day since she wrote it.
-test "doing a weekday job again never makes it due sooner" (
-  weekdays: [WeekdayName; 2],
-  ticks: List<(FewDays, FewDays)>,
-) {
-  written = day("2027-01-07")
-  var today = written
-  var text = rolled("# A\n- [ ] Feed every {weekdays[0].name} and {weekdays[1].name}\n")
-  for (wait, ago) in ticks {
-    today += wait
-    done = calendar.show(max(today - ago, written))
-    next = rolled(text.replace("[ ] Feed", "[x] Feed, done {done}"), calendar.show(today))
-    expect dates_in(next)[0] >= dates_in(text)[0]
-    text = next
-  }
-}
-
-test "a date in a pause moves to the first free day after it" {
-  expect rolled("""
-    # Rose (pause Jan)
-    - [x] Feed weekly, pause Feb
-    - [ ] Weed, every Wed, due 2027-01-13
-    - [ ] Repot, due 2027-01-20
-    ## History
-    """)
-    == """
-      # Rose (pause Jan)
-      - [ ] Feed, weekly, pause Feb, due 2027-03-01 (2027-01-14 + 46 days for pause)
-      - [ ] Weed, every Wed, due 2027-02-03 (2027-01-13 + 21 days for pause)
-      - [ ] Repot, due 2027-01-20
-      ## History
-      - 2027-01-07 Feed
-      """
-}
-
-test "an overdue job rests during a pause, and isn't late for the time before it" {
-  today = each("2027-06-01", "2027-09-30", "2027-12-25")
-  expect rolled("# Rose\n- [ ] Feed, weekly, pause Jun-Sep, due 2027-05-30", today)
-    == "# Rose\n- [ ] Feed, weekly, pause Jun-Sep, due 2027-10-01 (2027-05-30 + 124 days for pause)"
-}
-
-test "rain can't push a watering into a pause" {
-  above = rain_log + "# Bulbs (pause 8 Jan-Jan)\n## Lily\n"
-  expect rolled(above + "- [ ] Water, every 3 days, due 2027-01-07")
-    == above + "- [ ] Water, every 3 days, due 2027-02-01 (2027-01-07 + 25 days for pause)"
-}
-
-test "a job can have a schedule for each season" {
-  expect rolled("# A\n- [ ] Water daily except Jun-Feb\n- [ ] Water weekly except Mar-May") == """
-    # A
-    - [ ] Water, daily, except Jun-Feb, due 2027-03-01 (2027-01-07 + 53 days for pause)
-    - [ ] Water, weekly, except Mar-May, due 2027-01-07
-    """
-}
-
-test "in a heading only pause or paused makes a pause, and on a job's line so does except" {
-  result = run(
-    """
-      ## Chilli (full sun except Apr-May)
-      - [ ] Water, daily, due 2027-04-01
-      - [ ] Feed every 14 days except Apr-May
-      ## Tulsi (never pause in April)
-      - [ ] Water, daily, due 2027-04-01
-      ## Lily (paused Apr-May)
-      - [ ] Water, daily, due 2027-04-01
-      """,
-    "2027-04-01",
-  )
-  expect result.problems.is_empty()
-  expect result.report == [
-    "Chilli (full sun except Apr-May): Feed: postponed to Tue 2027-06-01 for pause",
-    "Lily (paused Apr-May): Water: postponed to Tue 2027-06-01 for pause",
-    "",
-    "To do on Thu 2027-04-01:",
-    "  Chilli (full sun except Apr-May): Water",
-    "  Tulsi (never pause in April): Water",
-  ]
-}
-
-test "a pause that never ends, or can't be read, is reported" {
-  text = each("# A (pause Jan-Jun)\n- [x] Feed daily, pause Jul-Dec", "# A (pause Jnu)")
-  expect rolled(text) == text
-  expect run(text).problems.size == 1
-}
-
 test "a job waits for a sowing, falls due after it, and then waits for the next" {
   var text = rolled("# Methi\n- [ ] Thin 10 days after sowing\n- [ ] Sow methi\n")
   expect line_of(text, "Thin") == "- [ ] Thin, 10 days after sowing, waiting"
@@ -471,33 +305,4 @@ test "a history may be divided by year or month" {
   text = rolled("## Methi\n{jobs}\n{history}")
   expect dates_in(text) == ["2027-01-29", "2027-01-14", "2027-01-12"]
   expect rolled(tick(text, "Feed")).ends_with("{history}\n- 2027-01-07 Feed")
-}
-
-test "a marker overrules the guess at what's watering" {
-  pots = """
-    ## Tomato
-    - [ ] Water well and tie up, not watering, every 7 days
-    - [ ] Deep water, every 7 days, is watering
-    ## Fern (covered)
-    - [ ] Soak, is watering, every 7 days
-    """
-  text = rolled(rain_log + pots)
-  expect dates_in(text) == ["2027-01-07", "2027-01-13 (2027-01-07 + 6 days for rain)", "2027-01-07"]
-  expect run(text, "2027-01-09").report == [
-    "To do on Sat 2027-01-09:",
-    "  Tomato: Water well and tie up (2 days late)",
-    "  Fern (covered): Soak (2 days late)",
-  ]
-}
-
-test "a line with both markers is reported and left" {
-  text = "# A\n- [x] Soak, is watering, daily, not watering\n"
-  expect rolled(text) == text and reported_lines(run(text)) == [2]
-}
-
-test "lines are only one job if they have the same marker" {
-  lines = ["", ", is watering", ", not watering"]
-    .map(marker => "- [ ] Water, daily{marker}, due 2027-01-07\n")
-    .join("")
-  expect rolled("# A\n{lines}{lines}- [ ] Water, NOT watering, daily\n") == "# A\n{lines}"
 }

@@ -1,4 +1,4 @@
-import ./helpers { day }
+import ./helpers { day, rain_log, rolled, run }
 import ./notes
 
 expect day("2001-01-01") == start_of_2001
@@ -72,4 +72,72 @@ test "an unreadable pause is quoted to the end of its heading" {
     quote: some("Jnu but no , in May"),
     ..,
   }
+}
+
+test "in a heading only pause or paused makes a pause, and on a job's line so does except" {
+  result = run(
+    """
+      ## Chilli (full sun except Apr-May)
+      - [ ] Water, daily, due 2027-04-01
+      - [ ] Feed every 14 days except Apr-May
+      ## Tulsi (never pause in April)
+      - [ ] Water, daily, due 2027-04-01
+      ## Lily (paused Apr-May)
+      - [ ] Water, daily, due 2027-04-01
+      """,
+    "2027-04-01",
+  )
+  expect result.problems.is_empty()
+  expect result.report == [
+    "Chilli (full sun except Apr-May): Feed: postponed to Tue 2027-06-01 for pause",
+    "Lily (paused Apr-May): Water: postponed to Tue 2027-06-01 for pause",
+    "",
+    "To do on Thu 2027-04-01:",
+    "  Chilli (full sun except Apr-May): Water",
+    "  Tulsi (never pause in April): Water",
+  ]
+}
+
+test "a pause that never ends, or can't be read, is reported" {
+  text = each("# A (pause Jan-Jun)\n- [x] Feed daily, pause Jul-Dec", "# A (pause Jnu)")
+  expect rolled(text) == text
+  expect run(text).problems.size == 1
+}
+
+test "a date in a pause moves to the first free day after it" {
+  expect rolled("""
+    # Rose (pause Jan)
+    - [x] Feed weekly, pause Feb
+    - [ ] Weed, every Wed, due 2027-01-13
+    - [ ] Repot, due 2027-01-20
+    ## History
+    """)
+    == """
+      # Rose (pause Jan)
+      - [ ] Feed, weekly, pause Feb, due 2027-03-01 (2027-01-14 + 46 days for pause)
+      - [ ] Weed, every Wed, due 2027-02-03 (2027-01-13 + 21 days for pause)
+      - [ ] Repot, due 2027-01-20
+      ## History
+      - 2027-01-07 Feed
+      """
+}
+
+test "an overdue job rests during a pause, and isn't late for the time before it" {
+  today = each("2027-06-01", "2027-09-30", "2027-12-25")
+  expect rolled("# Rose\n- [ ] Feed, weekly, pause Jun-Sep, due 2027-05-30", today)
+    == "# Rose\n- [ ] Feed, weekly, pause Jun-Sep, due 2027-10-01 (2027-05-30 + 124 days for pause)"
+}
+
+test "rain can't push a watering into a pause" {
+  above = rain_log + "# Bulbs (pause 8 Jan-Jan)\n## Lily\n"
+  expect rolled(above + "- [ ] Water, every 3 days, due 2027-01-07")
+    == above + "- [ ] Water, every 3 days, due 2027-02-01 (2027-01-07 + 25 days for pause)"
+}
+
+test "a job can have a schedule for each season" {
+  expect rolled("# A\n- [ ] Water daily except Jun-Feb\n- [ ] Water weekly except Mar-May") == """
+    # A
+    - [ ] Water, daily, except Jun-Feb, due 2027-03-01 (2027-01-07 + 53 days for pause)
+    - [ ] Water, weekly, except Mar-May, due 2027-01-07
+    """
 }
