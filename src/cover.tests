@@ -9,8 +9,8 @@ fn read_today(text: Str) -> Notes { notes.read(text, day(thursday)) }
 // Whether rain postpones the last pot's watering, and whether anything is reported.
 fn after_rain(headings: Str) -> (Bool, Bool) {
   text = "# Rain\n- 2027-01-07 12 mm\n{headings}\n- [ ] Water daily\n"
-  rolled = run(text)
-  (rolled.text.contains("for rain"), not rolled.problems.is_empty())
+  result = run(text)
+  (result.text.contains("for rain"), not result.problems.is_empty())
 }
 
 // A pot that doesn't say is like the one around it.
@@ -142,7 +142,7 @@ test "no sign hides a word for cover" {
 expect after_rain("# Fern (~~covered~~)") == (true, false)
 
 test "a pot is covered, whatever else its heading says" {
-  rolled = run(
+  result = run(
     """
       ## Rain
       - 2027-01-08 12 mm
@@ -155,8 +155,8 @@ test "a pot is covered, whatever else its heading says" {
       """,
     "2027-01-08",
   )
-  expect not rolled.text.contains("for rain")
-  expect reported_lines(rolled) == [3]
+  expect not result.text.contains("for rain")
+  expect reported_lines(result) == [3]
 }
 
 table Phrase    | text: Str                       | is_covered: Bool? {
@@ -275,19 +275,19 @@ test "rain never postpones a pot that she calls covered, unless she's told" {
   after = each("", ".", ": true", ": yes (shade net)", ", north side", " - by the door")
   place = each(" ", "\n")
   word = each("Covered", "Indoors", "Indoor", "Under cover")
-  rolled = run("# Rain\n- 2027-01-07\n# Fern{place}{before}{word}{after}\n- [ ] Water daily\n")
+  result = run("# Rain\n- 2027-01-07\n# Fern{place}{before}{word}{after}\n- [ ] Water daily\n")
   counts = place == " " or (before is "" | "- " and after is "" | ".")
-  expect rolled.text.contains("for rain") == not counts
-  expect rolled.problems.is_empty() == counts
+  expect result.text.contains("for rain") == not counts
+  expect result.problems.is_empty() == counts
 }
 
 test "a need doesn't change a cover" {
-  rolled = run("# Rain\n- 2027-01-07 5 mm\n# A (covered: no, needs 5 mm)\n- [ ] Water daily")
-  expect rolled.text.ends_with("1 day for rain)")
+  result = run("# Rain\n- 2027-01-07 5 mm\n# A (covered: no, needs 5 mm)\n- [ ] Water daily")
+  expect result.text.ends_with("1 day for rain)")
 }
 
 test "a covered pot has had no rain, whatever its need" {
-  rolled = run("""
+  result = run("""
     # Rain
     - 2027-01-06 12 mm
     # Fern (covered, not indoors)
@@ -298,8 +298,8 @@ test "a covered pot has had no rain, whatever its need" {
     ## Aloe (uncovered)
     - [ ] Water every 3 days
     """)
-  expect rolled.problems.is_empty()
-  expect rolled.report == [
+  expect result.problems.is_empty()
+  expect result.report == [
     "Fern (covered, not indoors): Water: due Thu 2027-01-07",
     "Palm (not indoors): Water: due Thu 2027-01-07",
     "Aloe (uncovered): Water: due Thu 2027-01-07",
@@ -325,9 +325,9 @@ test "rain with a decimal comma postpones the one pot that's in the open" {
     ## Fern (covered, no sun)
     - [ ] Water, every 3 days, due 2027-01-08
     """
-  rolled = run(text, "2027-01-08")
-  expect reported_lines(rolled) == [4]
-  expect rolled.report == [
+  result = run(text, "2027-01-08")
+  expect reported_lines(result) == [4]
+  expect result.report == [
     "Mint (covered: no, pause Jun): Water: postponed to Mon 2027-01-11 for rain",
     "",
     "To do on Fri 2027-01-08:",

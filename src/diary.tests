@@ -309,7 +309,7 @@ fn Diary.move_date(edit self, chore: Chore, day: DayNumber) {
   progress = @model.chores[chore]
   if @done.has(chore) or progress.written is none { return }
 
-  // A turn that's brought forward can look just like the one before it, so garden.tests has those.
+  // A turn that's brought forward can look just like the one before it, so follow.tests has those.
   if progress.turns.first() is some(turn) and day < turn { return }
 
   @model.move_date(chore, day)

@@ -1,5 +1,5 @@
 // A history that's divided by month or year means what it would without those headings.
-import ./helpers { reported_lines, run }
+import ./helpers { dates_in, reported_lines, rolled, run, tick }
 import ./untidy { January, Name, date }
 
 const pot = """
@@ -69,9 +69,9 @@ test "a heading whose dated lines don't count is reported" {
     ## Rain (needs 10 mm)
     - 2027-01-08 12 mm
     """
-  rolled = run(text, "2027-01-08")
-  expect reported_lines(rolled) == [4, 6]
-  expect rolled.report == [
+  result = run(text, "2027-01-08")
+  expect reported_lines(result) == [4, 6]
+  expect result.report == [
     "Lemon: Feed: due Fri 2027-01-08",
     "Lemon: Water: due Fri 2027-01-08",
     "",
@@ -79,4 +79,19 @@ test "a heading whose dated lines don't count is reported" {
     "  Lemon: Feed",
     "  Lemon: Water",
   ]
+}
+
+test "a history may be divided by year or month" {
+  history = """
+    ### History
+    #### 2026
+    - 2026-12-20 Sow methi
+    #### January 2027
+    - 2027-01-02 Feed
+    """
+  jobs =
+    "- [ ] Sow methi every 40 days\n- [ ] Harvest 25 days after sowing\n- [ ] Feed every 10 days"
+  text = rolled("## Methi\n{jobs}\n{history}")
+  expect dates_in(text) == ["2027-01-29", "2027-01-14", "2027-01-12"]
+  expect rolled(tick(text, "Feed")).ends_with("{history}\n- 2027-01-07 Feed")
 }

@@ -1,6 +1,43 @@
 // A pot may list its plants, with each one's jobs indented under it. No plant may lose a job.
 import ./garden { UnknownJob }
-import ./helpers { rolled, run, run_done }
+import ./helpers { reported_lines, rolled, run, run_done }
+
+test "ticking one plant's job leaves the next plant's, and reports it" {
+  chilli = "- Chilli\n  - [ ] Feed every 14 days\n"
+  text = rolled("## Trough\n- Tomato\n  - [x] Feed every 14 days\n{chilli}")
+  expect text
+    == "## Trough\n- Tomato\n  - [ ] Feed, every 14 days, due 2027-01-21\n{chilli}"
+      + "\n### History\n- 2027-01-07 Feed\n"
+  expect reported_lines(run(text)) == [5]
+}
+
+test "a checkbox is left if rolling it would put two plants' jobs together" {
+  job = "- [ ] Feed, every 14 days, due 2027-01-21\n"
+  water = "- [ ] Water, daily, due 2027-01-08\n"
+  (lines, reported) = each(
+    ("- [ ] Tomato\n  {job}- [x] Chilli\n  {job}", [4, 5]),
+    ("- [x] Tomato\n  {job}{job}", [2, 4]),
+    ("- [x] Inspect weekly\n  - Tomato\n    {job}  - Chilli\n    {job}", [2, 6]),
+    ("{water}  {job}{water}  {job}", [4, 5]),
+    ("{water}  {job}  - Chilli\n    {job}{water}  a remark that would move up\n", [2, 5]),
+  )
+  expect rolled("# Trough\n{lines}") == "# Trough\n{lines}"
+  expect reported_lines(run("# Trough\n{lines}")) == reported
+}
+
+test "a checkbox that's only safe to roll after the others doesn't wait for a second run" {
+  text = rolled("""
+    # Trough
+    - [x] Weed daily
+        - [x] Feed weekly
+    - [ ] Weed daily
+      - [x] Feed weekly
+      - Tomato
+    - [ ] Weed daily
+      A note.
+    """)
+  expect text.count("] Weed") == 1 and text.count("] Feed") == 2
+}
 
 table Label | text: Str {
   dash      | "-"

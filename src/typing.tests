@@ -1,10 +1,10 @@
 // The many ways in which she may type one thing. Each is understood, or else it's reported and left
 // alone. The tables say what she meant, so nothing here takes the program's word for that.
-import ./helpers { run }
+import ./helpers { line_of, rolled, run }
 
 fn expect_refused(text: Str) {
-  rolled = run(text)
-  expect rolled.text == text and rolled.problems.size == 1
+  result = run(text)
+  expect result.text == text and result.problems.size == 1
 }
 
 table Title  | text: Str      | is_heading: Bool {
@@ -23,10 +23,16 @@ test "however she titles the next pot, neither pot loses a job" {
   title = each(Title.all)
   (first, second) = (each("[ ]", "[x]"), each("[ ]", "[x]"))
   between = each("", "\n", "  a remark\n", "### History\n- 2027-01-01 Sow\n")
-  rolled = run("## Tulsi\n- {first} Water daily\n{between}{title.text}\n- {second} Water daily\n")
-  (above, below) = rolled.text.cut_text(title.text)
+  result = run("## Tulsi\n- {first} Water daily\n{between}{title.text}\n- {second} Water daily\n")
+  (above, below) = result.text.cut_text(title.text)
   expect above.count("] Water") == 1 and (below else "").count("] Water") == 1
-  expect rolled.problems.is_empty() == title.is_heading
+  expect result.problems.is_empty() == title.is_heading
+}
+
+test "a heading that's typed loosely still begins a pot" {
+  heading = each("##Fern (covered)", "  ## Fern (covered)", " # Fern (covered)")
+  job = "- [ ] Water, daily, due 2027-01-07\n"
+  expect rolled("# Tulsi\n{job}\n{heading}\n{job}") == "# Tulsi\n{job}\n{heading}\n{job}"
 }
 
 test "every checkbox is rolled or reported" {
@@ -51,15 +57,19 @@ test "every checkbox is rolled or reported" {
   }
 }
 
+test "a tick from a phone's keyboard counts" {
+  expect line_of(rolled("# A\n- [✔\u{fe0f}] Water daily\n"), "Water").ends_with("due 2027-01-08")
+}
+
 test "a block is kept whole, and hides nothing outside it" {
   (opening, closing) = each(("```", "```"), ("```text", "```"), ("~~~", "~~~"), ("````", "````"))
   inside = each("- [x] Example", "# Example", "```inline```")
   indent = each("", "  ", "\t")
   stray = each("", "```NPK``` is good.\n", "  ```\n")
   block = "{indent}{opening}\n{indent}{inside}\n{indent}{closing}\n"
-  rolled = run("# A\n{stray}- [x] Feed weekly\n{block}- [x] Weed daily\n")
+  result = run("# A\n{stray}- [x] Feed weekly\n{block}- [x] Weed daily\n")
   (kept, moved) = if indent.is_empty() { (block[..], "") } else { ("", block[..]) }
-  expect rolled.text
+  expect result.text
     == "# A\n{stray}- [ ] Feed, weekly, due 2027-01-14\n{kept}"
       + "- [ ] Weed, daily, due 2027-01-08\n\n## History\n- 2027-01-07 Feed\n{moved}- 2027-01-07 Weed\n"
 }
@@ -89,11 +99,16 @@ test "emphasis, quotes and brackets change no date" (is_decorated: [Bool; 12]) {
     }
   }
 
-  rolled = run(text)
-  expect rolled.problems.is_empty()
-  expect rolled.text.lines().filter_map(line => line.cut_text(", due ").1).join(" ")
+  result = run(text)
+  expect result.problems.is_empty()
+  expect result.text.lines().filter_map(line => line.cut_text(", due ").1).join(" ")
     == "2027-01-08 (2027-01-07 + 1 day for rain) 2027-01-16 "
       + "2027-02-01 (2027-01-11 + 21 days for pause) 2027-01-07"
+}
+
+test "a schedule in bold is still a schedule" {
+  expect line_of(rolled("# A\n- [x] Water **every 3 days**\n"), "Water")
+    == "- [ ] Water, **every 3 days**, due 2027-01-10"
 }
 
 const unsupported_schedules: List<Text> = [
@@ -131,8 +146,8 @@ test "a job that she means to repeat comes back on the right day, or is reported
     ("9 days after sowing", "2027-01-15"),
   )
   history = "## History\n- 2026-12-29 Sow\n- 2027-01-06 Sow\n"
-  rolled = run("# A\n- [x] Feed{joiner}{schedule}, due 2027-01-07\n{history}")
-  expect rolled.text.contains("{schedule}, due {due}")
+  result = run("# A\n- [x] Feed{joiner}{schedule}, due 2027-01-07\n{history}")
+  expect result.text.contains("{schedule}, due {due}")
   for dash in ["--", "—"] {
     expect_refused("# A\n- [x] Feed {dash} {schedule}\n{history}")
   }
@@ -190,8 +205,8 @@ test "a pause is respected to its end, or is reported" {
   )
   text = each("# A ({keyword} {months})\n", "# A\n- [ ] Feed daily, {keyword} {months}\n")
   if text.starts_with("# A (except") {
-    rolled = run(text + "- [ ] Weed daily\n")
-    expect rolled.report.has("  {text[2..].trim()}: Weed") and rolled.problems.is_empty()
+    result = run(text + "- [ ] Weed daily\n")
+    expect result.report.has("  {text[2..].trim()}: Weed") and result.problems.is_empty()
   } else if is_known {
     expect run(text + "- [ ] Weed daily\n").text.contains("due 2027-03-01")
   } else {
@@ -222,9 +237,9 @@ test "logged rain postpones watering, and a logged dry day doesn't" {
     ("cloudy but no rain", false),
     ("hot, dry", false),
   )
-  rolled = run("# {heading}\n- 2027-01-07 {words}\n## Marigold\n- [ ] Water daily\n")
-  expect rolled.problems.is_empty()
-  expect rolled.report.has("  Marigold: Water") == not is_rain
+  result = run("# {heading}\n- 2027-01-07 {words}\n## Marigold\n- [ ] Water daily\n")
+  expect result.problems.is_empty()
+  expect result.report.has("  Marigold: Water") == not is_rain
 }
 
 test "a rain line that says two things is reported, and counts for no job" {
