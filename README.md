@@ -252,7 +252,7 @@ These are the main tests:
 | src/rain.tests | Rain postpones just the watering in the open, for tables of names, schedules, markers and covers. In generated headings, any part that says covered makes the pot covered. |
 | src/season.tests | Generated headings pause just the months that they ask for. |
 | src/wording.tests | Tables of schedules are reported in a one-off's remark, and at the end of a recurring job's name. |
-| src/notes.tests | For a table of headings, the dated lines of a history or a rain log count or are reported. |
+| src/reader.tests | For a table of headings, the dated lines of a history or a rain log count or are reported. |
 | src/need.tests, src/rainfall.tests | Tables of needs and amounts are each understood, reported, or taken for a name or for unmeasured rain. |
 | src/typing.tests | Many ways of typing a heading, tick, schedule, date, pause, cover or day of rain are each understood or reported. Other wordings can still pass for a plain note or a name. |
 | src/layout.tests | In generated notes, each remark goes with its own job and pot, and the other lines keep their text and order. |

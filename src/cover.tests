@@ -3,8 +3,9 @@
 import ./helpers { dates_in, day, rain_log, reported_lines, rolled, run, thursday }
 import ./notes { Notes }
 import ./rain { Name, Schedule, check_rain }
+import ./reader
 
-fn read_today(text: Str) -> Notes { notes.read(text, day(thursday)) }
+fn read_today(text: Str) -> Notes { reader.read(text, day(thursday)) }
 
 // Whether rain postpones the last pot's watering, and whether anything is reported.
 fn after_rain(headings: Str) -> (Bool, Bool) {

@@ -1,6 +1,6 @@
 // Tries needs on whole files.
 import ./helpers { day, reported_lines, run }
-import ./notes
+import ./reader
 import ./garden { Rolled }
 
 fn changes(rolled: Rolled) -> List<Text> {
@@ -176,7 +176,7 @@ test "a heading's need is for the watering under it, unless a nearer one is give
 
 // The last pot's need, inside a heading that needs 7 mm, and whether anything was reported.
 fn need_under(headings: Str) -> (Amount, Bool) {
-  found = notes.read("# Terrace (needs 7 mm)\n{headings}\n", day("2027-01-07"))
+  found = reader.read("# Terrace (needs 7 mm)\n{headings}\n", day("2027-01-07"))
   (found.pots[found.pots.size - 1].need, not found.problems.is_empty())
 }
 

@@ -2,6 +2,7 @@
 // checkbox can take such a line away, and then the next run would merge them.
 import ./calendar { Day }
 import ./notes { Notes, Place, Pot, Problem }
+import ./reader
 import ./rewrite { Draft }
 import ./roll
 import ./round
@@ -11,7 +12,7 @@ const not_ticked = "this wasn't ticked, as two plants' jobs would merge. Give ea
 
 // Reads the notes, and reports and leaves each checkbox that a trial shows would do that.
 pub fn read_apart(text: Str, today: Day) -> Notes {
-  var found = notes.read(text, today)
+  var found = reader.read(text, today)
   if not found.has_copies_apart() { return found }
 
   var trial = Draft(found.lines, "\n")

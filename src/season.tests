@@ -1,5 +1,5 @@
 import ./helpers { day, rain_log, rolled, run }
-import ./notes
+import ./reader
 
 expect day("2001-01-01") == start_of_2001
 expect pauses_in("Rose (pause Jun-Sep)") == [Season { first: 601, last: 930 }]
@@ -53,7 +53,7 @@ test "a heading pauses just the months that she asks for, and isn't reported" (
   phrases: List<Phrase>,
 ) {
   title = "Chilli ({phrases.map(it => it.text).join(each(", ", "; ", ") ("))})"
-  found = notes.read("# {title}\n", day("2027-01-07"))
+  found = reader.read("# {title}\n", day("2027-01-07"))
   expect found.problems.is_empty()
   for month in 1..=12 {
     expect is_paused(found.pots[0].pauses, day("2027-{month.zero_pad(2)}-15"))
@@ -63,7 +63,7 @@ test "a heading pauses just the months that she asks for, and isn't reported" (
 
 test "a negation in another part of a heading doesn't cancel its pause" {
   divider = each(",", " - ", "—", " | ", "] [", ". ", ": ")
-  found = notes.read("# Mint, fruit: no{divider}pause Jun\n", day("2027-01-07"))
+  found = reader.read("# Mint, fruit: no{divider}pause Jun\n", day("2027-01-07"))
   expect found.pots[0].pauses == [Season { first: 601, last: 630 }]
 }
 

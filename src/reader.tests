@@ -1,4 +1,5 @@
 import ./helpers { day }
+import ./season { Season }
 
 fn read_today(text: Str) -> Notes { read(text, day("2027-01-07")) }
 
