@@ -1,16 +1,9 @@
-// Reads the headings and lines of the rain log.
-import unicode
+// Reads the lines of the rain log.
 import ./amount { Amount }
 import ./calendar
 import ./lexer { Token }
 import ./markup
 import ./words { Unreadable, Words, month_named, starts_with_digit }
-
-// `Rain log` and `Rainfall 2027 (mm)` are, but not `Rain lily`. `key` is the heading's words.
-pub fn is_log_heading(key: [Text]) -> Bool {
-  named = key.filter(word => word.chars.any(unicode.is_letter) and month_named(word) is none)
-  named is ["rain" | "rainfall", ..] and named[1..].all(word => word is "log" | "mm" | "in")
-}
 
 // Whether the words after a date go on to another, as in `2027-01-04 to 2027-01-06`.
 pub fn adds_date(text: Str) -> Bool {

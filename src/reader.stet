@@ -1,6 +1,7 @@
 // Reads the notes, a line at a time.
 import ./calendar { Day }
 import ./cover
+import ./headings
 import ./job { Identity }
 import ./lexer
 import ./markup { Checkbox, Heading }
@@ -114,45 +115,76 @@ fn Reader.read_note(edit self, at: Size, line: Str) {
 }
 
 fn Reader.read_heading(edit self, at: Size, heading: Heading) {
+  kind = headings.kind_of(heading.title)
+  @close_above(kind, heading.level)
+  if @section.is_divided_by(kind, heading.level) { return }
+
+  match kind {
+    :rain_log => @section = :rain_log(heading.level)
+    :history => @begin_history(at, heading)
+    :period => {
+      @deepen_new_history(heading.level)
+      @begin_pot(at, heading)
+    }
+    :misnamed(proper_title) => {
+      @mark_lookalike(at, heading, "It has to say just '{proper_title}'")
+      @begin_pot(at, heading)
+    }
+    :pot => @begin_pot(at, heading)
+  }
+}
+
+// Ends whatever a heading isn't inside.
+fn Reader.close_above(edit self, kind: headings.Kind, level: Size) {
   @owners.clear()
-  while @enclosing_pots.last() is some(pot) and @notes.pots[pot].level >= heading.level {
+  while @enclosing_pots.last() is some(pot) and @notes.pots[pot].level >= level {
     _ = @enclosing_pots.pop()
   }
 
-  key = words.key(lexer.without_decoration(heading.title))
-  is_period = names_period(key)
-  if @lookalike is some(above) and not (is_period and heading.level > above.level) {
+  if @lookalike is some(above) and not (kind is :period and level > above.level) {
     @lookalike = none
   }
+}
 
-  match @section {
-    :rain_log(level) if heading.level > level and is_period => return
-    :history(_, level) if heading.level > level and (is_period or key is ["history"]) => return
+fn Section.is_divided_by(self, kind: headings.Kind, level: Size) -> Bool {
+  match self {
+    :rain_log(own_level) => level > own_level and kind is :period
+    :history(_, own_level) => level > own_level and kind is :period | :history
+    :outside | :pot(_) => false
+  }
+}
 
-    // This one begins a pot, so it mustn't be deeper than a history that's added above it.
-    :pot(above) if is_period => {
-      @notes.pots[above].new_history_level = max(@notes.pots[above].level + 1, heading.level)
-    }
-    else => {}
+// A month or a year that begins a pot mustn't be deeper than a history that's added above it, or
+// the next run would take it for a part of that history.
+fn Reader.deepen_new_history(edit self, level: Size) {
+  :pot(above) = @section else return
+  edit pot = @notes.pots[above]
+  pot.new_history_level = max(pot.level + 1, level)
+}
+
+fn Reader.mark_lookalike(edit self, at: Size, heading: Heading, remedy: Str) {
+  reason = "the dated lines under this heading aren't counted. {remedy}"
+  @lookalike = Lookalike { level: heading.level, problem: Problem { line: at, reason } }
+}
+
+const too_shallow = "It needs more # signs than its pot's"
+
+// A history that's inside no pot is a pot itself.
+fn Reader.begin_history(edit self, at: Size, heading: Heading) {
+  pot = @enclosing_pots.last() else {
+    @mark_lookalike(at, heading, too_shallow)
+    return @begin_pot(at, heading)
   }
 
-  if rainfall.is_log_heading(key) {
-    @section = :rain_log(heading.level)
-    return
-  }
+  if @is_only_a_group(pot) { @mark_lookalike(at, heading, too_shallow) }
+  @notes.pots[pot].has_history_heading = true
+  @section = :history(pot, heading.level)
+}
 
-  if @why_uncounted(heading.title, key) is some(why) {
-    reason = "the dated lines under this heading aren't counted. {why}"
-    @lookalike = Lookalike { level: heading.level, problem: Problem { line: at, reason } }
-  }
-
-  if key is ["history"] and @enclosing_pots.last() is some(pot) {
-    @notes.pots[pot].has_history_heading = true
-    @section = :history(pot, heading.level)
-    return
-  }
-
-  @begin_pot(at, heading)
+// Whether the pots inside this one have jobs, while it has none that would count from a history.
+fn Reader.is_only_a_group(self, pot: Size) -> Bool {
+  not @notes.pots[pot].items.any(item => item.job.is_recurring())
+    and @notes.pots[pot + 1..].any(inner => not inner.items.is_empty())
 }
 
 fn Reader.begin_pot(edit self, at: Size, heading: Heading) {
@@ -191,40 +223,6 @@ fn Reader.begin_pot(edit self, at: Size, heading: Heading) {
   @section = :pot(@notes.pots.size)
   @enclosing_pots.push(@notes.pots.size)
   @notes.pots.push(pot)
-}
-
-// Says what's wrong if a heading that isn't the rain log's seems meant for dated lines, but no job
-// would count from them.
-fn Reader.why_uncounted(self, title: Str, key: [Text]) -> Text? {
-  if key is ["history"] {
-    return if @is_history_too_shallow() { "It needs more # signs than its pot's" } else { none }
-  }
-
-  subject = first_part(title)
-  if rainfall.is_log_heading(subject) { return "It has to say just 'Rain'" }
-  is_history = subject is ["history", ..] and names_period(subject[1..])
-  if is_history { "It has to say just 'History'" } else { none }
-}
-
-// Whether a history here would be no pot's, or would pass over pots that have jobs for a heading
-// around them that has none to count from it.
-fn Reader.is_history_too_shallow(self) -> Bool {
-  outer = @enclosing_pots.last() else return true
-  not @notes.pots[outer].items.any(item => item.job.is_recurring())
-    and @notes.pots[outer + 1..].any(inner => not inner.items.is_empty())
-}
-
-// A heading's words, as far as any punctuation or need.
-fn first_part(title: Str) -> List<Text> {
-  parts =
-    lexer.tokens(title, :bare_words).split_where(token => token is :divider(_) | :word("needs"))
-  first = parts.first_where(part => not part.is_empty()) else return []
-  first.map(token => Text(token.text()))
-}
-
-// A heading that only names a month or a year divides the rain log or the history that it's in.
-fn names_period(key: [Text]) -> Bool {
-  key.all(word => words.month_named(word) is not none or word.to_int() is some(1900..=9999))
 }
 
 // Most notes mean nothing to the program. But it mustn't pass over one that's plainly meant for it.
