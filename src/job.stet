@@ -89,7 +89,7 @@ pub fn parse(text: Str, today: Day) -> Job {
   var input = Words(phrase)
   name = read_name(edit input, phrase)
   var job = Job { name, key: words.key(name), remark }
-  if job.key.is_empty() { fail Unreadable { reason: "the job has no name" } }
+  if job.key.is_empty() { fail Unreadable("the job has no name") }
   while not input.is_at_end() { job.read_part(edit input, today) }
   job.check(text, phrase)
   job
@@ -104,7 +104,10 @@ fn read_name(edit input: Words, phrase: Str) -> Text {
 
   // In `Thin 10–14 days after sowing`, the name would end in the middle of a range.
   typed = input.typed_since(0)
-  if clause_at(input) == :after and wording.ends_in_range_start(typed) { fail half_read }
+  if clause_at(input) == :after and wording.ends_in_range_start(typed) {
+    fail Unreadable(half_read)
+  }
+
   typed.trim_end_chars(name_endings)
 }
 
@@ -164,7 +167,7 @@ fn marker_at(input: Words) -> Marker? {
 
 fn Job.read_marker(edit self, edit input: Words, marker: Marker) {
   if @marker is some(other) and other != marker {
-    fail Unreadable { reason: "it says both 'is watering' and 'not watering'" }
+    fail Unreadable("it says both 'is watering' and 'not watering'")
   }
 
   start = input.at
@@ -223,7 +226,7 @@ fn read_done(edit input: Words, today: Day) -> Day {
   if input.accept("yesterday") { return Day.of(today - 1) else fail input.expected("a date") }
   day = input.read_day()
   if day > today {
-    fail Unreadable { reason: "it's marked as done on a day that hasn't come yet" }
+    fail Unreadable("it's marked as done on a day that hasn't come yet")
   }
 
   day
@@ -238,7 +241,7 @@ fn read_repeat(edit input: Words) -> Rule {
 }
 
 fn repeating(gap: Gap) -> Rule {
-  :interval(Interval.of(gap) else fail Unreadable { reason: "a job can't repeat every 0 days" })
+  :interval(Interval.of(gap) else fail Unreadable("a job can't repeat every 0 days"))
 }
 
 // Reads `10 days after sowing`, for the job with this key.
@@ -276,7 +279,7 @@ fn read_gap(edit input: Words) -> Gap {
 
   unit = unit_days(input.peek()) else fail input.expected("days or weeks")
   input.skip()
-  too_long = Unreadable { reason: "that's longer than the calendar" }
+  too_long = Unreadable("that's longer than the calendar")
   Gap.of(count.checked_mul(unit) else fail too_long) else fail too_long
 }
 

@@ -5,34 +5,32 @@ part of job
 fn Job.check(self, text: Str, phrase: Str) {
   if @is_recurring() { @check_recurring() } else { @check_one_off() }
   @check_need()
-  if not @clauses.is_empty() and wording.splits_range(text, phrase, @remark) { fail split_range }
+  if not @clauses.is_empty() and wording.splits_range(text, phrase, @remark) {
+    fail Unreadable(split_range)
+  }
 }
 
-const unclear = Unreadable {
-  reason: "expected a name and a schedule, such as 'Water, every 3 days'",
-}
+const unclear = "expected a name and a schedule, such as 'Water, every 3 days'"
 
-const half_read = Unreadable {
-  reason: "only the end of its schedule can be read. Write just one, such as 'every 14 days'",
-}
+const half_read =
+  "only the end of its schedule can be read. Write just one, such as 'every 14 days'"
 
-const in_remark = Unreadable { reason: "a dash begins a remark, so put the schedule before it" }
-
-const split_range = Unreadable {
-  reason: "a long dash begins a remark, so write a range with one hyphen",
-}
+const in_remark = "a dash begins a remark, so put the schedule before it"
+const split_range = "a long dash begins a remark, so write a range with one hyphen"
 
 // A schedule that begins in the name mustn't pass for its own end, as in `twice weekly`.
 fn Job.check_recurring(self) {
   is_multiplied = @key.last() is some(word) and timing.is_multiplier(word)
-  if is_multiplied and @rule is :interval(days) and days > 1 { fail unclear }
-  if wording.ends_in_schedule(@key) { fail half_read }
+  if is_multiplied and @rule is :interval(days) and days > 1 { fail Unreadable(unclear) }
+  if wording.ends_in_schedule(@key) { fail Unreadable(half_read) }
 }
 
 // A schedule that's mistyped or misplaced mustn't pass for a one-off.
 fn Job.check_one_off(self) {
-  if wording.sounds_recurring(@key) { fail unclear }
-  if @remark.split(',').any(part => wording.is_schedule(opening_words(part))) { fail in_remark }
+  if wording.sounds_recurring(@key) { fail Unreadable(unclear) }
+  if @remark.split(',').any(part => wording.is_schedule(opening_words(part))) {
+    fail Unreadable(in_remark)
+  }
 }
 
 // The words of a part of a remark, as far as any pause, date or aside.
@@ -48,7 +46,7 @@ fn opening_words(part: Str) -> List<Text> {
 
 fn Job.check_need(self) {
   if @need is some(enough) and enough > 0 and not @can_have_need() {
-    fail Unreadable { reason: "only watering, or a job that follows rain, can have a need" }
+    fail Unreadable("only watering, or a job that follows rain, can have a need")
   }
 
   phrase = @name.split(',').first_where(need.lacks_unit) else return

@@ -30,12 +30,12 @@ pub type Reading = dry | rain(Amount?)
 pub fn read(text: Str) -> Reading {
   amounts = amounts_in(text)
   if amounts.size > 1 {
-    fail Unreadable { reason: "it has two amounts, so it isn't counted. Give each a line" }
+    fail Unreadable("it has two amounts, so it isn't counted. Give each a line")
   }
 
   if begins_dry(without_commas_in_figures(text)) {
     if amounts.all(it => it == 0) { return :dry }
-    fail Unreadable { reason: "it says both dry and rain, so it isn't counted. Give each a line" }
+    fail Unreadable("it says both dry and rain, so it isn't counted. Give each a line")
   }
 
   [measured] = amounts else return :rain(none)

@@ -10,7 +10,7 @@ import ./notes { Entry, Item, Notes, Place, Pot, Problem }
 import ./outline { Outline }
 import ./rainfall
 import ./season
-import ./words
+import ./words { Unreadable }
 
 // What the last heading began. A pot or a history has its index into `Notes.pots`.
 type Section = outside | rain_log(level: Size) | pot(Size) | history(Size, level: Size)
@@ -249,56 +249,42 @@ fn Reader.read_pot_note(edit self, at: Size, line: Str, pot: Size) {
 
 // Returns the index of the item that it added to the current pot.
 fn Reader.read_checkbox(edit self, place: Place, checkbox: Checkbox) -> Size? {
-  at = place.line
-
   // An empty box is one that she has yet to fill in.
   if checkbox.mark is :stopped or checkbox.text.is_empty() { return none }
-  pot = @current_pot() else {
-    @complain(at, "this checkbox isn't under a pot's heading, such as '## Tulsi'")
-    return none
+  @add_item(place, checkbox) catch e {
+    @complain(place.line, e.message())
+    none
   }
+}
 
-  if checkbox.mark is :unknown {
-    @complain(at, "expected [ ], [x] for a finished job, or [-] for a stopped one")
-    return none
-  }
+fn Reader.add_item(edit self, place: Place, checkbox: Checkbox) -> Size {
+  pot = @current_pot() else fail Unreadable(outside_pot)
+  if checkbox.mark is :unknown { fail Unreadable(unknown_mark) }
 
   // If such a fence moved, it could pair with another, and change which lines are jobs.
-  if markup.has_open_fence(@notes.lines, @is_fenced, at) {
-    @complain(at, "the lines under it have a ``` or ~~~ that isn't closed")
-    return none
-  }
+  if markup.has_open_fence(@notes.lines, @is_fenced, place.line) { fail Unreadable(open_fence) }
 
-  found = job.parse(checkbox.text, @today) catch e {
-    @complain(at, e.message())
-    return none
-  }
-
+  found = job.parse(checkbox.text, @today)
   is_ticked = checkbox.mark is :ticked
-  if found.done is not none and not is_ticked {
-    @complain(at, "it has a done date, but isn't ticked")
-    return none
-  }
-
-  if is_ticked and found.has_stray_done_date() {
-    @complain(at, "say when you did it before any remark, as in 'done 2027-01-31' or 'done today'")
-    return none
-  }
-
-  if season.pauses_all_year(@notes.pots[pot].pauses_for(found)) {
-    @complain(at, "it's paused all year. To stop a job, mark it [-]")
-    return none
-  }
-
+  if found.done is not none and not is_ticked { fail Unreadable(not_ticked) }
+  if is_ticked and found.has_stray_done_date() { fail Unreadable(stray_date) }
+  if season.pauses_all_year(@notes.pots[pot].pauses_for(found)) { fail Unreadable(always_paused) }
   if found.is_recurring() and not @admit_copy(pot, found.identity(), place) {
-    @complain(at, "this pot has that job already. Another pot needs a heading such as '## Tulsi'")
-    return none
+    fail Unreadable(copy_apart)
   }
 
   edit items = @notes.pots[pot].items
-  items.push(Item { line: at, lead: checkbox.lead, is_ticked, job: found })
+  items.push(Item { line: place.line, lead: checkbox.lead, is_ticked, job: found })
   items.size - 1
 }
+
+const outside_pot = "this checkbox isn't under a pot's heading, such as '## Tulsi'"
+const unknown_mark = "expected [ ], [x] for a finished job, or [-] for a stopped one"
+const open_fence = "the lines under it have a ``` or ~~~ that isn't closed"
+const not_ticked = "it has a done date, but isn't ticked"
+const stray_date = "say when you did it before any remark, as in 'done 2027-01-31' or 'done today'"
+const always_paused = "it's paused all year. To stop a job, mark it [-]"
+const copy_apart = "this pot has that job already. Another pot needs a heading such as '## Tulsi'"
 
 // Merging deletes a line, so it mustn't happen if the two may belong to different pots or plants.
 fn Reader.admit_copy(edit self, pot: Size, identity: Identity, place: Place) -> Bool {

@@ -66,9 +66,7 @@ fn read_month_or_day(edit input: Words) -> Season {
 
   length = time.days_in_month(2000, month)  // It's a leap year.
   (first, last) = (day else 1, day else length)
-  if not (1 <= first and last <= length) {
-    fail Unreadable { reason: "that month has no day {first}" }
-  }
+  if not (1 <= first and last <= length) { fail Unreadable("that month has no day {first}") }
 
   Season { first: month * 100 + first, last: month * 100 + last }
 }

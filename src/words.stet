@@ -9,6 +9,8 @@ pub data Unreadable {
   quote: Text? = none,  // her own words, from where the trouble begins
 }
 
+pub fn Unreadable.new(reason: Str) -> Unreadable { Unreadable { reason } }
+
 pub fn Unreadable.message(self) -> Text {
   if @quote is some(quote) { "{@reason} at '{quote}'" } else { @reason }
 }
@@ -78,7 +80,7 @@ pub fn Words.typed_ahead(self, count: Size) -> Str {
 }
 
 pub fn Words.expected(self, what: Str) -> Unreadable {
-  if @is_at_end() { return Unreadable { reason: "expected {what} at the end" } }
+  if @is_at_end() { return Unreadable("expected {what} at the end") }
   Unreadable { reason: "expected {what}", quote: @text[@spans[@at].start..] }
 }
 
