@@ -140,7 +140,27 @@ fn run_of(text: Str, belongs: fn(Char) -> Bool) -> Str {
 }
 
 // The parts of a text between its punctuation marks.
-pub fn phrases(text: Str) -> List<Str> { unicode.split_where(text, is_mark) }
+pub fn phrases(text: Str) -> List<Str> { split_outside_figures(text, is_mark) }
+
+pub fn before_comma(text: Str) -> Str { split_outside_figures(text, c => c == ',')[0] }
+
+// The comma of `0,5` or `1,000` divides nothing.
+fn split_outside_figures(text: Str, divides: fn(Char) -> Bool) -> List<Str> {
+  var parts = List<Str>(), start: Size = 0
+  for (at, c) in unicode.char_indices(text) {
+    is_in_figure = c == ',' and is_digit_at(text, at - 1) and is_digit_at(text, at + 1)
+    if is_in_figure or not divides(c) { continue }
+    parts.push(text[start..at])
+    start = at + c.utf8_size()
+  }
+
+  parts.push(text[start..])
+  parts
+}
+
+pub fn digit_runs(text: Str) -> List<Str> {
+  unicode.split_where(text, c => not c.is_digit()).filter(run => not run.is_empty())
+}
 
 // Puts spaces in place of the emphasis, brackets and long dashes that can cling to a word.
 pub fn without_decoration(text: Str) -> Text {

@@ -33,15 +33,12 @@ pub fn read(text: Str) -> Reading {
     fail Unreadable("it has two amounts, so it isn't counted. Give each a line")
   }
 
-  if begins_dry(without_commas_in_figures(text)) {
-    if amounts.all(it => it == 0) { return :dry }
+  if not is_dry(text, is_measured: not amounts.is_empty()) { return :rain(amounts.first()) }
+  if amounts is [measured] and measured > 0 {
     fail Unreadable("it says both dry and rain, so it isn't counted. Give each a line")
   }
 
-  [measured] = amounts else return :rain(none)
-
-  // Any other figure, as in `5-10 mm, 0 mm by evening`, may be unmeasured rain.
-  if text.bytes.any(byte => byte is '1'..='9') { :rain(measured) } else { :dry }
+  :dry
 }
 
 fn amounts_in(text: Str) -> List<Amount> {
@@ -76,37 +73,43 @@ fn begins_range(before: [Token]) -> Bool {
   }
 }
 
-// A comma between digits doesn't end a phrase. Without it, a figure is still zero or still not.
-fn without_commas_in_figures(text: Str) -> Text {
-  var joined = ""
-  for at, piece in text.split(',').list() {
-    is_in_figure = starts_with_digit(joined.last_bytes(1)) and starts_with_digit(piece)
-    if at > 0 and not is_in_figure { joined.add(",") }
-    joined.add(piece)
-  }
-
-  joined
-}
-
-// Someone who reads a gauge each day logs the dry ones too. The first phrase that says decides.
-fn begins_dry(text: Str) -> Bool {
-  if words.key(text) is ["dry" | "none" | "nil", ..] | ["no", "rain", ..] { return true }
-  if words.key(text.cut(',').0) is [number] and number.to_float() == 0.0 { return true }
+// Someone who reads a gauge each day logs the dry ones too, in words or as a zero. The first part
+// of the line that says either way decides.
+fn is_dry(text: Str, is_measured: Bool) -> Bool {
+  if opens_dry(text) { return true }
   for phrase in lexer.phrases(text) {
-    key = words.key(phrase)
-    if figure_in(key) is some(figure) { return figure == 0.0 }
-    if key is ["dry" | "none" | "nil"] | [.., "no", "rain"] { return true }
+    key = words_of(phrase)
+    if figure_with_unit(key) is some(figure) { return is_zero(figure) }
+    if (key is [word] and is_dry_word(word)) or key is [.., "no", "rain"] { return true }
   }
 
-  false
+  // An amount that no phrase has, as in `storm—0 mm`, decides only if no other figure may be rain.
+  is_measured and lexer.digit_runs(text).all(is_zero)
 }
 
-// Finds the number in `12 mm` or `2cm`, even one with too many decimals to be an amount.
-fn figure_in(key: [Text]) -> F64? {
+// As in `dry morning` and `0, sunny`.
+fn opens_dry(text: Str) -> Bool {
+  match words.key(text) {
+    ["no", "rain", ..] => true
+    [first, ..] if is_dry_word(first) => true
+    else => words_of(lexer.before_comma(text)) is [figure] and is_zero(figure)
+  }
+}
+
+fn is_dry_word(word: Str) -> Bool { word is "dry" | "none" | "nil" }
+
+// A figure such as `0.0000` isn't an amount, but it can still be zero.
+fn is_zero(figure: Str) -> Bool { figure.to_float() == 0.0 }
+
+// A phrase's only commas are inside figures. Without them, a figure is still zero or still not.
+fn words_of(phrase: Str) -> List<Text> { words.key(phrase.replace(",", "")) }
+
+// Finds the figure in `12 mm` or `2cm`.
+fn figure_with_unit(key: [Text]) -> Str? {
   for at, word in key {
-    number = word.trim_suffix("mm").trim_suffix("cm")
-    has_unit = number != word or key[at + 1..] is ["mm" | "cm", ..]
-    if has_unit and number.to_float() is some(figure) { return figure }
+    figure = word.trim_suffix("mm").trim_suffix("cm")
+    has_unit = figure != word or key[at + 1..] is ["mm" | "cm", ..]
+    if has_unit and figure.to_float() is not none { return figure }
   }
 
   none

@@ -63,6 +63,9 @@ test "a figure with commas is unmeasured rain, unless all of it is zero" {
 
 expect read(each(" 0", ", 0", " 0.0000 mm", " dry morning, 5-10 mm at night")) == :dry
 
+expect read(each(" storm—0 mm", " = 0")) == :dry
+expect read(" 2 showers—0 mm") == :rain(0)
+
 test "two amounts are refused, and so is rain after a dry start" {
   text = each(
     "5 mm, then 7 mm",
