@@ -7,28 +7,17 @@ import ./rewrite { Draft }
 import ./roll
 import ./round
 
-const would_merge = "rolling this would let two plants' jobs merge. Give each plant a heading"
-const not_ticked = "this wasn't ticked, as two plants' jobs would merge. Give each plant a heading"
+// How a checkbox that would do that is held back.
+table Remedy | reason: Str {
+  leave_line | "rolling this would let two plants' jobs merge. Give each plant a heading"
+  undo_tick  | "this wasn't ticked, as two plants' jobs would merge. Give each plant a heading"
+}
 
-// Reads the notes, and reports and leaves each checkbox that a trial shows would do that.
+// Reads the notes, and reports and leaves each checkbox that would let two plants' jobs merge.
 pub fn read_apart(text: Str, today: Day) -> Notes {
   var found = reader.read(text, today)
-  if not found.has_copies_apart() { return found }
-
-  var trial = Draft(found.lines, "\n")
-  for edit pot in found.pots {
-    while not pot.copies_apart.is_empty() {
-      trial.apply(pot, roll.roll(pot, found.rain, today), today)
-      lines = joining_checkboxes(pot, trial.parents(pot))
-      if lines.is_empty() { break }
-
-      // A line that stays can become a parent too, so the rest need another trial.
-      trial.undo(pot)
-      pot.items.retain(item => not lines.has(item.line))
-      for line in lines { found.problems.push(Problem { line, reason: would_merge }) }
-    }
-  }
-
+  left = hold_back(edit found, :leave_line, today)
+  found.problems += left
   found.problems.sort_by(problem => problem.line)
   found
 }
@@ -45,25 +34,48 @@ pub fn tick_apart(edit found: Notes, name: [Text], today: Day) -> List<Problem> 
   }
 
   for edit pot in found.pots { round.tick(edit pot, name, today) }
+  hold_back(edit found, :undo_tick, today)
+}
+
+// Rolls each pot as a trial, and holds back the checkboxes that bring two plants' jobs together.
+// The result reports those.
+fn hold_back(edit found: Notes, remedy: Remedy, today: Day) -> List<Problem> {
+  // Undoing ticks leaves an open job just as it was.
+  claim found.pots.size == (old found).pots.size
+  claim if remedy is :undo_tick {
+    every number, pot in (old found).pots {
+      found.pots[number].items.size == pot.items.size and every at, item in pot.items {
+        if not item.is_ticked { found.pots[number].items[at] == item }
+      }
+    }
+  }
+
   if not found.has_copies_apart() { return [] }
 
-  var trial = Draft(found.lines, "\n"), refusals = List<Problem>()
+  var trial = Draft(found.lines, "\n"), problems = List<Problem>()
   for edit pot in found.pots {
     while not pot.copies_apart.is_empty() {
       trial.apply(pot, roll.roll(pot, found.rain, today), today)
       lines = joining_checkboxes(pot, trial.parents(pot))
       if lines.is_empty() { break }
 
+      // A line that stays can become a parent too, so the rest need another trial.
       trial.undo(pot)
-      for edit item in pot.items {
-        if lines.has(item.line) { item.is_ticked = false }
-      }
-
-      for line in lines { refusals.push(Problem { line, reason: not_ticked }) }
+      remedy.apply(edit pot, lines)
+      for line in lines { problems.push(Problem { line, reason: remedy.reason }) }
     }
   }
 
-  refusals
+  problems
+}
+
+fn Remedy.apply(self, edit pot: Pot, lines: Set<Size>) {
+  match self {
+    :leave_line => pot.items.retain(item => not lines.has(item.line))
+    :undo_tick => for edit item in pot.items {
+      if lines.has(item.line) { item.is_ticked = false }
+    }
+  }
 }
 
 // The lines of the checkboxes that have brought two plants' copies under one parent.
