@@ -59,14 +59,14 @@ pub fn earliest_turn(events: [Day], ticked: [Day], gap: Gap, planned: Day, last_
 
 // Returns the last event that a tick takes care of. That's the one that its planned day came from,
 // or any later one that's at least `ripe_after` days old, so a long absence leaves no backlog.
-// `ticks` are the days on which this job is known to have been done.
+// `own_days` are the days on which this job is known to have been done.
 pub fn counted_by_tick(
   events: [Day],
   gap: Gap,
   ripe_after: Gap,
   planned: Day,
   done: Day,
-  ticks: [Day],
+  own_days: [Day],
 ) -> Day? {
   // A tick never uses up an event that came after it.
   claim if result is some(counted) { counted <= done and events.has(counted) }
@@ -89,20 +89,20 @@ pub fn counted_by_tick(
   // hasn't had its turn, she has put that one off, and hasn't brought the nearest one forward.
   nearest = try past.min_by(event => ((event + gap - planned).abs(), event))
   is_put_off = nearest + gap > planned
-    and next_in_turn(past, ripe_after, ticks.filter(tick => tick < done)) is some(next)
+    and next_in_turn(past, ripe_after, own_days.filter(day => day < done)) is some(next)
     and next < nearest
   through = if is_put_off { nearest - 1 } else { nearest }
   past.filter(event => event <= through or event + ripe_after <= done).max()
 }
 
-// Returns the oldest event that the ticks haven't taken care of. Each tick takes the oldest that's
-// left, and any others that are ripe.
-fn next_in_turn(events: [Day], ripe_after: Gap, ticks: [Day]) -> Day? {
+// Returns the oldest event that the job hasn't been done for. Each time that it's done takes the
+// oldest that's left, and any others that are ripe.
+fn next_in_turn(events: [Day], ripe_after: Gap, own_days: [Day]) -> Day? {
   var left = events.sorted().reversed()
-  for tick in ticks.sorted() {
-    own = try left.last()
-    if own > tick { continue }
-    while left.last() is some(event) and (event == own or event + ripe_after <= tick) {
+  for done in own_days.sorted() {
+    oldest = try left.last()
+    if oldest > done { continue }
+    while left.last() is some(event) and (event == oldest or event + ripe_after <= done) {
       _ = left.pop()
     }
   }
@@ -114,8 +114,8 @@ expect after_next_event([20, 10, 5], 3, 5) == :due(13)
 expect after_next_event([5], 3, 5) == :waiting(5)
 expect first_status([20, 10], 3, 12) == :due(23)
 expect first_status([20, 10], 3, 23) == :waiting(20)
-expect counted_by_tick([0, 14, 28], 30, 30, planned: 30, done: each(25, 30, 43), ticks: []) == 0
-expect counted_by_tick([0, 14, 28], 30, 30, planned: 30, done: 44, ticks: []) == 14
-expect counted_by_tick([10], 3, 3, planned: 13, done: 9, ticks: []) is none
-expect next_in_turn([28, 0, 14, 0], 30, ticks: [25, -5]) == 14
-expect next_in_turn([28, 0, 14, 0], 30, ticks: [44]) == 28
+expect counted_by_tick([0, 14, 28], 30, 30, planned: 30, done: each(25, 30, 43), own_days: []) == 0
+expect counted_by_tick([0, 14, 28], 30, 30, planned: 30, done: 44, own_days: []) == 14
+expect counted_by_tick([10], 3, 3, planned: 13, done: 9, own_days: []) is none
+expect next_in_turn([28, 0, 14, 0], 30, own_days: [25, -5]) == 14
+expect next_in_turn([28, 0, 14, 0], 30, own_days: [44]) == 28

@@ -19,7 +19,7 @@ pub type Outcome =
 // Where a job stands: what its line says, and the day that it was ticked for, if it was.
 data Standing { status: Status, ticked: Day? }
 
-// The days on which each job was done, by the words of its name.
+// The days on which each job was done, from its ticks and its history, by the words of its name.
 type Completions = Map<List<Text>, List<Day>>
 
 // Returns an outcome for each of the pot's items. The days of rain are oldest first.
@@ -461,44 +461,41 @@ fn plan(
   standing = after_late_ticks(job, pot, written, completions, today)
   if standing.ticked is none and standing.status.planned_day() is some(day) { return :due(day) }
 
-  ticks: [Day] = completions.get(job.key) else []
-  last_done = ticks.max()
+  done_days: [Day] = completions.get(job.key) else []
+  last_done = done_days.max()
   match job.rule {
     :once => :undated
     :interval(interval) => :due(schedule.first_by_interval(interval, last_done, today))
     :weekly(weekdays) => if standing.ticked is some(ticked) and last_done is some(done) {
       served = standing.status.day_served_by(done)
-      :due(schedule.next_by_weekday(weekdays, done, served, last_other(ticks, ticked)))
+      :due(schedule.next_by_weekday(weekdays, done, served, last_other(done_days, ticked)))
     } else {
       :due(schedule.first_by_weekday(weekdays, last_done, today))
     }
     :after_job(gap, _) => {
-      plan_after(
-        followed_days(job, completions),
-        gap,
-        gap,
-        standing,
-        last_done,
-        own_ticks(job, pot, ticks),
-      )
+      ripe_after = gap  // Doing it once takes care of every sowing whose turn has come.
+      own_days = own_done_days(job, pot, done_days)
+      plan_after(followed_days(job, completions), gap, ripe_after, standing, last_done, own_days)
     }
-    // Doing it once takes care of all the rain before that day.
-    :after_rain(gap) =>
-      plan_after(rain, gap, min(gap, 1), standing, last_done, own_ticks(job, pot, ticks))
+    :after_rain(gap) => {
+      ripe_after = min(gap, 1)  // Doing it once takes care of all the rain before that day.
+      own_days = own_done_days(job, pot, done_days)
+      plan_after(rain, gap, ripe_after, standing, last_done, own_days)
+    }
   }
 }
 
 // When the job was last done, apart from this tick.
-fn last_other(ticks: [Day], ticked: Day) -> Day? {
-  var others = copy ticks
+fn last_other(done_days: [Day], ticked: Day) -> Day? {
+  var others = copy done_days
   if others.find(ticked) is some(at) { _ = others.swap_remove(at) }
   others.max()
 }
 
-// The history only has names, so if another job has this one's, no tick is known to be its own.
-fn own_ticks(job: Job, pot: Pot, ticks: [Day]) -> List<Day> {
+// The history only has names, so if another job has this one's, no day is known to be its own.
+fn own_done_days(job: Job, pot: Pot, done_days: [Day]) -> List<Day> {
   has_namesake = pot.items.any(it => it.job.key == job.key and it.job.identity() != job.identity())
-  if has_namesake { [] } else { ticks }
+  if has_namesake { [] } else { done_days }
 }
 
 // The days on which the jobs that this one follows were done.
@@ -521,13 +518,14 @@ fn followed_days(job: Job, completions: Completions) -> List<Day> {
   events
 }
 
+// Dates a job that follows events. A tick takes care of each one that's `ripe_after` days old.
 fn plan_after(
   events: [Day],
   gap: Gap,
   ripe_after: Gap,
   standing: Standing,
   last_done: Day?,
-  ticks: [Day],
+  own_days: [Day],
 ) -> Status {
   claim if succeeds and result is :waiting(counted) {
     every day: Day {
@@ -547,7 +545,7 @@ fn plan_after(
   follow.after_next_event(
     events,
     gap,
-    follow.counted_by_tick(events, gap, ripe_after, planned, done, ticks),
+    follow.counted_by_tick(events, gap, ripe_after, planned, done, own_days),
   )
 }
 
