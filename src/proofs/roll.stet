@@ -334,8 +334,9 @@ proof fn reread_status_is_settled(
   }
 }
 
-// Given the status that it has just worked out, a second run works out the same one. A ticked
-// sowing is history by then, so `outcome_is_settled` has that case.
+// Given the status that it has just worked out, a second run works out the same one, and can't fail
+// with a date after the year 9999. `outcome_is_settled` doesn't cover that, as it assumes that the
+// second run returns. But only that lemma covers a ticked sowing, which is history by then.
 pub proof fn status_is_settled(
   job: Job,
   pot: Pot,
