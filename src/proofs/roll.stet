@@ -27,6 +27,40 @@ pub proof fn ticked_job_comes_back(pot: Pot, at: Size, done: Day, rain: Rain, to
       :once => true
     }
   }
+
+  job = pot.items[at].job
+  if roll(pot, rain, today) returns outcomes and outcomes[at] is :open(_) and job.is_recurring() {
+    standing = standings_of(pot.items, first_occurrences(pot.items), today)[at]
+    wet_days = rain.days_for(pot.need_for(job))
+    counts_from_last_done(job, pot, standing, completions_in(pot, today), done, wet_days, today)
+  }
+}
+
+proof fn counts_from_last_done(
+  job: Job,
+  pot: Pot,
+  standing: Standing,
+  completions: Completions,
+  done: Day,
+  rain: [Day],
+  today: Day,
+) {
+  require standing.ticked is not none and lists(completions, job.key, done)
+  require every day: Day {
+    if lists(completions, job.key, day) { day <= done }
+  }
+
+  claim if open_status(job, pot, standing, completions, rain, today) returns status
+      and job.rule is :interval(interval) {
+    status.planned_day() is some(next) and next == done + interval
+  }
+
+  claim if open_status(job, pot, standing, completions, rain, today) returns status
+      and job.rule is :weekly(weekdays) {
+    status.planned_day() is some(next)
+      and calendar.falls_on(next, weekdays)
+      and done < next <= done + 14
+  }
 }
 
 // A job that was last done on one of its own weekdays skips none, whatever its line said.
