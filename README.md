@@ -168,20 +168,55 @@ uncovered pot, the to-do list says so, as in `Water (had 4.5 of 10 mm)`, and you
 
 ## Limits
 
-- **Unmeasured rain never meets a need.** A bare date, `heavy`, `5-10 mm` or `1 inch` adds nothing
-  towards one, and isn't reported. Write your best guess as one amount, such as `25 mm`.
-- **Only two days add up.** 4 mm on each of three days running doesn't meet a need of 10 mm. If the
-  soil is wet enough anyway, tick the watering or change its date.
-- **A word straight after a need can turn it into a name.** `Lemon (needs 10 mm outdoors)` reads
-  like `Repot, needs 10 mm gravel`, so it gives no need, and isn't reported. Put a comma after the
-  need, as in `Lemon (needs 10 mm, outdoors)`.
+In these cases `garden` may not do what you meant. It doesn't warn you, unless that's said here.
+
+### Ticks and their dates
+- **A slip in a box hides the job.** `[xx]`, `[done]`, `[x` and `✅ [ ]` aren't checkboxes, and nor is
+  one that's indented by no-break spaces. Write `- [x]`, and indent with plain spaces or tabs.
+- **A date in a remark can be missed,** and the tick is then recorded for today. That happens with
+  `done 2027-01-02` on an indented line, and with `-- sown 2027-01-02`. Put `done 2027-01-02` on the
+  job's own line, before any dash.
+- **A date in words or before the name is missed too,** as in `done last Sunday`, `Sow on 2 Jan` or
+  `done yesterday, Water`. Write `done 2027-01-03` or `done yesterday`, after the name.
+- **A history entry is ignored if it's indented, or its date is in another form,** such as
+  `5 Jan 2027` or `**2027-01-05**`. Write `- 2027-01-05 Sow methi`, with no indent.
+
+### Schedules and names
+- **Some schedules pass for a one-off.** `Feed first Sunday of the month` is gone once it's ticked.
+  Write `Feed every 4 weeks`, with a `due` date on a Sunday.
+- **A pause or a date after a dash is only a remark,** as in `Repot — due 2027-01-08`. Use a comma.
+- **Jobs with one name in a pot share their history.** A tick of one can put off the other's next
+  date, or make `--done` pass over it. Name them apart, as `Feed tea` and `Feed NPK`.
+- **`--done` tells some spellings apart.** `Amma's` misses a phone's `Amma’s`, and `19-19-19` misses
+  `19:19:19`. Type the name the same way in every pot, and copy it into the command.
+- **Repeating `--done` for a one-off gives an error,** since that job has gone. It exits with 2, and
+  there's nothing to put right.
+
+### Fixed weekdays
+- **A forgotten tick can skip a week if the job was last done late.** Say that you last did
+  `every Sun` on Tuesday, and now tick it for an earlier Sunday. The coming Sunday is skipped. Type
+  the forgotten day into the history instead, as `- 2026-12-27 Feed`.
+- **A job that's brought forward is asked for twice.** If you move Sunday's date to Saturday and tick
+  it then, it's due again on Sunday. So is a new line that's ticked before it has a date. Let
+  `garden` date the line, leave that date alone, and just tick it early.
 - **An early tick is only known by the date that it gave.** Tick `every Sun` on Friday and again on
-  Saturday, and Sunday stays cleared. If you change its date in between, Sunday is asked for again.
+  Saturday, and Sunday stays cleared. Leave its date alone in between, or Sunday is asked for again.
 
-A job's line doesn't record which sowing it's for. That has three consequences.
+### Sowings and the jobs that follow them
+A job's line doesn't record which sowing it's for, and most of these limits come from that.
 
-- **A harvest that's brought far forward is asked for again.** That happens if you move its date
-  halfway or more to the previous batch's. To harvest early, leave the date alone and just tick it.
+- **A sowing doesn't count from itself.** `Sow methi, 14 days after sowing` only follows other
+  sowings, so it may wait for ever. Write `Sow methi every 14 days`.
+- **Ticking a forgotten harvest can cancel a later batch's.** Type the old harvest into the history
+  instead, as `- 2026-12-30 Harvest`.
+- **A last harvest that's ticked with a new sowing can use up the new batch's turn.** That happens if
+  the harvest was waiting, or was dated by hand for a sowing that isn't in the notes. Delete
+  `waiting (…)` from its line, and it's dated from the new sowing.
+- **Correcting a reported typo, such as `after sowng`, dates the job from the oldest sowing or
+  rain.** Delete `waiting` from the line when you correct it.
+- **A harvest that's brought forward can be asked for again.** That happens if you move its date
+  halfway or more to the previous batch's, or even by a day if the history has an old sowing with no
+  harvest. To harvest early, leave the date alone and just tick it.
   If it has already come back, change its date to the next batch's. If there's no next batch, put
   `waiting (last counted 2027-01-05)` in place of `due …`, with the day of the last sowing.
 - **Correcting a sowing or rain doesn't move a date that it has already given,** and nor does
@@ -193,13 +228,63 @@ A job's line doesn't record which sowing it's for. That has three consequences.
   if the job is waiting after a later sowing. So tick the sowing, and run `garden` before you tick
   its harvest. Otherwise add a one-off for that batch, such as `Harvest old methi, due 2027-01-14`.
 
+### The rain log
+- **Some ways of saying dry count as rain,** such as `cloudy, no rain today`, `hot and dry`,
+  `Fri nil` and `did not rain`. Put `dry` or `0 mm` straight after the date, or leave the day out.
+- **A line that begins as dry hides unmeasured rain.** `dry morning, storm at night` is a dry day.
+  Write just the rain, as in `storm at night`.
+- **Any length on the line is taken for the amount,** as in `drizzle, soil dry 2 cm down` or
+  `drizzle, 40 mm forecast`. Put such a remark on an indented line below.
+- **A subheading such as `Week 1` ends the log,** so the rain below it is ignored. Divide the log only
+  by months or years, and call it `Rain` and not `Rain gauge`.
+- **Rain that's logged late can bring back a job that you've done since,** such as
+  `Empty saucer, 1 day after rain`. Log the rain before you tick the job, or else tick it again.
+- **A line that's pasted twice counts twice,** so 6 mm can meet a need of 10 mm. Delete the copy.
+
+### Needs and watering
+- **Unmeasured rain never meets a need.** A bare date, `heavy`, `5-10 mm` or `1 inch` adds nothing
+  towards one, and isn't reported. Write your best guess as one amount, such as `25 mm`.
+- **Only two days add up.** 4 mm on each of three days running doesn't meet a need of 10 mm. If the
+  soil is wet enough anyway, tick the watering or change its date.
+- **A word straight after a need can turn it into a name.** `Lemon (needs 10 mm outdoors)` reads
+  like `Repot, needs 10 mm gravel`, so it gives no need, and isn't reported. Put a comma after the
+  need, as in `Lemon (needs 10 mm, outdoors)`.
+- **A job's need in brackets is only a part of its name.** Any drizzle postpones
+  `Water (needs 10 mm)`. Write `Water, needs 10 mm`.
+- **Other work can pass for watering.** Rain postpones `Water hyacinth removal`, `Water with rose mix`
+  and `Water with neem, 5 ml per can`. Add `, not watering`.
+
+### Cover and pauses
+- **Other words for cover are ignored,** as in `Fern (under the roof)`. So are lines such as
+  `Covered ✅` and `Kept indoors`. Write `covered` in the heading.
+- **A cover or a pause at the foot of a pot is ignored once the pot has a history,** since that line
+  is then in the history. Put it in the heading.
+- **A word after a heading's pause can add a month.** `(pause Jun-Sep, may rot)` pauses May too, and
+  `(pause Jun-Sep, Oct sowing)` October. Close the bracket first, as in `(pause Jun-Sep) (may rot)`.
+- **A heading's pause is for all its recurring jobs.** `Rose (feeding paused Apr-May)` stops the
+  watering too. Put `pause Apr-May` on the feeding's own line.
+- **A pause can't be open-ended.** `paused from Mar onwards` ends on 31 March. Give its last month, or
+  stop the job with `[-]`.
+
+### Links, blocks and headings
+- **A link in a job's name can be broken.** One that ends in `/weekly` is read as a schedule, and one
+  with `--` is split there. Put links in the remark, after ` -- ` or on an indented line.
+- **A remark's blank lines stay behind** when it goes to the history, even those in a fenced block.
+  Write remarks without blank lines.
+- **A longer fence doesn't protect a shorter one inside it,** so an example there is rolled as a real
+  job. Use tildes for the outer fence, and backticks for the inner one.
+- **A stray fence can hide whole pots.** A row of tildes is a fence, and an unclosed fence pairs with
+  the next one. Draw a rule with `---`, and close every block.
+- **An outer heading's empty `History` can be reported a run late,** if it's below the pots inside
+  that heading. The run after its first entry names it. Move it above those pots.
+
 ## What's proved, and what's tested
 
 The proofs are about the dates that `garden` works out once it has read your notes. **Reading the
 notes, writing them back and the to-do list are only tested.** Reading includes which pots are
 covered, which jobs are watering, which names match, which days a pause covers, what each job needs,
 and when and how much it rained. If a line is misread, the rules below hold for what was read, and
-not for what you meant. REVIEWS.md has examples.
+not for what you meant. "Limits" has examples.
 
 The rules leave out a line that's reported and left as it is. That a run always finishes is only
 tested. A job's *planned day* is its date before rain or a pause postpones it.
