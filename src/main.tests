@@ -423,3 +423,57 @@ test "numbers, fences and Windows line endings are kept" with scenarios {
     """.replace("\n", "\r\n")
   check_run("--today 2027-01-08", notes, CommandResult { stdout }, saved)
 }
+
+test "the README's first run goes as shown" with scenarios {
+  notes = """
+    ## Rain
+    - 2027-01-06 12 mm, evening storm
+
+    ## Tulsi
+    From the Lalbagh flower show.
+    - [x] Water every 2 days, done 2027-01-05 -- leaves were drooping
+    - [ ] Check for aphids every Mon and Thu
+
+    ## Methi (covered)
+    - [ ] Water daily
+    - [x] Sow methi
+      Used last year's seed.
+    - [ ] Harvest 25 days after sowing
+
+    """
+  stdout = """
+    Tulsi: Water: done Tue 2027-01-05
+    Tulsi: Water: postponed to Fri 2027-01-08 for rain
+    Tulsi: Check for aphids: due Thu 2027-01-07
+    Methi (covered): Water: due Thu 2027-01-07
+    Methi (covered): Sow methi: done Thu 2027-01-07
+    Methi (covered): Harvest: due Mon 2027-02-01
+
+    To do on Thu 2027-01-07:
+      Tulsi: Check for aphids
+      Methi (covered): Water
+
+    """
+  saved = """
+    ## Rain
+    - 2027-01-06 12 mm, evening storm
+
+    ## Tulsi
+    From the Lalbagh flower show.
+    - [ ] Water, every 2 days, due 2027-01-08 (2027-01-07 + 1 day for rain)
+    - [ ] Check for aphids, every Mon and Thu, due 2027-01-07
+
+    ### History
+    - 2027-01-05 Water -- leaves were drooping
+
+    ## Methi (covered)
+    - [ ] Water, daily, due 2027-01-07
+    - [ ] Harvest, 25 days after sowing, due 2027-02-01
+
+    ### History
+    - 2027-01-07 Sow methi
+      Used last year's seed.
+
+    """
+  check_run("--today 2027-01-07", notes, CommandResult { stdout }, saved)
+}
