@@ -5,9 +5,10 @@ and a checkbox for each job. You tick what you've done, and run it. It moves eac
 its pot's history, writes in when the job is next due, and lists what there is to do today. Rain
 that you've logged postpones the watering of pots in the open, and a job can rest for a season.
 
-The dates that it works out are proved to follow its rules, but how it reads your words is only
-tested. "What's proved, and what's tested" says more, and "Limits" lists the mistakes that it's
-known to make.
+Its main rules are proved for the notes as it has read them. Each recurring job gets exactly one
+open checkbox, rain postpones only watering in the open, and a second run gives the same dates.
+Reading your words and writing them back are only tested. "What's proved, and what's tested" says
+more, and "Limits" lists the mistakes that it's known to make.
 
 ## A first run
 
@@ -87,10 +88,10 @@ running it again on the same day changes nothing more.
 | `-n` or `--dry-run` | It says what would change, and saves nothing. |
 | `--done "Spray neem"` | It also ticks that job in every pot. |
 
-A line that it can't read is *reported and left*. That means that it tells you the line's number and
-what's wrong, leaves the line as it is, and rolls the rest. It exits with 1 if it has reported any
-line. It exits with 2 if it couldn't read, roll or save the notes, or if no job has the name that
-you gave to `--done`.
+If it can tell that it hasn't understood a line, that line is *reported and left*. That means that
+it tells you the line's number and what's wrong, leaves the line as it is, and rolls the rest. It
+exits with 1 if it has reported any line. It exits with 2 if it couldn't read, roll or save the
+notes, or if no job has the name that you gave to `--done`.
 
 ## Writing the notes
 
@@ -122,7 +123,7 @@ and then any of these. With no schedule it's a one-off.
   marker says.
 - **A pot's heading** can say `covered`, `uncovered`, a need or a pause, as in
   `## Lily (covered, pause Nov-Jan)`. That goes for the headings inside it too. A line under the
-  heading that says only `Covered: no` or `Covered: yes` overrules it.
+  heading that says only `Covered: no` or `Covered: yes` overrules the cover in that heading.
 - **The words for cover** are `covered`, `indoors`, `indoor` and `under cover`, and no others.
   `not covered` and `not under cover` mean that rain reaches the pot. `not indoors` says nothing
   either way, so `Fern (covered, not indoors)` is covered.
